@@ -1,0 +1,144 @@
+// Splits a line into words, plus signs and arrows, and tells a word from its punctuation.
+import ./formula
+
+// Some bytes of a line.
+pub data Span { start: Size, end: Size } where start <= end
+
+pub type Kind = word | plus | arrow(symbol: Char)
+pub data Token { kind: Kind, span: Span }
+
+// How an arrow may be typed, and how it's shown. A spelling comes before any that it begins with.
+const arrows: List<(Text, Char)> = [
+  ("<==>", '⇌'),
+  ("<=>", '⇌'),
+  ("⇌", '⇌'),
+  ("⇄", '⇄'),
+  ("<-->", '↔'),
+  ("<->", '↔'),
+  ("↔", '↔'),
+  ("<--", '←'),
+  ("<-", '←'),
+  ("←", '←'),
+  ("--->", '→'),
+  ("-->", '→'),
+  ("->", '→'),
+  ("==>", '→'),
+  ("=>", '→'),
+  ("→", '→'),
+  ("⟶", '→'),
+]
+
+const opening_marks = "\"'`*_“‘"
+const closing_marks = "\"'`*_”’.,;:!?"
+const opening_brackets = "([\{"
+const closing_brackets = ")]}"
+
+pub fn Span.text(self, line: Str) -> Str { line[@start..@end] }
+
+// Whether a cursor at this offset is inside the span or at one of its ends.
+pub fn Span.touches(self, offset: Size) -> Bool { @start <= offset <= @end }
+
+// A word takes in a number before it and a state after it, so `2 NaCl (aq)` is one word.
+pub fn split(line: Str) -> List<Token> {
+  var tokens = List<Token>(), at: Size = 0
+  while at < line.size {
+    if line[at].is_space() {
+      at += 1
+      continue
+    }
+
+    token = token_at(line, at)
+    at = token.span.end
+    if edit tokens.last() is some(last) and belong_together(line, last, token) {
+      last.span = Span { start: last.span.start, end: at }
+    } else {
+      tokens.push(token)
+    }
+  }
+
+  tokens
+}
+
+// Leaves out the quotes and the unmatched brackets at the start of a word.
+pub fn without_opening_marks(line: Str, word: Span) -> Span {
+  var start = word.start, unmatched = unclosed_brackets(word.text(line))
+  for char in word.text(line).chars {
+    if unmatched > 0 and is_among(char, opening_brackets) {
+      unmatched -= 1
+    } else if not is_among(char, opening_marks) {
+      break
+    }
+
+    start += char.utf8_size()
+  }
+
+  Span { start, end: word.end }
+}
+
+// Leaves out the punctuation and the unmatched brackets at the end of a word.
+pub fn without_closing_marks(line: Str, word: Span) -> Span {
+  var end = word.end, unmatched = -unclosed_brackets(word.text(line))
+  for char in word.text(line).char_list().reversed() {
+    if unmatched > 0 and is_among(char, closing_brackets) {
+      unmatched -= 1
+    } else if not is_among(char, closing_marks) {
+      break
+    }
+
+    end -= char.utf8_size()
+  }
+
+  Span { start: word.start, end }
+}
+
+// Whether this is meant as a multiplier, even one that isn't whole. `1.` and `(1)` are labels.
+pub fn is_number(word: Str) -> Bool {
+  bare = word.trim_chars(ascii_set("()[]\"'`*_"))
+  if bare.is_empty() or not bare.chars.all(char => is_among(char, "0123456789.,/½")) {
+    return false
+  }
+
+  word[word.size - 1].is_digit() or bare.has('/') or bare.ends_with("½")
+}
+
+pub fn is_among(char: Char, choices: Str) -> Bool { choices.chars.has(char) }
+
+fn token_at(line: Str, start: Size) -> Token {
+  if arrow_at(line, start) is some(arrow) { return arrow }
+  if line[start] == '+' {
+    return Token { kind: :plus, span: Span { start, end: start + 1 } }
+  }
+
+  var end = start + 1
+  while end < line.size and not ends_word(line, end) { end += 1 }
+  Token { kind: :word, span: Span { start, end } }
+}
+
+fn arrow_at(line: Str, start: Size) -> Token? {
+  (typed, symbol) =
+    try arrows.first_where(((spelling, _)) => { line.bytes[start..].starts_with(spelling) })
+  Token { kind: :arrow(symbol), span: Span { start, end: start + typed.size } }
+}
+
+// A plus that touches a word is its charge, unless another term follows at once, as in H2+O2.
+fn ends_word(line: Str, at: Size) -> Bool {
+  if line[at] == '+' { return begins_term(line[at + 1..]) }
+  line[at].is_space() or arrow_at(line, at) is not none
+}
+
+fn begins_term(text: Str) -> Bool {
+  first = text.get(0) else return false
+  first.is_letter() or first.is_digit() or (opening_brackets.has(first) and not begins_state(text))
+}
+
+fn begins_state(text: Str) -> Bool { formula.states.any(state => text.starts_with(state)) }
+
+fn belong_together(line: Str, first: Token, second: Token) -> Bool {
+  if first.kind is not :word or second.kind is not :word { return false }
+  text = second.span.text(line)
+  begins_state(text) or (not text[0].is_digit() and is_number(first.span.text(line)))
+}
+
+fn unclosed_brackets(text: Str) -> Int {
+  text.bytes.count(c => opening_brackets.has(c)) - text.bytes.count(c => closing_brackets.has(c))
+}
