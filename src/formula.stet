@@ -26,12 +26,17 @@ type OpenGroup { closer: Text, before: Amounts }
 
 pub const digits = ascii_set("0123456789")
 pub const states = ["(s)", "(l)", "(g)", "(aq)", "↑", "↓"]
+
+// Fe(III) is a name, and has no iodine in it.
+const oxidation_states = ["(I)", "(II)", "(III)", "(IV)", "(V)", "(VI)", "(VII)", "(VIII)"]
+
 const small_letters = ascii_set_where(c => c is 'a'..='z')
 const brackets = [("(", ")"), ("[", "]"), ("\{", "}")]
 
 // Returns none unless all of the text is one formula.
 pub fn parse(text: Str) -> Formula? {
-  state = states.first_where(each_state => text.ends_with(each_state)) else ""
+  if oxidation_states.any(numeral => text.contains(numeral)) { return none }
+  state = trailing_state(text)
   ion = split_charge(text.trim_suffix(state))
   var pieces = List<Piece>(), amounts = Amounts()
   if ion.body == "e" and ion.sign == "-" and ion.size.is_empty() {
@@ -87,6 +92,12 @@ fn ends_in_charge(stem: Str, number: Str) -> Bool {
     [_] => elements.symbols.has(stem) or stem.ends_with("]")
     else => not number.ends_with("0") and not number.ends_with("1")
   }
+}
+
+// Returns the state at the end of the text, with any spaces before it.
+fn trailing_state(text: Str) -> Str {
+  state = states.first_where(each_state => text.ends_with(each_state)) else return ""
+  text[text.trim_suffix(state).trim_end().size..]
 }
 
 fn trailing_digits(text: Str) -> Str {

@@ -23,7 +23,7 @@ test "a hydrate counts its water" {
 }
 
 test "a caret says exactly where the charge begins" {
-  expect contents("SO4^2-(aq)") == "S=1 O=4 charge=-2"
+  expect contents(each("SO4^2-(aq)", "SO4^2- (aq)")) == "S=1 O=4 charge=-2"
   expect contents("I3^-") == "I=3 charge=-1"
   expect contents("Fe^26+") == "Fe=1 charge=26"
   expect contents(each("e-", "e^-")) == "charge=-1"
@@ -50,6 +50,7 @@ test "anything else is refused" {
   expect parse(each("", "water", "Xx2", "h2o", "2H2", "C02", "H0", "e", "e+", "+", "(aq)")) is none
   expect parse(each("Ca(OH", "CaOH)2", "Ca(OH]2", "Ca()", "Fe^3", "Fe^0+", "Ca++", "H₂O")) is none
   expect parse(each("CH1.5O", "Fe0.95O", "H2O.", "*H2O", "H2O(l)(g)", "Hé", "é2+")) is none
+  expect parse(each("Fe(III)", "Cu(I)Cl")) is none
 }
 
 test "counts and nesting have no limit" {

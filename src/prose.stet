@@ -1,0 +1,67 @@
+// Recognizes formulas among ordinary words.
+import unicode
+import ./formula { Formula }
+import ./words { Span }
+
+// A formula, and the offset in its line where it starts.
+pub data Mention { start: Size, formula: Formula }
+
+// In a sentence, these are more likely to be words than elements.
+const english_words = ["Am", "As", "At", "Be", "He", "Ho", "In", "La", "No", "Pa", "Re"]
+
+// Other words in capitals, such as OK, UV and SHOW, could be formulas but seldom are.
+const formulas_in_capitals = ["CO", "COOH", "HCN", "HCOOH", "HF", "KCN", "KI", "KOH", "NO", "OH"]
+
+pub fn Mention.span(self) -> Span {
+  Span { start: @start, end: @start + @formula.pieces.sum(piece => piece.text.size) }
+}
+
+// Finds the formulas in a part of a line.
+pub fn mentions(line: Str, part: Span) -> List<Mention> {
+  var found = List<Mention>(), start = part.start
+  for (offset, char) in unicode.char_indices(part.text(line) + " ") {
+    at = part.start + offset
+    if not breaks_word(char, line.get(at + 1)) { continue }
+    if mention_in(line, Span { start, end: at }) is some(mention) { found.push(mention) }
+    start = at + char.utf8_size()
+  }
+
+  found
+}
+
+// Whether this would be taken for a formula if it stood in a sentence.
+pub fn is_formula(text: Str) -> Bool {
+  formula.parse(text) is some(parsed) and looks_chemical(text, parsed)
+}
+
+pub fn is_english(text: Str) -> Bool { english_words.has(text) }
+
+// A sign that's followed by a letter or a digit is no charge, as in CO2-rich and C-14.
+fn breaks_word(char: Char, next: u8?) -> Bool {
+  if char is '+' | '-' { return next is some(c) and (c.is_letter() or c.is_digit()) }
+  not (unicode.is_letter(char) or char.is_digit() or words.is_among(char, "()[]\{}^.*·"))
+}
+
+fn mention_in(line: Str, word: Span) -> Mention? {
+  bare = words.without_closing_marks(line, words.without_opening_marks(line, word))
+  if mention_after_number(line, bare) is some(mention) { return mention }
+
+  // The brackets in (Na+) and [H+] aren't a group.
+  ['(', _, .., ')'] | ['[', _, .., ']'] = bare.text(line).bytes else return none
+  mention_after_number(line, Span { start: bare.start + 1, end: bare.end - 1 })
+}
+
+fn mention_after_number(line: Str, word: Span) -> Mention? {
+  start = word.start + word.text(line).skip(0, formula.digits)
+  text = line[start..word.end]
+  parsed = try formula.parse(text)
+  if looks_chemical(text, parsed) { Mention { start, formula: parsed } } else { none }
+}
+
+fn looks_chemical(text: Str, parsed: Formula) -> Bool {
+  // Nobody writes a count of 1, so F1 and H1N1 are names.
+  if parsed.pieces.any(piece => piece.role is :subscript and piece.text == "1") { return false }
+  if parsed.pieces.any(piece => piece.role is :subscript | :superscript | :state) { return true }
+  bare = text.trim_chars(ascii_set("()[]"))
+  if bare == bare.upper_ascii() { formulas_in_capitals.has(bare) } else { not is_english(bare) }
+}
