@@ -1,4 +1,4 @@
-fn integers(numbers: [Int]) -> List<Integer> { numbers.map(number => Integer.from_int(number)) }
+import ./helpers { integers }
 
 fn system_of(width: Size, rows: [List<Int>]) -> System {
   var system = System.new(width)

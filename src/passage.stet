@@ -1,0 +1,134 @@
+// Finds the reactions in a line. A *passage* is a run of words that are joined by plus signs and
+// arrows. Its extent is settled before its words are read, so one that can't be read spoils the
+// whole passage, and isn't mistaken for the prose around a shorter reaction.
+import ./formula
+import ./prose
+import ./reaction { Reaction, Term }
+import ./words { Span, Token }
+
+pub type Problem = not_a_formula | not_a_multiplier | missing_formula | missing_plus
+pub data Unreadable { problem: Problem, span: Span }
+
+pub type Reading = reaction(Reaction) | unreadable(Unreadable)
+pub data Passage { span: Span, tokens: List<Token>, reading: Reading }
+
+// These may be written as terms, and count for nothing.
+const energy_words = ["heat", "energy", "light", "hv", "hν"]
+
+pub fn find_all(line: Str) -> List<Passage> {
+  runs = joined_runs(words.split(line))
+  var passages = List<Passage>()
+  for at, run in runs {
+    if not run.any(token => token.kind is :arrow(_)) { continue }
+    tokens = without_outer_marks(line, run)
+    if not tokens.any(token => names_substance(line, token)) { continue }
+
+    reading: Reading = if stray_word(line, runs, at) is some(span) {
+      :unreadable(Unreadable { problem: :missing_plus, span })
+    } else {
+      :reaction(read_reaction(line, tokens)) catch e { :unreadable(e) }
+    }
+
+    span = Span { start: tokens[0].span.start, end: tokens[tokens.size - 1].span.end }
+    passages.push(Passage { span, tokens, reading })
+  }
+
+  passages
+}
+
+// Starts a new run wherever one word follows another.
+fn joined_runs(tokens: [Token]) -> List<List<Token>> {
+  var runs = List<List<Token>>()
+  for at, token in tokens {
+    if at == 0 or (token.kind is :word and tokens[at - 1].kind is :word) { runs.push([]) }
+    runs[runs.size - 1].push(token)
+  }
+
+  runs
+}
+
+fn without_outer_marks(line: Str, run: [Token]) -> List<Token> {
+  var tokens = copy run
+  last = run.size - 1
+  tokens[0].span = words.without_opening_marks(line, tokens[0].span)
+  tokens[last].span = words.without_closing_marks(line, tokens[last].span)
+  tokens
+}
+
+// An arrow with no formula around it, as in `yes -> No`, is just prose.
+fn names_substance(line: Str, token: Token) -> Bool {
+  text = token.span.text(line)
+  read_term(line, token.span, 0) is not none and not prose.is_english(text)
+}
+
+// Finds a word beside a run that seems to be a part of it, as CH4 does in `CH4 O2 -> CO2`, and hot
+// in `C + hot O2 -> CO2`. Punctuation keeps the two apart.
+fn stray_word(line: Str, runs: [List<Token>], at: Size) -> Span? {
+  if runs.get(at - 1) is some(before) {
+    word = before[before.size - 1].span
+    if not ends_clause(line, word) and seems_a_term(line, word, before) { return word }
+  }
+
+  after = try runs.get(at + 1)
+  if ends_clause(line, runs[at][runs[at].size - 1].span) { return none }
+  word = words.without_closing_marks(line, after[0].span)
+  if seems_a_term(line, word, after) { word } else { none }
+}
+
+fn ends_clause(line: Str, word: Span) -> Bool { words.without_closing_marks(line, word) != word }
+
+fn seems_a_term(line: Str, word: Span, its_run: [Token]) -> Bool {
+  text = word.text(line)
+  is_aside = text.starts_with("(") and text.ends_with(")")
+  its_run.size > 1 or (not is_aside and prose.is_formula(text[text.skip(0, formula.digits)..]))
+}
+
+fn read_reaction(line: Str, tokens: [Token]) -> Reaction {
+  var terms = List<Term>(), arrows = List<Char>()
+  for at, token in tokens {
+    if token.kind is :word {
+      if energy_words.has(token.span.text(line)) { continue }
+      terms.push(read_term(line, token.span, arrows.size) else fail misreading(line, token.span))
+      continue
+    }
+
+    is_between_words = tokens.get(at - 1)?.kind == :word and tokens.get(at + 1)?.kind == :word
+    if not is_between_words {
+      fail Unreadable { problem: :missing_formula, span: token.span }
+    }
+
+    if token.kind is :arrow(symbol) {
+      if terms.last()?.side != arrows.size {
+        fail Unreadable { problem: :missing_formula, span: token.span }
+      }
+
+      arrows.push(symbol)
+    }
+  }
+
+  if terms.last()?.side != arrows.size {
+    fail Unreadable { problem: :missing_formula, span: tokens[tokens.size - 1].span }
+  }
+
+  Reaction { terms, arrows }
+}
+
+fn read_term(line: Str, word: Span, side: Size) -> Term? {
+  text = word.text(line)
+  number = text[..text.skip(0, formula.digits)]
+  rest = text[number.size..].trim_start()
+  fixed = if number.is_empty() { none } else { some(try formula.parse_count(number)) }
+  prefix = Span { start: word.start, end: word.end - rest.size }
+  Term { side, fixed, prefix, formula: try formula.parse(rest) }
+}
+
+// Says why a word isn't a term.
+fn misreading(line: Str, word: Span) -> Unreadable {
+  text = word.text(line)
+  number = text[..text.skip(0, ascii_set("0123456789.,/"))]
+  if text.starts_with("½") or (words.is_number(number) and formula.parse_count(number) is none) {
+    Unreadable { problem: :not_a_multiplier, span: word }
+  } else {
+    Unreadable { problem: :not_a_formula, span: word }
+  }
+}

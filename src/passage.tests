@@ -1,0 +1,68 @@
+import ./helpers { reaction_in }
+
+// Gives the text of each reaction, or the problem with it.
+fn found_in(line: Str) -> Text {
+  readings = find_all(line).map(passage => match passage.reading {
+    :reaction(_) => "{passage.span.text(line)}"
+    :unreadable(e) => "{e.problem.name} {e.span.text(line)}"
+  })
+
+  readings.join(" | ")
+}
+
+test "a reaction is found inside a sentence" {
+  line = each(
+    "C + O2 -> CO2",
+    "1. C + O2 -> CO2 gives off heat",
+    "Coal burns (C + O2 -> CO2).",
+    "(I) **C + O2 -> CO2** (Pt) at 500 K",
+    "To make CO2: C + O2 -> CO2, H2O aside",
+  )
+  expect found_in(line) == "C + O2 -> CO2"
+}
+
+test "a line may have several reactions" {
+  expect found_in("O2 -> O3; N2 + H2 <=> NH3 and S -> S8") == "O2 -> O3 | N2 + H2 <=> NH3 | S -> S8"
+}
+
+test "an arrow between ordinary words is no reaction" {
+  expect found_in(each("reactants -> products", "yes -> No", "->", "x <- 3", "H2 + O2", "")) == ""
+}
+
+test "a term that can't be read is pointed out" {
+  expect found_in("ch4 + O2 -> CO2 + H2O") == "not_a_formula ch4"
+  expect found_in("Ca(OH2 -> CaO + H2O") == "not_a_formula Ca(OH2"
+  expect found_in("C + O2 -> C02") == "not_a_formula C02"
+  expect found_in("C + O2 -> CO2, + CO") == "not_a_formula CO2,"
+  expect found_in("H2 + O2 ->") == "missing_formula ->"
+  expect found_in("H2 + + O2 -> H2O") == "missing_formula +"
+  expect found_in("heat -> H2O") == "missing_formula ->"
+  expect found_in("H2O -> heat") == "missing_formula heat"
+}
+
+test "a term isn't dropped for want of a plus" {
+  expect found_in("CH4 O2 -> CO2 + H2O") == "missing_plus CH4"
+  expect found_in("CH4 + O2 -> CO2 2H2O.") == "missing_plus 2H2O"
+  expect found_in("C + hot O2 -> CO2") == "missing_plus hot"
+  expect found_in("H2O2 -> H2O vapour + O2") == "missing_plus vapour"
+}
+
+test "a multiplier has to be a whole number above zero" {
+  term = each("1/2 O2", "1/2O2", "0.5 O2", ".5 O2", "½O2", "½ O2", "0 O2", "1,000 O2")
+  expect found_in("{term} + H2 -> H2O") == "not_a_multiplier {term}"
+  expect found_in("H2 + {term} -> H2O") == "not_a_multiplier {term}"
+  expect found_in("(1/2) O2 + H2 -> H2O") == "not_a_formula (1/2) O2"
+}
+
+test "each term knows its side and its multiplier" {
+  reaction = reaction_in("2 H2 + O2 + heat -> 1H2O (l) <=> H+ + OH-")
+  expect reaction.terms.map(term => term.side) == [0, 0, 1, 2, 2]
+  expect reaction.terms.map(term => term.fixed?.to_int()) == [2, none, 1, none, none]
+  expect reaction.terms[0].prefix == Span { start: 0, end: 2 } and reaction.arrows == ['→', '⇌']
+}
+
+test "no line makes the reader panic" (choices: List<u8>) {
+  parts = ["H2", "O", " ", " ", "+", "->", "2", "(", ")", ".", "-", "(g)", "“", "é", "⇌", "heat"]
+  line = choices.map(choice => parts[choice % parts.size]).join("")
+  for passage in find_all(line) { expect not passage.span.text(line).is_empty() }
+}
