@@ -59,3 +59,14 @@ pub fn Reaction.agrees(self, multipliers: [Integer]) -> Bool {
 
   @quantities().all(quantity => @agrees_on(multipliers, quantity))
 }
+
+// Whether there's a positive multiplier for each term, which is the fixed one if it has one.
+pub fn Reaction.allows(self, multipliers: [Integer]) -> Bool {
+  if multipliers.size != @terms.size { return false }
+  for at, term in @terms {
+    if multipliers[at].sign() <= 0 { return false }
+    if term.fixed is some(fixed) and fixed != multipliers[at] { return false }
+  }
+
+  true
+}

@@ -14,3 +14,10 @@ test "the sides agree only if the charge does too, across every arrow" {
   expect not reaction_in("Fe -> Fe2+").agrees(integers([1, 1]))
   expect not reaction_in("O -> O2 -> O3").agrees(integers([2, 1, 1]))
 }
+
+test "multipliers are allowed if they're positive and keep the fixed ones" {
+  reaction = reaction_in("4H2 + O2 -> H2O")
+  expect reaction.allows(integers([4, 2, 4]))
+  expect not reaction.allows(integers(each([2, 1, 2], [4, 0, 4], [4, -2, 4])))
+  expect not reaction.allows(integers([4, 2]))
+}

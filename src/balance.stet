@@ -1,0 +1,140 @@
+// Decides whether a reaction can be balanced, and in how many ways.
+import big { Integer }
+import ./formula { Quantity }
+import ./linear { Row, System }
+import ./reaction { Reaction }
+
+// The quantities that stand in the way of a balance.
+pub type Conflict =
+  | each_of(List<Quantity>)   // None of these can agree, even by itself.
+  | together(List<Quantity>)  // These can't all agree, but they could if any one were let go.
+
+// The multiplier that a term would need, in its lowest terms.
+pub data Fraction { term: Size, numerator: Integer, denominator: Integer }
+
+pub type Outcome =
+  | settled(multipliers: List<Integer>)  // the smallest that keep the fixed ones
+  | open(choices: Size)                  // This many more have to be fixed before the rest follow.
+  | impossible(Conflict)                 // whatever is fixed
+  | clash(Conflict)                      // because of what's fixed
+  | fraction(Fraction)                   // because of what's fixed
+
+pub data Verdict {
+  // How many independent balances the reaction has, leaving aside what's fixed. So this can be
+  // above 1 although the outcome is settled.
+  ways: Size,
+  outcome: Outcome,
+}
+
+pub fn judge(reaction: Reaction) -> Verdict {
+  quantities = reaction.quantities()
+  blank = System.new(reaction.terms.size)
+  system = conserving(blank, reaction, quantities)
+  if system.positive_solution() is none {
+    return Verdict { ways: 0, outcome: :impossible(conflict(blank, reaction)) }
+  }
+
+  Verdict { ways: system.dimension(), outcome: keeping_fixed(system, reaction) }
+}
+
+// Returns up to `limit` independent balances, each with as few terms as it can have. A term that a
+// balance leaves out has the multiplier 0.
+pub fn simplest_balances(reaction: Reaction, limit: Size) -> List<List<Integer>> {
+  system = conserving(System.new(reaction.terms.size), reaction, reaction.quantities())
+  var balances = List<List<Integer>>()
+  for term in 0..reaction.terms.size {
+    if balances.size == limit { break }
+    if balances.any(balance => not balance[term].is_zero()) { continue }
+    if system.simplest_solution_with(term) is some(balance) { balances.push(balance) }
+  }
+
+  balances
+}
+
+// `system` has the equations of conservation, and a positive solution.
+fn keeping_fixed(system: System, reaction: Reaction) -> Outcome {
+  kept = in_fixed_ratios(system, reaction)
+  smallest = kept.positive_solution()
+    else return :clash(conflict(in_fixed_ratios(System.new(system.width), reaction), reaction))
+
+  first = reaction.terms.find_where(term => term.fixed is not none)
+  if kept.dimension() > 1 {
+    return :open(kept.dimension() - if first is none { 0 } else { 1 })
+  }
+
+  anchor = first else return offer(reaction, smallest)
+
+  // The ratios are settled, and the first fixed multiplier sets their scale.
+  fixed = reaction.written()[anchor]
+  var multipliers = List<Integer>()
+  for term, value in smallest {
+    ratio = linear.in_lowest_terms([value.mul(fixed), smallest[anchor]])
+    if ratio[1].to_int() != 1 {
+      return :fraction(Fraction { term, numerator: ratio[0], denominator: ratio[1] })
+    }
+
+    multipliers.push(ratio[0])
+  }
+
+  offer(reaction, multipliers)
+}
+
+// Every offer is counted again before it's made.
+fn offer(reaction: Reaction, take multipliers: List<Integer>) -> Outcome {
+  if not (reaction.allows(multipliers) and reaction.agrees(multipliers)) {
+    panic("the solver's multipliers don't balance the reaction")
+  }
+
+  :settled(multipliers)
+}
+
+// Adds the equations that make every side agree on these quantities.
+fn conserving(take system: System, reaction: Reaction, quantities: [Quantity]) -> System {
+  for quantity in quantities {
+    for side in 0..reaction.arrows.size { system.add(difference(reaction, quantity, side)) }
+  }
+
+  system
+}
+
+// The equation that says one side has as much of a quantity as the next.
+fn difference(reaction: Reaction, quantity: Quantity, side: Size) -> Row {
+  reaction.terms.map(term => {
+    sign = if term.side == side { 1 } else if term.side == side + 1 { -1 } else { 0 }
+    term.formula.amount(quantity).mul_int(sign)
+  })
+}
+
+// Adds the equations that keep each fixed multiplier in its ratio to the first one.
+fn in_fixed_ratios(take system: System, reaction: Reaction) -> System {
+  anchor = reaction.terms.find_where(term => term.fixed is not none) else return system
+  written = reaction.written()
+  for at in anchor + 1..reaction.terms.size {
+    if reaction.terms[at].fixed is none { continue }
+    var row = List.filled(written.size, Integer.from_int(0))
+    row[anchor] = written[at]
+    row[at] = written[anchor].neg()
+    system.add(row)
+  }
+
+  system
+}
+
+// Says what can't be conserved on top of the equations in `base`.
+fn conflict(base: System, reaction: Reaction) -> Conflict {
+  quantities = reaction.quantities()
+  unmatched = quantities.filter(quantity => not can_conserve(base, reaction, [quantity]))
+  if not unmatched.is_empty() { return :each_of(unmatched) }
+
+  var needed = copy quantities
+  for quantity in quantities {
+    others = needed.filter(other => other != quantity)
+    if not can_conserve(base, reaction, others) { needed = others }
+  }
+
+  :together(needed)
+}
+
+fn can_conserve(base: System, reaction: Reaction, quantities: [Quantity]) -> Bool {
+  conserving(base, reaction, quantities).positive_solution() is not none
+}
