@@ -7,6 +7,7 @@ import screen_io { ScreenIo }
 import terminal
 import extra/term_ui as ui
 import ./app { App }
+import ./storage { NotesFile }
 import ./view
 
 // Edits the chemistry notes in FILE, or else in notes.txt, and balances their reactions.
@@ -32,21 +33,30 @@ fn run_on_screen(edit app: App) -> ui.Ending {
   ending
 }
 
+// Keeps unsaved work when there's nobody to ask, as when the terminal has been closed.
+fn rescue(edit app: App) {
+  if app.is_saved() { return }
+  text = app.notes.text()
+  app.file.save(text) catch problem {
+    io.append_lines("rescued-notes.txt", "{text}\n") catch _ {
+      Console.print(text)
+      return io.print_error("margin: {problem}, so the notes are printed above")
+    }
+
+    io.print_error("margin: {problem}, so the notes were added to rescued-notes.txt")
+  }
+}
+
 fn main() -> u8 {
   options = cli.read<Options>("margin") catch e { return cli.report(e) }
   path: Path = if options.file is some(file) { file.path() } else { "notes.txt" }
-  text = io.read_text(path) catch e {
-    if e.reason is not :missing { return io.report(1, "margin: {e}") }
-    ""
-  }
-
-  var app = App.new(path.display(), text)
+  var app = App.new(NotesFile.open(path) catch e { return io.report(1, "margin: {e}") })
   ending = run_on_screen(edit app) catch e {
+    rescue(edit app)
     return io.report(1, "margin: can't use the terminal: {e}")
   }
 
-  match ending {
-    :quit => 0
-    :interrupted => 130  // as a shell reports Ctrl-C
-  }
+  if ending is :quit { return 0 }
+  rescue(edit app)
+  130  // as a shell reports an interruption
 }

@@ -4,7 +4,7 @@ import system { FakeDisk, FakeEnv, FakeLog, FakeStdin, FakeStdout }
 import unix { FakeTerminal }
 
 with Env = FakeEnv.new(),
-  Fs, Disk = FakeDisk.new(),
+  Fs, Disk, FileInfo, FileControl = FakeDisk.new(),
   Log = FakeLog.new(),
   Signals = FakeSignals.new(),
   Stdin = FakeStdin { input: [], stays_open: true },
@@ -20,17 +20,52 @@ test "Ctrl-Q quits, and the terminal is put back" {
   expect Stdout.out.contains("H₂O")
 }
 
-test "Ctrl-C isn't a success" {
+test "Ctrl-S saves the notes as they were typed" {
   run_as_written()
-  Stdin.after(1s, "\x03")
-  expect main() == 130
+  Stdin.after(1s, "SO4^2- -> é\r\x13\x11")
+  expect main() == 0 and Fs.files["notes.txt"] == "SO4^2- -> é\n"
 }
 
-test "the terminal is put back after SIGTERM" {
+test "quitting asks before it drops any work" {
+  run_as_written()
+  Stdin.after(1s, "H2" + each("\x11", "\x03") + "no, discard\r")
+  Stdin.after(2s, "\x1b")
+  Stdin.after(3s, "O\x11\x13")
+  expect main() == 0 and Fs.files["notes.txt"] == "H2O"
+}
+
+test "work can be discarded" {
+  run_as_written()
+  Stdin.after(1s, "H2\x11\x04")
+  expect main() == 0 and not Fs.files.has("notes.txt")
+}
+
+test "after a signal, the work is saved and the terminal is put back" {
   run_as_written()  // If the signal were lost, the program would rightly keep running.
-  Signals.after(1s, :term)
+  signal = each(unix.SignalKind.term, :hup)
+  Stdin.after(1s, "H2O")
+  Signals.after(2s, signal)
   _ = main()
-  expect Terminal.mode is :normal and Signals.exit_signal == :term
+  expect Terminal.mode is :normal and Signals.exit_signal == signal
+  expect Fs.files["notes.txt"] == "H2O"
+}
+
+test "a failed save doesn't quit, and as a last resort the notes are printed" {
+  run_as_written()
+  Fs.free_bytes = 0
+  Stdin.after(1s, "H2O\x11\x13")
+  Signals.after(2s, :term)
+  expect main() == 130
+  expect Stdout.out.contains("Not saved") and Stdout.out.ends_with("H2O\n")
+}
+
+test "a rescue doesn't overwrite another program's changes, or an earlier rescue" {
+  var app = App.new(NotesFile.open("notes.txt"))
+  _ = app.notes.handle(:paste("mine"), 80, 24)
+  Fs.files["notes.txt"] = copy "theirs".bytes
+  Fs.files["rescued-notes.txt"] = copy "earlier\n".bytes
+  rescue(edit app)
+  expect Fs.files["notes.txt"] == "theirs" and Fs.files["rescued-notes.txt"] == "earlier\nmine\n"
 }
 
 test "it says so if there's no terminal" {

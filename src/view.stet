@@ -6,10 +6,36 @@ import ./sheet
 
 // This runs again after every key, so the state changes only inside a handler.
 pub fn show(edit app: App) {
-  ui.label(" {app.name}", style: Style { reverse: true })
+  ui.intercept_keys(event => {
+    app.notice.clear()
+
+    // Ctrl-C asks about unsaved work too, since it's easily pressed in the hope of copying.
+    if event is :key(:char('c'), :ctrl) { quit_if_saved(edit app) }
+    event is :key(:char('c'), :ctrl)
+  })
+
+  title(app)
   ui.with_size((columns, rows) => workspace(edit app, columns, rows))
-  if ui.is_pressed(:char('q'), mods: :ctrl, help: "quit") { ui.quit() }
-  ui.key_help()
+  if ui.is_pressed(:char('s'), mods: :ctrl, help: "save") { app.save() }
+  if ui.is_pressed(:char('q'), mods: :ctrl, help: "quit") { quit_if_saved(edit app) }
+  if app.notice.is_empty() {
+    ui.key_help()
+  } else {
+    ui.text(app.notice, style: Style { bold: true })
+  }
+
+  match app.dialog {
+    some(:unsaved) => unsaved_dialog(edit app)
+    some(:changed_elsewhere) => changed_dialog(edit app)
+    none => {}
+  }
+}
+
+fn title(app: App) {
+  state = if app.is_saved() { "" } else { " (not saved)" }
+  ui.row(style: Style { reverse: true }, () => {
+    ui.label(" {app.file.path.display()}{state}", style: Style { reverse: true })
+  })
 }
 
 fn workspace(edit app: App, columns: Size, rows: Size) {
@@ -19,4 +45,31 @@ fn workspace(edit app: App, columns: Size, rows: Size) {
   // This needs no handler, since doing it again changes nothing.
   app.top = page.scrolled(app.top, rows)
   ui.canvas((edit frame) => sheet.draw(edit frame, page, app.top))
+}
+
+fn quit_if_saved(edit app: App) {
+  if app.is_saved() { ui.quit() } else { app.dialog = :unsaved }
+}
+
+// The answers in both dialogs need Ctrl, so that a sentence that's being typed can't give one.
+fn unsaved_dialog(edit app: App) {
+  ui.dialog("unsaved", "Save your changes first?", width: :fixed(64), () => {
+    if ui.is_pressed(:char('s'), mods: :ctrl, help: "save and quit") {
+      app.save()
+      if app.is_saved() { ui.quit() }
+    }
+
+    if ui.is_pressed(:char('d'), mods: :ctrl, help: "discard") { ui.quit() }
+    if ui.is_pressed(:escape, help: "go back") { app.dialog = none }
+    ui.key_help()
+  })
+}
+
+fn changed_dialog(edit app: App) {
+  ui.dialog("changed", "Not saved", () => {
+    ui.text("Another program has changed this file.")
+    if ui.is_pressed(:char('o'), mods: :ctrl, help: "overwrite it") { app.overwrite() }
+    if ui.is_pressed(:escape, help: "go back") { app.dialog = none }
+    ui.key_help()
+  })
 }

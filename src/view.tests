@@ -1,11 +1,16 @@
 // A Session runs the view with no terminal.
+import system { FakeDisk }
+import ./storage { NotesFile }
+
+with Fs, Disk = FakeDisk.new()
 
 const down = "\x1b[B"
 
 type Screen { app: App, session: ui.Session }
 
 fn Screen.new(text: Str, size: (Int, Int) = (80, 24)) -> Screen {
-  Screen { app: App.new("notes.txt", text), session: ui.Session.new(size) }
+  Fs.files["notes.txt"] = copy text.bytes
+  Screen { app: App.new(NotesFile.open("notes.txt")), session: ui.Session.new(size) }
 }
 
 fn Screen.press(edit self, keys: Str) -> tui.Frame {
@@ -23,6 +28,21 @@ test "the notes scroll to follow the cursor" {
   var screen = Screen.new(List.filled_by(100, at => "line {at}.").join("\n"))
   text = screen.press(down.repeat(50)).text()
   expect text.contains("line 50.") and not text.contains("line 51.") and text.contains("line 49.")
+}
+
+test "the title says whether the notes are saved" {
+  var screen = Screen.new("")
+  expect screen.press("x").text().contains("notes.txt (not saved)")
+  expect not screen.press("\x13").text().contains("not saved")
+}
+
+test "another program's changes are overwritten only on request" {
+  var screen = Screen.new("")
+  Fs.files["notes.txt"] = copy "theirs".bytes
+  expect screen.press("mine\x13").text().contains("Another program has changed this file.")
+  expect Fs.files["notes.txt"] == "theirs"
+  _ = screen.press("\x0f")
+  expect Fs.files["notes.txt"] == "mine"
 }
 
 test "a screen of any size can be drawn" (columns: u8, rows: u8) {
