@@ -26,6 +26,12 @@ pub data Verdict {
   outcome: Outcome,
 }
 
+pub fn Conflict.quantities(self) -> List<Quantity> {
+  match self {
+    :each_of(quantities) | :together(quantities) => quantities
+  }
+}
+
 pub fn judge(reaction: Reaction) -> Verdict {
   quantities = reaction.quantities()
   blank = System.new(reaction.terms.size)

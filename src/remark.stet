@@ -1,0 +1,183 @@
+// Puts a verdict into words.
+import big { Integer }
+import ./balance { Conflict, Fraction, Verdict }
+import ./formula { Quantity }
+import ./passage { Passage, Unreadable }
+import ./reaction { Reaction }
+import ./typeset
+
+pub table Tone | sign: Str {
+  balanced     | "✓"
+  offer        | "›"
+  several      | "∞"
+  wrong        | "✗"
+  unreadable   | "?"
+}
+
+pub data Remark {
+  tone: Tone,
+  brief: Text,          // for the margin
+  details: List<Text>,  // paragraphs for the panel
+  unmatched: List<Quantity> = [],
+}
+
+// The panel has room for about this many, and says so if there are more.
+const max_examples = 3
+
+pub fn on_passage(line: Str, found: Passage) -> Remark {
+  match found.reading {
+    :reaction(reaction) => on_reaction(reaction, balance.judge(reaction))
+    :unreadable(unreadable) => on_unreadable(line, unreadable)
+  }
+}
+
+pub fn name_of(quantity: Quantity) -> Text {
+  match quantity {
+    :element(symbol) => symbol
+    :charge => "charge"
+  }
+}
+
+fn on_reaction(reaction: Reaction, verdict: Verdict) -> Remark {
+  var remark = match verdict.outcome {
+    :settled(multipliers) => on_settled(reaction, multipliers, verdict.ways)
+    :open(choices) => on_open(reaction, choices, verdict.ways)
+    :impossible(conflict) => on_impossible(reaction, conflict)
+    :clash(conflict) => on_clash(conflict)
+    :fraction(fraction) => on_fraction(reaction, fraction)
+  }
+
+  if verdict.ways > 1 {
+    remark.details.append(independent_balances(reaction, verdict.ways))
+  } else if verdict.outcome is :clash(_) | :fraction(_) {
+    unfixed = balance.simplest_balances(reaction, 1)[0]
+    remark.details.push("Without your multipliers: {equation(reaction, unfixed)}")
+  }
+
+  if remark.tone is :wrong and reaction.terms.any(term => term.formula.has_unclear_charge) {
+    remark.details.push("If a charge is shown wrongly, type ^ before it, as in I3^- or VO^2+.")
+  }
+
+  remark
+}
+
+fn on_settled(reaction: Reaction, multipliers: [Integer], ways: Size) -> Remark {
+  is_written = multipliers == reaction.written()
+  if is_written and ways > 1 { return balanced_in_one_of_several_ways() }
+  if is_written {
+    return Remark { tone: :balanced, brief: "balanced", details: ["Balanced."] }
+  }
+
+  numbers = by_sides(reaction, multipliers.map(number => some("{number}")), " ")
+  offer = "Offer: {equation(reaction, multipliers)}"
+  if ways > 1 {
+    why = "It's the multipliers that you fixed that single this one out."
+    Remark { tone: :several, brief: "one way: {numbers}", details: [offer, why] }
+  } else {
+    Remark { tone: :offer, brief: "try {numbers}", details: [offer] }
+  }
+}
+
+fn on_open(reaction: Reaction, choices: Size, ways: Size) -> Remark {
+  if reaction.agrees(reaction.written()) { return balanced_in_one_of_several_ways() }
+
+  more = if choices < ways { "{choices} more" } else { "{choices}" }
+  advice = "There's no single way to balance this. Fix {more} of the multipliers to choose."
+  Remark { tone: :several, brief: "{ways} independent ways", details: [advice] }
+}
+
+fn balanced_in_one_of_several_ways() -> Remark {
+  details: List<Text> = ["Balanced as written, but that's only one of several ways."]
+  Remark { tone: :several, brief: "balanced, not unique", details }
+}
+
+fn independent_balances(reaction: Reaction, ways: Size) -> List<Text> {
+  examples = balance.simplest_balances(reaction, max_examples)
+  such_as = if examples.size < ways { ", such as" } else { "" }
+  heading: List<Text> = ["It's a mix of {ways} independent balances{such_as}:"]
+  heading + examples.map(example => "  {equation(reaction, example)}")
+}
+
+fn on_impossible(reaction: Reaction, conflict: Conflict) -> Remark {
+  unmatched = conflict.quantities()
+  (brief, why) = match conflict {
+    :each_of(_) => ("unmatched", unmatched.map(quantity => absence(reaction, quantity)).join(" "))
+    :together(_) => ("conflict", "No multipliers make {names(unmatched)} agree at the same time.")
+  }
+
+  details: List<Text> = ["Can't be balanced. {why}"]
+  Remark { tone: :wrong, brief: "{names(unmatched)} {brief}", details, unmatched }
+}
+
+// Says why a quantity can't agree even by itself.
+fn absence(reaction: Reaction, quantity: Quantity) -> Text {
+  :element(symbol) = quantity else return "The charge can't be made equal. Is an e- missing?"
+  if reaction.arrows.size > 1 { return "{symbol} isn't on every side." }
+  is_on_left = reaction.terms.any(term => term.side == 0 and term.formula.amounts.has(quantity))
+  "{symbol} is only on the {if is_on_left { "left" } else { "right" }}."
+}
+
+fn on_clash(conflict: Conflict) -> Remark {
+  unmatched = conflict.quantities()
+  when = if conflict is :together(_) { " at the same time" } else { "" }
+  why = "With the multipliers that you fixed, {names(unmatched)} can't agree{when}."
+  Remark { tone: :wrong, brief: "{names(unmatched)} off as fixed", details: [why], unmatched }
+}
+
+fn on_fraction(reaction: Reaction, fraction: Fraction) -> Remark {
+  name = typeset.formula_text(reaction.terms[fraction.term].formula)
+  needed = "{fraction.numerator}/{fraction.denominator}"
+  why = "With the multipliers that you fixed, {name} would need {needed}, which isn't whole."
+  Remark { tone: :wrong, brief: "{name} needs {needed}", details: [why] }
+}
+
+fn on_unreadable(line: Str, unreadable: Unreadable) -> Remark {
+  word = unreadable.span.text(line)
+  (brief, why) = match unreadable.problem {
+    :not_a_formula => (
+      "can't read {word}",
+      "“{word}” isn't a formula. Check its capitals, brackets and charge, and 0 for O.",
+    )
+    :not_a_multiplier => (
+      "whole numbers only",
+      "The multiplier in “{word}” has to be a whole number from 1 up, in digits alone.",
+    )
+    :missing_formula => ("formula missing", "A formula is missing beside “{word}”.")
+    :missing_plus => (
+      "stray {word}",
+      "Is “{word}” part of the reaction? Join it with +, or set it apart with punctuation.",
+    )
+  }
+
+  Remark { tone: :unreadable, brief, details: [why] }
+}
+
+// Leaves out any term whose multiplier is 0.
+fn equation(reaction: Reaction, multipliers: [Integer]) -> Text {
+  terms = List.filled_by(multipliers.size, at => {
+    number = if multipliers[at].to_int() == 1 { "" } else { "{multipliers[at]}" }
+    name = typeset.formula_text(reaction.terms[at].formula)
+    if multipliers[at].is_zero() { none } else { some(number + name) }
+  })
+
+  by_sides(reaction, terms, " + ")
+}
+
+// Joins a text for each term, with the reaction's arrows between the sides.
+fn by_sides(reaction: Reaction, texts: [Text?], separator: Str) -> Text {
+  var sides = List.filled(reaction.arrows.size + 1, List<Text>())
+  for at, term in reaction.terms {
+    if texts[at] is some(text) { sides[term.side].push(text) }
+  }
+
+  var joined = sides[0].join(separator)
+  for at, arrow in reaction.arrows { joined.add(" {arrow} {sides[at + 1].join(separator)}") }
+  joined
+}
+
+// Writes "C, H and O".
+fn names(quantities: [Quantity]) -> Text {
+  var all = quantities.map(name_of)
+  last = all.pop() else panic("a conflict names a quantity")
+  if all.is_empty() { last } else { "{all.join(", ")} and {last}" }
+}

@@ -1,0 +1,62 @@
+// Returns the margin's note, and then the panel's paragraphs.
+fn said_of(line: Str) -> List<Text> {
+  remark = on_passage(line, passage.find_all(line)[0])
+  ["{remark.tone.sign} {remark.brief}"] + remark.details
+}
+
+test "a single balance is offered, and then confirmed" {
+  expect said_of("H2 + O2 -> H2O") == ["› try 2 1 → 2", "Offer: 2H₂ + O₂ → 2H₂O"]
+  expect said_of(each("2H2 + O2 -> 2H2O", "C + O2 -> CO2")) == ["✓ balanced", "Balanced."]
+}
+
+test "several balances are explained" {
+  expect said_of("C + O2 -> CO + CO2") == [
+    "∞ 2 independent ways",
+    "There's no single way to balance this. Fix 2 of the multipliers to choose.",
+    "It's a mix of 2 independent balances:",
+    "  2C + O₂ → 2CO",
+    "  C + O₂ → CO₂",
+  ]
+  expect said_of("C + O2 -> 2CO + CO2")[1].contains("Fix 1 more of")
+  expect said_of("C + O2 -> 2CO + 1CO2")[0] == "∞ one way: 3 2 → 2 1"
+  expect said_of(each("3C + 2O2 -> 2CO + CO2", "H2 + Pt -> H2 + Pt"))[0] == "∞ balanced, not unique"
+}
+
+test "whatever is fixed, several balances are never shown as one" {
+  numbers = [each("", "1", "3"), each("", "1", "2"), each("", "1", "2"), each("", "1", "2")]
+  said = said_of("{numbers[0]}C + {numbers[1]}O2 -> {numbers[2]}CO + {numbers[3]}CO2")
+  expect said[0].starts_with("∞") or said[0].starts_with("✗")
+  expect said.has("It's a mix of 2 independent balances:")
+}
+
+test "an unmatched element is named, with its side" {
+  expect said_of("CH4 + O2 -> H2O + N2")
+    == ["✗ C and N unmatched", "Can't be balanced. C is only on the left. N is only on the right."]
+  expect said_of("C -> CO -> CO2")[1] == "Can't be balanced. O isn't on every side."
+  expect said_of("H2O -> H2O2") == [
+    "✗ H and O conflict",
+    "Can't be balanced. No multipliers make H and O agree at the same time.",
+  ]
+}
+
+test "a charge that may have been misread gets a hint" {
+  expect said_of("Fe -> Fe2+")[2].contains("type ^ before it")
+  expect said_of("Fe -> Fe^2+") == [
+    "✗ charge unmatched",
+    "Can't be balanced. The charge can't be made equal. Is an e- missing?",
+  ]
+}
+
+test "trouble with fixed multipliers shows the balance without them" {
+  expect said_of("3H2 + O2 -> H2O") == [
+    "✗ O₂ needs 3/2",
+    "With the multipliers that you fixed, O₂ would need 3/2, which isn't whole.",
+    "Without your multipliers: 2H₂ + O₂ → 2H₂O",
+  ]
+  expect said_of("2H2 + O2 -> 4H2O")[1] == "With the multipliers that you fixed, H can't agree."
+}
+
+test "a word that can't be read is quoted" {
+  expect said_of("ch4 + O2 -> CO2")[0] == "? can't read ch4"
+  expect said_of("CH4 O2 -> CO2")[0] == "? stray CH4"
+}
