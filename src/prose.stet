@@ -1,6 +1,6 @@
 // Recognizes formulas among ordinary words.
 import unicode
-import ./formula { Formula }
+import ./formula { Formula, Piece }
 import ./words { Span }
 
 // A formula, and the offset in its line where it starts.
@@ -14,6 +14,17 @@ const formulas_in_capitals = ["CO", "COOH", "HCN", "HCOOH", "HF", "KCN", "KI", "
 
 pub fn Mention.span(self) -> Span {
   Span { start: @start, end: @start + @formula.pieces.sum(piece => piece.text.size) }
+}
+
+// Lists the formula's pieces, each with where it is in the line.
+pub fn Mention.pieces(self) -> List<(Span, Piece)> {
+  var placed = List<(Span, Piece)>(), start = @start
+  for piece in @formula.pieces {
+    placed.push((Span { start, end: start + piece.text.size }, piece))
+    start += piece.text.size
+  }
+
+  placed
 }
 
 // Finds the formulas in a part of a line.

@@ -3,8 +3,10 @@ import big { Integer }
 import ./balance { Conflict, Fraction, Verdict }
 import ./formula { Quantity }
 import ./passage { Passage, Unreadable }
+import ./prose { Mention }
 import ./reaction { Reaction }
 import ./typeset
+import ./words { Span }
 
 pub table Tone | sign: Str {
   balanced     | "✓"
@@ -16,9 +18,9 @@ pub table Tone | sign: Str {
 
 pub data Remark {
   tone: Tone,
-  brief: Text,          // for the margin
-  details: List<Text>,  // paragraphs for the panel
-  unmatched: List<Quantity> = [],
+  brief: Text,                // for the margin
+  details: List<Text>,        // paragraphs for the panel
+  culprits: List<Span> = [],  // the parts of the line to point at
 }
 
 // The panel has room for about this many, and says so if there are more.
@@ -43,7 +45,7 @@ fn on_reaction(reaction: Reaction, verdict: Verdict) -> Remark {
     :settled(multipliers) => on_settled(reaction, multipliers, verdict.ways)
     :open(choices) => on_open(reaction, choices, verdict.ways)
     :impossible(conflict) => on_impossible(reaction, conflict)
-    :clash(conflict) => on_clash(conflict)
+    :clash(conflict) => on_clash(reaction, conflict)
     :fraction(fraction) => on_fraction(reaction, fraction)
   }
 
@@ -106,7 +108,8 @@ fn on_impossible(reaction: Reaction, conflict: Conflict) -> Remark {
   }
 
   details: List<Text> = ["Can't be balanced. {why}"]
-  Remark { tone: :wrong, brief: "{names(unmatched)} {brief}", details, unmatched }
+  culprits = places_of(reaction, unmatched)
+  Remark { tone: :wrong, brief: "{names(unmatched)} {brief}", details, culprits }
 }
 
 // Says why a quantity can't agree even by itself.
@@ -117,11 +120,12 @@ fn absence(reaction: Reaction, quantity: Quantity) -> Text {
   "{symbol} is only on the {if is_on_left { "left" } else { "right" }}."
 }
 
-fn on_clash(conflict: Conflict) -> Remark {
+fn on_clash(reaction: Reaction, conflict: Conflict) -> Remark {
   unmatched = conflict.quantities()
   when = if conflict is :together(_) { " at the same time" } else { "" }
   why = "With the multipliers that you fixed, {names(unmatched)} can't agree{when}."
-  Remark { tone: :wrong, brief: "{names(unmatched)} off as fixed", details: [why], unmatched }
+  culprits = places_of(reaction, unmatched)
+  Remark { tone: :wrong, brief: "{names(unmatched)} off as fixed", details: [why], culprits }
 }
 
 fn on_fraction(reaction: Reaction, fraction: Fraction) -> Remark {
@@ -149,7 +153,21 @@ fn on_unreadable(line: Str, unreadable: Unreadable) -> Remark {
     )
   }
 
-  Remark { tone: :unreadable, brief, details: [why] }
+  Remark { tone: :unreadable, brief, details: [why], culprits: [unreadable.span] }
+}
+
+// Finds each symbol and charge that stands for one of these quantities.
+fn places_of(reaction: Reaction, quantities: [Quantity]) -> List<Span> {
+  var places = List<Span>()
+  for term in reaction.terms {
+    for (span, piece) in Mention { start: term.prefix.end, formula: term.formula }.pieces() {
+      is_element = piece.role is :symbol and quantities.has(:element(piece.text))
+      is_charge = piece.role is :superscript and quantities.has(:charge)
+      if is_element or is_charge { places.push(span) }
+    }
+  }
+
+  places
 }
 
 // Leaves out any term whose multiplier is 0.

@@ -94,20 +94,10 @@ fn passage_marks(passage: Passage, cursor: Size?) -> List<Mark> {
 
 fn formula_marks(mention: Mention, cursor: Size?) -> List<Mark> {
   is_touched = cursor is some(at) and mention.span().touches(at)
-  var marks = List<Mark>(), start = mention.start
-  for piece in mention.formula.pieces {
-    span = Span { start, end: start + piece.text.size }
+  mention.pieces().map(((span, piece)) => {
     ink: Ink = if piece.role is :caret | :state { :quiet } else { :formula }
-    marks.push(Mark {
-      span,
-      ink,
-      role: if is_touched and ink is :quiet { :plain } else { piece.role },
-    })
-
-    start = span.end
-  }
-
-  marks
+    Mark { span, ink, role: if is_touched and ink is :quiet { :plain } else { piece.role } }
+  })
 }
 
 fn add_cells(edit shown: List<Cell>, line: Str, mark: Mark) {

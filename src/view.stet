@@ -39,8 +39,8 @@ fn title(app: App) {
 }
 
 fn workspace(edit app: App, columns: Size, rows: Size) {
-  ui.on_event(event => app.notes.handle(event, columns, rows))
-  page = app.notes.page(columns)
+  ui.on_event(event => app.notes.handle(event, sheet.text_columns(columns), rows))
+  page = app.notes.page(sheet.text_columns(columns))
 
   // This needs no handler, since doing it again changes nothing.
   app.top = page.scrolled(app.top, rows)

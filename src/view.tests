@@ -30,6 +30,21 @@ test "the notes scroll to follow the cursor" {
   expect text.contains("line 50.") and not text.contains("line 51.") and text.contains("line 49.")
 }
 
+test "each reaction has its verdict in the margin" {
+  var screen = Screen.new("Burn it:\nC + O2 -> CO2\nO2 -> O3; C -> N2", (60, 24))
+  expect screen.press("").text().lines()[1..4] == [
+    "Burn it:                                │",
+    "C + O₂ → CO₂                            │ ✓ balanced",
+    "O₂ → O₃; C → N₂                         │ › try 3… ✗ C and…",
+  ]
+}
+
+test "the unmatched element is underlined wherever it's written" {
+  var screen = Screen.new("CoCl2 + CH4 + C -> Co + HCl")
+  underlined = screen.press("").runs()[1].filter(run => run.style.underline)
+  expect underlined.map(run => run.text) == ["C", "C"]
+}
+
 test "the title says whether the notes are saved" {
   var screen = Screen.new("")
   expect screen.press("x").text().contains("notes.txt (not saved)")
