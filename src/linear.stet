@@ -70,7 +70,8 @@ fn System.solution_from(self, free_values: [Integer]) -> List<Integer> {
   var scale = Integer.from_int(1)
   for pivot in @pivots {
     factor = pivot.row[pivot.column]
-    scale = scale.mul(divided(factor, common_divisor([scale, factor])))
+    common = scale.magnitude.gcd(factor.magnitude).to_integer()
+    scale = scale.mul(divided(factor, common))
   }
 
   var values = free_values.map(value => value.mul(scale))

@@ -2,7 +2,11 @@
 import extra/term_ui as ui
 import extra/tui { Style }
 import ./app { App }
+import ./panel
 import ./sheet
+
+// The panel is this tall unless it needs more, so that the notes seldom move.
+const usual_panel_rows = 5
 
 // This runs again after every key, so the state changes only inside a handler.
 pub fn show(edit app: App) {
@@ -39,12 +43,20 @@ fn title(app: App) {
 }
 
 fn workspace(edit app: App, columns: Size, rows: Size) {
-  ui.on_event(event => app.notes.handle(event, sheet.text_columns(columns), rows))
   page = app.notes.page(sheet.text_columns(columns))
+  line = page.line_at(page.cursor)
+  details = panel.rows(line.text, page.cursor - line.start, max(columns - 1, 0))
+  panel_rows = min(1 + max(details.size, usual_panel_rows), rows * 2 / 3)
+  text_rows = rows - panel_rows
+  ui.on_event(event => app.notes.handle(event, page.columns, text_rows))
 
   // This needs no handler, since doing it again changes nothing.
-  app.top = page.scrolled(app.top, rows)
-  ui.canvas((edit frame) => sheet.draw(edit frame, page, app.top))
+  app.top = page.scrolled(app.top, text_rows)
+  ui.canvas(height: :fixed(text_rows), (edit frame) => sheet.draw(edit frame, page, app.top))
+  ui.column(height: :fixed(panel_rows), () => {
+    ui.separator()
+    for row in details { ui.styled_text([tui.Run { text: " " }] + row, wraps: false) }
+  })
 }
 
 fn quit_if_saved(edit app: App) {

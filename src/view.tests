@@ -5,6 +5,7 @@ import ./storage { NotesFile }
 with Fs, Disk = FakeDisk.new()
 
 const down = "\x1b[B"
+const end = "\x1b[F"
 
 type Screen { app: App, session: ui.Session }
 
@@ -43,6 +44,14 @@ test "the unmatched element is underlined wherever it's written" {
   var screen = Screen.new("CoCl2 + CH4 + C -> Co + HCl")
   underlined = screen.press("").runs()[1].filter(run => run.style.underline)
   expect underlined.map(run => run.text) == ["C", "C"]
+}
+
+test "the panel follows the cursor" {
+  var screen = Screen.new("Some H2O\nO2 -> O3; C -> N2")
+  expect screen.press("").text().contains("Type formulas as")
+  expect screen.press(end).text().contains("H₂O: 2 H, 1 O")
+  expect screen.press(down).text().contains("Offer: 3O₂ → 2O₃")
+  expect screen.press(end).text().contains("C is only on the left.")
 }
 
 test "the title says whether the notes are saved" {
