@@ -1,8 +1,12 @@
 // The program's state, and the commands that change it.
+import ./balance
 import ./notes { Notes }
+import ./passage
+import ./reaction { Reaction }
+import ./rewrite
 import ./storage { NotesFile }
 
-pub type Dialog = unsaved | changed_elsewhere
+pub type Dialog = help | unsaved | changed_elsewhere
 
 pub data App {
   file: NotesFile,
@@ -12,7 +16,33 @@ pub data App {
   dialog: Dialog? = none,
 }
 
+const no_reaction = "There's no reaction here that can be read."
+
 pub fn App.new(take file: NotesFile) -> App { App { notes: Notes.new(file.text()), file } }
+
+// Writes in the multipliers that are on offer for the reaction at the cursor.
+pub fn App.accept_offer(edit self) {
+  (line, cursor) = @notes.current_line()
+  reaction = reaction_at(line.text, cursor) else return @notify(no_reaction)
+  :settled(multipliers) = balance.judge(reaction).outcome
+    else return @notify("There's no single balance to offer, so nothing was changed.")
+  if multipliers == reaction.written() { return @notify("It's balanced already.") }
+  @notes.replace_line(line, rewrite.filled(line.text, cursor, reaction, multipliers))
+}
+
+pub fn App.clear_multipliers(edit self) {
+  (line, cursor) = @notes.current_line()
+  reaction = reaction_at(line.text, cursor) else return @notify(no_reaction)
+  if reaction.terms.all(term => term.fixed is none) { return @notify("It has no multipliers.") }
+  @notes.replace_line(line, rewrite.cleared(line.text, cursor, reaction))
+}
+
+fn App.notify(edit self, notice: Str) { @notice = notice }
+
+fn reaction_at(line: Str, cursor: Size) -> Reaction? {
+  found = try passage.nearest(passage.find_all(line), cursor)
+  if found.reading is :reaction(reaction) { reaction } else { none }
+}
 
 pub fn App.is_saved(self) -> Bool { @notes.text() == @file.text() }
 

@@ -1,6 +1,7 @@
 // The text that's being edited, with its cursor and its undo history.
 import extra/tui
-import ./page { Page }
+import ./page { Line, Page }
+import ./rewrite { Rewritten }
 
 pub type Notes {
   editor: tui.Editor,
@@ -38,6 +39,18 @@ pub fn Notes.handle(edit self, event: tui.Event, columns: Size, rows: Size) -> B
   }
 
   true
+}
+
+// Returns the cursor's line, and its offset in that.
+pub fn Notes.current_line(self) -> (Line, Size) {
+  line = page.line_at(@text(), @cursor())
+  (line, @cursor() - line.start)
+}
+
+pub fn Notes.replace_line(edit self, line: Line, rewritten: Rewritten) {
+  @replace(line.start, line.end(), rewritten.line)
+  @editor.set_cursor(line.start + rewritten.cursor)
+  @goal_column = none
 }
 
 fn Notes.cursor(self) -> Size { @editor.before_cursor.size }

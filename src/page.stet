@@ -17,14 +17,14 @@ type Place { line: Line, rows: List<Row>, index: Size }
 
 pub fn Line.end(self) -> Size { @start + @text.size }
 
-pub fn Page.line_at(self, offset: Size) -> Line {
-  start = if @text.bytes[..offset].find_last('\n') is some(at) { at + 1 } else { 0 }
-  (text, rest) = @text[start..].cut('\n')
+pub fn line_at(notes: Str, offset: Size) -> Line {
+  start = if notes.bytes[..offset].find_last('\n') is some(at) { at + 1 } else { 0 }
+  (text, rest) = notes[start..].cut('\n')
   Line { start, text: if rest is none { text } else { text.trim_suffix("\r") } }
 }
 
 pub fn Page.line_after(self, line: Line) -> Line? {
-  @line_at(line.end() + (try @text[line.end()..].find('\n')) + 1)
+  line_at(@text, line.end() + (try @text[line.end()..].find('\n')) + 1)
 }
 
 // Returns the cursor's offset in this line, if it's there.
@@ -79,7 +79,7 @@ pub fn Page.scrolled(self, top: Size, height: Size) -> Size {
 fn Place.start(self) -> Size { @rows[@index].start }
 
 fn Page.place_of(self, offset: Size) -> Place {
-  line = @line_at(offset)
+  line = line_at(@text, offset)
   rows = @rows_of(line)
   Place { line, index: row_index(rows, offset), rows }
 }
@@ -87,7 +87,7 @@ fn Page.place_of(self, offset: Size) -> Place {
 fn Page.moved(self, from: Place, distance: Int) -> Place {
   var line = from.line, rows = from.rows, index = from.index + distance
   while index < 0 and line.start > 0 {
-    line = @line_at(line.start - 1)
+    line = line_at(@text, line.start - 1)
     rows = @rows_of(line)
     index += rows.size
   }

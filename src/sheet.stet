@@ -17,7 +17,7 @@ pub fn text_columns(columns: Size) -> Size { columns - min(margin_columns, colum
 pub fn draw(edit frame: Frame, shown: Page, top: Size) {
   for y in 0..frame.rows { frame.put(shown.columns, y, "│", rule_style) }
 
-  var next: Line? = shown.line_at(top), y = 0
+  var next: Line? = page.line_at(shown.text, top), y = 0
   while y < frame.rows and next is some(line) {
     rows = shown.rows_of(line)
     y -= page.row_index(rows, top)

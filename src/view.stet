@@ -8,6 +8,21 @@ import ./sheet
 // The panel is this tall unless it needs more, so that the notes seldom move.
 const usual_panel_rows = 5
 
+const help = """
+  Formulas     H2O   K4[Fe(CN)6]   CuSO4.5H2O   NaCl(aq)
+  Charges      Na+   Fe3+   NH4+   e-   and to be exact, SO4^2-   I3^-
+  Reactions    H2 + O2 -> H2O   N2 + H2 <=> NH3   HgO + heat -> Hg + O2
+  Multipliers  Any that's written, even a 1, is fixed and will be kept.
+
+  Tab              Write in the multipliers that are on offer
+  Shift-Tab        Clear this reaction's multipliers
+  Ctrl-Z  Ctrl-R   Undo, redo
+  Ctrl-K  Ctrl-Y   Cut to the end of the line, put it back
+  Ctrl-Home, -End  Go to the start or the end of the notes
+  Ctrl-S  Ctrl-Q   Save, quit
+
+  """
+
 // This runs again after every key, so the state changes only inside a handler.
 pub fn show(edit app: App) {
   ui.intercept_keys(event => {
@@ -20,6 +35,9 @@ pub fn show(edit app: App) {
 
   title(app)
   ui.with_size((columns, rows) => workspace(edit app, columns, rows))
+  if ui.is_pressed(:tab, help: "balance") { app.accept_offer() }
+  if ui.is_pressed(:tab, mods: :shift, help: "clear") { app.clear_multipliers() }
+  if ui.is_pressed(:function(1), help: "help") { app.dialog = :help }
   if ui.is_pressed(:char('s'), mods: :ctrl, help: "save") { app.save() }
   if ui.is_pressed(:char('q'), mods: :ctrl, help: "quit") { quit_if_saved(edit app) }
   if app.notice.is_empty() {
@@ -29,6 +47,7 @@ pub fn show(edit app: App) {
   }
 
   match app.dialog {
+    some(:help) => help_dialog(edit app)
     some(:unsaved) => unsaved_dialog(edit app)
     some(:changed_elsewhere) => changed_dialog(edit app)
     none => {}
@@ -44,8 +63,8 @@ fn title(app: App) {
 
 fn workspace(edit app: App, columns: Size, rows: Size) {
   page = app.notes.page(sheet.text_columns(columns))
-  line = page.line_at(page.cursor)
-  details = panel.rows(line.text, page.cursor - line.start, max(columns - 1, 0))
+  (line, cursor) = app.notes.current_line()
+  details = panel.rows(line.text, cursor, max(columns - 1, 0))
   panel_rows = min(1 + max(details.size, usual_panel_rows), rows * 2 / 3)
   text_rows = rows - panel_rows
   ui.on_event(event => app.notes.handle(event, page.columns, text_rows))
@@ -63,7 +82,16 @@ fn quit_if_saved(edit app: App) {
   if app.is_saved() { ui.quit() } else { app.dialog = :unsaved }
 }
 
-// The answers in both dialogs need Ctrl, so that a sentence that's being typed can't give one.
+fn help_dialog(edit app: App) {
+  ui.dialog("help", "Help", width: :fixed(76), () => {
+    ui.text(help)
+    if ui.is_pressed(:escape, help: "go back") or ui.is_pressed(:function(1)) { app.dialog = none }
+    ui.key_help()
+  })
+}
+
+// The answers in the next two dialogs need Ctrl, so that a sentence that's being typed can't give
+// one.
 fn unsaved_dialog(edit app: App) {
   ui.dialog("unsaved", "Save your changes first?", width: :fixed(64), () => {
     if ui.is_pressed(:char('s'), mods: :ctrl, help: "save and quit") {

@@ -54,6 +54,67 @@ test "the panel follows the cursor" {
   expect screen.press(end).text().contains("C is only on the left.")
 }
 
+test "Tab accepts the offer at the cursor, and one undo takes it back" {
+  before = "H2 + O2 -> H2O\r\nO2 -> O3; N2 + 6H2 <=> NH3.\r\n"
+  var screen = Screen.new(before)
+  _ = screen.press("{down}{end}\t!")
+  expect screen.app.notes.text() == "H2 + O2 -> H2O\r\nO2 -> O3; 2N2 + 6H2 <=> 4NH3.!\r\n"
+  _ = screen.press("\x1a\x1a")
+  expect screen.app.notes.text() == before
+}
+
+test "Shift-Tab frees the multipliers, so that Tab finds the smallest" {
+  var screen = Screen.new("4H2 + O2 -> 3H2O")
+  expect screen.press("\x1b[Z\t").text().contains("✓ balanced")
+  expect screen.app.notes.text() == "2H2 + O2 -> 2H2O"
+}
+
+test "without an offer, Tab changes nothing and says why" {
+  (line, why) = each(
+    ("C + O2 -> CO + CO2", "no single balance"),
+    ("3H2 + O2 -> H2O", "no single balance"),
+    ("h2 + O2 -> H2O", "no reaction here"),
+    ("C + O2 -> CO2", "balanced already"),
+  )
+  var screen = Screen.new(line)
+  expect screen.press("\t").text().contains(why) and screen.app.notes.text() == line
+}
+
+test "F1 shows the help, which takes no typing" {
+  var screen = Screen.new("")
+  expect screen.press("\x1bOPx\t").text().contains("Multipliers") and screen.app.is_saved()
+  expect not screen.press("\x1bOP").text().contains("Multipliers")
+}
+
+const typing = ["H2", "O2", "Fe^3+", " + ", " -> ", "2", " ", "(", "漢", "\u{301}", "\r", "\x7f"]
+
+const commands = [
+  down,
+  end,
+  "\x1b[A",
+  "\x1b[C",
+  "\x1b[D",
+  "\x1b[3~",
+  "\x1a",
+  "\x12",
+  "\x1b[Z",
+  "\x0b",
+]
+
+test "after any keys, the cursor is in sight and Tab only adds digits" (choices: List<u8>) {
+  var screen = Screen.new("H2 + O2 -> H2O\r\n\rO2 -> O3\ta\n", (30, 12))
+  keys = typing[..] + commands[..]
+  for choice in choices.first_items(25) {
+    frame = screen.press(keys[choice % keys.size])
+    expect frame.cursor is some((x, y)) and x < 20 and 1 <= y <= 5
+  }
+
+  before = screen.app.notes.text()
+  _ = screen.press("\t")
+  after = screen.app.notes.text()
+  expect after.bytes.filter(c => not c.is_digit()) == before.bytes.filter(c => not c.is_digit())
+}
+
 test "the title says whether the notes are saved" {
   var screen = Screen.new("")
   expect screen.press("x").text().contains("notes.txt (not saved)")
