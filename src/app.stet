@@ -1,7 +1,7 @@
 // The program's state, and the commands that change it.
 import ./balance
+import ./memo { Memo }
 import ./notes { Notes }
-import ./passage
 import ./reaction { Reaction }
 import ./rewrite
 import ./storage { NotesFile }
@@ -11,6 +11,7 @@ pub type Dialog = help | unsaved | changed_elsewhere
 pub data App {
   file: NotesFile,
   notes: Notes,
+  memo: Memo = Memo.new(),
   top: Size = 0,      // the offset of the first row in sight
   notice: Text = "",  // shown until the next key
   dialog: Dialog? = none,
@@ -23,7 +24,7 @@ pub fn App.new(take file: NotesFile) -> App { App { notes: Notes.new(file.text()
 // Writes in the multipliers that are on offer for the reaction at the cursor.
 pub fn App.accept_offer(edit self) {
   (line, cursor) = @notes.current_line()
-  reaction = reaction_at(line.text, cursor) else return @notify(no_reaction)
+  reaction = @reaction_at(line.text, cursor) else return @notify(no_reaction)
   :settled(multipliers) = balance.judge(reaction).outcome
     else return @notify("There's no single balance to offer, so nothing was changed.")
   if multipliers == reaction.written() { return @notify("It's balanced already.") }
@@ -32,16 +33,16 @@ pub fn App.accept_offer(edit self) {
 
 pub fn App.clear_multipliers(edit self) {
   (line, cursor) = @notes.current_line()
-  reaction = reaction_at(line.text, cursor) else return @notify(no_reaction)
+  reaction = @reaction_at(line.text, cursor) else return @notify(no_reaction)
   if reaction.terms.all(term => term.fixed is none) { return @notify("It has no multipliers.") }
   @notes.replace_line(line, rewrite.cleared(line.text, cursor, reaction))
 }
 
 fn App.notify(edit self, notice: Str) { @notice = notice }
 
-fn reaction_at(line: Str, cursor: Size) -> Reaction? {
-  found = try passage.nearest(passage.find_all(line), cursor)
-  if found.reading is :reaction(reaction) { reaction } else { none }
+fn App.reaction_at(edit self, line: Str, cursor: Size) -> Reaction? {
+  review = try memo.nearest(@memo.review(line), cursor)
+  if review.passage.reading is :reaction(reaction) { reaction } else { none }
 }
 
 pub fn App.is_saved(self) -> Bool { @notes.text() == @file.text() }

@@ -1,5 +1,6 @@
 fn shown(line: Str, columns: Size = 60) -> List<Text> {
-  rows(line, 0, columns).map(row => row.map(run => run.text).join(""))
+  var remembered = memo.Memo.new()
+  rows(line, remembered.review(line), 0, columns).map(row => row.map(run => run.text).join(""))
 }
 
 test "both sides are counted as they're written, and differences are marked" {

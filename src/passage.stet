@@ -36,11 +36,6 @@ pub fn find_all(line: Str) -> List<Passage> {
   passages
 }
 
-// Chooses the last passage that starts at or before the cursor, or else the first.
-pub fn nearest(passages: [Passage], cursor: Size) -> Passage? {
-  passages.get(passages.find_last_where(found => found.span.start <= cursor) else 0)
-}
-
 // Starts a new run wherever one word follows another.
 fn joined_runs(tokens: [Token]) -> List<List<Token>> {
   var runs = List<List<Token>>()

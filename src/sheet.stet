@@ -1,8 +1,8 @@
 // Draws the notes, and the margin beside them.
 import unicode
 import extra/tui { Frame, Style }
+import ./memo { Memo, Reviewed }
 import ./page { Line, Page, Row }
-import ./passage
 import ./remark { Remark, Tone }
 import ./typeset { Ink }
 
@@ -14,14 +14,14 @@ const culprit_style = Style { color: :red, bold: true, underline: true }
 pub fn text_columns(columns: Size) -> Size { columns - min(margin_columns, columns / 3) }
 
 // Fills the frame with the rows from `top` on.
-pub fn draw(edit frame: Frame, shown: Page, top: Size) {
+pub fn draw(edit frame: Frame, shown: Page, top: Size, edit memo: Memo) {
   for y in 0..frame.rows { frame.put(shown.columns, y, "│", rule_style) }
 
   var next: Line? = page.line_at(shown.text, top), y = 0
   while y < frame.rows and next is some(line) {
     rows = shown.rows_of(line)
     y -= page.row_index(rows, top)
-    draw_line(edit frame, y, shown, line, rows)
+    draw_line(edit frame, y, shown, line, rows, memo.review(line.text))
     y += rows.size
     next = shown.line_after(line)
   }
@@ -35,15 +35,14 @@ pub table tone_style(tone: Tone) -> Style {
 }
 
 // A remark goes beside the row on which its reaction starts.
-fn draw_line(edit frame: Frame, y: Int, shown: Page, line: Line, rows: [Row]) {
+fn draw_line(edit frame: Frame, y: Int, shown: Page, line: Line, rows: [Row], reviews: [Reviewed]) {
   var remarks = List.filled(rows.size, List<Remark>()), culprits = Set<Size>()
-  for found in passage.find_all(line.text) {
-    said = remark.on_passage(line.text, found)
-    for span in said.culprits {
+  for review in reviews {
+    for span in review.remark.culprits {
       for offset in span.start..span.end { culprits.add(offset) }
     }
 
-    remarks[page.row_index(rows, line.start + found.span.start)].push(said)
+    remarks[page.row_index(rows, line.start + review.passage.span.start)].push(review.remark)
   }
 
   for at, row in rows {

@@ -64,14 +64,17 @@ fn title(app: App) {
 fn workspace(edit app: App, columns: Size, rows: Size) {
   page = app.notes.page(sheet.text_columns(columns))
   (line, cursor) = app.notes.current_line()
-  details = panel.rows(line.text, cursor, max(columns - 1, 0))
+  details = panel.rows(line.text, app.memo.review(line.text), cursor, max(columns - 1, 0))
   panel_rows = min(1 + max(details.size, usual_panel_rows), rows * 2 / 3)
   text_rows = rows - panel_rows
   ui.on_event(event => app.notes.handle(event, page.columns, text_rows))
 
   // This needs no handler, since doing it again changes nothing.
   app.top = page.scrolled(app.top, text_rows)
-  ui.canvas(height: :fixed(text_rows), (edit frame) => sheet.draw(edit frame, page, app.top))
+  ui.canvas(
+    height: :fixed(text_rows),
+    (edit frame) => sheet.draw(edit frame, page, app.top, edit app.memo),
+  )
   ui.column(height: :fixed(panel_rows), () => {
     ui.separator()
     for row in details { ui.styled_text([tui.Run { text: " " }] + row, wraps: false) }

@@ -115,6 +115,7 @@ fn token_at(line: Str, start: Size) -> Token {
 }
 
 fn arrow_at(line: Str, start: Size) -> Token? {
+  if line[start].is_letter() or line[start].is_digit() { return none }
   (typed, symbol) =
     try arrows.first_where(((spelling, _)) => { line.bytes[start..].starts_with(spelling) })
   Token { kind: :arrow(symbol), span: Span { start, end: start + typed.size } }

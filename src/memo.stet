@@ -1,0 +1,37 @@
+// Remembers the remarks on recent lines, since the screen is drawn several times for each key and a
+// large reaction is slow to solve. A remark depends only on its line's text, so none goes stale.
+import ./passage { Passage }
+import ./remark { Remark }
+
+pub data Reviewed { passage: Passage, remark: Remark }
+pub type Memo { by_line: Map<Text, Frozen<List<Reviewed>>> = Map() }
+
+// This is more than a screen shows.
+const max_lines = 500
+
+pub fn Memo.new() -> Memo { Memo {} }
+
+pub fn Memo.review(edit self, line: Str) -> Frozen<List<Reviewed>> {
+  if @by_line.get(line) is some(known) { return known }
+
+  reviews = Frozen.of(passage.find_all(line).map(found => {
+    Reviewed { passage: found, remark: remark.on_passage(line, found) }
+  }))
+
+  if @by_line.size >= max_lines { @by_line.clear() }
+  if not reviews.is_empty() { @by_line[line] = reviews }
+  reviews
+}
+
+// Chooses the last passage that starts at or before the cursor, or else the first.
+pub fn nearest(reviews: [Reviewed], cursor: Size) -> Reviewed? {
+  reviews.get(reviews.find_last_where(review => review.passage.span.start <= cursor) else 0)
+}
+
+test "a line gets the same remarks again, and the memo stays small" {
+  var memo = Memo.new()
+  first = memo.review("O2 -> O3")
+  expect memo.review("O2 -> O3") == first and memo.review("O2 -> O4") != first
+  for count in 2..600 { _ = memo.review("C -> C{count}") }
+  expect memo.by_line.size <= max_lines and memo.review("O2 -> O3") == first
+}

@@ -1,0 +1,61 @@
+#!/usr/bin/env python3
+"""Edits large notes with the built program, and checks what it saves."""
+import fcntl, os, pty, random, select, struct, termios, time
+
+END_OF_NOTES, UP, TAB, SAVE, QUIT = "\x1b[1;5F", "\x1b[A", "\t", "\x13", "\x11"
+TIME_LIMIT = 50
+
+
+def edited(name, notes, keys):
+    """Opens the notes on a terminal, presses the keys, and returns what was saved."""
+    with open("large.txt", "w") as file:
+        file.write(notes)
+
+    start = time.monotonic()
+    pid, terminal = pty.fork()
+    if pid == 0:
+        fcntl.ioctl(0, termios.TIOCSWINSZ, struct.pack("HHHH", 50, 120, 0, 0))
+        os.execv(os.environ["PROGRAM"], ["margin", "large.txt"])
+
+    output, keys = b"", keys + SAVE + QUIT
+    while select.select([terminal], [], [], TIME_LIMIT)[0]:
+        try:
+            piece = os.read(terminal, 1 << 16)
+        except OSError:
+            piece = b""
+        if not piece:
+            break
+        output += piece
+        if keys and b"large.txt" in output:
+            os.write(terminal, keys.encode())
+            keys = ""
+    else:
+        os.kill(pid, 9)
+
+    assert os.waitpid(pid, 0)[1] == 0, f"{name}: it didn't end cleanly"
+    assert b"panic" not in output, f"{name}: it panicked"
+    print(f"{name}: {time.monotonic() - start:.2f} s")
+    with open("large.txt") as file:
+        return file.read()
+
+
+book = "Octane, C8H18, burns:\nC8H18 + O2 -> CO2 + H2O\n" * 20_000
+saved = edited("40,000 lines", book, END_OF_NOTES + UP + TAB + END_OF_NOTES + "x" * 50)
+assert saved == book[: book.rindex("C8H18 +")] + "2C8H18 + 25O2 -> 16CO2 + 18H2O\n" + "x" * 50
+
+paragraph = "Add H2SO4 to the CuSO4.5H2O slowly. " * 1000
+assert edited("a line of 36 KB", paragraph, "x" * 50) == "x" * 50 + paragraph
+
+nested = "(" * 1000 + "H" + ")2" * 1000
+assert edited("1,000 nested groups", f"H -> {nested}", TAB) == f"{2 ** 1000}H -> {nested}"
+
+# Forty compounds of forty elements, which all break down into those elements.
+random.seed(1)
+symbols = """H He Li Be B C N O F Ne Na Mg Al Si P S Cl Ar K Ca
+             Sc Ti V Cr Mn Fe Co Ni Cu Zn Ga Ge As Se Br Kr Rb Sr Y Zr""".split()
+compounds = ["".join(f"{symbol}{random.randint(2, 9)}" for symbol in symbols) for _ in symbols]
+dense = " + ".join(compounds) + " -> " + " + ".join(symbols)
+assert edited("80 terms, many balances", dense, TAB + "\x1b[C" * 50) == dense
+
+tangle = " + ".join(compounds[:20]) + " -> " + " + ".join(compounds[20:])
+assert edited("40 terms, no balance", tangle, TAB + "\x1b[C" * 50) == tangle
