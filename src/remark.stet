@@ -71,12 +71,12 @@ fn on_settled(reaction: Reaction, multipliers: [Integer], ways: Size) -> Remark 
   }
 
   numbers = by_sides(reaction, multipliers.map(number => some("{number}")), " ")
-  offer = "Offer: {equation(reaction, multipliers)}"
+  offer = equation(reaction, multipliers)
   if ways > 1 {
-    why = "It's the multipliers that you fixed that single this one out."
-    Remark { tone: :several, brief: "one way: {numbers}", details: [offer, why] }
+    chosen = "One of several ways, chosen by your multipliers: {offer}"
+    Remark { tone: :several, brief: "one way: {numbers}", details: [chosen] }
   } else {
-    Remark { tone: :offer, brief: "try {numbers}", details: [offer] }
+    Remark { tone: :offer, brief: "try {numbers}", details: ["Offer: {offer}"] }
   }
 }
 

@@ -18,7 +18,10 @@ test "several balances are explained" {
     "  C + O₂ → CO₂",
   ]
   expect said_of("C + O2 -> 2CO + CO2")[1].contains("Fix 1 more of")
-  expect said_of("C + O2 -> 2CO + 1CO2")[0] == "∞ one way: 3 2 → 2 1"
+  expect said_of("C + O2 -> 2CO + 1CO2")[..2] == [
+    "∞ one way: 3 2 → 2 1",
+    "One of several ways, chosen by your multipliers: 3C + 2O₂ → 2CO + CO₂",
+  ]
   expect said_of(each("3C + 2O2 -> 2CO + CO2", "H2 + Pt -> H2 + Pt"))[0] == "∞ balanced, not unique"
 }
 
