@@ -33,6 +33,11 @@ pub fn Conflict.quantities(self) -> List<Quantity> {
 }
 
 pub fn judge(reaction: Reaction) -> Verdict {
+  // An offer conserves every element and the charge, and keeps what's fixed.
+  claim if result.outcome is :settled(offered) {
+    reaction.is_balanced_by(offered) and reaction.keeps_fixed(offered)
+  }
+
   quantities = reaction.quantities()
   blank = System.new(reaction.terms.size)
   system = conserving(blank, reaction, quantities)

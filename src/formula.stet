@@ -68,7 +68,13 @@ pub fn parse_count(text: Str) -> Integer? {
 }
 
 pub fn Formula.amount(self, quantity: Quantity) -> Integer {
+  claim result.value() == @holds(quantity)
+
   @amounts.get(quantity) else Integer.from_int(0)
+}
+
+pub spec fn Formula.holds(self, quantity: Quantity) -> Int {
+  if @amounts.get(quantity) is some(amount) { amount.value() } else { 0 }
 }
 
 fn split_charge(text: Str) -> Ion {

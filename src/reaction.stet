@@ -13,14 +13,71 @@ pub data Term {
 // With several arrows, there are more than two sides, and they all have to agree.
 pub data Reaction { terms: List<Term>, arrows: List<Char> }
 
-// Lists the elements in the order of their first use, and then the charge if there's any.
-pub fn Reaction.quantities(self) -> List<Quantity> {
-  var found = Set<Quantity>()
-  for term in @terms {
-    for quantity, _ in term.formula.amounts { found.add(quantity) }
+// How much of a quantity the first `count` terms put on one side.
+pub spec fn Reaction.held(
+  self,
+  multipliers: [Integer],
+  quantity: Quantity,
+  side: Int,
+  count: Int,
+) -> Int {
+  if count <= 0 or count > @terms.size or count > multipliers.size { return 0 }
+  term = @terms[count - 1]
+  last = if term.side == side {
+    term.formula.holds(quantity) * multipliers[count - 1].value()
+  } else {
+    0
   }
 
-  found.keys().sorted_by(quantity => quantity is :charge)
+  @held(multipliers, quantity, side, count - 1) + last
+}
+
+pub spec fn Reaction.conserves(self, multipliers: [Integer], quantity: Quantity) -> Bool {
+  every side in 0..@arrows.size {
+    @held(multipliers, quantity, side, @terms.size)
+      == @held(multipliers, quantity, side + 1, @terms.size)
+  }
+}
+
+// A balance has a positive multiplier for each term, and conserves every element and the charge.
+pub spec fn Reaction.is_balanced_by(self, multipliers: [Integer]) -> Bool {
+  multipliers.size == @terms.size
+    and (every multiplier in multipliers { multiplier.value() > 0 })
+    and every quantity: Quantity { @conserves(multipliers, quantity) }
+}
+
+pub spec fn Reaction.keeps_fixed(self, multipliers: [Integer]) -> Bool {
+  multipliers.size == @terms.size and every at, term in @terms {
+    if term.fixed is some(fixed) { multipliers[at].value() == fixed.value() }
+  }
+}
+
+// Lists the elements in the order of their first use, and then the charge if there's any.
+pub fn Reaction.quantities(self) -> List<Quantity> {
+  claim every term in @terms {
+    every quantity: Quantity {
+      if term.formula.amounts.has(quantity) { result.has(quantity) }
+    }
+  }
+
+  var found = List<Quantity>()
+  for at, term in @terms {
+    invariant every earlier in @terms[..at] {
+      every quantity: Quantity {
+        if earlier.formula.amounts.has(quantity) { found.has(quantity) }
+      }
+    }
+
+    add_missing(edit found, term.formula.amounts.keys())
+  }
+
+  found.sorted_by(quantity => quantity is :charge)
+}
+
+fn add_missing(edit found: List<Quantity>, more: [Quantity]) {
+  claim every quantity in old found + more { found.has(quantity) }
+
+  for quantity in more { found.push_unique(quantity) }
 }
 
 // The multipliers as the line stands, where a blank means 1.
@@ -31,9 +88,12 @@ pub fn Reaction.written(self) -> List<Integer> {
 // How much of a quantity is on one side.
 pub fn Reaction.total(self, multipliers: [Integer], quantity: Quantity, side: Size) -> Integer {
   require multipliers.size == @terms.size
+  claim result.value() == @held(multipliers, quantity, side, @terms.size)
 
   var sum = Integer.from_int(0)
   for at, term in @terms {
+    invariant sum.value() == @held(multipliers, quantity, side, at)
+
     if term.side == side {
       sum = sum.add(term.formula.amount(quantity).mul(multipliers[at]))
     }
@@ -45,6 +105,7 @@ pub fn Reaction.total(self, multipliers: [Integer], quantity: Quantity, side: Si
 // Whether every side has as much of this quantity as the next one.
 pub fn Reaction.agrees_on(self, multipliers: [Integer], quantity: Quantity) -> Bool {
   require multipliers.size == @terms.size
+  claim result == @conserves(multipliers, quantity)
 
   for side in 0..@arrows.size {
     left = @total(multipliers, quantity, side)
@@ -56,12 +117,39 @@ pub fn Reaction.agrees_on(self, multipliers: [Integer], quantity: Quantity) -> B
 
 pub fn Reaction.agrees(self, multipliers: [Integer]) -> Bool {
   require multipliers.size == @terms.size
+  claim if result {
+    every quantity: Quantity { @conserves(multipliers, quantity) }
+  }
 
-  @quantities().all(quantity => @agrees_on(multipliers, quantity))
+  used = @quantities()
+  for quantity in used {
+    if not @agrees_on(multipliers, quantity) { return false }
+  }
+
+  prove every quantity: Quantity { @conserves(multipliers, quantity) } by {
+    if not used.has(quantity) { unused_is_conserved(self, multipliers, quantity) }
+  }
+
+  true
+}
+
+proof fn unused_is_conserved(reaction: Reaction, multipliers: [Integer], quantity: Quantity) {
+  require every term in reaction.terms { not term.formula.amounts.has(quantity) }
+  claim reaction.conserves(multipliers, quantity)
+
+  prove every side in 0..=reaction.arrows.size {
+    every count in 0..=reaction.terms.size {
+      reaction.held(multipliers, quantity, side, count) == 0
+    }
+  }
 }
 
 // Whether there's a positive multiplier for each term, which is the fixed one if it has one.
 pub fn Reaction.allows(self, multipliers: [Integer]) -> Bool {
+  claim if result {
+    @keeps_fixed(multipliers) and every multiplier in multipliers { multiplier.value() > 0 }
+  }
+
   if multipliers.size != @terms.size { return false }
   for at, term in @terms {
     if multipliers[at].sign() <= 0 { return false }
