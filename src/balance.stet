@@ -66,7 +66,7 @@ pub fn simplest_balances(reaction: Reaction, limit: Size) -> List<List<Integer>>
 fn keeping_fixed(system: System, reaction: Reaction) -> Outcome {
   kept = in_fixed_ratios(system, reaction)
   smallest = kept.positive_solution()
-    else return :clash(conflict(in_fixed_ratios(System.new(system.width), reaction), reaction))
+    else return :clash(conflict(in_fixed_ratios(System.new(system.width()), reaction), reaction))
 
   first = reaction.terms.find_where(term => term.fixed is not none)
   if kept.dimension() > 1 {
