@@ -1,5 +1,7 @@
 // Solves systems of linear equations exactly, in integers of any size. This module knows nothing
 // about chemistry.
+part proofs/linear
+
 import big { Integer }
 
 // An equation's factors. It says that the sum of each factor times its unknown is zero.
@@ -8,8 +10,42 @@ pub type Row = List<Integer>
 // A system in reduced row echelon form. An unknown is either free, or has a *pivot*: an equation
 // that gives it in terms of the free ones.
 pub type System { pivots: List<Row?> }
+  claim is_reduced(@pivots)
 
-pub fn System.new(width: Size) -> System { System { pivots: List.filled(width, none) } }
+// The sum of the first `count` factors times their values.
+pub spec fn dot(row: [Integer], values: [Integer], count: Int) -> Int {
+  if count <= 0 or count > row.size or count > values.size { return 0 }
+  dot(row, values, count - 1) + row[count - 1].value() * values[count - 1].value()
+}
+
+pub spec fn solves(values: [Integer], row: [Integer]) -> Bool {
+  values.size == row.size and dot(row, values, row.size) == 0
+}
+
+pub spec fn System.is_solved_by(self, values: [Integer]) -> Bool {
+  values.size == @pivots.size and every entry in @pivots {
+    if entry is some(pivot) { solves(values, pivot) }
+  }
+}
+
+pub spec fn all_positive(values: [Integer]) -> Bool {
+  every value in values { value.value() > 0 }
+}
+
+pub spec fn in_proportion(a: [Integer], b: [Integer]) -> Bool {
+  a.size == b.size and every i in 0..a.size {
+    every j in 0..a.size { a[i].value() * b[j].value() == a[j].value() * b[i].value() }
+  }
+}
+
+pub fn System.new(width: Size) -> System {
+  claim result.width() == width
+  claim every values: List<Integer> {
+    if values.size == width { result.is_solved_by(values) }
+  }
+
+  System { pivots: List.filled(width, none) }
+}
 
 pub fn System.width(self) -> Size { @pivots.size }
 
@@ -18,9 +54,21 @@ pub fn System.dimension(self) -> Size { @pivots.count(pivot => pivot is none) }
 
 pub fn System.add(edit self, equation: [Integer]) {
   require equation.size == @width()
+  claim @width() == (old self).width()
+
+  // No solution is lost but those that the equation rules out.
+  claim every values: List<Integer> {
+    if (old self).is_solved_by(values) and solves(values, equation) { @is_solved_by(values) }
+  }
 
   var row = copy equation
   for column, entry in @pivots {
+    invariant row.size == @pivots.size
+    invariant every at in 0..column { @pivots[at] is none or row[at].value() == 0 }
+    invariant every values: List<Integer> {
+      if @is_solved_by(values) and solves(values, equation) { solves(values, row) }
+    }
+
     if entry is some(pivot) { row = eliminated(row, pivot, column) }
   }
 
@@ -31,6 +79,10 @@ pub fn System.add(edit self, equation: [Integer]) {
 
 // Returns a solution in which every unknown is positive, in its lowest terms.
 pub fn System.positive_solution(self) -> List<Integer>? {
+  claim if result is none {
+    every values: List<Integer> { not (@is_solved_by(values) and all_positive(values)) }
+  }
+
   @solution_above(List.filled(@width(), Integer.from_int(1)))
 }
 
@@ -49,11 +101,28 @@ pub fn System.simplest_solution_with(self, column: Size) -> List<Integer>? {
 // columns is Bland's rule, which keeps the search from going in circles.
 fn System.solution_above(self, floors: [Integer]) -> List<Integer>? {
   require floors.size == @width()
+  claim if result is none {
+    every values: List<Integer> { not (@is_solved_by(values) and is_at_least(values, floors)) }
+  }
 
   var system = self
   while system.first_below(floors) is some(low) {
+    invariant system.width() == @width()
+    invariant every values: List<Integer> {
+      if @is_solved_by(values) { system.is_solved_by(values) }
+    }
+
     row = system.pivots[low] else panic("only an unknown with a pivot can be below its floor")
-    column = try row.find_where(factor => factor.negative)
+    column = row.find_where(factor => factor.sign() < 0) else {
+      prove every values: List<Integer> {
+        not (solves(values, row) and is_at_least(values, floors))
+      } by {
+        dot_grows(row, floors, values, row.size)
+      }
+
+      return none
+    }
+
     system.pivots[low] = none
     system.add_pivot(row, column)
   }
@@ -63,6 +132,9 @@ fn System.solution_above(self, floors: [Integer]) -> List<Integer>? {
 
 fn System.first_below(self, floors: [Integer]) -> Size? {
   require floors.size == @width()
+  claim if result is some(low) {
+    low < @pivots.size and @pivots[low] is some(pivot) and dot(pivot, floors, pivot.size) > 0
+  }
 
   for column, entry in @pivots {
     if entry is some(pivot) and weighted_sum(pivot, floors).sign() > 0 { return column }
@@ -92,7 +164,14 @@ fn System.solution_from(self, free_values: [Integer]) -> List<Integer> {
 
 // Makes `row` the pivot of a free unknown, and takes that unknown out of the other pivots.
 fn System.add_pivot(edit self, row: [Integer], column: Size) {
-  pivot = if row[column].negative { negated(row) } else { copy row }
+  proved require row.size == @pivots.size and column < row.size and row[column].value() != 0
+  proved require every at in 0..row.size { @pivots[at] is none or row[at].value() == 0 }
+  claim @width() == (old self).width()
+  claim every values: List<Integer> {
+    if (old self).is_solved_by(values) and solves(values, row) { @is_solved_by(values) }
+  }
+
+  pivot = if row[column].sign() < 0 { negated(row) } else { copy row }
   @pivots = List.filled_by(@width(), at => {
     if at == column {
       some(pivot)
@@ -102,21 +181,64 @@ fn System.add_pivot(edit self, row: [Integer], column: Size) {
   })
 }
 
-fn negated(row: [Integer]) -> Row { row.map(factor => factor.neg()) }
+fn negated(row: [Integer]) -> Row {
+  claim result.size == row.size
+  claim every at in 0..row.size { result[at].value() == -row[at].value() }
+  claim every values: List<Integer> {
+    if solves(values, row) { solves(values, result) }
+  } by {
+    dot_is_linear(result, 1, row, -1, row, 0, values, row.size)
+  }
+
+  row.map(factor => factor.neg())
+}
 
 // Subtracts a multiple of `pivot` from a positive multiple of `row`, to cancel one unknown.
 fn eliminated(take row: Row, pivot: [Integer], column: Size) -> Row {
+  proved require row.size == pivot.size and column < row.size and pivot[column].value() > 0
+  claim result.size == pivot.size and result[column].value() == 0
+  claim every at in 0..pivot.size {
+    if pivot[at].value() == 0 { result[at].value().sign() == (old row)[at].value().sign() }
+  }
+
+  claim every values: List<Integer> {
+    if solves(values, old row) and solves(values, pivot) { solves(values, result) }
+  }
+
   times = row[column]
   if times.is_zero() { return row }
   scale = pivot[column]
-  in_lowest_terms(List.filled_by(row.size, at => row[at].mul(scale).sub(pivot[at].mul(times))))
+  combined = List.filled_by(row.size, at => row[at].mul(scale).sub(pivot[at].mul(times)))
+  prove every values: List<Integer> {
+    if solves(values, row) and solves(values, pivot) { solves(values, combined) }
+  } by {
+    dot_is_linear(combined, 1, row, scale.value(), pivot, -times.value(), values, row.size)
+  }
+
+  in_lowest_terms(combined)
 }
 
 // Divides the numbers by their greatest common divisor.
 pub fn in_lowest_terms(take numbers: List<Integer>) -> List<Integer> {
+  claim result.size == (old numbers).size
+  claim every at in 0..result.size {
+    result[at].value().sign() == (old numbers)[at].value().sign()
+  }
+
+  claim every values: List<Integer> {
+    if solves(values, old numbers) { solves(values, result) }
+  }
+
   divisor = common_divisor(numbers)
   if divisor.compare(Integer.from_int(1)) <= 0 { return numbers }
-  numbers.map(number => divided(number, divisor))
+  lowest = numbers.map(number => divided(number, divisor))
+  prove every values: List<Integer> {
+    if solves(values, numbers) { solves(values, lowest) }
+  } by {
+    dot_is_linear(lowest, divisor.value(), numbers, 1, numbers, 0, values, numbers.size)
+  }
+
+  lowest
 }
 
 fn common_divisor(numbers: [Integer]) -> Integer {
@@ -130,14 +252,21 @@ fn common_divisor(numbers: [Integer]) -> Integer {
 }
 
 fn divided(number: Integer, divisor: Integer) -> Integer {
+  claim result.value() * divisor.value() == number.value()
+
   division = number.div_rem_truncated(divisor) else panic("a divisor is never zero")
   if not division.remainder.is_zero() { panic("a divisor always goes exactly") }
   division.quotient
 }
 
 fn weighted_sum(row: [Integer], values: [Integer]) -> Integer {
+  require values.size == row.size
+  claim result.value() == dot(row, values, row.size)
+
   var sum = Integer.from_int(0)
   for at, factor in row {
+    invariant sum.value() == dot(row, values, at)
+
     if not factor.is_zero() { sum = sum.add(factor.mul(values[at])) }
   }
 

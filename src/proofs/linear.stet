@@ -1,0 +1,117 @@
+// The lemmas behind the claims in linear.stet.
+part of linear
+
+// A pivot's factor for its own unknown is positive, and no other pivot mentions that unknown.
+spec fn is_reduced(pivots: [Row?]) -> Bool {
+  every column in 0..pivots.size {
+    if pivots[column] is some(pivot) {
+      pivot.size == pivots.size and pivot[column].value() > 0 and every other in 0..pivots.size {
+        other == column or pivots[other] is none or pivot[other].value() == 0
+      }
+    }
+  }
+}
+
+spec fn is_at_least(values: [Integer], floors: [Integer]) -> Bool {
+  values.size == floors.size
+    and every at in 0..floors.size { values[at].value() >= floors[at].value() }
+}
+
+// If one row is a combination of two others, so is its sum.
+proof fn dot_is_linear(
+  row: [Integer],
+  scale: Int,
+  a: [Integer],
+  a_times: Int,
+  b: [Integer],
+  b_times: Int,
+  values: [Integer],
+  count: Int,
+) {
+  require a.size == row.size and b.size == row.size
+  require every at in 0..row.size {
+    row[at].value() * scale == a[at].value() * a_times + b[at].value() * b_times
+  }
+
+  claim dot(row, values, count) * scale
+    == dot(a, values, count) * a_times + dot(b, values, count) * b_times
+
+  if count > 0 {
+    dot_is_linear(row, scale, a, a_times, b, b_times, values, count - 1)
+  }
+}
+
+// With no negative factor, raising the values can't lower the sum.
+proof fn dot_grows(row: [Integer], floors: [Integer], values: [Integer], count: Int) {
+  require every factor in row { factor.value() >= 0 }
+  claim if is_at_least(values, floors) { dot(row, values, count) >= dot(row, floors, count) }
+
+  if count > 0 { dot_grows(row, floors, values, count - 1) }
+}
+
+// A row that mentions just two unknowns sums to just their two terms.
+proof fn dot_of_two(row: [Integer], values: [Integer], i: Int, j: Int, count: Int) {
+  require values.size == row.size and 0 <= count <= row.size
+  require 0 <= i < row.size and 0 <= j < row.size and i != j
+  require every at in 0..row.size { at == i or at == j or row[at].value() == 0 }
+  claim dot(row, values, count)
+    == (if i < count { row[i].value() * values[i].value() } else { 0 })
+      + (if j < count { row[j].value() * values[j].value() } else { 0 })
+
+  if count > 0 { dot_of_two(row, values, i, j, count - 1) }
+}
+
+// A system with at most one free unknown has no two independent positive solutions.
+pub proof fn one_dimension_is_one_solution(system: System, a: [Integer], b: [Integer]) {
+  require system.dimension() <= 1 and system.is_solved_by(a) and system.is_solved_by(b)
+  require all_positive(a)
+  claim in_proportion(a, b)
+
+  pivots = system.pivots
+  if pivots.size == 0 { return }
+  free = pivots.find_where(entry => entry is none) else 0
+  prove every other in 0..pivots.size { other == free or pivots[other] is not none } by {
+    if other != free and pivots[other] is none { two_free(pivots, free, other) }
+  }
+
+  prove every at in 0..a.size {
+    a[at].value() * b[free].value() == a[free].value() * b[at].value()
+  } by {
+    if at != free and pivots[at] is some(pivot) {
+      dot_of_two(pivot, a, at, free, a.size)
+      dot_of_two(pivot, b, at, free, a.size)
+      same_ratio(
+        pivot[at].value(),
+        pivot[free].value(),
+        a[at].value(),
+        a[free].value(),
+        b[at].value(),
+        b[free].value(),
+      )
+    }
+  }
+
+  prove every i in 0..a.size {
+    every j in 0..a.size { a[i].value() * b[j].value() == a[j].value() * b[i].value() }
+  } by {
+    same_ratio(
+      a[free].value(),
+      -b[free].value(),
+      b[i].value(),
+      a[i].value(),
+      b[j].value(),
+      a[j].value(),
+    )
+  }
+}
+
+proof fn two_free(pivots: [Row?], i: Int, j: Int) {
+  require 0 <= i < j < pivots.size and pivots[i] is none and pivots[j] is none
+  claim pivots.count(pivot => pivot is none) >= 2
+}
+
+// Two solutions of p x + q y = 0 are in proportion.
+proof fn same_ratio(p: Int, q: Int, x1: Int, y1: Int, x2: Int, y2: Int) {
+  require p > 0 and p * x1 + q * y1 == 0 and p * x2 + q * y2 == 0
+  claim x1 * y2 == y1 * x2
+}
