@@ -2,7 +2,7 @@
 import big { Integer }
 import ./formula { Quantity }
 import ./linear { Row, System }
-import ./reaction { Reaction }
+import ./reaction { Reaction, Term }
 
 // The quantities that stand in the way of a balance.
 pub type Conflict =
@@ -38,11 +38,37 @@ pub fn judge(reaction: Reaction) -> Verdict {
     reaction.is_balanced_by(offered) and reaction.keeps_fixed(offered)
   }
 
-  quantities = reaction.quantities()
+  // A reaction with several independent balances is never said to have just one.
+  claim if result.ways <= 1 {
+    every a: List<Integer> {
+      every b: List<Integer> {
+        if reaction.is_balanced_by(a) and reaction.is_balanced_by(b) { linear.in_proportion(a, b) }
+      }
+    }
+  }
+
+  // No balance is missed.
+  claim every multipliers: List<Integer> {
+    if reaction.is_balanced_by(multipliers) {
+      result.outcome is not :impossible(_)
+        and not (result.outcome is :clash(_) and reaction.keeps_fixed(multipliers))
+    }
+  }
+
   blank = System.new(reaction.terms.size)
-  system = conserving(blank, reaction, quantities)
+  system = conserving(blank, reaction, reaction.quantities())
   if system.positive_solution() is none {
     return Verdict { ways: 0, outcome: :impossible(conflict(blank, reaction)) }
+  }
+
+  prove every a: List<Integer> {
+    every b: List<Integer> {
+      if system.dimension() <= 1 and reaction.is_balanced_by(a) and reaction.is_balanced_by(b) {
+        linear.in_proportion(a, b)
+      }
+    }
+  } by {
+    linear.one_dimension_is_one_solution(system, a, b)
   }
 
   Verdict { ways: system.dimension(), outcome: keeping_fixed(system, reaction) }
@@ -101,6 +127,14 @@ fn offer(reaction: Reaction, take multipliers: List<Integer>) -> Outcome {
 
 // Adds the equations that make every side agree on these quantities.
 fn conserving(take system: System, reaction: Reaction, quantities: [Quantity]) -> System {
+  require system.width() == reaction.terms.size
+  claim result.width() == reaction.terms.size
+  claim every multipliers: List<Integer> {
+    if (old system).is_solved_by(multipliers) and reaction.is_balanced_by(multipliers) {
+      result.is_solved_by(multipliers)
+    }
+  }
+
   for quantity in quantities {
     for side in 0..reaction.arrows.size { system.add(difference(reaction, quantity, side)) }
   }
@@ -110,14 +144,52 @@ fn conserving(take system: System, reaction: Reaction, quantities: [Quantity]) -
 
 // The equation that says one side has as much of a quantity as the next.
 fn difference(reaction: Reaction, quantity: Quantity, side: Size) -> Row {
-  reaction.terms.map(term => {
-    sign = if term.side == side { 1 } else if term.side == side + 1 { -1 } else { 0 }
-    term.formula.amount(quantity).mul_int(sign)
-  })
+  require side < reaction.arrows.size
+  claim result.size == reaction.terms.size
+  claim every multipliers: List<Integer> {
+    if reaction.is_balanced_by(multipliers) { linear.solves(multipliers, result) }
+  } by {
+    sums_to_difference(result, reaction, quantity, side, multipliers, result.size)
+  }
+
+  reaction.terms.map(term => term.formula.amount(quantity).mul_int(sign_on(term, side)))
+}
+
+fn sign_on(term: Term, side: Size) -> Int {
+  if term.side == side { 1 } else if term.side == side + 1 { -1 } else { 0 }
+}
+
+proof fn sums_to_difference(
+  row: [Integer],
+  reaction: Reaction,
+  quantity: Quantity,
+  side: Size,
+  multipliers: [Integer],
+  count: Int,
+) {
+  require row.size == reaction.terms.size
+  require every at, term in reaction.terms {
+    row[at].value() == term.formula.holds(quantity) * sign_on(term, side)
+  }
+
+  claim linear.dot(row, multipliers, count)
+    == reaction.held(multipliers, quantity, side, count)
+      - reaction.held(multipliers, quantity, side + 1, count)
+
+  if count > 0 {
+    sums_to_difference(row, reaction, quantity, side, multipliers, count - 1)
+  }
 }
 
 // Adds the equations that keep each fixed multiplier in its ratio to the first one.
 fn in_fixed_ratios(take system: System, reaction: Reaction) -> System {
+  require system.width() == reaction.terms.size
+  claim every multipliers: List<Integer> {
+    if (old system).is_solved_by(multipliers) and reaction.keeps_fixed(multipliers) {
+      result.is_solved_by(multipliers)
+    }
+  }
+
   anchor = reaction.terms.find_where(term => term.fixed is not none) else return system
   written = reaction.written()
   for at in anchor + 1..reaction.terms.size {
@@ -125,6 +197,12 @@ fn in_fixed_ratios(take system: System, reaction: Reaction) -> System {
     var row = List.filled(written.size, Integer.from_int(0))
     row[anchor] = written[at]
     row[at] = written[anchor].neg()
+    prove every multipliers: List<Integer> {
+      if reaction.keeps_fixed(multipliers) { linear.solves(multipliers, row) }
+    } by {
+      linear.dot_of_two(row, multipliers, anchor, at, row.size)
+    }
+
     system.add(row)
   }
 

@@ -50,7 +50,7 @@ proof fn dot_grows(row: [Integer], floors: [Integer], values: [Integer], count: 
 }
 
 // A row that mentions just two unknowns sums to just their two terms.
-proof fn dot_of_two(row: [Integer], values: [Integer], i: Int, j: Int, count: Int) {
+pub proof fn dot_of_two(row: [Integer], values: [Integer], i: Int, j: Int, count: Int) {
   require values.size == row.size and 0 <= count <= row.size
   require 0 <= i < row.size and 0 <= j < row.size and i != j
   require every at in 0..row.size { at == i or at == j or row[at].value() == 0 }
