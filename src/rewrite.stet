@@ -8,17 +8,60 @@ pub data Rewritten { line: Text, cursor: Size }
 // Writes in the multipliers that aren't there yet. A 1 is left blank.
 pub fn filled(line: Str, cursor: Size, reaction: Reaction, multipliers: [Integer]) -> Rewritten {
   require multipliers.size == reaction.terms.size
+  claim result.line
+    == spliced(line, reaction.terms, filled_prefixes(line, reaction.terms, multipliers))
 
-  prefixes = List.filled_by(multipliers.size, at => {
-    filled_prefix(line, reaction.terms[at], multipliers[at])
-  })
-
-  with_prefixes(line, cursor, reaction.terms, prefixes)
+  with_prefixes(line, cursor, reaction.terms, filled_prefixes(line, reaction.terms, multipliers))
 }
 
 // Takes out all of a reaction's multipliers.
 pub fn cleared(line: Str, cursor: Size, reaction: Reaction) -> Rewritten {
-  with_prefixes(line, cursor, reaction.terms, List.filled(reaction.terms.size, Text()))
+  claim result.line == spliced(line, reaction.terms, blanks(reaction.terms.size))
+
+  with_prefixes(line, cursor, reaction.terms, blanks(reaction.terms.size))
+}
+
+// The line with each term's prefix replaced, and with every byte around those as it was.
+spec fn spliced(line: [u8], terms: [Term], prefixes: [Text]) -> [u8] {
+  spliced_up_to(line, terms, prefixes, terms.size)
+    + part_of(line, end_of(terms, terms.size), line.size)
+}
+
+spec fn spliced_up_to(line: [u8], terms: [Term], prefixes: [Text], count: Int) -> [u8] {
+  if count <= 0 or count > terms.size or count > prefixes.size { return [] }
+  between = part_of(line, end_of(terms, count - 1), terms[count - 1].prefix.start)
+  spliced_up_to(line, terms, prefixes, count - 1) + between + prefixes[count - 1].bytes
+}
+
+// Where the last of the first `count` prefixes ends.
+spec fn end_of(terms: [Term], count: Int) -> Int {
+  if 0 < count <= terms.size { terms[count - 1].prefix.end } else { 0 }
+}
+
+spec fn part_of(line: [u8], start: Int, end: Int) -> [u8] {
+  if 0 <= start <= end <= line.size { line[start..end] } else { [] }
+}
+
+fn blanks(count: Size) -> List<Text> {
+  claim result.size == count and every prefix in result { prefix.size == 0 }
+
+  List.filled(count, Text())
+}
+
+fn filled_prefixes(line: Str, terms: [Term], multipliers: [Integer]) -> List<Text> {
+  require multipliers.size == terms.size
+  claim result.size == terms.size
+  claim every at, term in terms {
+    if term.fixed is not none {
+      result[at] == part_of(line, term.prefix.start, term.prefix.end)
+    } else if multipliers[at].value() == 1 {
+      result[at].size == 0
+    } else {
+      result[at] == signed_decimal(multipliers[at].value())
+    }
+  }
+
+  List.filled_by(terms.size, at => filled_prefix(line, terms[at], multipliers[at]))
 }
 
 fn filled_prefix(line: Str, term: Term, multiplier: Integer) -> Text {
@@ -28,9 +71,12 @@ fn filled_prefix(line: Str, term: Term, multiplier: Integer) -> Text {
 
 fn with_prefixes(line: Str, cursor: Size, terms: [Term], prefixes: [Text]) -> Rewritten {
   require prefixes.size == terms.size
+  claim result.line == spliced(line, terms, prefixes)
 
   var text = "", copied: Size = 0, moved = cursor
   for at, term in terms {
+    invariant copied == end_of(terms, at) and text == spliced_up_to(line, terms, prefixes, at)
+
     text.add(line[copied..term.prefix.start])
     is_passed = cursor > term.prefix.start
     text.add(prefixes[at])
