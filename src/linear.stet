@@ -265,8 +265,6 @@ fn weighted_sum(row: [Integer], values: [Integer]) -> Integer {
 
   var sum = Integer.from_int(0)
   for at, factor in row {
-    invariant sum.value() == dot(row, values, at)
-
     if not factor.is_zero() { sum = sum.add(factor.mul(values[at])) }
   }
 

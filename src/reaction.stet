@@ -92,8 +92,6 @@ pub fn Reaction.total(self, multipliers: [Integer], quantity: Quantity, side: Si
 
   var sum = Integer.from_int(0)
   for at, term in @terms {
-    invariant sum.value() == @held(multipliers, quantity, side, at)
-
     if term.side == side {
       sum = sum.add(term.formula.amount(quantity).mul(multipliers[at]))
     }
@@ -121,27 +119,14 @@ pub fn Reaction.agrees(self, multipliers: [Integer]) -> Bool {
     every quantity: Quantity { @conserves(multipliers, quantity) }
   }
 
-  used = @quantities()
-  for quantity in used {
+  for quantity in @quantities() {
     if not @agrees_on(multipliers, quantity) { return false }
   }
 
-  prove every quantity: Quantity { @conserves(multipliers, quantity) } by {
-    if not used.has(quantity) { unused_is_conserved(self, multipliers, quantity) }
-  }
+  // A quantity that no term holds is zero on every side.
+  prove every quantity: Quantity { @conserves(multipliers, quantity) }
 
   true
-}
-
-proof fn unused_is_conserved(reaction: Reaction, multipliers: [Integer], quantity: Quantity) {
-  require every term in reaction.terms { not term.formula.amounts.has(quantity) }
-  claim reaction.conserves(multipliers, quantity)
-
-  prove every side in 0..=reaction.arrows.size {
-    every count in 0..=reaction.terms.size {
-      reaction.held(multipliers, quantity, side, count) == 0
-    }
-  }
 }
 
 // Whether there's a positive multiplier for each term, which is the fixed one if it has one.

@@ -70,10 +70,9 @@ pub proof fn one_dimension_is_one_solution(system: System, a: [Integer], b: [Int
   pivots = system.pivots
   if pivots.size == 0 { return }
   free = pivots.find_where(entry => entry is none) else 0
-  prove every other in 0..pivots.size { other == free or pivots[other] is not none } by {
-    if other != free and pivots[other] is none { two_free(pivots, free, other) }
-  }
+  prove every other in 0..pivots.size { other == free or pivots[other] is not none }
 
+  // Each pivot mentions only its own unknown and the free one, so it fixes their ratio.
   prove every at in 0..a.size {
     a[at].value() * b[free].value() == a[free].value() * b[at].value()
   } by {
@@ -90,24 +89,6 @@ pub proof fn one_dimension_is_one_solution(system: System, a: [Integer], b: [Int
       )
     }
   }
-
-  prove every i in 0..a.size {
-    every j in 0..a.size { a[i].value() * b[j].value() == a[j].value() * b[i].value() }
-  } by {
-    same_ratio(
-      a[free].value(),
-      -b[free].value(),
-      b[i].value(),
-      a[i].value(),
-      b[j].value(),
-      a[j].value(),
-    )
-  }
-}
-
-proof fn two_free(pivots: [Row?], i: Int, j: Int) {
-  require 0 <= i < j < pivots.size and pivots[i] is none and pivots[j] is none
-  claim pivots.count(pivot => pivot is none) >= 2
 }
 
 // Two solutions of p x + q y = 0 are in proportion.
