@@ -13,6 +13,7 @@ fn found_in(line: Str) -> Text {
 test "a reaction is found inside a sentence" {
   line = each(
     "C + O2 -> CO2",
+    "\u{feff}C + O2 -> CO2",
     "1. C + O2 -> CO2 gives off heat",
     "Coal burns (C + O2 -> CO2).",
     "(I) **C + O2 -> CO2** (Pt) at 500 K",

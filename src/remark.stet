@@ -140,7 +140,7 @@ fn on_unreadable(line: Str, unreadable: Unreadable) -> Remark {
   (brief, why) = match unreadable.problem {
     :not_a_formula => (
       "can't read {word}",
-      "“{word}” isn't a formula. Check its capitals, brackets and charge, and 0 for O.",
+      "“{word}” isn't a formula. Check its capitals and brackets, and write a charge as in SO4^2-.",
     )
     :not_a_multiplier => (
       "whole numbers only",

@@ -28,7 +28,7 @@ const arrows: List<(Text, Char)> = [
   ("⟶", '→'),
 ]
 
-const opening_marks = "\"'`*_“‘"
+const opening_marks = "\"'`*_“‘\u{feff}"  // The last may be at the start of a file.
 const closing_marks = "\"'`*_”’.,;:!?"
 const opening_brackets = "([\{"
 const closing_brackets = ")]}"
