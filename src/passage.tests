@@ -62,8 +62,36 @@ test "each term knows its side and its multiplier" {
   expect reaction.terms[0].prefix == Span { start: 0, end: 2 } and reaction.arrows == ['→', '⇌']
 }
 
+test "a multiplier after an opening mark belongs to its formula" {
+  expect reaction_in(each("“", "(", "\{", "**", "\u{feff}") + "4 H2 + O2 -> H2O").terms[0].fixed
+      ?.to_int()
+    == 4
+}
+
 test "no line makes the reader panic" (choices: List<u8>) {
   parts = ["H2", "O", " ", " ", "+", "->", "2", "(", ")", ".", "-", "(g)", "“", "é", "⇌", "heat"]
   line = choices.map(choice => parts[choice % parts.size]).join("")
   for passage in find_all(line) { expect not passage.span.text(line).is_empty() }
+}
+
+type Spacing = tight | spaced
+data Typed { number: u8, gap: Spacing, formula: u8, joint: u8 }
+
+test "a term's prefix is just its multiplier, and no term is lost" (first: Typed, rest: [Typed]) {
+  formulas = ["H2", "(NH4)2SO4", "Fe3+", "SO4^2-(aq)", "e-", "CuSO4.5H2O", "[CuCl4]2-", "NaCl (s)"]
+  var line = "So “", expected = List<(Text, Text)>()
+  for at, typed in [first][..] + rest {
+    if at > 0 { line.add([" + ", "+", " -> ", " <=>"][typed.joint % 4]) }
+    prefix = if typed.number == 0 { "" } else { "{typed.number}" + ["", " "][Int(typed.gap)] }
+    expected.push((prefix, formulas[typed.formula % 8]))
+    line.add(prefix + formulas[typed.formula % 8])
+  }
+
+  line.add(" -> C”, she said.")
+  expected.push(("", "C"))
+  found = reaction_in(line).terms.map(term => {
+    ("{term.prefix.text(line)}", term.formula.pieces.map(piece => piece.text).join(""))
+  })
+
+  expect found == expected
 }

@@ -1,4 +1,5 @@
 // Splits a line into words, plus signs and arrows, and tells a word from its punctuation.
+import unicode
 import ./formula
 
 // Some bytes of a line.
@@ -93,7 +94,10 @@ pub fn without_closing_marks(line: Str, word: Span) -> Span {
 
 // Whether this is meant as a multiplier, even one that isn't whole. `1.` and `(1)` are labels.
 pub fn is_number(word: Str) -> Bool {
-  bare = word.trim_chars(ascii_set("()[]\"'`*_"))
+  bare = unicode.trim_where(word, char => {
+    [opening_marks, opening_brackets, closing_brackets].any(marks => is_among(char, marks))
+  })
+
   if bare.is_empty() or not bare.chars.all(char => is_among(char, "0123456789.,/½")) {
     return false
   }
