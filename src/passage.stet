@@ -1,6 +1,7 @@
 // Finds the reactions in a line. A *passage* is a run of words that are joined by plus signs and
 // arrows. Its extent is settled before its words are read, so one that can't be read spoils the
 // whole passage, and isn't mistaken for the prose around a shorter reaction.
+import unicode
 import ./formula
 import ./prose
 import ./reaction { Reaction, Term }
@@ -66,6 +67,7 @@ fn names_substance(line: Str, token: Token) -> Bool {
 fn stray_word(line: Str, runs: [List<Token>], at: Size) -> Span? {
   if runs.get(at - 1) is some(before) {
     word = before[before.size - 1].span
+    if ends_in_multiplier(word.text(line)) { return word }
     if not ends_clause(line, word) and seems_a_term(line, word, before) { return word }
   }
 
@@ -73,6 +75,12 @@ fn stray_word(line: Str, runs: [List<Token>], at: Size) -> Span? {
   if ends_clause(line, runs[at][runs[at].size - 1].span) { return none }
   word = words.without_closing_marks(line, after[0].span)
   if seems_a_term(line, word, after) { word } else { none }
+}
+
+// In `Burning:2 H2`, the 2 isn't a part of the prose.
+fn ends_in_multiplier(word: Str) -> Bool {
+  (stem, number) = unicode.split_suffix_where(word, char => char.is_digit())
+  not number.is_empty() and [":", ";", "—", "–"].any(mark => stem.ends_with(mark))
 }
 
 fn ends_clause(line: Str, word: Span) -> Bool { words.without_closing_marks(line, word) != word }

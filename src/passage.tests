@@ -44,6 +44,7 @@ test "a term that can't be read is pointed out" {
 test "a term isn't dropped for want of a plus" {
   expect found_in("CH4 O2 -> CO2 + H2O") == "missing_plus CH4"
   expect found_in("CH4 + O2 -> CO2 2H2O.") == "missing_plus 2H2O"
+  expect found_in("Burning:2 H2 + O2 -> H2O") == "missing_plus Burning:2"
   expect found_in("C + hot O2 -> CO2") == "missing_plus hot"
   expect found_in("H2O2 -> H2O vapour + O2") == "missing_plus vapour"
 }
