@@ -14,3 +14,34 @@
 5. I'm never told that a reaction can't be balanced when it can.
 6. A term that can't be read is pointed out, and is never left out of the count in silence.
 7. My notes are saved as I typed them, and aren't lost unless I choose to discard them.
+
+## Other rules
+
+### Reading
+- With no caret, one digit before a sign is the charge after a lone element or `]`, and otherwise a
+  count. Of several digits the last is the charge, unless it's 0 or 1 or would leave a count of 1.
+- Groups use `()`, `[]` or `{}`. D is an element of its own. A count can't begin with 0, and
+  `Fe(III)` is a name and not a formula.
+- `*` and `·` join any two compounds, but a full stop only joins water, so a decimal is refused.
+- Bonds (`CH2=CH2`), isotopes, `Fe+3`, `Ca++` and conditions on an arrow aren't read. A reaction with
+  one is marked as unreadable, as is one with a multiplier that isn't a whole number from 1 up.
+- In a sentence, English words such as `In` and `He`, most words in capitals and names with a count
+  of 1, such as `H1N1`, are left as words. In a reaction they're formulas.
+- A reaction is on one line, which may have prose and other reactions too. A formula beside it needs
+  a plus or punctuation between them. A bare number before its first formula is a multiplier.
+- Arrows are `->`, `=>`, `<-`, `<->`, `<=>`, and their longer and Unicode forms. `=` isn't one.
+- `heat`, `energy`, `light`, `hv` and `hν` may be terms, and count for nothing.
+
+### Balancing
+- Every term needs a multiplier of at least 1 on the side where it's written.
+- In a chain such as `O -> O2 -> O3`, all of the sides have to agree.
+- The counts are of the line as it stands, where a blank is 1. In an offer, a blank is free.
+- A reaction with several independent balances gets an offer only once enough multipliers are fixed
+  for the rest to follow, and is still marked as having several. Until then the editor doesn't search
+  for whole numbers that would fit. It shows up to three of the independent balances.
+
+### Saving
+- Quitting, by Ctrl-Q or Ctrl-C, asks about unsaved work. So does saving over another program's change.
+- If the terminal closes or a signal stops the editor, unsaved work is saved to the file. If that
+  fails, it's added to rescued-notes.txt in the working folder, or as a last resort printed.
+- A file that isn't UTF-8 is refused. Line breaks are kept as they are.
