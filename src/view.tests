@@ -134,3 +134,49 @@ test "a screen of any size can be drawn" (columns: u8, rows: u8) {
   var screen = Screen.new("C + O2 -> CO + CO2\nand 漢字", (Int(columns), Int(rows)))
   _ = screen.press("2{down}\x1b[5~\x1b[6~")
 }
+
+const shift_tab = "\x1b[Z"
+
+fn after_keys(line: Str, keys: Str) -> Text {
+  var screen = Screen.new(line)
+  _ = screen.press(keys)
+  screen.app.notes.text()
+}
+
+fn margin_of(line: Str) -> Text {
+  var screen = Screen.new(line, (100, 24))
+  screen.press("").text().lines()[1].cut_text("│ ").1 else panic("{line} has no verdict")
+}
+
+test "a hydrate with spaces is balanced as one formula, and keeps its count" {
+  (line, balanced) = each(
+    ("CuSO4 · 5H2O -> CuSO4 + H2O", "CuSO4 · 5H2O -> CuSO4 + 5H2O"),
+    ("HCl + Na2CO3 . 10 H2O -> NaCl + CO2 + H2O", "2HCl + Na2CO3 . 10 H2O -> 2NaCl + CO2 + 11H2O"),
+    ("CuSO4·5 H2O -> CuSO4 + 10H2O", "2CuSO4·5 H2O -> 2CuSO4 + 10H2O"),
+  )
+  expect after_keys(line, "\t") == balanced and margin_of(balanced) == "✓ balanced"
+  expect after_keys(balanced, shift_tab) == line.replace("+ 10H2O", "+ H2O")
+}
+
+test "a hydrate with spaces is shown with them, and its water is counted" {
+  var screen = Screen.new("HCl + Na2CO3 . 10 H2O -> NaCl + CO2 + H2O")
+  text = screen.press("\t").text()
+  expect text.lines()[1].starts_with("2HCl + Na₂CO₃ · 10 H₂O → 2NaCl")
+  rows = text.lines().map(row => row.words().list().join(" "))
+  expect rows.has("H Cl Na C O") and rows.has("left 22 2 2 1 13") and rows.has("right 22 2 2 1 13")
+}
+
+test "what follows a dot at the end of a reaction is counted, or can't be read" {
+  expect margin_of("4Fe + 3O2 -> 2Fe2O3 · H2O") == "✗ H unmatched"
+  expect margin_of("BF3 + NH3 -> BF3 * NH3") == "✓ balanced"
+  rust = "Fe + O2 + H2O -> Fe2O3 · {each("x", "n")}H2O"
+  expect margin_of(rust).starts_with("? can't read Fe2O3 ·") and after_keys(rust, "\t") == rust
+}
+
+test "a sentence's dashes, full stops and numbers aren't a part of its reaction" {
+  expect after_keys("Haber - N2 + H2 -> NH3 - NH3 is then condensed", "\t")
+    == "Haber - N2 + 3H2 -> 2NH3 - NH3 is then condensed"
+  expect after_keys("Dry the CuSO4. 2H2O -> H2 + O2", "\t") == "Dry the CuSO4. 2H2O -> 2H2 + O2"
+  expect margin_of(each("CaCO3 -> CaO + CO2 2-3 hours", "C + O2 -> CO2 . Then it cools"))
+    == "✓ balanced"
+}
