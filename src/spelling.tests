@@ -1,0 +1,88 @@
+// Draws a reaction, and types it into a sentence with its spaces in many places. What was drawn
+// says what has to be read, so these tests catch any reader that leaves a part out in silence.
+import ./formula
+import ./passage { Passage }
+import ./rewrite
+
+type Gap = tight | space | wide
+type Dot = raised(before: Gap, after: Gap) | star(Gap) | full_stop(Gap)
+
+// A compound that a dot joins to the one before it.
+data Adduct { dot: Dot, count: u8, gap: Gap, compound: u8 }
+type Adducts = List<Adduct> where it.size <= 2
+
+data Term { multiplier: u8, gap: Gap, compound: u8, adducts: Adducts, state: u8 }
+type Side = List<Term> where 1 <= it.size <= 3
+data Drawn { left: Side, right: Side, sentence: u8 }
+
+const compounds = ["H2O", "CuSO4", "NH3", "Al2(SO4)3", "(NH4)2SO4", "[Cu(NH3)4]SO4", "HCl", "KF"]
+
+// The words before and after a reaction.
+const sentences = [
+  ("", ""),
+  ("1. ", "."),
+  ("So (", ") at 25 C"),
+  ("* “", "”, she said"),
+  ("Haber - ", " - NH3 is then condensed"),
+  ("At 298 K · ", " · In air"),
+  ("Dry the CuSO4. ", ". H2O is lost"),
+]
+
+fn pick(choices: [Str], choice: u8) -> Text { choices[choice % choices.size] }
+
+fn Gap.text(self) -> Text { ["", " ", " \t"][Int(self)] }
+
+fn Adduct.text(self) -> Text {
+  dot = match @dot {
+    :raised(before, after) => "{before.text()}·{after.text()}"
+    :star(gap) => "{gap.text()}*{gap.text()}"
+    :full_stop(gap) => "{gap.text()}.{gap.text()}"
+  }
+
+  count = pick(["", "5", "2", "10", "1", "24", "6", "7", "x", "n", "0.5", "1/2", "½"], @count)
+  compound: Text = if @dot is :full_stop(_) { "H2O" } else { pick(compounds, @compound) }
+  dot + if count.is_empty() { compound } else { count + @gap.text() + compound }
+}
+
+fn Term.prefix(self) -> Text {
+  if @multiplier == 0 { "" } else { "{@multiplier}{@gap.text()}" }
+}
+
+fn Term.formula(self) -> Text {
+  adducts = @adducts.map(adduct => adduct.text()).join("")
+  pick(compounds, @compound) + adducts + pick(["", "(s)", " (aq)"], @state)
+}
+
+// Types each term as `spell` says, given its position in the reaction.
+fn Drawn.line(self, spell: fn(Size, Term) -> Text) -> Text {
+  (opening, ending) = sentences[@sentence % sentences.size]
+  var line = "{opening}"
+  for at, term in @terms() {
+    if at > 0 {
+      line.add(if at == @left.size { " -> " } else { " + " })
+    }
+
+    line.add(spell(at, term))
+  }
+
+  line + ending
+}
+
+fn Drawn.terms(self) -> List<Term> { @left + @right }
+
+fn only_passage(line: Str) -> Passage {
+  [found] = passage.find_all(line) else panic("there isn't just one passage in {line}")
+  found
+}
+
+test "spaces change nothing in what's counted, or in what can't be read" (drawn: Drawn) {
+  line = drawn.line((_, term) => term.prefix() + term.formula())
+  meant = drawn.terms().map(term => formula.parse(term.formula().words().list().join(""))?.amounts)
+  match only_passage(line).reading {
+    :reaction(reaction) => {
+      expect reaction.terms.map(term => some(term.formula.amounts)) == meant
+      expect rewrite.cleared(line, 0, reaction).line == drawn.line((_, term) => term.formula())
+    }
+    :unreadable(_) => expect meant.has(none)
+  }
+}
