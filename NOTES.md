@@ -8,11 +8,12 @@
 
 ## Rules that must always hold
 1. An offered balance conserves every element and the total charge exactly.
-2. Balancing changes only the multipliers in front of formulas.
+2. Tab and Shift-Tab change only the multipliers in front of formulas, and never a count inside one.
 3. A reaction with several independent solutions is never presented as having just one.
 4. An offer keeps the multipliers that I fixed, and the rest are the smallest whole ones.
 5. I'm never told that a reaction can't be balanced when it can.
-6. A term that can't be read is pointed out, and is never left out of the count in silence.
+6. No part of a reaction is left out of the count in silence. It's counted, or I'm told that it can't
+   be read.
 7. My notes are saved as I typed them, and aren't lost unless I choose to discard them.
 
 ## Other rules
@@ -23,6 +24,12 @@
 - Groups use `()`, `[]` or `{}`. D is an element of its own. A count can't begin with 0, and
   `Fe(III)` is a name and not a formula.
 - `*` and `·` join any two compounds, but a full stop only joins water, so a decimal is refused.
+- In a reaction, `·` may have a space on either side, `*` and a full stop on both or neither, and the
+  count may have one after it. It's read as it is without the spaces, so `Fe2O3 · xH2O` is unreadable.
+- A dot beside an ordinary word is punctuation. Beyond a dot at either end of a reaction, `In`, `OK`,
+  `Q1` and a lone capital are words, but `KF`, `HI` and a slip such as `CuS04` are compounds.
+- A full stop with a space on both sides, between two formulas of which the second isn't water, is
+  punctuation if there's a sentence or a reaction on each side. Otherwise the reaction is unreadable.
 - Bonds (`CH2=CH2`), isotopes, `Fe+3`, `Ca++` and conditions on an arrow aren't read. A reaction with
   one is marked as unreadable, as is one with a multiplier that isn't a whole number from 1 up.
 - In a sentence, English words such as `In` and `He`, most words in capitals and names with a count

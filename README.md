@@ -30,6 +30,7 @@ The panel below the notes has the counts and the explanation for the reaction at
 | | Examples |
 |-|-|
 | Formulas | `H2O`, `K4[Fe(CN)6]`, `CuSO4.5H2O`, `BF3*NH3`, `NaCl(aq)` |
+| Hydrates with spaces, in a reaction | `CuSO4 · 5H2O`, `BF3 * NH3`, `Na2CO3 . 10 H2O`, `CuSO4.5 H2O` |
 | Charges | `Na+`, `Fe3+`, `NH4+`, `SO42-`, `e-`, or with a caret to leave no doubt, `SO4^2-` and `I3^-` |
 | Reactions | `H2 + O2 -> H2O`, `N2+H2<=>NH3`, `HgO + heat -> Hg + O2` |
 | Fixed multipliers | Any that's written, even a 1, is kept: `8Al + O2 -> Al2O3` becomes `8Al + 6O2 -> 4Al2O3` |

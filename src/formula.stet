@@ -25,12 +25,14 @@ type Ion { body: Str, caret: Str = "", size: Str = "", sign: Str = "" }
 type OpenGroup { closer: Text, before: Amounts }
 
 pub const digits = ascii_set("0123456789")
+pub const dots = [".", "*", "·"]
 pub const states = ["(s)", "(l)", "(g)", "(aq)", "↑", "↓"]
 
 // Fe(III) is a name, and has no iodine in it.
 const oxidation_states = ["(I)", "(II)", "(III)", "(IV)", "(V)", "(VI)", "(VII)", "(VIII)"]
 
 const small_letters = ascii_set_where(c => c is 'a'..='z')
+const spaces = ascii_set_where(c => c.is_space())
 const brackets = [("(", ")"), ("[", "]"), ("\{", "}")]
 
 // Returns none unless all of the text is one formula.
@@ -111,14 +113,18 @@ fn trailing_digits(text: Str) -> Str {
   text[start..]
 }
 
-// Reads a compound, and any that are joined to it by dots, as water is in a hydrate.
+// Reads a compound, and any that are joined to it by dots, as water is in a hydrate. There
+// may be spaces around a dot and after its count.
 fn read_body(text: Str, edit pieces: List<Piece>) -> Amounts? {
   var input = scan.new(text)
   var amounts = try read_compound(edit input, edit pieces)
   while not input.is_at_end() {
-    dot = try eat_one_of(edit input, [".", "*", "·"])
+    add_piece(edit pieces, input.eat_while(spaces), :plain)
+    dot = try eat_one_of(edit input, dots)
     add_piece(edit pieces, dot, :dot)
+    add_piece(edit pieces, input.eat_while(spaces), :plain)
     times = try read_count(edit input, edit pieces, :plain)
+    add_piece(edit pieces, input.eat_while(spaces), :plain)
     start = input.offset()
     add_amounts(edit amounts, try read_compound(edit input, edit pieces), times)
 

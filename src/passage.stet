@@ -5,6 +5,7 @@ import unicode
 import ./formula
 import ./prose
 import ./reaction { Reaction, Term }
+import ./spacing
 import ./words { Span, Token }
 
 pub type Problem = not_a_formula | not_a_multiplier | missing_formula | missing_plus
@@ -17,17 +18,20 @@ pub data Passage { span: Span, tokens: List<Token>, reading: Reading }
 const energy_words = ["heat", "energy", "light", "hv", "hν"]
 
 pub fn find_all(line: Str) -> List<Passage> {
-  runs = joined_runs(words.split(line))
+  all_tokens = words.split(line)
+  if not spacing.has_arrow(all_tokens) { return [] }
+
+  runs = spacing.runs(line, all_tokens)
   var passages = List<Passage>()
   for at, run in runs {
-    if not run.any(token => token.kind is :arrow(_)) { continue }
+    if not spacing.has_arrow(run) { continue }
     tokens = without_outer_marks(line, run)
     if not tokens.any(token => names_substance(line, token)) { continue }
 
     reading: Reading = if stray_word(line, runs, at) is some(span) {
       :unreadable(Unreadable { problem: :missing_plus, span })
     } else {
-      :reaction(read_reaction(line, tokens)) catch e { :unreadable(e) }
+      :reaction(read_reaction(line, spacing.whole_terms(tokens))) catch e { :unreadable(e) }
     }
 
     span = Span { start: tokens[0].span.start, end: tokens[tokens.size - 1].span.end }
@@ -35,17 +39,6 @@ pub fn find_all(line: Str) -> List<Passage> {
   }
 
   passages
-}
-
-// Starts a new run wherever one word follows another.
-fn joined_runs(tokens: [Token]) -> List<List<Token>> {
-  var runs = List<List<Token>>()
-  for at, token in tokens {
-    if at == 0 or (token.kind is :word and tokens[at - 1].kind is :word) { runs.push([]) }
-    runs[runs.size - 1].push(token)
-  }
-
-  runs
 }
 
 fn without_outer_marks(line: Str, run: [Token]) -> List<Token> {
@@ -68,11 +61,11 @@ fn stray_word(line: Str, runs: [List<Token>], at: Size) -> Span? {
   if runs.get(at - 1) is some(before) {
     word = before[before.size - 1].span
     if ends_in_multiplier(word.text(line)) { return word }
-    if not ends_clause(line, word) and seems_a_term(line, word, before) { return word }
+    if not words.ends_clause(line, word) and seems_a_term(line, word, before) { return word }
   }
 
   after = try runs.get(at + 1)
-  if ends_clause(line, runs[at][runs[at].size - 1].span) { return none }
+  if words.ends_clause(line, runs[at][runs[at].size - 1].span) { return none }
   word = words.without_closing_marks(line, after[0].span)
   if seems_a_term(line, word, after) { word } else { none }
 }
@@ -83,12 +76,11 @@ fn ends_in_multiplier(word: Str) -> Bool {
   not number.is_empty() and [":", ";", "—", "–"].any(mark => stem.ends_with(mark))
 }
 
-fn ends_clause(line: Str, word: Span) -> Bool { words.without_closing_marks(line, word) != word }
-
 fn seems_a_term(line: Str, word: Span, its_run: [Token]) -> Bool {
   text = word.text(line)
   is_aside = text.starts_with("(") and text.ends_with(")")
-  its_run.size > 1 or (not is_aside and prose.is_formula(text[text.skip(0, formula.digits)..]))
+  spacing.has_terms(its_run)
+    or (not is_aside and prose.is_formula(text[text.skip(0, formula.digits)..]))
 }
 
 fn read_reaction(line: Str, tokens: [Token]) -> Reaction {

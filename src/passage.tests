@@ -71,7 +71,9 @@ test "a multiplier after an opening mark belongs to its formula" {
 
 test "no line makes the reader panic" (choices: List<u8>) {
   parts = ["H2", "O", " ", " ", "+", "->", "2", "(", ")", ".", "-", "(g)", "“", "é", "⇌", "heat"]
-  line = choices.map(choice => parts[choice % parts.size]).join("")
+  joints = ["·", " · ", " . ", "*", "x", "½", "H2O"]
+  all_parts = parts[..] + joints[..]
+  line = choices.map(choice => all_parts[choice % all_parts.size]).join("")
   for passage in find_all(line) { expect not passage.span.text(line).is_empty() }
 }
 
@@ -95,4 +97,53 @@ test "a term's prefix is just its multiplier, and no term is lost" (first: Typed
   })
 
   expect found == expected
+}
+
+test "a dot between two compounds joins them, wherever the reaction is" {
+  line = each(
+    "KF · 2H2O -> KF + H2O",
+    "NH3 + HI -> NH3 · HI",
+    "Na2CO3 · NaHCO3· 2 H2O (s) -> 3CaO ·Al2O3 ·6 H2O+H2O",
+    "H2 + In · H2O -> NH3 * C + H2",
+  )
+  expect found_in(each("{line}", "Heat “{line}”.", "Step 1 · {line} · Step 2")) == line
+}
+
+test "a dot beside an ordinary word is punctuation" {
+  word = each("Haber", "heat", "In", "I", "OK", "25 C", "Q1", "Step2", "H1N1", "next", "(I)", "2.")
+  dot = each("·", "*", ".")
+  expect found_in("{word} {dot} 2H2O -> H2 + O2 {dot} {word}") == "2H2O -> H2 + O2"
+}
+
+test "so is a dot beside punctuation, and a star or a full stop with a space on one side" {
+  before = each("CuSO4. ", "*Dry CuSO4* ", "CuSO4, · ", "CuSO4... ", "Fig.5 ", "· ", "* ")
+  after = each(". H2O", " *H2O*", ", · H2O", " · “H2O”", " ... H2O", " · (H2O is lost)", " ·")
+  expect found_in("{before}H2O -> H2 + O2{after}") == "H2O -> H2 + O2"
+}
+
+test "a hydrate that can't be read spoils its reaction" {
+  term = each(
+    "Fe2O3 · x H2O",
+    "CaSO4·0.5 H2O",
+    "CaSO4 . ½ H2O",
+    "CuSO4 · 05H2O",
+    "CuS04 · 5H2O",
+    "CuSO4 * 5h2o",
+    "CuSO4 · 5H₂O",
+    "CuSO4 (s) · 5H2O",
+    "BF3 . NH3",
+    "BF3.2 NH3",
+  )
+  line = each("{term} -> H2O", "C + {term} -> H2O", "H2O -> {term} + C", "H2O -> {term}, say.")
+  expect found_in(line) == "not_a_formula {term}"
+}
+
+test "a full stop before anything but water may stand between sentences" {
+  expect found_in("Dry the CuSO4 . C + O2 -> CO2 . CO2 is a gas") == "C + O2 -> CO2"
+  expect found_in("C + O2 -> CO2 . H2O2 -> H2O + O2") == "C + O2 -> CO2 | H2O2 -> H2O + O2"
+}
+
+test "a hydrate in a sentence isn't a part of the reaction beside it" {
+  expect found_in("From CuSO4 · 5H2O: H2O -> H2 + O2 (CuSO4 · 5H2O is blue)") == "H2O -> H2 + O2"
+  expect found_in("C + O2 -> CO2 Fe2O3 · xH2O") == "missing_plus Fe2O3"
 }

@@ -12,6 +12,12 @@ const english_words = ["Am", "As", "At", "Be", "He", "Ho", "In", "La", "No", "Pa
 // Other words in capitals, such as OK, UV and SHOW, could be formulas but seldom are.
 const formulas_in_capitals = ["CO", "COOH", "HCN", "HCOOH", "HF", "KCN", "KI", "KOH", "NO", "OH"]
 
+// Beside a dot and a formula, capitals such as KF and HI are a compound, but these are still words.
+const words_in_capitals = [
+  "BY", "HOW", "IF", "II", "III", "IN", "IS", "IV", "NB", "NOW", "OF", "OK", "ON", "PS", "SHOW",
+  "SO", "UP", "UV", "VI", "VII", "VIII", "WHY",
+]
+
 pub fn Mention.span(self) -> Span {
   Span { start: @start, end: @start + @formula.pieces.sum(piece => piece.text.size) }
 }
@@ -43,6 +49,23 @@ pub fn mentions(line: Str, part: Span) -> List<Mention> {
 // Whether this would be taken for a formula if it stood in a sentence.
 pub fn is_formula(text: Str) -> Bool {
   formula.parse(text) is some(parsed) and looks_chemical(text, parsed)
+}
+
+// Whether this is more like a formula than a word, even if it's misspelled, as CuS04 and h2o are.
+pub fn resembles_formula(text: Str) -> Bool {
+  capitals = text.bytes.count(c => c is 'A'..='Z')
+  if formula.parse(text) is some(parsed) {
+    is_in_capitals = capitals == text.size and capitals > 1
+    return looks_chemical(text, parsed) or (is_in_capitals and not words_in_capitals.has(text))
+  }
+
+  var counts = 0, previous = ' '
+  for char in text.chars {
+    if unicode.is_letter(previous) and char is '0'..='9' | '₀'..='₉' { counts += 1 }
+    previous = char
+  }
+
+  counts > 1 or (counts == 1 and (capitals > 1 or is_formula(text.upper_ascii())))
 }
 
 pub fn is_english(text: Str) -> Bool { english_words.has(text) }

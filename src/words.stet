@@ -33,6 +33,7 @@ const opening_marks = "\"'`*_“‘\u{feff}"  // The last may be at the start of
 const closing_marks = "\"'`*_”’.,;:!?"
 const opening_brackets = "([\{"
 const closing_brackets = ")]}"
+const number_chars = "0123456789.,/½"
 
 pub fn Span.text(self, line: Str) -> Str { line[@start..@end] }
 
@@ -92,17 +93,23 @@ pub fn without_closing_marks(line: Str, word: Span) -> Span {
   Span { start: word.start, end }
 }
 
+pub fn ends_clause(line: Str, word: Span) -> Bool { without_closing_marks(line, word) != word }
+
 // Whether this is meant as a multiplier, even one that isn't whole. `1.` and `(1)` are labels.
 pub fn is_number(word: Str) -> Bool {
   bare = unicode.trim_where(word, char => {
     [opening_marks, opening_brackets, closing_brackets].any(marks => is_among(char, marks))
   })
 
-  if bare.is_empty() or not bare.chars.all(char => is_among(char, "0123456789.,/½")) {
-    return false
-  }
+  if bare.is_empty() or not bare.chars.all(char => is_among(char, number_chars)) { return false }
 
   word[word.size - 1].is_digit() or bare.has('/') or bare.ends_with("½")
+}
+
+// Leaves out a number at the start of some text, and the spaces after it.
+pub fn without_number(text: Str) -> Str {
+  (number, rest) = unicode.split_prefix_where(text, char => is_among(char, number_chars))
+  if is_number(number) { rest.trim_start() } else { text }
 }
 
 pub fn is_among(char: Char, choices: Str) -> Bool { choices.chars.has(char) }

@@ -1,0 +1,148 @@
+// Decides which spaces end a reaction, and which are inside one of its terms. A *run* is some
+// tokens that belong together. Whatever is in a reaction's run is either counted or pointed out, so
+// a spelling that can't be read has to be kept in the run too.
+import unicode
+import ./formula
+import ./prose
+import ./words { Span, Token }
+
+// A dot with its spaces, and any count after it. The span reaches from one compound to the next.
+type Joint { span: Span, dot: Text, is_spaced: Bool }
+
+// These stand for a count that isn't known, as in Fe2O3·xH2O.
+const unknown_counts = "mnxyz"
+
+// Starts a new run wherever one word follows another, unless it goes on with the same term.
+pub fn runs(line: Str, tokens: [Token]) -> List<List<Token>> {
+  var found = List<List<Token>>(), start: Size = 0, reach: Size = 0
+  for at in 1..tokens.size {
+    if at <= reach or not follows_word(tokens, at) { continue }
+    if rest_of_hydrate(line, tokens, start, at) is some(last) {
+      reach = last
+    } else {
+      found.push(copy tokens[start..at])
+      start = at
+    }
+  }
+
+  found.push(copy tokens[start..])
+  found
+}
+
+// Makes one word of the words that a run holds side by side, which are the parts of a hydrate.
+pub fn whole_terms(run: [Token]) -> List<Token> {
+  var terms = List<Token>()
+  for at, token in run {
+    if follows_word(run, at) and edit terms.last() is some(last) {
+      last.span = Span { start: last.span.start, end: token.span.end }
+    } else {
+      terms.push(token)
+    }
+  }
+
+  terms
+}
+
+// Whether the run has a plus or an arrow.
+pub fn has_terms(run: [Token]) -> Bool { run.any(token => token.kind is not :word) }
+
+pub fn has_arrow(run: [Token]) -> Bool { run.any(token => token.kind is :arrow(_)) }
+
+fn follows_word(tokens: [Token], at: Int) -> Bool {
+  tokens.get(at)?.kind == :word and tokens.get(at - 1)?.kind == :word
+}
+
+// Whether a word is beside a plus or an arrow.
+fn is_joined(tokens: [Token], at: Size) -> Bool {
+  [at - 1, at + 1].any(beside => tokens.get(beside) is some(token) and token.kind is not :word)
+}
+
+// If a dot joins the run `start..at` to another compound, returns the token that holds that.
+fn rest_of_hydrate(line: Str, tokens: [Token], start: Size, at: Size) -> Size? {
+  word = tokens[at - 1].span
+  joint = try joint_after(line, word)
+  if joint.span.end <= word.end { return none }
+  last = try word_holding(tokens, at, joint.span.end)
+
+  first = Span { start: word.start, end: joint.span.start }
+  second = Span { start: joint.span.end, end: tokens[last].span.end }
+  if words.ends_clause(line, first) { return none }
+  if words.without_opening_marks(line, second) != second { return none }
+  if not is_compound(line, first, is_term: is_joined(tokens, at - 1)) { return none }
+  if not is_compound(line, second, is_term: is_joined(tokens, last)) { return none }
+
+  // A full stop before anything but water may end a sentence. If it can't, the term is unreadable.
+  may_end_sentence =
+    joint.dot == "." and joint.is_spaced and not begins_with_water(second.text(line))
+  if may_end_sentence
+      and ends_sentence(line, tokens, start, at)
+      and begins_sentence(line, tokens[last..]) {
+    return none
+  }
+
+  last
+}
+
+// Finds a dot at the end of a word or after it. A star or a full stop that has a space on just one
+// side is punctuation.
+fn joint_after(line: Str, word: Span) -> Joint? {
+  (stem, _) = unicode.split_suffix_where(word.text(line), char => {
+    char.is_digit() or words.is_among(char, "/½") or words.is_among(char, unknown_counts)
+  })
+
+  start = if formula.dots.first_where(dot => stem.ends_with(dot)) is some(dot) {
+    word.start + stem.size - dot.size
+  } else {
+    word.end
+  }
+
+  from_dot = line[start..].trim_start()
+  dot = try formula.dots.first_where(each_dot => from_dot.starts_with(each_dot))
+  after_dot = from_dot[dot.size..]
+  is_spaced = line[start].is_space()
+  if dot != "·" and is_spaced != (after_dot.get(0)?.is_space() else false) { return none }
+  end = line.size - without_count(after_dot.trim_start()).size
+  Joint { span: Span { start, end }, dot, is_spaced }
+}
+
+// Leaves out a count and the spaces after it, even if the count isn't a whole number.
+fn without_count(text: Str) -> Str {
+  if text.get(0) is some(first) and unknown_counts.has(first) { return text[1..].trim_start() }
+  words.without_number(text)
+}
+
+// Finds the word, from token `from` on, that has the byte at an offset.
+fn word_holding(tokens: [Token], from: Size, offset: Size) -> Size? {
+  at = from + try tokens[from..].find_where(token => token.span.end > offset)
+  if tokens[at].kind is :word { at } else { none }
+}
+
+// Tells a compound from an ordinary word. Beside a plus or an arrow, even `In` is a formula.
+fn is_compound(line: Str, word: Span, is_term: Bool) -> Bool {
+  bare = words.without_closing_marks(line, words.without_opening_marks(line, word))
+  words.without_number(bare.text(line)).split_text("·").any(part => {
+    prose.resembles_formula(part) or (is_term and formula.parse(part) is not none)
+  })
+}
+
+fn begins_with_water(text: Str) -> Bool {
+  rest = text.strip_prefix("H2O") else return false
+  not (rest.get(0) is some(next) and (next.is_letter() or next.is_digit()))
+}
+
+// Whether the run `start..end` is a reaction, or a formula that comes after a word.
+fn ends_sentence(line: Str, tokens: [Token], start: Size, end: Size) -> Bool {
+  if has_terms(tokens[start..end]) { return has_arrow(tokens[start..end]) }
+  tokens.get(start - 1) is some(before) and line[before.span.end - 1].is_letter()
+}
+
+// Whether these tokens begin with a reaction, or with a formula that goes on in words.
+fn begins_sentence(line: Str, tokens: [Token]) -> Bool {
+  if words.ends_clause(line, tokens[0].span) { return false }
+  for at, token in tokens {
+    if token.kind is :arrow(_) { return true }
+    if follows_word(tokens, at) { return at == 1 and line[token.span.start] is 'a'..='z' }
+  }
+
+  false
+}
