@@ -180,3 +180,21 @@ test "a sentence's dashes, full stops and numbers aren't a part of its reaction"
   expect margin_of(each("CaCO3 -> CaO + CO2 2-3 hours", "C + O2 -> CO2 . Then it cools"))
     == "✓ balanced"
 }
+
+fn underlined_in(line: Str) -> Text {
+  var screen = Screen.new(line)
+  screen.press("").runs()[1].filter(run => run.style.underline).map(run => run.text).join("")
+}
+
+test "a charge after a space is pointed out, and the panel shows how to write one" {
+  (line, charge) = each(
+    ("H2SO4 -> H+ + SO4 2-", "2-"),
+    ("BaSO4 -> Ba2+ + SO4 2-(aq).", "2-"),
+    ("Fe3+ + e- -> Fe 2+ is a reduction", "2+"),
+    ("2Fe -> Fe 2+", "2+"),
+  )
+  expect margin_of(line) == "? can't read {charge}" and underlined_in(line) == charge
+  expect after_keys(line, each("\t", shift_tab)) == line
+  var screen = Screen.new(line)
+  expect screen.press("").text().contains("SO4^2-")
+}
