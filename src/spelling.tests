@@ -86,3 +86,21 @@ test "spaces change nothing in what's counted, or in what can't be read" (drawn:
     :unreadable(_) => expect meant.has(none)
   }
 }
+
+data Charge { size: u8, sign: u8, state: u8 }
+
+test "a charge after a space is pointed at, in any term" (drawn: Drawn, place: u8, loose: Charge) {
+  charge = "{Int(loose.size) + 1}{pick(["+", "-", "−"], loose.sign)}"
+  charged = place % drawn.terms().size
+  line = drawn.line((at, term) => {
+    typed = term.prefix() + term.formula()
+    if at == charged { "{typed} {charge}{pick(["", "(aq)", " (aq)"], loose.state)}" } else { typed }
+  })
+
+  expect pointed_at(line) == charge
+}
+
+fn pointed_at(line: Str) -> Text? {
+  :unreadable(unreadable) = only_passage(line).reading else return none
+  unreadable.span.text(line)
+}
