@@ -104,6 +104,7 @@ test "a dot between two compounds joins them, wherever the reaction is" {
     "KF · 2H2O -> KF + H2O",
     "NH3 + HI -> NH3 · HI",
     "Na2CO3 · NaHCO3· 2 H2O (s) -> 3CaO ·Al2O3 ·6 H2O+H2O",
+    "H2O -> H2O ·5HCl · NH3 · HCl.2 H2O",
     "H2 + In · H2O -> NH3 * C + H2",
   )
   expect found_in(each("{line}", "Heat “{line}”.", "Step 1 · {line} · Step 2")) == line
@@ -124,6 +125,7 @@ test "so is a dot beside punctuation, and a star or a full stop with a space on 
 test "a hydrate that can't be read spoils its reaction" {
   term = each(
     "Fe2O3 · x H2O",
+    "NH3 · xHCl · 2H2O",
     "CaSO4·0.5 H2O",
     "CaSO4 . ½ H2O",
     "CuSO4 · 05H2O",

@@ -117,11 +117,15 @@ fn word_holding(tokens: [Token], from: Size, offset: Size) -> Size? {
   if tokens[at].kind is :word { at } else { none }
 }
 
-// Tells a compound from an ordinary word. Beside a plus or an arrow, even `In` is a formula.
+// Tells a compound from an ordinary word. The word may hold other dots and counts, as `·2HCl·5`
+// does. Beside a plus or an arrow, even `In` is a formula.
 fn is_compound(line: Str, word: Span, is_term: Bool) -> Bool {
   bare = words.without_closing_marks(line, words.without_opening_marks(line, word))
-  words.without_number(bare.text(line)).split_text("·").any(part => {
-    prose.resembles_formula(part) or (is_term and formula.parse(part) is not none)
+  var text = "{bare.text(line)}"
+  for dot in formula.dots { text = text.replace(dot, ".") }
+  text.split('.').any(part => {
+    compound = without_count(part)
+    prose.resembles_formula(compound) or (is_term and formula.parse(compound) is not none)
   })
 }
 
