@@ -8,7 +8,7 @@ import ./reaction { Reaction, Term }
 import ./spacing
 import ./words { Span, Token }
 
-pub type Problem = not_a_formula | not_a_multiplier | missing_formula | missing_plus
+pub type Problem = not_a_formula | not_a_multiplier | missing_formula | missing_plus | loose_charge
 pub data Unreadable { problem: Problem, span: Span }
 
 pub type Reading = reaction(Reaction) | unreadable(Unreadable)
@@ -28,7 +28,9 @@ pub fn find_all(line: Str) -> List<Passage> {
     tokens = without_outer_marks(line, run)
     if not tokens.any(token => names_substance(line, token)) { continue }
 
-    reading: Reading = if stray_word(line, runs, at) is some(span) {
+    reading: Reading = if refused_spelling(line, run) is some(unreadable) {
+      :unreadable(unreadable)
+    } else if stray_word(line, runs, at) is some(span) {
       :unreadable(Unreadable { problem: :missing_plus, span })
     } else {
       :reaction(read_reaction(line, spacing.whole_terms(tokens))) catch e { :unreadable(e) }
@@ -53,6 +55,17 @@ fn without_outer_marks(line: Str, run: [Token]) -> List<Token> {
 fn names_substance(line: Str, token: Token) -> Bool {
   text = token.span.text(line)
   read_term(line, token.span, 0) is not none and not prose.is_english(text)
+}
+
+// Finds a spelling that was kept in the run only to be pointed out.
+fn refused_spelling(line: Str, run: [Token]) -> Unreadable? {
+  for at in 1..run.size {
+    if spacing.loose_charge(line, run, at) is some(span) {
+      return Unreadable { problem: :loose_charge, span }
+    }
+  }
+
+  none
 }
 
 // Finds a word beside a run that seems to be a part of it, as CH4 does in `CH4 O2 -> CO2`, and hot

@@ -71,7 +71,7 @@ test "a multiplier after an opening mark belongs to its formula" {
 
 test "no line makes the reader panic" (choices: List<u8>) {
   parts = ["H2", "O", " ", " ", "+", "->", "2", "(", ")", ".", "-", "(g)", "“", "é", "⇌", "heat"]
-  joints = ["·", " · ", " . ", "*", "x", "½", "H2O"]
+  joints = ["·", " · ", " . ", "*", "x", "½", "H2O", " 2+"]
   all_parts = parts[..] + joints[..]
   line = choices.map(choice => all_parts[choice % all_parts.size]).join("")
   for passage in find_all(line) { expect not passage.span.text(line).is_empty() }
@@ -148,4 +148,23 @@ test "a full stop before anything but water may stand between sentences" {
 test "a hydrate in a sentence isn't a part of the reaction beside it" {
   expect found_in("From CuSO4 · 5H2O: H2O -> H2 + O2 (CuSO4 · 5H2O is blue)") == "H2O -> H2 + O2"
   expect found_in("C + O2 -> CO2 Fe2O3 · xH2O") == "missing_plus Fe2O3"
+}
+
+test "a charge after a space spoils its reaction" {
+  line = each(
+    "Fe 2+ -> Fe 3+ + e-",
+    "In 2+ + 2e- -> In",
+    "Cu + Fe 2+->Cu2+ + Fe",
+    "Fe -> Fe (aq) 2+ +2e-",
+    "(Fe -> Fe 2+), then",
+    "Fe -> Fe 2+—an oxidation",
+  )
+  expect found_in(line) == "loose_charge 2+"
+  expect found_in("H2SO4 -> H+ + SO4 ^2-") == "loose_charge ^2-"
+}
+
+test "other numbers and signs beside a reaction are prose" {
+  before = each("", "Day 2- ", "For Fe 2+: ")
+  after = each(" 2-3 hours", " 2-fold", " -394 kJ", ", 2+ times", " for 2+ hours", " - 2+ hours")
+  expect found_in("{before}C + O2 -> CO2{after}") == "C + O2 -> CO2"
 }

@@ -151,6 +151,10 @@ fn on_unreadable(line: Str, unreadable: Unreadable) -> Remark {
       "stray {word}",
       "Is “{word}” part of the reaction? Join it with +, or set it apart with punctuation.",
     )
+    :loose_charge => (
+      "can't read {word}",
+      "If “{word}” is a charge, write it with no space before it, as in SO4^2-.",
+    )
   }
 
   Remark { tone: :unreadable, brief, details: [why], culprits: [unreadable.span] }

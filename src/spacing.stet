@@ -12,6 +12,8 @@ type Joint { span: Span, dot: Text, is_spaced: Bool }
 // These stand for a count that isn't known, as in Fe2O3·xH2O.
 const unknown_counts = "mnxyz"
 
+const signs = ["+", "-", "−"]
+
 // Starts a new run wherever one word follows another, unless it goes on with the same term.
 pub fn runs(line: Str, tokens: [Token]) -> List<List<Token>> {
   var found = List<List<Token>>(), start: Size = 0, reach: Size = 0
@@ -19,7 +21,7 @@ pub fn runs(line: Str, tokens: [Token]) -> List<List<Token>> {
     if at <= reach or not follows_word(tokens, at) { continue }
     if rest_of_hydrate(line, tokens, start, at) is some(last) {
       reach = last
-    } else {
+    } else if loose_charge(line, tokens, at) is none {
       found.push(copy tokens[start..at])
       start = at
     }
@@ -27,6 +29,21 @@ pub fn runs(line: Str, tokens: [Token]) -> List<List<Token>> {
 
   found.push(copy tokens[start..])
   found
+}
+
+// Finds the charge in token `at`, if that's set apart from a formula, as in `SO4 2-(aq)`.
+pub fn loose_charge(line: Str, tokens: [Token], at: Size) -> Span? {
+  if not follows_word(tokens, at) { return none }
+  word = tokens[at].span
+  unsized = word.text(line).trim_prefix("^").trim_start_chars(formula.digits)
+  if unsized.size == word.end - word.start { return none }
+  sign = try signs.first_where(each_sign => unsized.starts_with(each_sign))
+  rest = unsized[sign.size..]
+  if not is_state_or_punctuation(rest) or not ends_in_formula(line, tokens[at - 1].span) {
+    return none
+  }
+
+  Span { start: word.start, end: word.end - rest.size }
 }
 
 // Makes one word of the words that a run holds side by side, which are the parts of a hydrate.
@@ -127,6 +144,17 @@ fn is_compound(line: Str, word: Span, is_term: Bool) -> Bool {
     compound = without_count(part)
     prose.resembles_formula(compound) or (is_term and formula.parse(compound) is not none)
   })
+}
+
+fn ends_in_formula(line: Str, word: Span) -> Bool {
+  not words.ends_clause(line, word) and is_compound(line, word, is_term: true)
+}
+
+// Whether the rest of a word says nothing more. What follows a long dash is another word.
+fn is_state_or_punctuation(rest: Str) -> Bool {
+  var marks = "{rest.cut_text("—").0}"
+  for state in formula.states { marks = marks.replace(state, "") }
+  not marks.chars.any(char => unicode.is_letter(char) or char.is_digit())
 }
 
 fn begins_with_water(text: Str) -> Bool {
