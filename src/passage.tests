@@ -168,3 +168,9 @@ test "other numbers and signs beside a reaction are prose" {
   after = each(" 2-3 hours", " 2-fold", " -394 kJ", ", 2+ times", " for 2+ hours", " - 2+ hours")
   expect found_in("{before}C + O2 -> CO2{after}") == "C + O2 -> CO2"
 }
+
+test "a reaction is pointed out even if every term is a hydrate that can't be read" {
+  term = each("Fe2O3·xH2O", "Fe2O3· xH2O", "CaSO4*0.5H2O")
+  expect found_in("{term} -> {term}") == "not_a_formula {term}"
+  expect found_in("CO2.txt -> CO2.csv") == ""
+}
