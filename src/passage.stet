@@ -26,14 +26,17 @@ pub fn find_all(line: Str) -> List<Passage> {
   for at, run in runs {
     if not spacing.has_arrow(run) { continue }
     tokens = without_outer_marks(line, run)
-    if not tokens.any(token => names_substance(line, token)) { continue }
+    terms = spacing.whole_terms(tokens)
+    names_something = tokens.any(token => names_substance(line, token))
+      or terms.any(term => spacing.is_hydrate(term.span.text(line)))
+    if not names_something { continue }
 
     reading: Reading = if refused_spelling(line, run) is some(unreadable) {
       :unreadable(unreadable)
     } else if stray_word(line, runs, at) is some(span) {
       :unreadable(Unreadable { problem: :missing_plus, span })
     } else {
-      :reaction(read_reaction(line, spacing.whole_terms(tokens))) catch e { :unreadable(e) }
+      :reaction(read_reaction(line, terms)) catch e { :unreadable(e) }
     }
 
     span = Span { start: tokens[0].span.start, end: tokens[tokens.size - 1].span.end }

@@ -60,6 +60,9 @@ pub fn whole_terms(run: [Token]) -> List<Token> {
   terms
 }
 
+// Whether this is compounds that are joined by dots, even if its counts can't be read.
+pub fn is_hydrate(term: Str) -> Bool { between_dots(term).count(prose.resembles_formula) > 1 }
+
 // Whether the run has a plus or an arrow.
 pub fn has_terms(run: [Token]) -> Bool { run.any(token => token.kind is not :word) }
 
@@ -134,16 +137,20 @@ fn word_holding(tokens: [Token], from: Size, offset: Size) -> Size? {
   if tokens[at].kind is :word { at } else { none }
 }
 
-// Tells a compound from an ordinary word. The word may hold other dots and counts, as `·2HCl·5`
-// does. Beside a plus or an arrow, even `In` is a formula.
+// Tells a compound from an ordinary word. Beside a plus or an arrow, even `In` is a formula.
 fn is_compound(line: Str, word: Span, is_term: Bool) -> Bool {
   bare = words.without_closing_marks(line, words.without_opening_marks(line, word))
-  var text = "{bare.text(line)}"
-  for dot in formula.dots { text = text.replace(dot, ".") }
-  text.split('.').any(part => {
-    compound = without_count(part)
-    prose.resembles_formula(compound) or (is_term and formula.parse(compound) is not none)
+  between_dots(bare.text(line)).any(part => {
+    prose.resembles_formula(part) or (is_term and formula.parse(part) is not none)
   })
+}
+
+// Lists the words between the dots without their counts, so `·2HCl·x H2O` has HCl and H2O.
+fn between_dots(word: Str) -> List<Text> {
+  var text = "{word}"
+  for dot in formula.dots { text = text.replace(dot, ".") }
+  text.split('.')
+    .filter_map(part => without_count(part.trim()).words().first().map(first => "{first}"))
 }
 
 fn ends_in_formula(line: Str, word: Span) -> Bool {
