@@ -198,3 +198,15 @@ test "a charge after a space is pointed out, and the panel shows how to write on
   var screen = Screen.new(line)
   expect screen.press("").text().contains("SO4^2-")
 }
+
+test "electrons that are taken away are pointed out, and the panel says where to add them" {
+  (line, taken) = each(
+    ("Zn - 2e- -> Zn2+", "- 2e⁻"),
+    ("Zn2+ -> Zn − 2e-", "− 2e⁻"),
+    ("2Zn - 4 e- -> 2Zn2+", "- 4 e⁻"),
+  )
+  expect margin_of(line).starts_with("? can't read") and underlined_in(line) == taken
+  expect after_keys(line, each("\t", shift_tab)) == line
+  var screen = Screen.new(line)
+  expect screen.press("").text().contains("Add the electrons on the other side")
+}
