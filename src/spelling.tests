@@ -104,3 +104,17 @@ fn pointed_at(line: Str) -> Text? {
   :unreadable(unreadable) = only_passage(line).reading else return none
   unreadable.span.text(line)
 }
+
+data Electrons { minus: u8, count: u8, spelling: u8 }
+
+test "electrons taken from any term are pointed at" (drawn: Drawn, place: u8, lost: Electrons) {
+  count = pick(["", "2", "2 ", "10", "n"], lost.count)
+  taken =
+    "{pick(["-", "−"], lost.minus)} {count}{pick(["e-", "e^-", "e-(aq)", "e"], lost.spelling)}"
+  line = drawn.line((at, term) => {
+    typed = term.prefix() + term.formula()
+    if at == place % drawn.terms().size { "{typed} {taken}" } else { typed }
+  })
+
+  expect pointed_at(line) == taken
+}
