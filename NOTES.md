@@ -32,6 +32,8 @@
   punctuation if there's a sentence or a reaction on each side. Otherwise the reaction is unreadable.
 - After a reaction's formula and a space, digits and a sign make the reaction unreadable, if they
   stand alone or have just a state or punctuation after them. So does `^2-`, but `2-3` is prose.
+- A minus after a formula and a space makes the reaction unreadable if electrons come next, as in
+  `Zn - 2e-`, `Zn -2e-` or `Zn - 2e`. One after the electrons, as in `2e- - Zn is lost`, is a dash.
 - Bonds (`CH2=CH2`), isotopes, `Fe+3`, `Ca++` and conditions on an arrow aren't read. A reaction with
   one is marked as unreadable, as is one with a multiplier that isn't a whole number from 1 up.
 - In a sentence, English words such as `In` and `He`, most words in capitals and names with a count

@@ -35,6 +35,12 @@ The panel below the notes has the counts and the explanation for the reaction at
 | Reactions | `H2 + O2 -> H2O`, `N2+H2<=>NH3`, `HgO + heat -> Hg + O2` |
 | Fixed multipliers | Any that's written, even a 1, is kept: `8Al + O2 -> Al2O3` becomes `8Al + 6O2 -> 4Al2O3` |
 
+A reaction is marked as unreadable if it has a space before a charge (`SO4 2-`), or takes electrons
+away (`Zn - 2e-`). Write `SO4^2-`, and add the electrons on the other side.
+
+Any other dash that stands alone is punctuation, and the reaction ends there. So `NaCl -> Na+ + Cl -`
+is read with no charge on the Cl, and in `C2H5OH - H2O -> C2H4` the C2H5OH isn't counted.
+
 ## How sure it is
 
 The first three points are about a reaction once it has been read, and about the verdict before it's

@@ -8,7 +8,14 @@ import ./reaction { Reaction, Term }
 import ./spacing
 import ./words { Span, Token }
 
-pub type Problem = not_a_formula | not_a_multiplier | missing_formula | missing_plus | loose_charge
+pub type Problem =
+  | not_a_formula
+  | not_a_multiplier
+  | missing_formula
+  | missing_plus
+  | loose_charge
+  | subtracted_electrons
+
 pub data Unreadable { problem: Problem, span: Span }
 
 pub type Reading = reaction(Reaction) | unreadable(Unreadable)
@@ -65,6 +72,10 @@ fn refused_spelling(line: Str, run: [Token]) -> Unreadable? {
   for at in 1..run.size {
     if spacing.loose_charge(line, run, at) is some(span) {
       return Unreadable { problem: :loose_charge, span }
+    }
+
+    if spacing.subtracted_electrons(line, run, at) is some(span) {
+      return Unreadable { problem: :subtracted_electrons, span }
     }
   }
 

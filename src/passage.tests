@@ -71,7 +71,7 @@ test "a multiplier after an opening mark belongs to its formula" {
 
 test "no line makes the reader panic" (choices: List<u8>) {
   parts = ["H2", "O", " ", " ", "+", "->", "2", "(", ")", ".", "-", "(g)", "“", "é", "⇌", "heat"]
-  joints = ["·", " · ", " . ", "*", "x", "½", "H2O", " 2+"]
+  joints = ["·", " · ", " . ", "*", "x", "½", "H2O", " 2+", " − ", "e-"]
   all_parts = parts[..] + joints[..]
   line = choices.map(choice => all_parts[choice % all_parts.size]).join("")
   for passage in find_all(line) { expect not passage.span.text(line).is_empty() }
@@ -173,4 +173,18 @@ test "a reaction is pointed out even if every term is a hydrate that can't be re
   term = each("Fe2O3·xH2O", "Fe2O3· xH2O", "CaSO4*0.5H2O")
   expect found_in("{term} -> {term}") == "not_a_formula {term}"
   expect found_in("CO2.txt -> CO2.csv") == ""
+}
+
+test "electrons that are taken away spoil their reaction" {
+  line = each("In - e- -> In+", "2I- - e- -> I2", "So (Na+ -> Na (s) - e-).", "K - e- -> K+ -> K")
+  expect found_in(line) == "subtracted_electrons - e-"
+  expect found_in("Zn2+ -> Zn -2e-") == "subtracted_electrons -2e-"
+  expect found_in("Fe 2+ - e- -> Fe3+") == "loose_charge 2+"
+}
+
+test "any other dash is punctuation" {
+  before = each("Reduction - ", "At the Cu, - ", "- ")
+  after = each(" - e.g. in a cell", " - electrons go", " - Cu is made", " – 2e- each", " -")
+  expect found_in("{before}2e- + Cu2+ -> Cu{after}") == "2e- + Cu2+ -> Cu"
+  expect found_in("Zn -> Zn2+ + 2e- - Zn is oxidized") == "Zn -> Zn2+ + 2e-"
 }

@@ -155,6 +155,10 @@ fn on_unreadable(line: Str, unreadable: Unreadable) -> Remark {
       "can't read {word}",
       "If “{word}” is a charge, write it with no space before it, as in SO4^2-.",
     )
+    :subtracted_electrons => (
+      "can't read {word}",
+      "Add the electrons on the other side, as in Zn -> Zn2+ + 2e-. They can't be taken away.",
+    )
   }
 
   Remark { tone: :unreadable, brief, details: [why], culprits: [unreadable.span] }

@@ -18,10 +18,13 @@ const signs = ["+", "-", "−"]
 pub fn runs(line: Str, tokens: [Token]) -> List<List<Token>> {
   var found = List<List<Token>>(), start: Size = 0, reach: Size = 0
   for at in 1..tokens.size {
-    if at <= reach or not follows_word(tokens, at) { continue }
-    if rest_of_hydrate(line, tokens, start, at) is some(last) {
-      reach = last
-    } else if loose_charge(line, tokens, at) is none {
+    if tokens[at].span.start < reach or not follows_word(tokens, at) { continue }
+    rest_of_term = rest_of_hydrate(line, tokens, start, at)
+      else loose_charge(line, tokens, at)
+      else subtracted_electrons(line, tokens, at)
+    if rest_of_term is some(rest) {
+      reach = rest.end
+    } else {
       found.push(copy tokens[start..at])
       start = at
     }
@@ -44,6 +47,24 @@ pub fn loose_charge(line: Str, tokens: [Token], at: Size) -> Span? {
   }
 
   Span { start: word.start, end: word.end - rest.size }
+}
+
+// Finds a minus in token `at` and the electrons after it, if they follow a formula, as in
+// `Zn - 2e-`. Any other dash is punctuation.
+pub fn subtracted_electrons(line: Str, tokens: [Token], at: Size) -> Span? {
+  if not follows_word(tokens, at) { return none }
+  start = tokens[at].span.start
+  after_minus = try (line[start..].strip_prefix("-") else line[start..].strip_prefix("−"))
+  electrons = without_count(after_minus.trim_start())
+  if not electrons.starts_with("e") { return none }
+  symbol = line.size - electrons.size
+  end = tokens[try word_holding(tokens, at, symbol)].span.end
+  if not is_state_or_punctuation(line[symbol + 1..end]) { return none }
+  if not ends_in_formula(line, tokens[at - 1].span) and loose_charge(line, tokens, at - 1) is none {
+    return none
+  }
+
+  words.without_closing_marks(line, Span { start, end })
 }
 
 // Makes one word of the words that a run holds side by side, which are the parts of a hydrate.
@@ -77,8 +98,8 @@ fn is_joined(tokens: [Token], at: Size) -> Bool {
   [at - 1, at + 1].any(beside => tokens.get(beside) is some(token) and token.kind is not :word)
 }
 
-// If a dot joins the run `start..at` to another compound, returns the token that holds that.
-fn rest_of_hydrate(line: Str, tokens: [Token], start: Size, at: Size) -> Size? {
+// If a dot joins the run `start..at` to another compound, returns that compound.
+fn rest_of_hydrate(line: Str, tokens: [Token], start: Size, at: Size) -> Span? {
   word = tokens[at - 1].span
   joint = try joint_after(line, word)
   if joint.span.end <= word.end { return none }
@@ -100,7 +121,7 @@ fn rest_of_hydrate(line: Str, tokens: [Token], start: Size, at: Size) -> Size? {
     return none
   }
 
-  last
+  second
 }
 
 // Finds a dot at the end of a word or after it. A star or a full stop that has a space on just one
