@@ -188,3 +188,10 @@ test "any other dash is punctuation" {
   expect found_in("{before}2e- + Cu2+ -> Cu{after}") == "2e- + Cu2+ -> Cu"
   expect found_in("Zn -> Zn2+ + 2e- - Zn is oxidized") == "Zn -> Zn2+ + 2e-"
 }
+
+test "a term with a space in it isn't dropped for want of a plus" {
+  expect found_in("CH4 + O2 -> CO2 2 H2O.") == "missing_plus 2 H2O"
+  expect found_in("2 CH4 O2 -> CO2 + H2O") == "missing_plus 2 CH4"
+  expect found_in("CuSO4 + H2O -> CuSO4 .5H2O") == "missing_plus .5H2O"
+  expect found_in("C + O2 -> CO2 {each("500 K", "(2 H2O are lost)", "...H2O")}") == "C + O2 -> CO2"
+}
