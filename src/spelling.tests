@@ -118,3 +118,13 @@ test "electrons taken from any term are pointed at" (drawn: Drawn, place: u8, lo
 
   expect pointed_at(line) == taken
 }
+
+test "spaces in a term don't hide that its plus is missing" (term: Term, is_first: Bool) {
+  spaced = term.prefix() + term.formula()
+  is_noticed = [spaced.words().list().join(""), spaced].map(typed => {
+    line = if is_first { "{typed} O2 -> O3" } else { "O2 -> O3 {typed}" }
+    pointed_at(line) is not none
+  })
+
+  expect is_noticed[1] or not is_noticed[0]
+}
