@@ -103,11 +103,14 @@ fn ends_in_multiplier(word: Str) -> Bool {
   not number.is_empty() and [":", ";", "—", "–"].any(mark => stem.ends_with(mark))
 }
 
+// A run with no plus or arrow is one word, or a hydrate with spaces in it.
 fn seems_a_term(line: Str, word: Span, its_run: [Token]) -> Bool {
-  text = word.text(line)
-  is_aside = text.starts_with("(") and text.ends_with(")")
-  spacing.has_terms(its_run)
-    or (not is_aside and prose.is_formula(text[text.skip(0, formula.digits)..]))
+  whole = Span { start: its_run[0].span.start, end: its_run[its_run.size - 1].span.end }
+  spacing.has_terms(its_run) or [word, words.without_closing_marks(line, whole)].any(span => {
+    text = span.text(line)
+    is_aside = text.starts_with("(") and text.ends_with(")")
+    not is_aside and prose.is_formula(words.without_number(text.trim_prefix(".")))
+  })
 }
 
 fn read_reaction(line: Str, tokens: [Token]) -> Reaction {
