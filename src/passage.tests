@@ -184,7 +184,8 @@ test "electrons that are taken away spoil their reaction" {
 
 test "any other dash is punctuation" {
   before = each("Reduction - ", "At the Cu, - ", "- ")
-  after = each(" - e.g. in a cell", " - electrons go", " - Cu is made", " – 2e- each", " -")
+  after =
+    each(" - e.g. in a cell", " - electrons go", " - Cu is made", " – 2e- each", " - me too", " -")
   expect found_in("{before}2e- + Cu2+ -> Cu{after}") == "2e- + Cu2+ -> Cu"
   expect found_in("Zn -> Zn2+ + 2e- - Zn is oxidized") == "Zn -> Zn2+ + 2e-"
 }

@@ -55,7 +55,7 @@ pub fn subtracted_electrons(line: Str, tokens: [Token], at: Size) -> Span? {
   if not follows_word(tokens, at) { return none }
   start = tokens[at].span.start
   after_minus = try (line[start..].strip_prefix("-") else line[start..].strip_prefix("−"))
-  electrons = without_count(after_minus.trim_start())
+  electrons = words.without_number(after_minus.trim_start()).trim_start_chars(ascii_set("nx "))
   if not electrons.starts_with("e") { return none }
   symbol = line.size - electrons.size
   end = tokens[try word_holding(tokens, at, symbol)].span.end
