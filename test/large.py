@@ -46,6 +46,9 @@ assert saved == book[: book.rindex("C8H18 +")] + "2C8H18 + 25O2 -> 16CO2 + 18H2O
 paragraph = "Add H2SO4 to the CuSO4.5H2O slowly. " * 1000
 assert edited("a line of 36 KB", paragraph, "x" * 50) == "x" * 50 + paragraph
 
+hydrate = "CuSO4" + " · 2 H2O" * 4000 + " -> CuSO4 + "
+assert edited("4,000 spaced dots", hydrate + "H2O", TAB) == hydrate + "8000H2O"
+
 nested = "(" * 1000 + "H" + ")2" * 1000
 assert edited("1,000 nested groups", f"H -> {nested}", TAB) == f"{2 ** 1000}H -> {nested}"
 
