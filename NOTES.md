@@ -1,10 +1,10 @@
 # Notes
 
 ## Open questions
-- **Which multipliers has she "fixed herself"?** The notes are plain text, so every multiplier that
-  is written counts as fixed, including a written 1 and those of an offer that she accepted.
-- **What does a digit before a sign mean?** `Fe3+` and `NH4+` look alike. The editor follows the
-  usual reading and shows it, and a caret, as in `I3^-`, leaves no doubt.
+- **Should a `*` with a space on just one side be pointed out?** It's taken for emphasis, as in
+  `*Dry the CuSO4* 2H2O -> H2 + O2`. So a reaction that begins with `CuSO4* 5H2O`, or ends with
+  `CuSO4 *5H2O`, loses a part in silence. So does one that ends with `SO4 -2`, which looks like the
+  `-394` of an enthalpy.
 
 ## Rules that must always hold
 1. An offered balance conserves every element and the total charge exactly.
@@ -21,6 +21,7 @@
 ### Reading
 - With no caret, one digit before a sign is the charge after a lone element or `]`, and otherwise a
   count. Of several digits the last is the charge, unless it's 0 or 1 or would leave a count of 1.
+  A caret overrules this, as in `I3^-`.
 - Groups use `()`, `[]` or `{}`. D is an element of its own. A count can't begin with 0, and
   `Fe(III)` is a name and not a formula.
 - `*` and `·` join any two compounds, but a full stop only joins water, so a decimal is refused.
@@ -45,6 +46,7 @@
 - `heat`, `energy`, `light`, `hv` and `hν` may be terms, and count for nothing.
 
 ### Balancing
+- Every written multiplier is fixed, including a 1 and those of an offer that I accepted.
 - Every term needs a multiplier of at least 1 on the side where it's written.
 - In a chain such as `O -> O2 -> O3`, all of the sides have to agree.
 - The counts are of the line as it stands, where a blank is 1. In an offer, a blank is free.

@@ -39,7 +39,9 @@ A reaction is marked as unreadable if it has a space before a charge (`SO4 2-`),
 away (`Zn - 2e-`). Write `SO4^2-`, and add the electrons on the other side.
 
 Any other dash that stands alone is punctuation, and the reaction ends there. So `NaCl -> Na+ + Cl -`
-is read with no charge on the Cl, and in `C2H5OH - H2O -> C2H4` the C2H5OH isn't counted.
+is read with no charge on the Cl, and in `C2H5OH - H2O -> C2H4` the C2H5OH isn't counted. A
+reaction also ends at a dot beside an ordinary word, at a `*` or a full stop that touches the word
+before it and has a space after it, at a `*` that opens emphasis, and before a number such as `-2`.
 
 ## How sure it is
 
@@ -57,4 +59,5 @@ put into words.
 - **Only tested:** reading formulas and reactions from text, the wording and the screen, editing and
   saving, and which elements are blamed. So are that an offer is the smallest, that a single balance
   isn't called several, and that a fraction is really needed. Verdicts are compared with a search of
-  all small multipliers.
+  all small multipliers. Generated reactions, typed with spaces in their hydrates, with loose charges
+  or with electrons taken away, have to be counted in full or marked as unreadable.
