@@ -25,6 +25,7 @@
 - Groups use `()`, `[]` or `{}`. D is an element of its own. A count can't begin with 0, and
   `Fe(III)` is a name and not a formula.
 - `*` and `·` join any two compounds, but a full stop only joins water, so a decimal is refused.
+  In a reaction, `•`, `⋅` and five other raised dots mean the same as `·`.
 - In a reaction, `·` may have a space on either side, `*` and a full stop on both or neither, and the
   count may have one after it. It's read as it is without the spaces, so `Fe2O3 · xH2O` is unreadable.
 - A dot beside an ordinary word is punctuation. Beyond a dot at either end of a reaction, `In`, `OK`,

@@ -25,7 +25,10 @@ type Ion { body: Str, caret: Str = "", size: Str = "", sign: Str = "" }
 type OpenGroup { closer: Text, before: Amounts }
 
 pub const digits = ascii_set("0123456789")
-pub const dots = [".", "*", "·"]
+
+// These all look like the middle dot, which is the first. Word processors and web pages use each.
+pub const raised_dots = ["·", "•", "⋅", "∙", "‧", "・", "･", "\u{387}"]
+pub const dots: List<Text> = ([".", "*"][..] + raised_dots[..]).map(dot => "{dot}")
 pub const states = ["(s)", "(l)", "(g)", "(aq)", "↑", "↓"]
 
 // Fe(III) is a name, and has no iodine in it.
@@ -180,7 +183,7 @@ fn eat_opener(edit input: Scanner) -> Text? {
   none
 }
 
-fn eat_one_of(edit input: Scanner, choices: [Str]) -> Text? {
+fn eat_one_of(edit input: Scanner, choices: [Text]) -> Text? {
   for choice in choices {
     if input.eat(choice) { return choice }
   }

@@ -112,7 +112,7 @@ test "a dot between two compounds joins them, wherever the reaction is" {
 
 test "a dot beside an ordinary word is punctuation" {
   word = each("Haber", "heat", "In", "I", "OK", "25 C", "Q1", "Step2", "H1N1", "next", "(I)", "2.")
-  dot = each("·", "*", ".")
+  dot = each("·", "•", "⋅", "*", ".")
   expect found_in("{word} {dot} 2H2O -> H2 + O2 {dot} {word}") == "2H2O -> H2 + O2"
 }
 

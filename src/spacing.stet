@@ -141,7 +141,8 @@ fn joint_after(line: Str, word: Span) -> Joint? {
   dot = try formula.dots.first_where(each_dot => from_dot.starts_with(each_dot))
   after_dot = from_dot[dot.size..]
   is_spaced = line[start].is_space()
-  if dot != "·" and is_spaced != (after_dot.get(0)?.is_space() else false) { return none }
+  is_lopsided = is_spaced != (after_dot.get(0)?.is_space() else false)
+  if is_lopsided and not formula.raised_dots.has(dot) { return none }
   end = line.size - without_count(after_dot.trim_start()).size
   Joint { span: Span { start, end }, dot, is_spaced }
 }

@@ -5,7 +5,7 @@ import ./passage { Passage }
 import ./rewrite
 
 type Gap = tight | space | wide
-type Dot = raised(before: Gap, after: Gap) | star(Gap) | full_stop(Gap)
+type Dot = raised(shape: u8, before: Gap, after: Gap) | star(Gap) | full_stop(Gap)
 
 // A compound that a dot joins to the one before it.
 data Adduct { dot: Dot, count: u8, gap: Gap, compound: u8 }
@@ -16,6 +16,7 @@ type Side = List<Term> where 1 <= it.size <= 3
 data Drawn { left: Side, right: Side, sentence: u8 }
 
 const compounds = ["H2O", "CuSO4", "NH3", "Al2(SO4)3", "(NH4)2SO4", "[Cu(NH3)4]SO4", "HCl", "KF"]
+const raised_dots = ["·", "•", "⋅", "∙", "‧", "・", "･", "\u{387}"]
 
 // The words before and after a reaction.
 const sentences = [
@@ -23,6 +24,7 @@ const sentences = [
   ("1. ", "."),
   ("So (", ") at 25 C"),
   ("* “", "”, she said"),
+  ("• ", " • Next step"),
   ("Haber - ", " - NH3 is then condensed"),
   ("At 298 K · ", " · In air"),
   ("Dry the CuSO4. ", ". H2O is lost"),
@@ -34,7 +36,7 @@ fn Gap.text(self) -> Text { ["", " ", " \t"][Int(self)] }
 
 fn Adduct.text(self) -> Text {
   dot = match @dot {
-    :raised(before, after) => "{before.text()}·{after.text()}"
+    :raised(shape, before, after) => before.text() + pick(raised_dots, shape) + after.text()
     :star(gap) => "{gap.text()}*{gap.text()}"
     :full_stop(gap) => "{gap.text()}.{gap.text()}"
   }

@@ -158,6 +158,15 @@ test "a hydrate with spaces is balanced as one formula, and keeps its count" {
   expect after_keys(balanced, shift_tab) == line.replace("+ 10H2O", "+ H2O")
 }
 
+test "a bullet or a dot operator joins a hydrate, as the middle dot does" {
+  hydrate = "CuSO4{each(" • ", " ⋅ ", "•", "⋅", "• ", " ⋅")}5H2O"
+  bullet = each("", "• ")
+  expect margin_of("{bullet}{hydrate} -> CuSO4 + 5H2O") == "✓ balanced"
+  expect after_keys("{bullet}{hydrate} -> CuSO4 + 5H2O", shift_tab)
+    == "{bullet}{hydrate} -> CuSO4 + H2O"
+  expect after_keys("{bullet}CuSO4 + H2O -> {hydrate}", "\t") == "{bullet}CuSO4 + 5H2O -> {hydrate}"
+}
+
 test "a hydrate with spaces is shown with them, and its water is counted" {
   var screen = Screen.new("HCl + Na2CO3 . 10 H2O -> NaCl + CO2 + H2O")
   text = screen.press("\t").text()
