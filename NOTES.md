@@ -28,8 +28,11 @@
   In a reaction, `•`, `⋅` and five other raised dots mean the same as `·`.
 - In a reaction, `·` may have a space on either side, `*` and a full stop on both or neither, and the
   count may have one after it. It's read as it is without the spaces, so `Fe2O3 · xH2O` is unreadable.
-- A dot beside an ordinary word is punctuation. Beyond a dot at either end of a reaction, `In`, `OK`,
-  `Q1` and a lone capital are words, but `KF`, `HI` and a slip such as `CuS04` are compounds.
+- A dot beside an ordinary word is punctuation. Beyond a dot at either end of a reaction, `KF`, `HI`
+  and a slip such as `CuS04` are compounds, and `Q1` and a measurement such as `25 C` are words.
+- There, a lone capital such as `S` is in doubt, and so are `I`, `In` and `OK` if the line's formulas
+  have all their elements. A word in doubt is counted if it has an element that its side lacks and
+  another side has. Otherwise the reaction is unreadable, as in `Part B · 2H2 + O2 -> 2H2O`.
 - A full stop with a space on both sides, between two formulas of which the second isn't water, is
   punctuation if there's a sentence or a reaction on each side. Otherwise the reaction is unreadable.
 - After a reaction's formula and a space, digits and a sign make the reaction unreadable, if they

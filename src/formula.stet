@@ -25,6 +25,7 @@ type Ion { body: Str, caret: Str = "", size: Str = "", sign: Str = "" }
 type OpenGroup { closer: Text, before: Amounts }
 
 pub const digits = ascii_set("0123456789")
+pub const small_letters = ascii_set_where(c => c is 'a'..='z')
 
 // These all look like the middle dot, which is the first. Word processors and web pages use each.
 pub const raised_dots = ["·", "•", "⋅", "∙", "‧", "・", "･", "\u{387}"]
@@ -34,7 +35,6 @@ pub const states = ["(s)", "(l)", "(g)", "(aq)", "↑", "↓"]
 // Fe(III) is a name, and has no iodine in it.
 const oxidation_states = ["(I)", "(II)", "(III)", "(IV)", "(V)", "(VI)", "(VII)", "(VIII)"]
 
-const small_letters = ascii_set_where(c => c is 'a'..='z')
 const spaces = ascii_set_where(c => c.is_space())
 const brackets = [("(", ")"), ("[", "]"), ("\{", "}")]
 

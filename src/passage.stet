@@ -15,6 +15,7 @@ pub type Problem =
   | missing_plus
   | loose_charge
   | subtracted_electrons
+  | doubtful_word
 
 pub data Unreadable { problem: Problem, span: Span }
 
@@ -28,7 +29,8 @@ pub fn find_all(line: Str) -> List<Passage> {
   all_tokens = words.split(line)
   if not spacing.has_arrow(all_tokens) { return [] }
 
-  runs = spacing.runs(line, all_tokens)
+  named = spacing.named_elements(line, all_tokens)
+  runs = spacing.runs(line, all_tokens, named)
   var passages = List<Passage>()
   for at, run in runs {
     if not spacing.has_arrow(run) { continue }
@@ -40,6 +42,8 @@ pub fn find_all(line: Str) -> List<Passage> {
 
     reading: Reading = if refused_spelling(line, run) is some(unreadable) {
       :unreadable(unreadable)
+    } else if spacing.doubtful_word(line, tokens) is some(span) {
+      :unreadable(Unreadable { problem: :doubtful_word, span })
     } else if stray_word(line, runs, at) is some(span) {
       :unreadable(Unreadable { problem: :missing_plus, span })
     } else {

@@ -1,3 +1,4 @@
+import ./elements
 import ./helpers { reaction_in }
 
 // Gives the text of each reaction, or the problem with it.
@@ -195,4 +196,33 @@ test "a term with a space in it isn't dropped for want of a plus" {
   expect found_in("2 CH4 O2 -> CO2 + H2O") == "missing_plus 2 CH4"
   expect found_in("CuSO4 + H2O -> CuSO4 .5H2O") == "missing_plus .5H2O"
   expect found_in("C + O2 -> CO2 {each("500 K", "(2 H2O are lost)", "...H2O")}") == "C + O2 -> CO2"
+}
+
+test "any element beyond a dot is counted, if its side needs it" {
+  for symbol in elements.symbols {
+    if ["H", "O"].has(symbol) { continue }
+    for dot in [" · ", "· ", " * "] {
+      for line in [
+        "{symbol}{dot}2H2O -> {symbol} + 2H2O",
+        "2 {symbol}{dot}2H2O -> 2{symbol} + 4H2O",
+        "{symbol} + 2H2O -> 2H2O{dot}{symbol}",
+        "{symbol}{dot}H2O -> H2O{dot}{symbol}2",
+      ] {
+        expect found_in("Heat {line} in air") == line
+      }
+    }
+  }
+}
+
+test "a word beyond a dot that may be a label or a compound is pointed out" {
+  expect found_in("Part B · 2H2 + O2 -> 2H2O") == "doubtful_word B"
+  expect found_in("Part C · CH4 + O2 -> CO2 + H2O") == "doubtful_word C"
+  expect found_in("4Fe + 3O2 -> 2Fe2O3 · S.") == "doubtful_word S"
+  expect found_in("I · 2H2O + I -> I2 + 2H2O") == "doubtful_word I"
+  expect found_in("In + O2 -> In2O3 · In air") == "doubtful_word In"
+  expect found_in("O · 2H2O -> H2O2 + H2") == "doubtful_word O"
+}
+
+test "a measurement beyond a dot is prose, even if its unit is an element of the reaction" {
+  expect found_in("298 K · K + CO2 -> K2O + C · {each("900 C", "1.5 V")}") == "K + CO2 -> K2O + C"
 }

@@ -159,6 +159,10 @@ fn on_unreadable(line: Str, unreadable: Unreadable) -> Remark {
       "can't read {word}",
       "Add the electrons on the other side, as in Zn -> Zn2+ + 2e-. They can't be taken away.",
     )
+    :doubtful_word => (
+      "stray {word}",
+      "Is “{word}” part of a formula? Join it with no spaces, or set it apart with a comma.",
+    )
   }
 
   Remark { tone: :unreadable, brief, details: [why], culprits: [unreadable.span] }

@@ -2,6 +2,7 @@
 // tokens that belong together. Whatever is in a reaction's run is either counted or pointed out, so
 // a spelling that can't be read has to be kept in the run too.
 import unicode
+import ./doubt
 import ./formula
 import ./prose
 import ./words { Span, Token }
@@ -14,12 +15,24 @@ const unknown_counts = "mnxyz"
 
 const signs = ["+", "-", "−"]
 
+// The elements of the line's terms, and of its other words that are plainly formulas.
+pub fn named_elements(line: Str, tokens: [Token]) -> Set<Text> {
+  var named = Set<Text>()
+  for at, token in tokens {
+    symbols = doubt.symbols_in(token.span.text(line))
+    if symbols.all(symbol => named.has(symbol)) { continue }
+    if is_compound(line, token.span, is_term: is_joined(tokens, at)) { named.extend(symbols) }
+  }
+
+  named
+}
+
 // Starts a new run wherever one word follows another, unless it goes on with the same term.
-pub fn runs(line: Str, tokens: [Token]) -> List<List<Token>> {
+pub fn runs(line: Str, tokens: [Token], named: Set<Text>) -> List<List<Token>> {
   var found = List<List<Token>>(), start: Size = 0, reach: Size = 0
   for at in 1..tokens.size {
     if tokens[at].span.start < reach or not follows_word(tokens, at) { continue }
-    rest_of_term = rest_of_hydrate(line, tokens, start, at)
+    rest_of_term = rest_of_hydrate(line, tokens, start, at, named)
       else loose_charge(line, tokens, at)
       else subtracted_electrons(line, tokens, at)
     if rest_of_term is some(rest) {
@@ -67,6 +80,27 @@ pub fn subtracted_electrons(line: Str, tokens: [Token], at: Size) -> Span? {
   words.without_closing_marks(line, Span { start, end })
 }
 
+// Finds a word beyond a dot at either end of a reaction that may as well be prose, as the B may in
+// `Part B · 2H2 + O2 -> 2H2O`. The S in `S · 2H2O -> S + 2H2O` can't be, since its side needs it.
+pub fn doubtful_word(line: Str, run: [Token]) -> Span? {
+  arrows = run.filter(token => token.kind is :arrow(_))
+  (first, first_arrow) = (run[0].span, (try arrows.first()).span)
+  if follows_word(run, 1) and not is_compound(line, first, is_term: false) {
+    rest_of_side = line[first.end..first_arrow.start]
+    other_sides = line[first_arrow.end..run[run.size - 1].span.end]
+    if not doubt.is_needed(first.text(line), rest_of_side, other_sides) { return first }
+  }
+
+  (last, last_arrow) = (run[run.size - 1].span, (try arrows.last()).span)
+  if follows_word(run, run.size - 1) and not is_compound(line, last, is_term: false) {
+    rest_of_side = line[last_arrow.end..last.start]
+    other_sides = line[first.start..last_arrow.start]
+    if not doubt.is_needed(last.text(line), rest_of_side, other_sides) { return last }
+  }
+
+  none
+}
+
 // Makes one word of the words that a run holds side by side, which are the parts of a hydrate.
 pub fn whole_terms(run: [Token]) -> List<Token> {
   var terms = List<Token>()
@@ -99,7 +133,7 @@ fn is_joined(tokens: [Token], at: Size) -> Bool {
 }
 
 // If a dot joins the run `start..at` to another compound, returns that compound.
-fn rest_of_hydrate(line: Str, tokens: [Token], start: Size, at: Size) -> Span? {
+fn rest_of_hydrate(line: Str, tokens: [Token], start: Size, at: Size, named: Set<Text>) -> Span? {
   word = tokens[at - 1].span
   joint = try joint_after(line, word)
   if joint.span.end <= word.end { return none }
@@ -109,8 +143,8 @@ fn rest_of_hydrate(line: Str, tokens: [Token], start: Size, at: Size) -> Span? {
   second = Span { start: joint.span.end, end: tokens[last].span.end }
   if words.ends_clause(line, first) { return none }
   if words.without_opening_marks(line, second) != second { return none }
-  if not is_compound(line, first, is_term: is_joined(tokens, at - 1)) { return none }
-  if not is_compound(line, second, is_term: is_joined(tokens, last)) { return none }
+  if not may_be_compound(line, first, is_joined(tokens, at - 1), named) { return none }
+  if not may_be_compound(line, second, is_joined(tokens, last), named) { return none }
 
   // A full stop before anything but water may end a sentence. If it can't, the term is unreadable.
   may_end_sentence =
@@ -165,6 +199,15 @@ fn is_compound(line: Str, word: Span, is_term: Bool) -> Bool {
   between_dots(bare.text(line)).any(part => {
     prose.resembles_formula(part) or (is_term and formula.parse(part) is not none)
   })
+}
+
+// A word that's in doubt is kept in the run, where `doubtful_word` decides about it.
+fn may_be_compound(line: Str, word: Span, is_term: Bool, named: Set<Text>) -> Bool {
+  if is_compound(line, word, is_term) { return true }
+  bare = words.without_closing_marks(line, words.without_opening_marks(line, word))
+  not doubt.ends_in_measurement(line[..bare.end])
+    and between_dots(bare.text(line))
+      .any(part => doubt.is_lone_symbol(part) or doubt.is_made_of(part, named))
 }
 
 // Lists the words between the dots without their counts, so `·2HCl·x H2O` has HCl and H2O.

@@ -167,6 +167,13 @@ test "a bullet or a dot operator joins a hydrate, as the middle dot does" {
   expect after_keys("{bullet}CuSO4 + H2O -> {hydrate}", "\t") == "{bullet}CuSO4 + 5H2O -> {hydrate}"
 }
 
+test "a lone element before a dot is counted, and its water isn't cleared" {
+  expect margin_of("S · 2H2O -> S + 2H2O") == "✓ balanced"
+  expect after_keys("S · 2H2O -> S + 2H2O", shift_tab) == "S · 2H2O -> S + H2O"
+  labeled = "B · 2H2O -> 2H2 + O2"
+  expect margin_of(labeled) == "? stray B" and after_keys(labeled, shift_tab) == labeled
+}
+
 test "a hydrate with spaces is shown with them, and its water is counted" {
   var screen = Screen.new("HCl + Na2CO3 . 10 H2O -> NaCl + CO2 + H2O")
   text = screen.press("\t").text()
