@@ -44,8 +44,9 @@
 - In a sentence, English words such as `In` and `He`, most words in capitals and names with a count
   of 1, such as `H1N1`, are left as words. In a reaction they're formulas.
 - A reaction is on one line, which may have prose and other reactions too. A formula beside it needs
-  a plus or punctuation between them, with or without a number in front. A bare number before its
-  first formula is a multiplier.
+  a plus or punctuation between them, with or without a number in front. So does `KF`, and so does `C`
+  or `In` if the line's formulas have all its elements. A bare number before its first formula is a
+  multiplier.
 - Arrows are `->`, `=>`, `<-`, `<->`, `<=>`, and their longer and Unicode forms. `=` isn't one.
 - `heat`, `energy`, `light`, `hv` and `hν` may be terms, and count for nothing.
 

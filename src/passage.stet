@@ -2,6 +2,7 @@
 // arrows. Its extent is settled before its words are read, so one that can't be read spoils the
 // whole passage, and isn't mistaken for the prose around a shorter reaction.
 import unicode
+import ./doubt
 import ./formula
 import ./prose
 import ./reaction { Reaction, Term }
@@ -44,7 +45,7 @@ pub fn find_all(line: Str) -> List<Passage> {
       :unreadable(unreadable)
     } else if spacing.doubtful_word(line, tokens) is some(span) {
       :unreadable(Unreadable { problem: :doubtful_word, span })
-    } else if stray_word(line, runs, at) is some(span) {
+    } else if stray_word(line, runs, at, named) is some(span) {
       :unreadable(Unreadable { problem: :missing_plus, span })
     } else {
       :reaction(read_reaction(line, terms)) catch e { :unreadable(e) }
@@ -88,17 +89,18 @@ fn refused_spelling(line: Str, run: [Token]) -> Unreadable? {
 
 // Finds a word beside a run that seems to be a part of it, as CH4 does in `CH4 O2 -> CO2`, and hot
 // in `C + hot O2 -> CO2`. Punctuation keeps the two apart.
-fn stray_word(line: Str, runs: [List<Token>], at: Size) -> Span? {
+fn stray_word(line: Str, runs: [List<Token>], at: Size, named: Set<Text>) -> Span? {
   if runs.get(at - 1) is some(before) {
     word = before[before.size - 1].span
     if ends_in_multiplier(word.text(line)) { return word }
-    if not words.ends_clause(line, word) and seems_a_term(line, word, before) { return word }
+    bare = words.without_opening_marks(line, word)
+    if not words.ends_clause(line, word) and seems_a_term(line, bare, before, named) { return bare }
   }
 
   after = try runs.get(at + 1)
   if words.ends_clause(line, runs[at][runs[at].size - 1].span) { return none }
   word = words.without_closing_marks(line, after[0].span)
-  if seems_a_term(line, word, after) { word } else { none }
+  if seems_a_term(line, word, after, named) { word } else { none }
 }
 
 // In `Burning:2 H2`, the 2 isn't a part of the prose.
@@ -107,13 +109,16 @@ fn ends_in_multiplier(word: Str) -> Bool {
   not number.is_empty() and [":", ";", "—", "–"].any(mark => stem.ends_with(mark))
 }
 
-// A run with no plus or arrow is one word, or a hydrate with spaces in it.
-fn seems_a_term(line: Str, word: Span, its_run: [Token]) -> Bool {
+// A run with no plus or arrow is one word, or a hydrate with spaces in it. Even C or HI seems a
+// term if the line has its elements.
+fn seems_a_term(line: Str, word: Span, its_run: [Token], named: Set<Text>) -> Bool {
   whole = Span { start: its_run[0].span.start, end: its_run[its_run.size - 1].span.end }
   spacing.has_terms(its_run) or [word, words.without_closing_marks(line, whole)].any(span => {
     text = span.text(line)
     is_aside = text.starts_with("(") and text.ends_with(")")
-    not is_aside and prose.is_formula(words.without_number(text.trim_prefix(".")))
+    if is_aside or doubt.ends_in_measurement(text) { return false }
+    bare = words.without_number(text.trim_prefix("."))
+    prose.is_formula(bare) or doubt.is_made_of(bare, named)
   })
 }
 

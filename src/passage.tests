@@ -226,3 +226,16 @@ test "a word beyond a dot that may be a label or a compound is pointed out" {
 test "a measurement beyond a dot is prose, even if its unit is an element of the reaction" {
   expect found_in("298 K · K + CO2 -> K2O + C · {each("900 C", "1.5 V")}") == "K + CO2 -> K2O + C"
 }
+
+test "a term that looks like a word isn't dropped for want of a plus" {
+  expect found_in("C O2 -> CO2") == "missing_plus C"
+  expect found_in("HI NaOH -> NaI + H2O") == "missing_plus HI"
+  expect found_in("2Na + 2H2O -> 2NaOH 2 H.") == "missing_plus 2 H"
+  expect found_in("In2O3 -> O2 In") == "missing_plus In"
+  expect found_in("{each("In", "Route B", "At 900 C")} C + O2 -> CO2 {each("I think", "900 C")}")
+    == "C + O2 -> CO2"
+}
+
+test "nor is a term after an opening mark" {
+  expect found_in("So {each("(", "“", "**")}CH4 O2 -> CO2 + H2O") == "missing_plus CH4"
+}
