@@ -33,6 +33,8 @@
 - There, a lone capital such as `S` is in doubt, and so are `I`, `In` and `OK` if the line's formulas
   have all their elements. A word in doubt is counted if it has an element that its side lacks and
   another side has. Otherwise the reaction is unreadable, as in `Part B · 2H2 + O2 -> 2H2O`.
+- Between two compounds, an `x` or any sign that isn't punctuation, such as `×`, `=` or `&`, makes
+  the reaction unreadable. Dashes, quotes, brackets, `|`, `/`, `#` and the `∆` of `∆H` are punctuation.
 - A full stop with a space on both sides, between two formulas of which the second isn't water, is
   punctuation if there's a sentence or a reaction on each side. Otherwise the reaction is unreadable.
 - After a reaction's formula and a space, digits and a sign make the reaction unreadable, if they

@@ -27,9 +27,8 @@ type OpenGroup { closer: Text, before: Amounts }
 pub const digits = ascii_set("0123456789")
 pub const small_letters = ascii_set_where(c => c is 'a'..='z')
 
-// These all look like the middle dot, which is the first. Word processors and web pages use each.
-pub const raised_dots = ["·", "•", "⋅", "∙", "‧", "・", "･", "\u{387}"]
-pub const dots: List<Text> = ([".", "*"][..] + raised_dots[..]).map(dot => "{dot}")
+// Those after the middle dot all look like it, and come from word processors and web pages.
+pub const dots = [".", "*", "·", "•", "⋅", "∙", "‧", "・", "･", "\u{387}"]
 pub const states = ["(s)", "(l)", "(g)", "(aq)", "↑", "↓"]
 
 // Fe(III) is a name, and has no iodine in it.
@@ -183,7 +182,7 @@ fn eat_opener(edit input: Scanner) -> Text? {
   none
 }
 
-fn eat_one_of(edit input: Scanner, choices: [Text]) -> Text? {
+fn eat_one_of(edit input: Scanner, choices: [Str]) -> Text? {
   for choice in choices {
     if input.eat(choice) { return choice }
   }

@@ -239,3 +239,39 @@ test "a term that looks like a word isn't dropped for want of a plus" {
 test "nor is a term after an opening mark" {
   expect found_in("So {each("(", "“", "**")}CH4 O2 -> CO2 + H2O") == "missing_plus CH4"
 }
+
+test "an unknown sign between two compounds spoils their reaction" {
+  term = each(
+    "CuSO4 × 5H2O",
+    "CuSO4× 5H2O",
+    "CuSO4 ×5H2O",
+    "CuSO4 x 5H2O",
+    "CuSO4 ●● 5 H2O",
+    "CuSO4 \u{a0}· 5H2O",
+    "CH2 = CH2",
+    "HC ≡ CH",
+    "CH4 & O2",
+    "H2 ＋ O2",
+  )
+  line = each("{term} -> H2O", "C + {term} -> H2O", "H2O -> {term} + C", "H2O -> {term}, say.")
+  expect found_in(line) == "not_a_formula {term}"
+}
+
+test "a sign beside an ordinary word doesn't, and nor does a separator" {
+  before = each("★ ", "> ", "Step 1 ⇒ ", "| CH4 | ", "CH4 — ")
+  after = each(" ∆H = -394 kJ", " ✓", " @ 500 K", " x 2", " & heat", " # CO2 is a gas", " xenon")
+  expect found_in("{before}C + O2 -> CO2{after}") == "C + O2 -> CO2"
+}
+
+test "whatever sign joins a hydrate, it's counted or pointed out, unless that's punctuation" {
+  var punctuation = ""
+  for code in 0x21..0x1_0000 {
+    sign = Char.of(u32(code)) else continue
+    if unicode.is_letter(sign) or sign is '0'..='9' { continue }
+    line = "CuSO4 {sign} 5H2O -> CuSO4 + 5H2O"
+    [found] = find_all(line) else panic("there isn't just one passage in {line}")
+    if found.reading is :reaction(_) and found.span.start > 0 { punctuation.push_char(sign) }
+  }
+
+  expect punctuation == "!\"#'(),-/:;?[]_`\{|}«»‐‑‒–—―‘’‚“”„…∆−△\u{feff}"
+}

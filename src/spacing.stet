@@ -165,20 +165,29 @@ fn joint_after(line: Str, word: Span) -> Joint? {
     char.is_digit() or words.is_among(char, "/½") or words.is_among(char, unknown_counts)
   })
 
-  start = if formula.dots.first_where(dot => stem.ends_with(dot)) is some(dot) {
-    word.start + stem.size - dot.size
-  } else {
-    word.end
-  }
-
+  start = if dot_at_end(stem) is some(dot) { word.start + stem.size - dot.size } else { word.end }
   from_dot = line[start..].trim_start()
-  dot = try formula.dots.first_where(each_dot => from_dot.starts_with(each_dot))
+  dot = try dot_at_start(from_dot)
   after_dot = from_dot[dot.size..]
   is_spaced = line[start].is_space()
   is_lopsided = is_spaced != (after_dot.get(0)?.is_space() else false)
-  if is_lopsided and not formula.raised_dots.has(dot) { return none }
+  if is_lopsided and (dot == "." or dot == "*") { return none }
   end = line.size - without_count(after_dot.trim_start()).size
   Joint { span: Span { start, end }, dot, is_spaced }
+}
+
+// An x or an unknown sign is taken for a dot too. No formula has one, so the term is pointed out.
+fn dot_at_start(text: Str) -> Text? {
+  unknown = unicode.split_prefix_where(text, words.is_unknown_sign).0
+  if not unknown.is_empty() { return unknown }
+  if text.starts_with("x") { return "x" }
+  formula.dots.first_where(dot => text.starts_with(dot)).map(dot => "{dot}")
+}
+
+fn dot_at_end(text: Str) -> Text? {
+  unknown = unicode.split_suffix_where(text, words.is_unknown_sign).1
+  if not unknown.is_empty() { return unknown }
+  formula.dots.first_where(dot => text.ends_with(dot)).map(dot => "{dot}")
 }
 
 // Leaves out a count and the spaces after it, even if the count isn't a whole number.

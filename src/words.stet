@@ -33,6 +33,8 @@ const opening_marks = "\"'`*_“‘\u{feff}"  // The last may be at the start of
 const closing_marks = "\"'`*_”’.,;:!?"
 const opening_brackets = "([\{"
 const closing_brackets = ")]}"
+const separators = "-−–—―‒‐‑…/|#«»„‚"
+const heat_signs = "∆△"  // These are typed for the Δ of ΔH.
 const number_chars = "0123456789.,/½"
 
 pub fn Span.text(self, line: Str) -> Str { line[@start..@end] }
@@ -110,6 +112,22 @@ pub fn is_number(word: Str) -> Bool {
 pub fn without_number(text: Str) -> Str {
   (number, rest) = unicode.split_prefix_where(text, char => is_among(char, number_chars))
   if is_number(number) { rest.trim_start() } else { text }
+}
+
+// Whether this is a sign such as × or =, which is neither punctuation nor a part of a formula.
+pub fn is_unknown_sign(char: Char) -> Bool {
+  if unicode.is_letter(char) or char is '0'..='9' | ' ' | '\t'..='\r' | '+' | '↑' | '↓' {
+    return false
+  }
+
+  not [
+    opening_marks,
+    closing_marks,
+    opening_brackets,
+    closing_brackets,
+    separators,
+    heat_signs,
+  ].any(marks => is_among(char, marks))
 }
 
 pub fn is_among(char: Char, choices: Str) -> Bool { choices.chars.has(char) }
