@@ -1,10 +1,8 @@
 # Notes
 
 ## Open questions
-- **Should a `*` with a space on just one side be pointed out?** It's taken for emphasis, as in
-  `*Dry the CuSO4* 2H2O -> H2 + O2`. So a reaction that begins with `CuSO4* 5H2O`, or ends with
-  `CuSO4 *5H2O`, loses a part in silence. So does one that ends with `SO4 -2`, which looks like the
-  `-394` of an enthalpy.
+- **Should `SO4 -2` be pointed out?** At the end of a reaction it loses its charge in silence, since
+  it looks like the `-394` of an enthalpy.
 
 ## Rules that must always hold
 1. An offered balance conserves every element and the total charge exactly.
@@ -28,6 +26,8 @@
   In a reaction, `•`, `⋅` and five other raised dots mean the same as `·`.
 - In a reaction, `·` may have a space on either side, `*` and a full stop on both or neither, and the
   count may have one after it. It's read as it is without the spaces, so `Fe2O3 · xH2O` is unreadable.
+- Between two compounds, a `*` with a space on one side is emphasis if another one pairs up with it.
+  Otherwise the reaction is unreadable.
 - A dot beside an ordinary word is punctuation. Beyond a dot at either end of a reaction, `KF`, `HI`
   and a slip such as `CuS04` are compounds, and `Q1` and a measurement such as `25 C` are words.
 - There, a lone capital such as `S` is in doubt, and so are `I`, `In` and `OK` if the line's formulas

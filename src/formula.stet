@@ -121,12 +121,15 @@ fn read_body(text: Str, edit pieces: List<Piece>) -> Amounts? {
   var input = scan.new(text)
   var amounts = try read_compound(edit input, edit pieces)
   while not input.is_at_end() {
-    add_piece(edit pieces, input.eat_while(spaces), :plain)
+    is_spaced_before = read_spaces(edit input, edit pieces)
     dot = try eat_one_of(edit input, dots)
     add_piece(edit pieces, dot, :dot)
-    add_piece(edit pieces, input.eat_while(spaces), :plain)
+    is_spaced_after = read_spaces(edit input, edit pieces)
+
+    // With a space on just one side, a star may mark a footnote or an excited state.
+    if dot == "*" and is_spaced_before != is_spaced_after { return none }
     times = try read_count(edit input, edit pieces, :plain)
-    add_piece(edit pieces, input.eat_while(spaces), :plain)
+    _ = read_spaces(edit input, edit pieces)
     start = input.offset()
     add_amounts(edit amounts, try read_compound(edit input, edit pieces), times)
 
@@ -171,6 +174,13 @@ fn read_count(edit input: Scanner, edit pieces: List<Piece>, role: Role) -> Inte
   number = input.eat_while(digits)
   add_piece(edit pieces, number, role)
   parse_count(number)
+}
+
+// Returns whether there were any.
+fn read_spaces(edit input: Scanner, edit pieces: List<Piece>) -> Bool {
+  gap = input.eat_while(spaces)
+  add_piece(edit pieces, gap, :plain)
+  not gap.is_empty()
 }
 
 // Returns the bracket that would close the one that it eats.

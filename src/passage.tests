@@ -275,3 +275,10 @@ test "whatever sign joins a hydrate, it's counted or pointed out, unless that's 
 
   expect punctuation == "!\"#'(),-/:;?[]_`\{|}«»‐‑‒–—―‘’‚“”„…∆−△\u{feff}"
 }
+
+test "a star with a space on one side is pointed out, if no other makes it emphasis" {
+  term = each("CuSO4* 5H2O", "CuSO4 *5H2O", "BF3 *NH3")
+  line = each("{term} -> H2O", "H2O -> {term}", "{term} -> {term}", "* *Note:* {term} -> H2O")
+  expect found_in(line) == "not_a_formula {term}"
+  expect found_in("**Dry CuSO4** 2H2O -> H2 + O2 *O2 is a gas*") == "2H2O -> H2 + O2"
+}

@@ -158,8 +158,8 @@ fn rest_of_hydrate(line: Str, tokens: [Token], start: Size, at: Size, named: Set
   second
 }
 
-// Finds a dot at the end of a word or after it. A star or a full stop that has a space on just one
-// side is punctuation.
+// Finds a dot at the end of a word or after it. With a space on just one side, a full stop is
+// punctuation, and so is a star that another one pairs up with.
 fn joint_after(line: Str, word: Span) -> Joint? {
   (stem, _) = unicode.split_suffix_where(word.text(line), char => {
     char.is_digit() or words.is_among(char, "/½") or words.is_among(char, unknown_counts)
@@ -171,10 +171,29 @@ fn joint_after(line: Str, word: Span) -> Joint? {
   after_dot = from_dot[dot.size..]
   is_spaced = line[start].is_space()
   is_lopsided = is_spaced != (after_dot.get(0)?.is_space() else false)
-  if is_lopsided and (dot == "." or dot == "*") { return none }
+  if is_lopsided and dot == "." { return none }
+  if is_lopsided and dot == "*" {
+    is_emphasis = if is_spaced { closes_emphasis(after_dot) } else { opens_emphasis(line[..start]) }
+    if is_emphasis { return none }
+  }
+
   end = line.size - without_count(after_dot.trim_start()).size
   Joint { span: Span { start, end }, dot, is_spaced }
 }
+
+// Whether the last star in the text is at the start of a word.
+fn opens_emphasis(text: Str) -> Bool {
+  (before, some(after)) = text.cut_last('*') else return false
+  not after.is_empty() and not after[0].is_space() and not is_letter_or_digit(before.bytes.last())
+}
+
+// Whether the first star in the text is at the end of a word.
+fn closes_emphasis(text: Str) -> Bool {
+  (before, some(after)) = text.cut('*') else return false
+  before == before.trim_end() and not is_letter_or_digit(after.get(0))
+}
+
+fn is_letter_or_digit(byte: u8?) -> Bool { byte is some(c) and (c.is_letter() or c.is_digit()) }
 
 // An x or an unknown sign is taken for a dot too. No formula has one, so the term is pointed out.
 fn dot_at_start(text: Str) -> Text? {
@@ -240,7 +259,7 @@ fn is_state_or_punctuation(rest: Str) -> Bool {
 
 fn begins_with_water(text: Str) -> Bool {
   rest = text.strip_prefix("H2O") else return false
-  not (rest.get(0) is some(next) and (next.is_letter() or next.is_digit()))
+  not is_letter_or_digit(rest.get(0))
 }
 
 // Whether the run `start..end` is a reaction, or a formula that comes after a word.
