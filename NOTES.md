@@ -1,8 +1,9 @@
 # Notes
 
 ## Open questions
-- **Should `SO4 -2` be pointed out?** At the end of a reaction it loses its charge in silence, since
-  it looks like the `-394` of an enthalpy.
+- **Should a dot between two reactions keep them apart?** `·`, `•` and `*` join the formulas on each
+  side of them, so `C + O2 -> CO2 • N2 + H2 -> NH3` is one chain, which can't be balanced. It's spelled
+  just like `CuSO4 + H2O -> CuSO4 • 5H2O -> CuO + SO3 + H2O`. A semicolon keeps two reactions apart.
 
 ## Rules that must always hold
 1. An offered balance conserves every element and the total charge exactly.
@@ -38,7 +39,8 @@
 - A full stop with a space on both sides, between two formulas of which the second isn't water, is
   punctuation if there's a sentence or a reaction on each side. Otherwise the reaction is unreadable.
 - After a reaction's formula and a space, digits and a sign make the reaction unreadable, if they
-  stand alone or have just a state or punctuation after them. So does `^2-`, but `2-3` is prose.
+  stand alone or have just a state or punctuation after them. So do `^2-` and `-2`, but `2-3`,
+  `-394` and `-2 kJ` are prose.
 - A minus after a formula and a space makes the reaction unreadable if electrons come next, as in
   `Zn - 2e-`, `Zn -2e-` or `Zn - 2e`. One after the electrons, as in `2e- - Zn is lost`, is a dash.
 - Bonds (`CH2=CH2`), isotopes, `Fe+3`, `Ca++` and conditions on an arrow aren't read. A reaction with

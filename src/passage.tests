@@ -282,3 +282,12 @@ test "a star with a space on one side is pointed out, if no other makes it empha
   expect found_in(line) == "not_a_formula {term}"
   expect found_in("**Dry CuSO4** 2H2O -> H2 + O2 *O2 is a gas*") == "2H2O -> H2 + O2"
 }
+
+test "a minus and one digit after a formula may be its charge" {
+  charge = each("-2", "−2")
+  expect found_in("H2SO4 -> H+ + SO4 {charge}{each("", ".", "(aq)", " in water")}")
+    == "loose_charge {charge}"
+  expect found_in("SO4 {charge} + Ba2+ -> BaSO4") == "loose_charge {charge}"
+  expect found_in("C + O2 -> CO2 {each("-394", "-2 kJ", "-2kJ", "-2.7", "-5 °C", "−1 V")}")
+    == "C + O2 -> CO2"
+}

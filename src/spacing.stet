@@ -14,6 +14,7 @@ type Joint { span: Span, dot: Text, is_spaced: Bool }
 const unknown_counts = "mnxyz"
 
 const signs = ["+", "-", "−"]
+const units = ["kJ", "kcal", "eV", "V", "°"]
 
 // The elements of the line's terms, and of its other words that are plainly formulas.
 pub fn named_elements(line: Str, tokens: [Token]) -> Set<Text> {
@@ -51,15 +52,30 @@ pub fn runs(line: Str, tokens: [Token], named: Set<Text>) -> List<List<Token>> {
 pub fn loose_charge(line: Str, tokens: [Token], at: Size) -> Span? {
   if not follows_word(tokens, at) { return none }
   word = tokens[at].span
-  unsized = word.text(line).trim_prefix("^").trim_start_chars(formula.digits)
-  if unsized.size == word.end - word.start { return none }
-  sign = try signs.first_where(each_sign => unsized.starts_with(each_sign))
-  rest = unsized[sign.size..]
+  size = charge_size(word.text(line)) else try reversed_charge_size(line[word.start..])
+  rest = word.text(line)[size..]
   if not is_state_or_punctuation(rest) or not ends_in_formula(line, tokens[at - 1].span) {
     return none
   }
 
   Span { start: word.start, end: word.end - rest.size }
+}
+
+// Measures a charge such as 2- or ^- at the start of a word.
+fn charge_size(word: Str) -> Size? {
+  unsized = word.trim_prefix("^").trim_start_chars(formula.digits)
+  if unsized.size == word.size { return none }
+  sign = try signs.first_where(each_sign => unsized.starts_with(each_sign))
+  word.size - unsized.size + sign.size
+}
+
+// Measures a minus and one digit, as in `SO4 -2`, unless a unit comes next.
+fn reversed_charge_size(text: Str) -> Size? {
+  number = try (text.strip_prefix("-") else text.strip_prefix("−"))
+  if not (try number.get(0)).is_digit() { return none }
+  next_word = number[1..].words().first() else ""
+  if units.any(unit => next_word.starts_with(unit)) { return none }
+  text.size - number.size + 1
 }
 
 // Finds a minus in token `at` and the electrons after it, if they follow a formula, as in
