@@ -32,7 +32,7 @@ pub const dots = [".", "*", "·", "•", "⋅", "∙", "‧", "・", "･", "\u{
 pub const states = ["(s)", "(l)", "(g)", "(aq)", "↑", "↓"]
 
 // Fe(III) is a name, and has no iodine in it.
-const oxidation_states = ["(I)", "(II)", "(III)", "(IV)", "(V)", "(VI)", "(VII)", "(VIII)"]
+pub const oxidation_states = ["(I)", "(II)", "(III)", "(IV)", "(V)", "(VI)", "(VII)", "(VIII)"]
 
 const spaces = ascii_set_where(c => c.is_space())
 const brackets = [("(", ")"), ("[", "]"), ("\{", "}")]

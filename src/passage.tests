@@ -131,6 +131,8 @@ test "a hydrate that can't be read spoils its reaction" {
     "CaSO4 . ½ H2O",
     "CuSO4 · 05H2O",
     "CuS04 · 5H2O",
+    "Fe(III) · 6H2O",
+    "S(I) · 2H",
     "CuSO4 * 5h2o",
     "CuSO4 · 5H₂O",
     "CuSO4 (s) · 5H2O",

@@ -51,8 +51,12 @@ pub fn is_formula(text: Str) -> Bool {
   formula.parse(text) is some(parsed) and looks_chemical(text, parsed)
 }
 
-// Whether this is more like a formula than a word, even if it's misspelled, as CuS04 and h2o are.
+// Whether this is more like a formula than a word, even if it's misspelled, as CuS04 and h2o are,
+// or has an oxidation state, as Fe(III) does.
 pub fn resembles_formula(text: Str) -> Bool {
+  has_numeral = formula.oxidation_states.any(numeral => text.contains(numeral))
+  if has_numeral and text[0] is 'A'..='Z' { return true }
+
   capitals = text.bytes.count(c => c is 'A'..='Z')
   if formula.parse(text) is some(parsed) {
     is_in_capitals = capitals == text.size and capitals > 1

@@ -101,7 +101,22 @@ const commands = [
   "\x0b",
 ]
 
-test "after any keys, the cursor is in sight and Tab only adds digits" (choices: List<u8>) {
+// Whether `after` is `before` with whole numbers put in, each at the start of a formula.
+fn only_gains_multipliers(before: [u8], after: [u8]) -> Bool {
+  var rest = after
+  for at, c in before {
+    is_inside = before.get(at - 1) is some('0'..='9' | 'A'..='Z' | 'a'..='z' | '^')
+    if c is 'A'..='Z' | '(' and not is_inside {
+      rest = rest[rest.skip(0, ascii_set("0123456789"))..]
+    }
+
+    rest = rest.strip_prefix([c]) else return false
+  }
+
+  rest.is_empty()
+}
+
+test "after any keys, the cursor is in sight and Tab only adds multipliers" (choices: List<u8>) {
   var screen = Screen.new("H2 + O2 -> H2O\r\n\rO2 -> O3\ta\n", (30, 12))
   keys = typing[..] + commands[..]
   for choice in choices.first_items(25) {
@@ -111,8 +126,7 @@ test "after any keys, the cursor is in sight and Tab only adds digits" (choices:
 
   before = screen.app.notes.text()
   _ = screen.press("\t")
-  after = screen.app.notes.text()
-  expect after.bytes.filter(c => not c.is_digit()) == before.bytes.filter(c => not c.is_digit())
+  expect only_gains_multipliers(before, screen.app.notes.text())
 }
 
 test "the title says whether the notes are saved" {
