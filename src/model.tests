@@ -1,0 +1,202 @@
+// Compares each verdict with a plain model's. The model shares no code with the solver, and tries
+// every set of terms where the solver searches. It takes up to nine terms, four elements, a charge
+// and two arrows.
+import ./balance { Conflict, Fraction, Verdict }
+import ./formula { Quantity }
+import ./helpers { integers, reaction_in }
+
+type Count = Int where 0 <= it <= 3
+type Weight = Int where 1 <= it <= 3
+type Side = Int where 0 <= it <= 2
+type Fixing = blank | free | planted | other(Weight)
+
+// The last count is the negative charge. `weight` is its multiplier in the balance that's planted.
+data Species { side: Side, counts: [Count; 5], weight: Weight, fixing: Fixing }
+type Several = List<Species> where it.size <= 6
+data Drawn { species: Several, is_chain: Bool, is_planted: Bool, scale: Weight }
+
+data Term { side: Size, counts: List<Int>, fixed: Int? }
+type Rows = List<List<Int>>
+
+const symbols = ["C", "H", "O", "N"]
+
+const quantities: List<Quantity> = [
+  :element("C"),
+  :element("H"),
+  :element("O"),
+  :element("N"),
+  :charge,
+]
+
+// To plant a balance, each side gets one more term, which brings it up to the same totals.
+fn Drawn.terms(self) -> List<Term> {
+  sides = if @is_chain { 3 } else { 2 }
+  var terms = List<Term>(), totals = List.filled(sides, List.filled(5, 0))
+  for species in @species {
+    var counts = species.counts.map(count => Int(count))
+    if counts[..4].sum() == 0 { counts[0] = 1 }
+    for at, count in counts { totals[species.side % sides][at] += count * species.weight }
+    fixed: Int? = match species.fixing {
+      :blank | :free => none
+      :planted => species.weight * @scale
+      :other(number) => number
+    }
+
+    terms.push(Term { side: species.side % sides, counts, fixed })
+  }
+
+  for side, total in totals {
+    if not @is_planted and terms.any(term => term.side == side) { continue }
+    var counts = List.filled_by(5, at => (totals.map(other => other[at]).max() else 0) - total[at])
+    counts[0] += 1
+    terms.push(Term { side, counts, fixed: none })
+  }
+
+  terms.sorted_by(term => term.side)
+}
+
+fn spelled(terms: [Term]) -> Text {
+  var line = ""
+  for at, term in terms {
+    if at > 0 {
+      line.add(if term.side == terms[at - 1].side { " + " } else { " -> " })
+    }
+
+    if term.fixed is some(fixed) { line.add("{fixed}") }
+    for element, symbol in symbols {
+      if term.counts[element] > 0 { line.add("{symbol}{term.counts[element]}") }
+    }
+
+    if term.counts[4] > 0 { line.add("^{term.counts[4]}-") }
+  }
+
+  line
+}
+
+// Every side has as much of these quantities as the first.
+fn conservation(terms: [Term], conserved: [Quantity]) -> Rows {
+  var rows = Rows()
+  for at, quantity in quantities {
+    if not conserved.has(quantity) { continue }
+    for side in 1..=terms[terms.size - 1].side {
+      rows.push(terms.map(term => {
+        if term.side == 0 {
+          term.counts[at]
+        } else if term.side == side {
+          -term.counts[at]
+        } else {
+          0
+        }
+      }))
+    }
+  }
+
+  rows
+}
+
+// Each fixed multiplier keeps its ratio to the one before it.
+fn ratios(terms: [Term]) -> Rows {
+  var rows = Rows(), previous: (Size, Int)? = none
+  for at, term in terms {
+    fixed = term.fixed else continue
+    if previous is some((before, its_fixed)) {
+      var row = List.filled(terms.size, 0)
+      row[before] = fixed
+      row[at] = -its_fixed
+      rows.push(row)
+    }
+
+    previous = (at, fixed)
+  }
+
+  rows
+}
+
+// Lists independent solutions that span all the others. Each row narrows those that it's given.
+fn solutions(rows: Rows, take basis: Rows) -> Rows {
+  for row in rows {
+    at = basis.find_where(values => sum_of(row, values) != 0) else continue
+    spent = basis.remove(at)
+    basis = basis.map(values => {
+      (keep, cancel) = (sum_of(row, spent), sum_of(row, values))
+      lowest(List.filled_by(row.size, term => values[term] * keep - spent[term] * cancel))
+    })
+  }
+
+  basis
+}
+
+fn sum_of(row: [Int], values: [Int]) -> Int {
+  List.filled_by(row.size, at => row[at] * values[at]).sum()
+}
+
+// Also makes the first number that isn't 0 positive.
+fn lowest(values: [Int]) -> List<Int> {
+  var divisor = 0
+  for value in values { divisor = divisor.gcd(value.abs()) }
+  sign = (values.first_where(value => value != 0) else 1).sign()
+  values.map(value => value * sign / divisor)
+}
+
+// A vector for each term whose bit is set.
+fn units(size: Size, bits: Int = -1) -> Rows {
+  List
+    .filled_by(size, term => List.filled_by(size, at => if at == term { 1 } else { 0 }))
+    .filter(unit => ((bits >> (unit.find(1) else 0)) & 1) == 1)
+}
+
+// A positive solution is a sum of ones that are the only solution for some set of the terms.
+fn is_possible(rows: Rows, size: Size) -> Bool {
+  var used = List.filled(size, false)
+  for bits in 1..1 << size {
+    [only] = solutions(rows, units(size, bits)) else continue
+    if only.any(value => value < 0) { continue }
+    for at, value in only { used[at] = used[at] or value > 0 }
+    if not used.has(false) { return true }
+  }
+
+  false
+}
+
+// Whether these are the quantities to blame, on top of the equations in `base`.
+fn is_to_blame(conflict: Conflict, terms: [Term], base: Rows) -> Bool {
+  alone = quantities.filter(one => not is_possible(base + conservation(terms, [one]), terms.size))
+  match conflict {
+    :each_of(blamed) => not alone.is_empty() and Set.of(blamed) == Set.of(alone)
+    :together(blamed) => alone.is_empty()
+      and not is_possible(base + conservation(terms, blamed), terms.size)
+      and blamed.all(spared => {
+        is_possible(base + conservation(terms, blamed.filter(other => other != spared)), terms.size)
+      })
+  }
+}
+
+fn scaled(terms: [Term], smallest: [Int]) -> balance.Outcome {
+  anchor = terms.find_where(term => term.fixed is not none) else return :settled(integers(smallest))
+  fixed = terms[anchor].fixed else 1
+  term = smallest.find_where(value => value * fixed % smallest[anchor] != 0)
+    else return :settled(integers(smallest.map(value => value * fixed / smallest[anchor])))
+  ratio = integers(lowest([smallest[term] * fixed, smallest[anchor]]))
+  :fraction(Fraction { term, numerator: ratio[0], denominator: ratio[1] })
+}
+
+test "every part of a verdict is as the model says" (drawn: Drawn) {
+  terms = drawn.terms()
+  Verdict { ways, outcome } = balance.judge(reaction_in(spelled(terms)))
+  conserved = conservation(terms, quantities)
+  if not is_possible(conserved, terms.size) {
+    expect ways == 0 and outcome is :impossible(conflict) and is_to_blame(conflict, terms, [])
+    return
+  }
+
+  expect ways == solutions(conserved, units(terms.size)).size
+  kept = solutions(conserved + ratios(terms), units(terms.size))
+  if not is_possible(conserved + ratios(terms), terms.size) {
+    expect outcome is :clash(conflict) and is_to_blame(conflict, terms, ratios(terms))
+  } else if kept.size > 1 {
+    expect outcome
+      == :open(kept.size - if terms.any(term => term.fixed is not none) { 1 } else { 0 })
+  } else {
+    expect outcome == scaled(terms, kept[0])
+  }
+}
