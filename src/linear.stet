@@ -56,9 +56,9 @@ pub fn System.add(edit self, equation: [Integer]) {
   require equation.size == @width()
   claim @width() == (old self).width()
 
-  // No solution is lost but those that the equation rules out.
+  // The solutions are just those that the equation doesn't rule out.
   claim every values: List<Integer> {
-    if (old self).is_solved_by(values) and solves(values, equation) { @is_solved_by(values) }
+    @is_solved_by(values) == ((old self).is_solved_by(values) and solves(values, equation))
   }
 
   var row = copy equation
@@ -66,19 +66,27 @@ pub fn System.add(edit self, equation: [Integer]) {
     invariant row.size == @pivots.size
     invariant every at in 0..column { @pivots[at] is none or row[at].value() == 0 }
     invariant every values: List<Integer> {
-      if @is_solved_by(values) and solves(values, equation) { solves(values, row) }
+      if @is_solved_by(values) { solves(values, row) == solves(values, equation) }
     }
 
     if entry is some(pivot) { row = eliminated(row, pivot, column) }
   }
 
   // If nothing is left, the equation follows from the earlier ones.
-  column = row.find_where(factor => not factor.is_zero()) else return
+  column = row.find_where(factor => not factor.is_zero()) else {
+    prove every values: List<Integer> { dot(row, values, row.size) == 0 } by {
+      dot_is_linear(row, 1, row, 0, row, 0, values, row.size)
+    }
+
+    return
+  }
+
   @add_pivot(row, column)
 }
 
 // Returns a solution in which every unknown is positive, in its lowest terms.
 pub fn System.positive_solution(self) -> List<Integer>? {
+  claim if result is some(found) { @is_solved_by(found) and all_positive(found) }
   claim if result is none {
     every values: List<Integer> { not (@is_solved_by(values) and all_positive(values)) }
   }
@@ -101,6 +109,10 @@ pub fn System.simplest_solution_with(self, column: Size) -> List<Integer>? {
 // columns is Bland's rule, which keeps the search from going in circles.
 fn System.solution_above(self, floors: [Integer]) -> List<Integer>? {
   require floors.size == @width()
+  claim if result is some(found) {
+    @is_solved_by(found) and if all_positive(floors) { all_positive(found) }
+  }
+
   claim if result is none {
     every values: List<Integer> { not (@is_solved_by(values) and is_at_least(values, floors)) }
   }
@@ -108,9 +120,7 @@ fn System.solution_above(self, floors: [Integer]) -> List<Integer>? {
   var system = self
   while system.first_below(floors) is some(low) {
     invariant system.width() == @width()
-    invariant every values: List<Integer> {
-      if @is_solved_by(values) { system.is_solved_by(values) }
-    }
+    invariant every values: List<Integer> { @is_solved_by(values) == system.is_solved_by(values) }
 
     row = system.pivots[low] else panic("only an unknown with a pivot can be below its floor")
     column = row.find_where(factor => factor.sign() < 0) else {
@@ -136,6 +146,8 @@ fn System.first_below(self, floors: [Integer]) -> Size? {
     low < @pivots.size and @pivots[low] is some(pivot) and dot(pivot, floors, pivot.size) > 0
   }
 
+  claim if result is none { has_none_below(@pivots, floors) }
+
   for column, entry in @pivots {
     if entry is some(pivot) and weighted_sum(pivot, floors).sign() > 0 { return column }
   }
@@ -145,21 +157,62 @@ fn System.first_below(self, floors: [Integer]) -> Size? {
 
 // Returns the solution whose free unknowns are in proportion to `free_values`, in its lowest terms.
 fn System.solution_from(self, free_values: [Integer]) -> List<Integer> {
-  var scale = Integer.from_int(1)
-  for column, entry in @pivots {
-    pivot = entry else continue
-    common = scale.magnitude.gcd(pivot[column].magnitude).to_integer()
-    scale = scale.mul(divided(pivot[column], common))
+  require free_values.size == @width()
+  claim @is_solved_by(result)
+  claim if all_positive(free_values) and has_none_below(@pivots, free_values) {
+    all_positive(result)
   }
 
-  var values = free_values.map(value => value.mul(scale))
-  for column, entry in @pivots {
-    pivot = entry else continue
-    excess = divided(weighted_sum(pivot, values), pivot[column])
-    values[column] = values[column].sub(excess)
+  scale = @common_multiple()
+  scaled = free_values.map(value => value.mul(scale))
+  values = List.filled_by(@width(), at => {
+    if @pivots[at] is some(pivot) {
+      scaled[at].sub(divided(weighted_sum(pivot, scaled), pivot[at]))
+    } else {
+      scaled[at]
+    }
+  })
+
+  prove every at in 0..values.size {
+    if @pivots[at] is some(pivot) { solves(values, pivot) }
+  } by {
+    if @pivots[at] is some(pivot) { dot_with_one_changed(pivot, scaled, values, at, values.size) }
+  }
+
+  prove every at in 0..values.size {
+    if has_none_below(@pivots, free_values) and all_positive(free_values) { values[at].value() > 0 }
+  } by {
+    if @pivots[at] is some(pivot) {
+      dot_is_linear_in_values(
+        pivot,
+        scaled,
+        1,
+        free_values,
+        scale.value(),
+        free_values,
+        0,
+        values.size,
+      )
+    }
   }
 
   in_lowest_terms(values)
+}
+
+// The least number that each pivot's factor for its own unknown goes into.
+fn System.common_multiple(self) -> Integer {
+  claim result.value() > 0
+
+  var multiple = Integer.from_int(1)
+  for column, entry in @pivots {
+    invariant multiple.value() > 0
+
+    pivot = entry else continue
+    common = multiple.magnitude.gcd(pivot[column].magnitude).to_integer()
+    multiple = multiple.mul(divided(pivot[column], common))
+  }
+
+  multiple
 }
 
 // Makes `row` the pivot of a free unknown, and takes that unknown out of the other pivots.
@@ -168,7 +221,7 @@ fn System.add_pivot(edit self, row: [Integer], column: Size) {
   proved require every at in 0..row.size { @pivots[at] is none or row[at].value() == 0 }
   claim @width() == (old self).width()
   claim every values: List<Integer> {
-    if (old self).is_solved_by(values) and solves(values, row) { @is_solved_by(values) }
+    @is_solved_by(values) == ((old self).is_solved_by(values) and solves(values, row))
   }
 
   pivot = if row[column].sign() < 0 { negated(row) } else { copy row }
@@ -184,9 +237,7 @@ fn System.add_pivot(edit self, row: [Integer], column: Size) {
 fn negated(row: [Integer]) -> Row {
   claim result.size == row.size
   claim every at in 0..row.size { result[at].value() == -row[at].value() }
-  claim every values: List<Integer> {
-    if solves(values, row) { solves(values, result) }
-  } by {
+  claim every values: List<Integer> { solves(values, row) == solves(values, result) } by {
     dot_is_linear(result, 1, row, -1, row, 0, values, row.size)
   }
 
@@ -202,7 +253,7 @@ fn eliminated(take row: Row, pivot: [Integer], column: Size) -> Row {
   }
 
   claim every values: List<Integer> {
-    if solves(values, old row) and solves(values, pivot) { solves(values, result) }
+    if solves(values, pivot) { solves(values, result) == solves(values, old row) }
   }
 
   times = row[column]
@@ -210,7 +261,7 @@ fn eliminated(take row: Row, pivot: [Integer], column: Size) -> Row {
   scale = pivot[column]
   combined = List.filled_by(row.size, at => row[at].mul(scale).sub(pivot[at].mul(times)))
   prove every values: List<Integer> {
-    if solves(values, row) and solves(values, pivot) { solves(values, combined) }
+    if solves(values, pivot) { solves(values, combined) == solves(values, row) }
   } by {
     dot_is_linear(combined, 1, row, scale.value(), pivot, -times.value(), values, row.size)
   }
@@ -225,17 +276,19 @@ pub fn in_lowest_terms(take numbers: List<Integer>) -> List<Integer> {
     result[at].value().sign() == (old numbers)[at].value().sign()
   }
 
-  claim every values: List<Integer> {
-    if solves(values, old numbers) { solves(values, result) }
-  }
+  // The numbers may be an equation's factors, or its unknowns.
+  claim every values: List<Integer> { solves(values, result) == solves(values, old numbers) }
+  claim every row: List<Integer> { solves(result, row) == solves(old numbers, row) }
 
   divisor = common_divisor(numbers)
   if divisor.compare(Integer.from_int(1)) <= 0 { return numbers }
   lowest = numbers.map(number => divided(number, divisor))
-  prove every values: List<Integer> {
-    if solves(values, numbers) { solves(values, lowest) }
-  } by {
+  prove every values: List<Integer> { solves(values, lowest) == solves(values, numbers) } by {
     dot_is_linear(lowest, divisor.value(), numbers, 1, numbers, 0, values, numbers.size)
+  }
+
+  prove every row: List<Integer> { solves(lowest, row) == solves(numbers, row) } by {
+    dot_is_linear_in_values(row, lowest, divisor.value(), numbers, 1, numbers, 0, numbers.size)
   }
 
   lowest

@@ -17,6 +17,13 @@ spec fn is_at_least(values: [Integer], floors: [Integer]) -> Bool {
     and every at in 0..floors.size { values[at].value() >= floors[at].value() }
 }
 
+// Whether no unknown is below its floor when the free ones are at theirs.
+spec fn has_none_below(pivots: [Row?], floors: [Integer]) -> Bool {
+  every entry in pivots {
+    if entry is some(pivot) { dot(pivot, floors, pivot.size) <= 0 }
+  }
+}
+
 // If one row is a combination of two others, so is its sum.
 proof fn dot_is_linear(
   row: [Integer],
@@ -39,6 +46,54 @@ proof fn dot_is_linear(
   if count > 0 {
     dot_is_linear(row, scale, a, a_times, b, b_times, values, count - 1)
   }
+}
+
+// The same goes for values that are a combination of two others.
+proof fn dot_is_linear_in_values(
+  row: [Integer],
+  values: [Integer],
+  scale: Int,
+  a: [Integer],
+  a_times: Int,
+  b: [Integer],
+  b_times: Int,
+  count: Int,
+) {
+  require a.size == values.size and b.size == values.size
+  require every at in 0..values.size {
+    values[at].value() * scale == a[at].value() * a_times + b[at].value() * b_times
+  }
+
+  claim dot(row, values, count) * scale
+    == dot(row, a, count) * a_times + dot(row, b, count) * b_times
+
+  if count > 0 {
+    dot_is_linear_in_values(row, values, scale, a, a_times, b, b_times, count - 1)
+  }
+}
+
+// Of the values that a row mentions, only one differs between `a` and `b`.
+proof fn dot_with_one_changed(
+  row: [Integer],
+  a: [Integer],
+  b: [Integer],
+  changed: Int,
+  count: Int,
+) {
+  require a.size == row.size and b.size == row.size
+  require 0 <= changed < row.size and 0 <= count <= row.size
+  require every at in 0..row.size {
+    at == changed or row[at].value() == 0 or a[at].value() == b[at].value()
+  }
+
+  claim dot(row, b, count) - dot(row, a, count)
+    == if changed < count {
+      row[changed].value() * (b[changed].value() - a[changed].value())
+    } else {
+      0
+    }
+
+  if count > 0 { dot_with_one_changed(row, a, b, changed, count - 1) }
 }
 
 // With no negative factor, raising the values can't lower the sum.
