@@ -55,11 +55,18 @@ pub fn judge(reaction: Reaction) -> Verdict {
     }
   }
 
-  blank = System.new(reaction.terms.size)
-  system = conserving(blank, reaction, reaction.quantities())
-  if system.positive_solution() is none {
+  // What's fixed is only blamed if there's a balance without it.
+  claim if result.outcome is not :impossible(_) {
+    any multipliers: List<Integer> { reaction.is_balanced_by(multipliers) }
+  }
+
+  system = conservation(reaction)
+  balance = system.positive_solution() else {
+    blank = System.new(reaction.terms.size)
     return Verdict { ways: 0, outcome: :impossible(conflict(blank, reaction)) }
   }
+
+  prove reaction.is_balanced_by(balance)
 
   prove every a: List<Integer> {
     every b: List<Integer> {
@@ -77,7 +84,7 @@ pub fn judge(reaction: Reaction) -> Verdict {
 // Returns up to `limit` independent balances, each with as few terms as it can have. A term that a
 // balance leaves out has the multiplier 0.
 pub fn simplest_balances(reaction: Reaction, limit: Size) -> List<List<Integer>> {
-  system = conserving(System.new(reaction.terms.size), reaction, reaction.quantities())
+  system = conservation(reaction)
   var balances = List<List<Integer>>()
   for term in 0..reaction.terms.size {
     if balances.size == limit { break }
@@ -125,14 +132,25 @@ fn offer(reaction: Reaction, take multipliers: List<Integer>) -> Outcome {
   :settled(multipliers)
 }
 
+// The system whose positive solutions are the reaction's balances.
+fn conservation(reaction: Reaction) -> System {
+  claim result.width() == reaction.terms.size
+  claim every multipliers: List<Integer> {
+    reaction.is_balanced_by(multipliers)
+      == (result.is_solved_by(multipliers) and linear.all_positive(multipliers))
+  }
+
+  conserving(System.new(reaction.terms.size), reaction, reaction.quantities())
+}
+
 // Adds the equations that make every side agree on these quantities.
 fn conserving(take system: System, reaction: Reaction, quantities: [Quantity]) -> System {
   require system.width() == reaction.terms.size
   claim result.width() == reaction.terms.size
   claim every multipliers: List<Integer> {
-    if (old system).is_solved_by(multipliers) and reaction.is_balanced_by(multipliers) {
-      result.is_solved_by(multipliers)
-    }
+    result.is_solved_by(multipliers)
+      == ((old system).is_solved_by(multipliers)
+        and every quantity in quantities { reaction.conserves(multipliers, quantity) })
   }
 
   for quantity in quantities {
@@ -147,7 +165,9 @@ fn difference(reaction: Reaction, quantity: Quantity, side: Size) -> Row {
   require side < reaction.arrows.size
   claim result.size == reaction.terms.size
   claim every multipliers: List<Integer> {
-    if reaction.is_balanced_by(multipliers) { linear.solves(multipliers, result) }
+    linear.dot(result, multipliers, result.size)
+      == reaction.held(multipliers, quantity, side, result.size)
+        - reaction.held(multipliers, quantity, side + 1, result.size)
   } by {
     sums_to_difference(result, reaction, quantity, side, multipliers, result.size)
   }
@@ -185,20 +205,28 @@ proof fn sums_to_difference(
 fn in_fixed_ratios(take system: System, reaction: Reaction) -> System {
   require system.width() == reaction.terms.size
   claim every multipliers: List<Integer> {
-    if (old system).is_solved_by(multipliers) and reaction.keeps_fixed(multipliers) {
-      result.is_solved_by(multipliers)
-    }
+    result.is_solved_by(multipliers)
+      == ((old system).is_solved_by(multipliers) and reaction.keeps_ratios(multipliers))
   }
 
   anchor = reaction.terms.find_where(term => term.fixed is not none) else return system
   written = reaction.written()
   for at in anchor + 1..reaction.terms.size {
+    invariant system.width() == reaction.terms.size
+    invariant every multipliers: List<Integer> {
+      system.is_solved_by(multipliers)
+        == ((old system).is_solved_by(multipliers)
+          and every done in 0..at { reaction.keeps_ratio(multipliers, anchor, done) })
+    }
+
     if reaction.terms[at].fixed is none { continue }
     var row = List.filled(written.size, Integer.from_int(0))
     row[anchor] = written[at]
     row[at] = written[anchor].neg()
     prove every multipliers: List<Integer> {
-      if reaction.keeps_fixed(multipliers) { linear.solves(multipliers, row) }
+      if multipliers.size == row.size {
+        linear.solves(multipliers, row) == reaction.keeps_ratio(multipliers, anchor, at)
+      }
     } by {
       linear.dot_of_two(row, multipliers, anchor, at, row.size)
     }

@@ -8,7 +8,7 @@ pub data Term {
   fixed: Integer?,  // The multiplier that's written in front of it.
   prefix: Span,     // Where that's written, with any spaces. This ends where the formula starts.
   formula: Formula,
-}
+} where fixed is none or (fixed is some(number) and number.sign() > 0)
 
 // With several arrows, there are more than two sides, and they all have to agree.
 pub data Reaction { terms: List<Term>, arrows: List<Char> }
@@ -49,6 +49,21 @@ pub spec fn Reaction.is_balanced_by(self, multipliers: [Integer]) -> Bool {
 pub spec fn Reaction.keeps_fixed(self, multipliers: [Integer]) -> Bool {
   multipliers.size == @terms.size and every at, term in @terms {
     if term.fixed is some(fixed) { multipliers[at].value() == fixed.value() }
+  }
+}
+
+// Whether some multiple of these multipliers, which needn't be whole, keeps the fixed ones.
+pub spec fn Reaction.keeps_ratios(self, multipliers: [Integer]) -> Bool {
+  if multipliers.size != @terms.size { return false }
+  first = @terms.find_where(term => term.fixed is not none) else return true
+  every at in 0..@terms.size { @keeps_ratio(multipliers, first, at) }
+}
+
+pub spec fn Reaction.keeps_ratio(self, multipliers: [Integer], i: Int, j: Int) -> Bool {
+  if @terms.get(i)?.fixed is some(a)
+      and @terms.get(j)?.fixed is some(b)
+      and multipliers.size == @terms.size {
+    multipliers[i].value() * b.value() == multipliers[j].value() * a.value()
   }
 }
 
@@ -115,9 +130,7 @@ pub fn Reaction.agrees_on(self, multipliers: [Integer], quantity: Quantity) -> B
 
 pub fn Reaction.agrees(self, multipliers: [Integer]) -> Bool {
   require multipliers.size == @terms.size
-  claim if result {
-    every quantity: Quantity { @conserves(multipliers, quantity) }
-  }
+  claim result == every quantity: Quantity { @conserves(multipliers, quantity) }
 
   for quantity in @quantities() {
     if not @agrees_on(multipliers, quantity) { return false }
@@ -131,14 +144,13 @@ pub fn Reaction.agrees(self, multipliers: [Integer]) -> Bool {
 
 // Whether there's a positive multiplier for each term, which is the fixed one if it has one.
 pub fn Reaction.allows(self, multipliers: [Integer]) -> Bool {
-  claim if result {
-    @keeps_fixed(multipliers) and every multiplier in multipliers { multiplier.value() > 0 }
-  }
+  claim result
+    == (@keeps_fixed(multipliers) and every multiplier in multipliers { multiplier.value() > 0 })
 
   if multipliers.size != @terms.size { return false }
   for at, term in @terms {
     if multipliers[at].sign() <= 0 { return false }
-    if term.fixed is some(fixed) and fixed != multipliers[at] { return false }
+    if term.fixed is some(fixed) and fixed.compare(multipliers[at]) != 0 { return false }
   }
 
   true
