@@ -38,6 +38,15 @@ pub fn judge(reaction: Reaction) -> Verdict {
     reaction.is_balanced_by(offered) and reaction.keeps_fixed(offered)
   }
 
+  // Every other balance that keeps what's fixed is a larger multiple of the offer.
+  claim every other: List<Integer> {
+    if result.outcome is :settled(offered)
+        and reaction.is_balanced_by(other)
+        and reaction.keeps_fixed(other) {
+      linear.in_proportion(offered, other) and linear.is_at_least(other, offered)
+    }
+  }
+
   // A reaction with several independent balances is never said to have just one.
   claim if result.ways <= 1 {
     every a: List<Integer> {
@@ -51,7 +60,7 @@ pub fn judge(reaction: Reaction) -> Verdict {
   claim every multipliers: List<Integer> {
     if reaction.is_balanced_by(multipliers) {
       result.outcome is not :impossible(_)
-        and not (result.outcome is :clash(_) and reaction.keeps_fixed(multipliers))
+        and not (result.outcome is :clash(_) | :fraction(_) and reaction.keeps_fixed(multipliers))
     }
   }
 
@@ -97,6 +106,21 @@ pub fn simplest_balances(reaction: Reaction, limit: Size) -> List<List<Integer>>
 
 // `system` has the equations of conservation, and a positive solution.
 fn keeping_fixed(system: System, reaction: Reaction) -> Outcome {
+  proved require is_conservation(system, reaction)
+  claim result is not :impossible(_)
+  claim if result is :settled(offered) {
+    reaction.is_balanced_by(offered) and reaction.keeps_fixed(offered)
+  }
+
+  claim every other: List<Integer> {
+    if reaction.is_balanced_by(other) and reaction.keeps_fixed(other) {
+      result is not :clash(_) | :fraction(_)
+        and if result is :settled(offered) {
+          linear.in_proportion(offered, other) and linear.is_at_least(other, offered)
+        }
+    }
+  }
+
   kept = in_fixed_ratios(system, reaction)
   smallest = kept.positive_solution()
     else return :clash(conflict(in_fixed_ratios(System.new(system.width()), reaction), reaction))
@@ -106,18 +130,46 @@ fn keeping_fixed(system: System, reaction: Reaction) -> Outcome {
     return :open(kept.dimension() - if first is none { 0 } else { 1 })
   }
 
-  anchor = first else return offer(reaction, smallest)
+  prove every other: List<Integer> {
+    if reaction.is_balanced_by(other) and reaction.keeps_fixed(other) {
+      linear.in_proportion(smallest, other) and linear.is_at_least(other, smallest)
+    }
+  } by {
+    linear.one_dimension_is_one_solution(kept, smallest, other)
+    linear.lowest_terms_are_least(smallest, other)
+  }
 
   // The ratios are settled, and the first fixed multiplier sets their scale.
+  anchor = first else return offer(reaction, smallest)
+  scaled(reaction, smallest, anchor)
+}
+
+// Scales a balance so that one term has the multiplier that's written for it.
+fn scaled(reaction: Reaction, balance: [Integer], anchor: Size) -> Outcome {
+  proved require reaction.is_balanced_by(balance) and anchor < balance.size
+  proved require reaction.terms[anchor].fixed is not none
+  claim result is :settled(_) | :fraction(_)
+  claim if result is :settled(offered) {
+    reaction.is_balanced_by(offered) and reaction.keeps_fixed(offered)
+  }
+
+  claim every other: List<Integer> {
+    if linear.in_proportion(balance, other) and reaction.keeps_fixed(other) {
+      result is :settled(offered)
+        and every at in 0..other.size { offered[at].value() == other[at].value() }
+    }
+  }
+
   fixed = reaction.written()[anchor]
   var multipliers = List<Integer>()
-  for term, value in smallest {
-    ratio = linear.in_lowest_terms([value.mul(fixed), smallest[anchor]])
-    if ratio[1].to_int() != 1 {
-      return :fraction(Fraction { term, numerator: ratio[0], denominator: ratio[1] })
+  for term, value in balance {
+    invariant multipliers.size == term and every at in 0..term {
+      multipliers[at].value() * balance[anchor].value() == balance[at].value() * fixed.value()
     }
 
-    multipliers.push(ratio[0])
+    (numerator, denominator) = linear.reduced(value.mul(fixed), balance[anchor])
+    if denominator.to_int() != 1 { return :fraction(Fraction { term, numerator, denominator }) }
+    multipliers.push(numerator)
   }
 
   offer(reaction, multipliers)
@@ -132,13 +184,16 @@ fn offer(reaction: Reaction, take multipliers: List<Integer>) -> Outcome {
   :settled(multipliers)
 }
 
-// The system whose positive solutions are the reaction's balances.
-fn conservation(reaction: Reaction) -> System {
-  claim result.width() == reaction.terms.size
-  claim every multipliers: List<Integer> {
+// Whether the system's positive solutions are just the reaction's balances.
+spec fn is_conservation(system: System, reaction: Reaction) -> Bool {
+  system.width() == reaction.terms.size and every multipliers: List<Integer> {
     reaction.is_balanced_by(multipliers)
-      == (result.is_solved_by(multipliers) and linear.all_positive(multipliers))
+      == (system.is_solved_by(multipliers) and linear.all_positive(multipliers))
   }
+}
+
+fn conservation(reaction: Reaction) -> System {
+  claim is_conservation(result, reaction)
 
   conserving(System.new(reaction.terms.size), reaction, reaction.quantities())
 }
@@ -204,6 +259,7 @@ proof fn sums_to_difference(
 // Adds the equations that keep each fixed multiplier in its ratio to the first one.
 fn in_fixed_ratios(take system: System, reaction: Reaction) -> System {
   require system.width() == reaction.terms.size
+  claim result.width() == reaction.terms.size
   claim every multipliers: List<Integer> {
     result.is_solved_by(multipliers)
       == ((old system).is_solved_by(multipliers) and reaction.keeps_ratios(multipliers))

@@ -38,6 +38,29 @@ pub spec fn in_proportion(a: [Integer], b: [Integer]) -> Bool {
   }
 }
 
+pub spec fn is_at_least(values: [Integer], floors: [Integer]) -> Bool {
+  values.size == floors.size
+    and every at in 0..floors.size { values[at].value() >= floors[at].value() }
+}
+
+// A fraction of any size.
+pub spec data Ratio { top: Int, bottom: Int }
+
+pub spec fn Ratio.leaves_whole(self, number: Int) -> Bool {
+  @bottom > 0 and number * @top % @bottom == 0
+}
+
+pub spec fn Ratio.leaves_all_whole(self, numbers: [Integer]) -> Bool {
+  @bottom > 0 and every number in numbers { @leaves_whole(number.value()) }
+}
+
+// Whether only a whole number leaves all of these whole, when they're multiplied by it.
+pub spec fn has_no_common_factor(numbers: [Integer]) -> Bool {
+  numbers.size == 0 or every ratio: Ratio {
+    if ratio.leaves_all_whole(numbers) { ratio.leaves_whole(1) }
+  }
+}
+
 pub fn System.new(width: Size) -> System {
   claim result.width() == width
   claim every values: List<Integer> {
@@ -86,7 +109,10 @@ pub fn System.add(edit self, equation: [Integer]) {
 
 // Returns a solution in which every unknown is positive, in its lowest terms.
 pub fn System.positive_solution(self) -> List<Integer>? {
-  claim if result is some(found) { @is_solved_by(found) and all_positive(found) }
+  claim if result is some(found) {
+    @is_solved_by(found) and all_positive(found) and has_no_common_factor(found)
+  }
+
   claim if result is none {
     every values: List<Integer> { not (@is_solved_by(values) and all_positive(values)) }
   }
@@ -110,7 +136,8 @@ pub fn System.simplest_solution_with(self, column: Size) -> List<Integer>? {
 fn System.solution_above(self, floors: [Integer]) -> List<Integer>? {
   require floors.size == @width()
   claim if result is some(found) {
-    @is_solved_by(found) and if all_positive(floors) { all_positive(found) }
+    @is_solved_by(found)
+      and if all_positive(floors) { all_positive(found) and has_no_common_factor(found) }
   }
 
   claim if result is none {
@@ -160,7 +187,7 @@ fn System.solution_from(self, free_values: [Integer]) -> List<Integer> {
   require free_values.size == @width()
   claim @is_solved_by(result)
   claim if all_positive(free_values) and has_none_below(@pivots, free_values) {
-    all_positive(result)
+    all_positive(result) and has_no_common_factor(result)
   }
 
   scale = @common_multiple()
@@ -269,12 +296,35 @@ fn eliminated(take row: Row, pivot: [Integer], column: Size) -> Row {
   in_lowest_terms(combined)
 }
 
+// Puts a positive fraction in its lowest terms.
+pub fn reduced(top: Integer, bottom: Integer) -> (Integer, Integer) {
+  proved require top.value() > 0 and bottom.value() > 0
+  claim result.0.value() * bottom.value() == top.value() * result.1.value()
+  claim every whole: Integer {
+    if whole.value() * bottom.value() == top.value() { result.1.value() == 1 }
+  }
+
+  lowest = in_lowest_terms([top, bottom])
+  prove every whole: Integer {
+    if whole.value() * bottom.value() == top.value() { lowest[1].value() == 1 }
+  } by {
+    prove lowest[0].value() == whole.value() * lowest[1].value()
+    multiple_has_no_remainder(whole.value(), lowest[1].value())
+    prove Ratio { top: 1, bottom: lowest[1].value() }.leaves_all_whole(lowest)
+  }
+
+  (lowest[0], lowest[1])
+}
+
 // Divides the numbers by their greatest common divisor.
-pub fn in_lowest_terms(take numbers: List<Integer>) -> List<Integer> {
+fn in_lowest_terms(take numbers: List<Integer>) -> List<Integer> {
   claim result.size == (old numbers).size
   claim every at in 0..result.size {
     result[at].value().sign() == (old numbers)[at].value().sign()
   }
+
+  claim in_proportion(result, old numbers)
+  claim if any number in old numbers { number.value() != 0 } { has_no_common_factor(result) }
 
   // The numbers may be an equation's factors, or its unknowns.
   claim every values: List<Integer> { solves(values, result) == solves(values, old numbers) }
@@ -291,17 +341,76 @@ pub fn in_lowest_terms(take numbers: List<Integer>) -> List<Integer> {
     dot_is_linear_in_values(row, lowest, divisor.value(), numbers, 1, numbers, 0, numbers.size)
   }
 
+  prove every ratio: Ratio {
+    if ratio.leaves_all_whole(lowest) { ratio.leaves_whole(1) }
+  } by {
+    finer = Ratio { top: ratio.top, bottom: ratio.bottom * divisor.value() }
+    prove every at in 0..numbers.size { finer.leaves_whole(numbers[at].value()) } by {
+      common_factor_cancels(ratio, lowest[at].value(), divisor.value())
+    }
+
+    prove finer.leaves_whole(divisor.value())
+    common_factor_cancels(ratio, 1, divisor.value())
+  }
+
   lowest
 }
 
 fn common_divisor(numbers: [Integer]) -> Integer {
+  claim if any number in numbers { number.value() != 0 } { result.value() > 0 }
+  claim every ratio: Ratio {
+    if ratio.leaves_all_whole(numbers) { ratio.leaves_whole(result.value()) }
+  }
+
   var divisor = big.Nat.zero()
-  for number in numbers {
-    divisor = divisor.gcd(number.magnitude)
+  for at, number in numbers {
+    invariant if any earlier in numbers[..at] { earlier.value() != 0 } { divisor.value() > 0 }
+    invariant every ratio: Ratio {
+      if ratio.leaves_all_whole(numbers) { ratio.leaves_whole(divisor.value()) }
+    }
+
+    prove every ratio: Ratio {
+      if ratio.leaves_whole(number.value()) { ratio.leaves_whole(number.magnitude.value()) }
+    } by {
+      combination_stays_whole(ratio, number.value(), number.value(), 2)
+    }
+
+    divisor = greatest_common_divisor(divisor, number.magnitude)
     if divisor.to_u64() == 1 { break }
   }
 
   divisor.to_integer()
+}
+
+// This is Euclid's algorithm. The library has one too, but nothing is proved of that.
+fn greatest_common_divisor(take a: big.Nat, take b: big.Nat) -> big.Nat {
+  claim if (old a).value() > 0 or (old b).value() > 0 { result.value() > 0 }
+  claim every ratio: Ratio {
+    if ratio.leaves_whole((old a).value()) and ratio.leaves_whole((old b).value()) {
+      ratio.leaves_whole(result.value())
+    }
+  }
+
+  while a.div_rem(b) is some(division) {
+    invariant if (old a).value() > 0 or (old b).value() > 0 { a.value() > 0 or b.value() > 0 }
+    invariant every ratio: Ratio {
+      if ratio.leaves_whole((old a).value()) and ratio.leaves_whole((old b).value()) {
+        ratio.leaves_whole(a.value()) and ratio.leaves_whole(b.value())
+      }
+    }
+
+    prove every ratio: Ratio {
+      if ratio.leaves_whole(a.value()) and ratio.leaves_whole(b.value()) {
+        ratio.leaves_whole(division.remainder.value())
+      }
+    } by {
+      combination_stays_whole(ratio, a.value(), b.value(), division.quotient.value())
+    }
+
+    a = replace(edit b, division.remainder)
+  }
+
+  a
 }
 
 fn divided(number: Integer, divisor: Integer) -> Integer {

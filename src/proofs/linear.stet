@@ -12,11 +12,6 @@ spec fn is_reduced(pivots: [Row?]) -> Bool {
   }
 }
 
-spec fn is_at_least(values: [Integer], floors: [Integer]) -> Bool {
-  values.size == floors.size
-    and every at in 0..floors.size { values[at].value() >= floors[at].value() }
-}
-
 // Whether no unknown is below its floor when the free ones are at theirs.
 spec fn has_none_below(pivots: [Row?], floors: [Integer]) -> Bool {
   every entry in pivots {
@@ -150,4 +145,51 @@ pub proof fn one_dimension_is_one_solution(system: System, a: [Integer], b: [Int
 proof fn same_ratio(p: Int, q: Int, x1: Int, y1: Int, x2: Int, y2: Int) {
   require p > 0 and p * x1 + q * y1 == 0 and p * x2 + q * y2 == 0
   claim x1 * y2 == y1 * x2
+}
+
+proof fn combination_stays_whole(ratio: Ratio, a: Int, b: Int, times: Int) {
+  require ratio.leaves_whole(a) and ratio.leaves_whole(b)
+  claim ratio.leaves_whole(a - times * b)
+
+  (x, y) = (a * ratio.top / ratio.bottom, b * ratio.top / ratio.bottom)
+  prove (a - times * b) * ratio.top == (x - times * y) * ratio.bottom
+  multiple_has_no_remainder(x - times * y, ratio.bottom)
+}
+
+proof fn common_factor_cancels(ratio: Ratio, number: Int, factor: Int) {
+  require factor > 0
+  claim Ratio { top: ratio.top, bottom: ratio.bottom * factor }.leaves_whole(number * factor)
+    == ratio.leaves_whole(number)
+
+  if ratio.bottom <= 0 { return }
+  (product, bottom) = (number * ratio.top, ratio.bottom)
+  if product % bottom == 0 {
+    prove number * factor * ratio.top == product / bottom * (bottom * factor)
+    multiple_has_no_remainder(product / bottom, bottom * factor)
+  } else if number * factor * ratio.top % (bottom * factor) == 0 {
+    quotient = number * factor * ratio.top / (bottom * factor)
+    prove product == quotient * bottom
+    multiple_has_no_remainder(quotient, bottom)
+  }
+}
+
+proof fn multiple_has_no_remainder(times: Int, divisor: Int) {
+  require divisor > 0
+  claim times * divisor % divisor == 0
+}
+
+// Of the positive whole numbers that are in one proportion, those with no common factor are least.
+pub proof fn lowest_terms_are_least(lowest: [Integer], other: [Integer]) {
+  require has_no_common_factor(lowest) and in_proportion(lowest, other)
+  require all_positive(lowest) and all_positive(other)
+  claim is_at_least(other, lowest)
+
+  prove every at in 0..lowest.size { other[at].value() >= lowest[at].value() } by {
+    ratio = Ratio { top: other[at].value(), bottom: lowest[at].value() }
+    prove every i in 0..lowest.size { ratio.leaves_whole(lowest[i].value()) } by {
+      multiple_has_no_remainder(other[i].value(), ratio.bottom)
+    }
+
+    prove ratio.leaves_whole(1)
+  }
 }
