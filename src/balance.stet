@@ -147,7 +147,8 @@ fn keeping_fixed(system: System, reaction: Reaction) -> Outcome {
 // Scales a balance so that one term has the multiplier that's written for it.
 fn scaled(reaction: Reaction, balance: [Integer], anchor: Size) -> Outcome {
   proved require reaction.is_balanced_by(balance) and anchor < balance.size
-  proved require reaction.terms[anchor].fixed is not none
+  proved require reaction.terms.find_where(term => term.fixed is not none) == anchor
+  proved require reaction.keeps_ratios(balance)
   claim result is :settled(_) | :fraction(_)
   claim if result is :settled(offered) {
     reaction.is_balanced_by(offered) and reaction.keeps_fixed(offered)
@@ -172,11 +173,18 @@ fn scaled(reaction: Reaction, balance: [Integer], anchor: Size) -> Outcome {
     multipliers.push(numerator)
   }
 
+  prove every at in 0..balance.size { reaction.keeps_ratio(balance, anchor, at) }
+  prove reaction.is_balanced_by(multipliers) by {
+    reaction.multiple_is_a_balance(multipliers, balance, fixed.value(), balance[anchor].value())
+  }
+
   offer(reaction, multipliers)
 }
 
-// Every offer is counted again before it's made.
+// An offer is proved to be right, and is still counted again before it's made.
 fn offer(reaction: Reaction, take multipliers: List<Integer>) -> Outcome {
+  proved require reaction.is_balanced_by(multipliers) and reaction.keeps_fixed(multipliers)
+
   if not (reaction.allows(multipliers) and reaction.agrees(multipliers)) {
     panic("the solver's multipliers don't balance the reaction")
   }

@@ -155,3 +155,44 @@ pub fn Reaction.allows(self, multipliers: [Integer]) -> Bool {
 
   true
 }
+
+// Scaling a balance by `top / bottom` gives another one.
+pub proof fn Reaction.multiple_is_a_balance(
+  self,
+  scaled: [Integer],
+  balance: [Integer],
+  top: Int,
+  bottom: Int,
+) {
+  require @is_balanced_by(balance) and scaled.size == balance.size and top > 0 and bottom > 0
+  require every at in 0..balance.size { scaled[at].value() * bottom == balance[at].value() * top }
+  claim @is_balanced_by(scaled)
+
+  prove every quantity: Quantity {
+    every side in 0..=@arrows.size {
+      @held(scaled, quantity, side, @terms.size) * bottom
+        == @held(balance, quantity, side, @terms.size) * top
+    }
+  } by {
+    @held_scales(scaled, balance, top, bottom, quantity, side, @terms.size)
+  }
+}
+
+proof fn Reaction.held_scales(
+  self,
+  scaled: [Integer],
+  balance: [Integer],
+  top: Int,
+  bottom: Int,
+  quantity: Quantity,
+  side: Int,
+  count: Int,
+) {
+  require scaled.size == balance.size
+  require every at in 0..balance.size { scaled[at].value() * bottom == balance[at].value() * top }
+  claim @held(scaled, quantity, side, count) * bottom == @held(balance, quantity, side, count) * top
+
+  if count > 0 {
+    @held_scales(scaled, balance, top, bottom, quantity, side, count - 1)
+  }
+}
