@@ -32,6 +32,28 @@ pub fn Conflict.quantities(self) -> List<Quantity> {
   }
 }
 
+// Whether it has two balances of which neither is a multiple of the other.
+pub spec fn has_several_balances(reaction: Reaction) -> Bool {
+  any a: List<Integer> {
+    any b: List<Integer> {
+      reaction.is_balanced_by(a) and reaction.is_balanced_by(b) and not linear.in_proportion(a, b)
+    }
+  }
+}
+
+// Whether two such balances both have the fixed multipliers in their ratios.
+pub spec fn leaves_a_choice(reaction: Reaction) -> Bool {
+  any a: List<Integer> {
+    any b: List<Integer> {
+      reaction.is_balanced_by(a)
+        and reaction.is_balanced_by(b)
+        and not linear.in_proportion(a, b)
+        and reaction.keeps_ratios(a)
+        and reaction.keeps_ratios(b)
+    }
+  }
+}
+
 pub fn judge(reaction: Reaction) -> Verdict {
   // An offer conserves every element and the charge, and keeps what's fixed.
   claim if result.outcome is :settled(offered) {
@@ -47,12 +69,16 @@ pub fn judge(reaction: Reaction) -> Verdict {
     }
   }
 
-  // A reaction with several independent balances is never said to have just one.
-  claim if result.ways <= 1 {
-    every a: List<Integer> {
-      every b: List<Integer> {
-        if reaction.is_balanced_by(a) and reaction.is_balanced_by(b) { linear.in_proportion(a, b) }
-      }
+  // A reaction is said to have several independent balances if it has, and only then.
+  claim (result.ways > 1) == has_several_balances(reaction)
+
+  // More multipliers are only asked for if those that are fixed leave a choice.
+  claim if result.outcome is :open(_) { leaves_a_choice(reaction) and result.ways > 1 }
+
+  // So if there's just one way, and whole numbers can keep what's fixed, there's an offer.
+  claim every multipliers: List<Integer> {
+    if reaction.is_balanced_by(multipliers) and reaction.keeps_fixed(multipliers) {
+      result.outcome is :settled(_) or has_several_balances(reaction)
     }
   }
 
@@ -76,6 +102,11 @@ pub fn judge(reaction: Reaction) -> Verdict {
   }
 
   prove reaction.is_balanced_by(balance)
+  if system.dimension() > 1 {
+    // A proof can't make Integers, so the code works out the second balance that shows this.
+    second = system.second_solution(balance)
+    prove reaction.is_balanced_by(second)
+  }
 
   prove every a: List<Integer> {
     every b: List<Integer> {
@@ -108,6 +139,7 @@ pub fn simplest_balances(reaction: Reaction, limit: Size) -> List<List<Integer>>
 fn keeping_fixed(system: System, reaction: Reaction) -> Outcome {
   proved require is_conservation(system, reaction)
   claim result is not :impossible(_)
+  claim if result is :open(_) { leaves_a_choice(reaction) }
   claim if result is :settled(offered) {
     reaction.is_balanced_by(offered) and reaction.keeps_fixed(offered)
   }
@@ -127,6 +159,8 @@ fn keeping_fixed(system: System, reaction: Reaction) -> Outcome {
 
   first = reaction.terms.find_where(term => term.fixed is not none)
   if kept.dimension() > 1 {
+    second = kept.second_solution(smallest)
+    prove reaction.is_balanced_by(second) and reaction.keeps_ratios(second)
     return :open(kept.dimension() - if first is none { 0 } else { 1 })
   }
 

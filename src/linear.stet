@@ -120,12 +120,49 @@ pub fn System.positive_solution(self) -> List<Integer>? {
   @solution_above(List.filled(@width(), Integer.from_int(1)))
 }
 
+// Given one positive solution, returns another that isn't in proportion to it.
+pub fn System.second_solution(self, first: [Integer]) -> List<Integer> {
+  proved require @dimension() > 1 and @is_solved_by(first) and all_positive(first)
+  claim @is_solved_by(result) and all_positive(result) and not in_proportion(first, result)
+
+  // This step moves one free unknown, and leaves another where it is.
+  moved = @pivots.find_where(entry => entry is none) else panic("there's a free unknown")
+  spec still = @pivots.find_last_where(entry => entry is none) else 0
+  prove still != moved
+  step = @solution_from(unit(@width(), moved))
+
+  // Enough of the first solution outweighs any part of the step that's negative.
+  var weight = Integer.from_int(1)
+  for at, value in step {
+    invariant weight.value() > 0 and every done in step[..at] { weight.value() + done.value() > 0 }
+
+    weight = weight.add(value.abs())
+  }
+
+  second = List.filled_by(@width(), at => first[at].mul(weight).add(step[at]))
+  prove every row: List<Integer> {
+    if solves(first, row) and solves(step, row) { solves(second, row) }
+  } by {
+    dot_is_linear_in_values(row, second, 1, first, weight.value(), step, 1, row.size)
+  }
+
+  spec (x, y) = (first[moved].value(), first[still].value())
+  prove step[moved].value() > 0 and step[still].value() == 0 and y > 0
+  prove second[moved].value() == x * weight.value() + step[moved].value()
+  prove second[still].value() == y * weight.value()
+  prove y * second[moved].value() - x * second[still].value() == y * step[moved].value()
+  second
+}
+
 // Returns a solution that uses this unknown, has none that's negative, and can't be split into two
 // simpler ones.
 pub fn System.simplest_solution_with(self, column: Size) -> List<Integer>? {
-  @solution_above(
-    List.filled_by(@width(), at => Integer.from_int(if at == column { 1 } else { 0 }))
-  )
+  @solution_above(unit(@width(), column))
+}
+
+// A 1 for one unknown, and 0 for the others.
+fn unit(width: Size, column: Size) -> List<Integer> {
+  List.filled_by(width, at => Integer.from_int(if at == column { 1 } else { 0 }))
 }
 
 // Looks for a solution whose unknowns are at least `floors`, and returns it in its lowest terms.
@@ -186,6 +223,10 @@ fn System.first_below(self, floors: [Integer]) -> Size? {
 fn System.solution_from(self, free_values: [Integer]) -> List<Integer> {
   require free_values.size == @width()
   claim @is_solved_by(result)
+  claim every at, entry in @pivots {
+    if entry is none { result[at].value().sign() == free_values[at].value().sign() }
+  }
+
   claim if all_positive(free_values) and has_none_below(@pivots, free_values) {
     all_positive(result) and has_no_common_factor(result)
   }
