@@ -4,7 +4,9 @@ import ./passage { Passage }
 import ./remark { Remark }
 
 pub data Reviewed { passage: Passage, remark: Remark }
+
 pub type Memo { by_line: Map<Text, Frozen<List<Reviewed>>> = Map() }
+  claim every line, reviews in @by_line { identical(reviews, reviewed(line)) }
 
 // This is more than a screen shows.
 const max_lines = 500
@@ -12,15 +14,23 @@ const max_lines = 500
 pub fn Memo.new() -> Memo { Memo {} }
 
 pub fn Memo.review(edit self, line: Str) -> Frozen<List<Reviewed>> {
+  claim identical(result, reviewed(line))
+  claim every review in result { review.remark.is_fair_to(review.passage) }
+
   if @by_line.get(line) is some(known) { return known }
 
-  reviews = Frozen.of(passage.find_all(line).map(found => {
-    Reviewed { passage: found, remark: remark.on_passage(line, found) }
-  }))
-
+  reviews = reviewed(line)
   if @by_line.size >= max_lines { @by_line.clear() }
   if not reviews.is_empty() { @by_line[line] = reviews }
   reviews
+}
+
+fn reviewed(line: Str) -> Frozen<List<Reviewed>> {
+  claim every review in result { review.remark.is_fair_to(review.passage) }
+
+  Frozen.of(passage.find_all(line).map(found => {
+    Reviewed { passage: found, remark: remark.on_passage(line, found) }
+  }))
 }
 
 // Chooses the last passage that starts at or before the cursor, or else the first.

@@ -52,6 +52,15 @@ pub spec fn Reaction.keeps_fixed(self, multipliers: [Integer]) -> Bool {
   }
 }
 
+// Whether it balances with a 1 for each blank.
+pub spec fn Reaction.is_balanced_as_written(self) -> Bool {
+  any multipliers: List<Integer> {
+    @is_balanced_by(multipliers) and every at, term in @terms {
+      multipliers[at].value() == if term.fixed is some(fixed) { fixed.value() } else { 1 }
+    }
+  }
+}
+
 // Whether some multiple of these multipliers, which needn't be whole, keeps the fixed ones.
 pub spec fn Reaction.keeps_ratios(self, multipliers: [Integer]) -> Bool {
   if multipliers.size != @terms.size { return false }
@@ -97,6 +106,10 @@ fn add_missing(edit found: List<Quantity>, more: [Quantity]) {
 
 // The multipliers as the line stands, where a blank means 1.
 pub fn Reaction.written(self) -> List<Integer> {
+  claim result.size == @terms.size and every at, term in @terms {
+    result[at].value() == if term.fixed is some(fixed) { fixed.value() } else { 1 }
+  }
+
   @terms.map(term => term.fixed else Integer.from_int(1))
 }
 

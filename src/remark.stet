@@ -1,6 +1,6 @@
 // Puts a verdict into words.
 import big { Integer }
-import ./balance { Conflict, Fraction, Verdict }
+import ./balance { Conflict, Fraction }
 import ./formula { Quantity }
 import ./passage { Passage, Unreadable }
 import ./prose { Mention }
@@ -26,9 +26,44 @@ pub data Remark {
 // The panel has room for about this many, and says so if there are more.
 const max_examples = 3
 
+// What a reader may take each of the margin's signs to mean, and the words that go with it.
+pub spec fn Remark.is_true_of(self, reaction: Reaction) -> Bool {
+  has_several = balance.has_several_balances(reaction)
+  can_be_balanced = any multipliers: List<Integer> {
+    reaction.is_balanced_by(multipliers) and reaction.keeps_fixed(multipliers)
+  }
+
+  match @tone {
+    :balanced => not has_several and reaction.is_balanced_as_written() and @brief == "balanced"
+    :offer => not has_several and can_be_balanced and @brief.starts_with("try ")
+    :several => has_several and @says_several(reaction)
+    :wrong => not can_be_balanced
+    :unreadable => false
+  }
+}
+
+spec fn Remark.says_several(self, reaction: Reaction) -> Bool {
+  @brief.ends_with(" independent ways")
+    or @brief.starts_with("one way: ")
+    or (@brief == "balanced, not unique" and reaction.is_balanced_as_written())
+}
+
+pub spec fn Remark.is_fair_to(self, found: Passage) -> Bool {
+  :reaction(reaction) = found.reading else return @tone is :unreadable
+
+  @is_true_of(reaction) and if balance.has_several_balances(reaction) { tells_of_a_mix(@details) }
+}
+
+// The panel has this even if the fixed multipliers fit none of the balances.
+spec fn tells_of_a_mix(details: [Text]) -> Bool {
+  any detail in details { detail.starts_with("It's a mix of ") }
+}
+
 pub fn on_passage(line: Str, found: Passage) -> Remark {
+  claim result.is_fair_to(found)
+
   match found.reading {
-    :reaction(reaction) => on_reaction(reaction, balance.judge(reaction))
+    :reaction(reaction) => on_reaction(reaction)
     :unreadable(unreadable) => on_unreadable(line, unreadable)
   }
 }
@@ -40,7 +75,11 @@ pub fn name_of(quantity: Quantity) -> Text {
   }
 }
 
-fn on_reaction(reaction: Reaction, verdict: Verdict) -> Remark {
+fn on_reaction(reaction: Reaction) -> Remark {
+  claim result.is_true_of(reaction)
+  claim if balance.has_several_balances(reaction) { tells_of_a_mix(result.details) }
+
+  verdict = balance.judge(reaction)
   var remark = match verdict.outcome {
     :settled(multipliers) => on_settled(reaction, multipliers, verdict.ways)
     :open(choices) => on_open(reaction, choices, verdict.ways)
@@ -64,6 +103,10 @@ fn on_reaction(reaction: Reaction, verdict: Verdict) -> Remark {
 }
 
 fn on_settled(reaction: Reaction, multipliers: [Integer], ways: Size) -> Remark {
+  proved require reaction.is_balanced_by(multipliers) and reaction.keeps_fixed(multipliers)
+  proved require (ways > 1) == balance.has_several_balances(reaction)
+  claim result.is_true_of(reaction)
+
   is_written = multipliers == reaction.written()
   if is_written and ways > 1 { return balanced_in_one_of_several_ways() }
   if is_written {
@@ -81,6 +124,9 @@ fn on_settled(reaction: Reaction, multipliers: [Integer], ways: Size) -> Remark 
 }
 
 fn on_open(reaction: Reaction, choices: Size, ways: Size) -> Remark {
+  proved require balance.has_several_balances(reaction)
+  claim result.is_true_of(reaction)
+
   if reaction.agrees(reaction.written()) { return balanced_in_one_of_several_ways() }
 
   more = if choices < ways { "{choices} more" } else { "{choices}" }
@@ -94,6 +140,8 @@ fn balanced_in_one_of_several_ways() -> Remark {
 }
 
 fn independent_balances(reaction: Reaction, ways: Size) -> List<Text> {
+  claim result.size > 0 and result[0].starts_with("It's a mix of ")
+
   examples = balance.simplest_balances(reaction, max_examples)
   such_as = if examples.size < ways { ", such as" } else { "" }
   heading: List<Text> = ["It's a mix of {ways} independent balances{such_as}:"]
@@ -101,6 +149,8 @@ fn independent_balances(reaction: Reaction, ways: Size) -> List<Text> {
 }
 
 fn on_impossible(reaction: Reaction, conflict: Conflict) -> Remark {
+  claim result.tone is :wrong
+
   unmatched = conflict.quantities()
   (brief, why) = match conflict {
     :each_of(_) => ("unmatched", unmatched.map(quantity => absence(reaction, quantity)).join(" "))
@@ -121,6 +171,8 @@ fn absence(reaction: Reaction, quantity: Quantity) -> Text {
 }
 
 fn on_clash(reaction: Reaction, conflict: Conflict) -> Remark {
+  claim result.tone is :wrong
+
   unmatched = conflict.quantities()
   when = if conflict is :together(_) { " at the same time" } else { "" }
   why = "With the multipliers that you fixed, {names(unmatched)} can't agree{when}."
@@ -129,6 +181,8 @@ fn on_clash(reaction: Reaction, conflict: Conflict) -> Remark {
 }
 
 fn on_fraction(reaction: Reaction, fraction: Fraction) -> Remark {
+  claim result.tone is :wrong
+
   name = typeset.formula_text(reaction.terms[fraction.term].formula)
   needed = "{fraction.numerator}/{fraction.denominator}"
   why = "With the multipliers that you fixed, {name} would need {needed}, which isn't whole."
