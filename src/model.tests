@@ -1,9 +1,17 @@
-// Compares each verdict with a plain model's. The model shares no code with the solver, and tries
-// every set of terms where the solver searches. It takes up to nine terms, four elements, a charge
-// and two arrows.
+// Compares each verdict, and what the screen says of it, with a plain model's. The model shares no
+// code with the solver, and tries every set of terms where the solver searches. It takes up to nine
+// terms, four elements, a charge and two arrows.
+import system { FakeDisk }
+import extra/term_ui as ui
+import ./app { App }
 import ./balance { Conflict, Fraction, Verdict }
 import ./formula { Quantity }
 import ./helpers { integers, reaction_in }
+import ./storage { NotesFile }
+import ./typeset
+import ./view
+
+with Fs, Disk = FakeDisk.new()
 
 type Count = Int where 0 <= it <= 3
 type Weight = Int where 1 <= it <= 3
@@ -198,5 +206,78 @@ test "every part of a verdict is as the model says" (drawn: Drawn) {
       == :open(kept.size - if terms.any(term => term.fixed is not none) { 1 } else { 0 })
   } else {
     expect outcome == scaled(terms, kept[0])
+  }
+}
+
+test "the balances that are listed are real, and independent" (drawn: Drawn) {
+  terms = drawn.terms()
+  conserved = conservation(terms, quantities)
+  if not is_possible(conserved, terms.size) { return }
+  listed = balance.simplest_balances(reaction_in(spelled(terms)), 3)
+    .map(example => example.map(number => number.to_int() else panic("it's far too large")))
+  expect listed.size >= min(solutions(conserved, units(terms.size)).size, 2)
+  expect listed.all(example => example.all(number => number >= 0))
+  expect listed.all(example => conserved.all(row => sum_of(row, example) == 0))
+  expect solutions(listed, units(terms.size)).size == terms.size - listed.size
+}
+
+// Returns the margin's note on a line, and the whole screen.
+fn shown(line: Str) -> (Text, Text) {
+  Fs.files["notes.txt"] = copy line.bytes
+  var opened = App.new(NotesFile.open("notes.txt")), session = ui.Session.new((200, 24))
+  frame = session.render((edit provider) => with ui.View = edit provider { view.show(edit opened) })
+  screen = frame.text()
+  (screen.lines()[1].cut_text("│ ").1 else panic("{line} has no verdict"), screen)
+}
+
+// Spells the reaction as the panel does, with these multipliers.
+fn typeset_with(terms: [Term], multipliers: [Int]) -> Text {
+  var text = ""
+  for at, term in terms {
+    if at > 0 {
+      text.add(if term.side == terms[at - 1].side { " + " } else { " → " })
+    }
+
+    if multipliers[at] > 1 { text.add("{multipliers[at]}") }
+    text.add(typeset.formula_text(reaction_in(spelled(terms)).terms[at].formula))
+  }
+
+  text
+}
+
+test "the screen shows one balance as one, and several as several" (drawn: Drawn) {
+  terms = drawn.terms()
+  (margin, screen) = shown(spelled(terms))
+  conserved = conservation(terms, quantities)
+  is_sound = is_possible(conserved, terms.size)
+  ways = if is_sound { solutions(conserved, units(terms.size)).size } else { 0 }
+  expect screen.contains("Can't be balanced") == not is_sound
+  expect screen.contains("independent") == (ways > 1)
+  expect screen.contains("It's a mix of {ways} independent balances") == (ways > 1)
+  if not is_possible(conserved + ratios(terms), terms.size) {
+    expect margin.starts_with("✗")
+    return
+  }
+
+  written = terms.map(term => term.fixed else 1)
+  kept = solutions(conserved + ratios(terms), units(terms.size))
+  if conserved.all(row => sum_of(row, written) == 0) {
+    expect margin == if ways > 1 { "∞ balanced, not unique" } else { "✓ balanced" }
+  } else if kept.size > 1 {
+    expect margin == "∞ {ways} independent ways"
+  } else if scaled(terms, kept[0]) is :settled(offered) {
+    numbers = offered.map(number => number.to_int() else panic("it's far too large"))
+    (brief, detail) = if ways > 1 {
+      ("∞ one way:", "your multipliers:")
+    } else {
+      ("› try", "Offer:")
+    }
+
+    whole = "{brief} {numbers.map(number => "{number}").join(" ")}"
+    expect margin.replace(" →", "") == whole
+      or (margin.ends_with("…") and whole.starts_with(margin.replace(" →", "").trim_suffix("…")))
+    expect screen.contains("{detail} {typeset_with(terms, numbers)}")
+  } else {
+    expect margin.starts_with("✗") and screen.contains("which isn't whole")
   }
 }
