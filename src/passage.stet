@@ -26,7 +26,13 @@ pub data Passage { span: Span, tokens: List<Token>, reading: Reading }
 // These may be written as terms, and count for nothing.
 const energy_words = ["heat", "energy", "light", "hv", "hν"]
 
+pub spec fn Passage.is_read_from(self, line: Str) -> Bool {
+  if @reading is :reaction(reaction) { reaction.is_written_in(line) }
+}
+
 pub fn find_all(line: Str) -> List<Passage> {
+  claim every passage in result { passage.is_read_from(line) }
+
   all_tokens = words.split(line)
   if not spacing.has_arrow(all_tokens) { return [] }
 
@@ -34,6 +40,8 @@ pub fn find_all(line: Str) -> List<Passage> {
   runs = spacing.runs(line, all_tokens, named)
   var passages = List<Passage>()
   for at, run in runs {
+    invariant every passage in passages { passage.is_read_from(line) }
+
     if not spacing.has_arrow(run) { continue }
     tokens = without_outer_marks(line, run)
     terms = spacing.whole_terms(tokens)
@@ -123,8 +131,12 @@ fn seems_a_term(line: Str, word: Span, its_run: [Token], named: Set<Text>) -> Bo
 }
 
 fn read_reaction(line: Str, tokens: [Token]) -> Reaction {
+  claim if succeeds { result.is_written_in(line) }
+
   var terms = List<Term>(), arrows = List<Char>()
   for at, token in tokens {
+    invariant every term in terms { term.is_written_in(line) }
+
     if token.kind is :word {
       if energy_words.has(token.span.text(line)) { continue }
       terms.push(read_term(line, token.span, arrows.size) else fail misreading(line, token.span))
@@ -153,12 +165,14 @@ fn read_reaction(line: Str, tokens: [Token]) -> Reaction {
 }
 
 fn read_term(line: Str, word: Span, side: Size) -> Term? {
+  claim if result is some(term) { term.is_written_in(line) }
+
   text = word.text(line)
   number = text[..text.skip(0, formula.digits)]
-  rest = text[number.size..].trim_start()
+  rest = if number.is_empty() { text } else { text[number.size..].trim_start() }
   fixed = if number.is_empty() { none } else { some(try formula.parse_count(number)) }
   prefix = Span { start: word.start, end: word.end - rest.size }
-  Term { side, fixed, prefix, formula: try formula.parse(rest) }
+  Term { side, fixed, prefix, formula: try formula.parse(rest), end: word.end }
 }
 
 // Says why a word isn't a term.

@@ -8,10 +8,32 @@ pub data Term {
   fixed: Integer?,  // The multiplier that's written in front of it.
   prefix: Span,     // Where that's written, with any spaces. This ends where the formula starts.
   formula: Formula,
+  end: Size,  // Where the formula ends.
 } where fixed is none or (fixed is some(number) and number.sign() > 0)
 
 // With several arrows, there are more than two sides, and they all have to agree.
 pub data Reaction { terms: List<Term>, arrows: List<Char> }
+  where every at in 1..terms.size { terms[at - 1].end < terms[at].prefix.start }
+
+// Whether the line has the term's multiplier in the prefix, and its formula from there to its end.
+pub spec fn Term.is_written_in(self, line: Str) -> Bool {
+  prefix = line.slice(@prefix.start, @prefix.end) else return false
+  rest = line.slice(@prefix.end, @end) else return false
+  spells(prefix, @fixed) and formula.parse(rest) is some(parsed) and identical(parsed, @formula)
+}
+
+// A multiplier is its digits and any spaces after them, and a blank is nothing at all.
+spec fn spells(prefix: [u8], multiplier: Integer?) -> Bool {
+  number = multiplier else return prefix.size == 0
+  size = prefix.skip(0, formula.digits)
+  size > 0
+    and value_of_digits(prefix[..size], 10) == number.value()
+    and every c in prefix[size..] { c.is_space() }
+}
+
+pub spec fn Reaction.is_written_in(self, line: Str) -> Bool {
+  every term in @terms { term.is_written_in(line) }
+}
 
 // How much of a quantity the first `count` terms put on one side.
 pub spec fn Reaction.held(
