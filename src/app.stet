@@ -1,7 +1,9 @@
 // The program's state, and the commands that change it.
+import big { Integer }
 import ./balance
 import ./memo { Memo }
 import ./notes { Notes }
+import ./passage
 import ./reaction { Reaction }
 import ./rewrite
 import ./storage { NotesFile }
@@ -21,8 +23,42 @@ const no_reaction = "There's no reaction here that can be read."
 
 pub fn App.new(take file: NotesFile) -> App { App { notes: Notes.new(file.text()), file } }
 
+// Whether the reader finds this reaction in the line, with its terms where they're written.
+spec fn is_read_from(reaction: Reaction, line: Str) -> Bool {
+  reaction.is_written_in(line) and any found in passage.find_all(line) {
+    found.reading is :reaction(its_own) and identical(its_own, reaction)
+  }
+}
+
+// Whether the notes differ only in the blanks of a reaction on the cursor's line, which now hold a
+// balance.
+spec fn has_gained_a_balance(after: Notes, before: Notes) -> Bool {
+  line = before.current_line().0
+  any text: Text {
+    after.replaces(before, line, text) and any reaction: Reaction {
+      is_read_from(reaction, line.text) and any multipliers: List<Integer> {
+        reaction.is_balanced_by(multipliers)
+          and reaction.keeps_fixed(multipliers)
+          and rewrite.is_filled(text, line.text, reaction, multipliers)
+      }
+    }
+  }
+}
+
+// Whether the notes have lost only the multipliers of a reaction on the cursor's line.
+spec fn has_lost_multipliers(after: Notes, before: Notes) -> Bool {
+  line = before.current_line().0
+  any text: Text {
+    after.replaces(before, line, text) and any reaction: Reaction {
+      is_read_from(reaction, line.text) and rewrite.is_cleared(text, line.text, reaction)
+    }
+  }
+}
+
 // Writes in the multipliers that are on offer for the reaction at the cursor.
 pub fn App.accept_offer(edit self) {
+  claim @notes.contents() == (old @notes).contents() or has_gained_a_balance(@notes, old @notes)
+
   (line, cursor) = @notes.current_line()
   reaction = @reaction_at(line.text, cursor) else return @notify(no_reaction)
   :settled(multipliers) = balance.judge(reaction).outcome
@@ -32,6 +68,8 @@ pub fn App.accept_offer(edit self) {
 }
 
 pub fn App.clear_multipliers(edit self) {
+  claim @notes.contents() == (old @notes).contents() or has_lost_multipliers(@notes, old @notes)
+
   (line, cursor) = @notes.current_line()
   reaction = @reaction_at(line.text, cursor) else return @notify(no_reaction)
   if reaction.terms.all(term => term.fixed is none) { return @notify("It has no multipliers.") }
@@ -41,6 +79,8 @@ pub fn App.clear_multipliers(edit self) {
 fn App.notify(edit self, notice: Str) { @notice = notice }
 
 fn App.reaction_at(edit self, line: Str, cursor: Size) -> Reaction? {
+  claim if result is some(reaction) { is_read_from(reaction, line) }
+
   review = try memo.nearest(@memo.review(line), cursor)
   if review.passage.reading is :reaction(reaction) { reaction } else { none }
 }

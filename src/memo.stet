@@ -11,11 +11,17 @@ pub type Memo { by_line: Map<Text, Frozen<List<Reviewed>>> = Map() }
 // This is more than a screen shows.
 const max_lines = 500
 
+pub spec fn Reviewed.is_true_of(self, line: Str) -> Bool {
+  (any found in passage.find_all(line) { identical(found, @passage) })
+    and @passage.is_read_from(line)
+    and @remark.is_fair_to(@passage)
+}
+
 pub fn Memo.new() -> Memo { Memo {} }
 
 pub fn Memo.review(edit self, line: Str) -> Frozen<List<Reviewed>> {
   claim identical(result, reviewed(line))
-  claim every review in result { review.remark.is_fair_to(review.passage) }
+  claim every review in result { review.is_true_of(line) }
 
   if @by_line.get(line) is some(known) { return known }
 
@@ -26,7 +32,7 @@ pub fn Memo.review(edit self, line: Str) -> Frozen<List<Reviewed>> {
 }
 
 fn reviewed(line: Str) -> Frozen<List<Reviewed>> {
-  claim every review in result { review.remark.is_fair_to(review.passage) }
+  claim every review in result { review.is_true_of(line) }
 
   Frozen.of(passage.find_all(line).map(found => {
     Reviewed { passage: found, remark: remark.on_passage(line, found) }

@@ -15,6 +15,15 @@ pub fn Notes.new(text: Str) -> Notes {
   Notes { editor, line_break: if text.contains("\r\n") { "\r\n" } else { "\n" } }
 }
 
+pub spec fn Notes.contents(self) -> [u8] { @editor.contents() }
+
+// Whether these notes are `before` with one line replaced, and every other byte as it was.
+pub spec fn Notes.replaces(self, before: Notes, line: Line, text: [u8]) -> Bool {
+  line.is_in(before.contents())
+    and @contents()
+      == before.contents()[..line.start] + text + before.contents()[line.start + line.text.size..]
+}
+
 pub fn Notes.text(self) -> Text { @editor.text() }
 
 pub fn Notes.page(self, columns: Size) -> Page {
@@ -43,12 +52,25 @@ pub fn Notes.handle(edit self, event: tui.Event, columns: Size, rows: Size) -> B
 
 // Returns the cursor's line, and its offset in that.
 pub fn Notes.current_line(self) -> (Line, Size) {
+  claim result.0.is_in(@contents())
+
   line = page.line_at(@text(), @cursor())
   (line, @cursor() - line.start)
 }
 
 pub fn Notes.replace_line(edit self, line: Line, rewritten: Rewritten) {
+  proved require line.is_in(@contents())
+  claim @replaces(old self, line, rewritten.line)
+
+  before = @text()
   @replace(line.start, line.end(), rewritten.line)
+
+  // The editor rounds offsets to whole graphemes, and isn't proved to leave a line's ends alone.
+  if @text() != before[..line.start] + rewritten.line + before[line.end()..] {
+    _ = @editor.undo()
+    panic("the editor changed more than the line")
+  }
+
   @editor.set_cursor(line.start + rewritten.cursor)
   @goal_column = none
 }

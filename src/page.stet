@@ -17,7 +17,13 @@ type Place { line: Line, rows: List<Row>, index: Size }
 
 pub fn Line.end(self) -> Size { @start + @text.size }
 
+pub spec fn Line.is_in(self, notes: [u8]) -> Bool {
+  @start + @text.size <= notes.size and notes[@start..@start + @text.size] == @text
+}
+
 pub fn line_at(notes: Str, offset: Size) -> Line {
+  claim result.is_in(notes)
+
   start = if notes.bytes[..offset].find_last('\n') is some(at) { at + 1 } else { 0 }
   (text, rest) = notes[start..].cut('\n')
   Line { start, text: if rest is none { text } else { text.trim_suffix("\r") } }

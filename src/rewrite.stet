@@ -8,17 +8,46 @@ pub data Rewritten { line: Text, cursor: Size }
 // Writes in the multipliers that aren't there yet. A 1 is left blank.
 pub fn filled(line: Str, cursor: Size, reaction: Reaction, multipliers: [Integer]) -> Rewritten {
   require multipliers.size == reaction.terms.size
-  claim result.line
-    == spliced(line, reaction.terms, filled_prefixes(line, reaction.terms, multipliers))
+  claim is_filled(result.line, line, reaction, multipliers)
 
   with_prefixes(line, cursor, reaction.terms, filled_prefixes(line, reaction.terms, multipliers))
 }
 
 // Takes out all of a reaction's multipliers.
 pub fn cleared(line: Str, cursor: Size, reaction: Reaction) -> Rewritten {
-  claim result.line == spliced(line, reaction.terms, blanks(reaction.terms.size))
+  claim is_cleared(result.line, line, reaction)
 
   with_prefixes(line, cursor, reaction.terms, blanks(reaction.terms.size))
+}
+
+// Whether `after` is the line with a number in each blank that needs one.
+pub spec fn is_filled(after: [u8], line: [u8], reaction: Reaction, multipliers: [Integer]) -> Bool {
+  any prefixes: List<Text> {
+    fill(prefixes, line, reaction.terms, multipliers)
+      and after == spliced(line, reaction.terms, prefixes)
+  }
+}
+
+// Whether `after` is the line with nothing in front of each formula.
+pub spec fn is_cleared(after: [u8], line: [u8], reaction: Reaction) -> Bool {
+  any prefixes: List<Text> {
+    prefixes.size == reaction.terms.size
+      and (every prefix in prefixes { prefix.size == 0 })
+      and after == spliced(line, reaction.terms, prefixes)
+  }
+}
+
+// Whether the prefixes spell these multipliers, and keep each fixed one as it was typed.
+spec fn fill(prefixes: [Text], line: [u8], terms: [Term], multipliers: [Integer]) -> Bool {
+  prefixes.size == terms.size and multipliers.size == terms.size and every at, term in terms {
+    if term.fixed is not none {
+      prefixes[at] == part_of(line, term.prefix.start, term.prefix.end)
+    } else if multipliers[at].value() == 1 {
+      prefixes[at].size == 0
+    } else {
+      prefixes[at] == signed_decimal(multipliers[at].value())
+    }
+  }
 }
 
 // The line with each term's prefix replaced, and with every byte around those as it was.
@@ -50,16 +79,7 @@ fn blanks(count: Size) -> List<Text> {
 
 fn filled_prefixes(line: Str, terms: [Term], multipliers: [Integer]) -> List<Text> {
   require multipliers.size == terms.size
-  claim result.size == terms.size
-  claim every at, term in terms {
-    if term.fixed is not none {
-      result[at] == part_of(line, term.prefix.start, term.prefix.end)
-    } else if multipliers[at].value() == 1 {
-      result[at].size == 0
-    } else {
-      result[at] == signed_decimal(multipliers[at].value())
-    }
-  }
+  claim fill(result, line, terms, multipliers)
 
   List.filled_by(terms.size, at => filled_prefix(line, terms[at], multipliers[at]))
 }
