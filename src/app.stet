@@ -88,6 +88,8 @@ fn App.reaction_at(edit self, line: Str, cursor: Size) -> Reaction? {
 pub fn App.is_saved(self) -> Bool { @notes.text() == @file.text() }
 
 pub fn App.save(edit self) {
+  claim before NotesFile.save(_, text) { text == (old @notes).contents() }
+
   @dialog = none
   @file.save(@notes.text()) catch e {
     if e.reason is :changed { @dialog = :changed_elsewhere } else { @notice = "Not saved: {e}" }
@@ -98,6 +100,8 @@ pub fn App.save(edit self) {
 }
 
 pub fn App.overwrite(edit self) {
+  claim before NotesFile.overwrite(_, text) { text == (old @notes).contents() }
+
   @dialog = none
   @notice = "Saved."
   @file.overwrite(@notes.text()) catch e { @notice = "Not saved: {e}" }

@@ -16,11 +16,24 @@ pub fn NotesFile.text(self) -> Str {
 
 // Fails with :changed if another program has written the file in the meantime.
 pub fn NotesFile.save(edit self, text: Str) {
+  claim if fails { @saved == old @saved }
+  claim if succeeds {
+    @text() == text
+      and any Snapshot.replace_if_unchanged(_, path, bytes) returned _ {
+        path == @path and bytes == text
+      }
+  }
+
   Snapshot { bytes: @saved.map(saved => copy saved.bytes) }.replace_if_unchanged(@path, text)
   @saved = text
 }
 
 pub fn NotesFile.overwrite(edit self, text: Str) {
+  claim if fails { @saved == old @saved }
+  claim if succeeds {
+    @text() == text and any io.save(path, bytes, _) returned _ { path == @path and bytes == text }
+  }
+
   io.save(@path, text)
   @saved = text
 }

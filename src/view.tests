@@ -240,3 +240,42 @@ test "electrons that are taken away are pointed out, and the panel says where to
   var screen = Screen.new(line)
   expect screen.press("").text().contains("Add the electrons on the other side")
 }
+
+type Step = type_key(u8) | save | overwrite | write_elsewhere | fill_disk | free_disk
+type Steps = List<Step> where it.size <= 12
+
+test "the file gets just what was typed, whenever the notes are called saved" (
+  start: Text,
+  steps: Steps,
+) {
+  opening = each("", "\u{feff}") + start
+  var screen = Screen.new(opening), typed = opening, stored = opening, is_theirs = false
+  _ = screen.press("\x1b[1;5F")
+  for at, step in steps {
+    match step {
+      :type_key(choice) => {
+        key = ["H", "2", "^", "->", " ", "é", "•", "\r"][choice % 8]
+        _ = screen.press(key)
+        typed.add(if key != "\r" { key } else if opening.contains("\r\n") { "\r\n" } else { "\n" })
+      }
+      :save | :overwrite => {
+        is_asked = screen.press("\x13").text().contains("Another program has changed")
+        if is_asked and step is :overwrite { _ = screen.press("\x0f") }
+        screen.app.dialog = none
+        has_room = Fs.free_bytes > 0 or typed.is_empty()
+        if has_room and (step is :overwrite or not is_theirs) {
+          (stored, is_theirs) = (typed, false)
+        }
+      }
+      :write_elsewhere => {
+        (stored, is_theirs) = ("{stored} theirs {at}", true)
+        Fs.files["notes.txt"] = copy stored.bytes
+      }
+      :fill_disk => Fs.free_bytes = 0
+      :free_disk => Fs.free_bytes = 1 << 30
+    }
+
+    expect screen.app.notes.text() == typed and Fs.files["notes.txt"] == stored
+    expect is_theirs or screen.app.is_saved() == (stored == typed)
+  }
+}
