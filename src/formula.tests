@@ -90,3 +90,16 @@ test "a formula's pieces spell what was typed" (choices: List<u8>) {
     expect formula.pieces.map(piece => piece.text).join("") == text
   }
 }
+
+// These are in alphabetical order, so that a slip in the periodic table isn't made here too.
+const all_symbols = """
+  Ac Ag Al Am Ar As At Au B Ba Be Bh Bi Bk Br C Ca Cd Ce Cf Cl Cm Cn Co Cr Cs Cu D Db Ds Dy Er Es Eu
+  F Fe Fl Fm Fr Ga Gd Ge H He Hf Hg Ho Hs I In Ir K Kr La Li Lr Lu Lv Mc Md Mg Mn Mo Mt N Na Nb Nd
+  Ne Nh Ni No Np O Og Os P Pa Pb Pd Pm Po Pr Pt Pu Ra Rb Re Rf Rg Rh Rn Ru S Sb Sc Se Sg Si Sm Sn Sr
+  Ta Tb Tc Te Th Ti Tl Tm Ts U V W Xe Y Yb Zn Zr
+  """
+
+test "every element is read as itself" {
+  expect all_symbols.words().count() == elements.symbols.size
+  for symbol in all_symbols.words() { expect contents("{symbol}3") == "{symbol}=3" }
+}

@@ -73,7 +73,8 @@ test "a multiplier after an opening mark belongs to its formula" {
 test "no line makes the reader panic" (choices: List<u8>) {
   parts = ["H2", "O", " ", " ", "+", "->", "2", "(", ")", ".", "-", "(g)", "“", "é", "⇌", "heat"]
   joints = ["·", " · ", " . ", "*", "x", "½", "H2O", " 2+", " − ", "e-"]
-  all_parts = parts[..] + joints[..]
+  doubts = ["S", "In", "25 C", "(II)", " • ", "×", "\u{a0}", " -2", "* ", " *", "=", " -> "]
+  all_parts = parts[..] + joints[..] + doubts[..]
   line = choices.map(choice => all_parts[choice % all_parts.size]).join("")
   for passage in find_all(line) { expect not passage.span.text(line).is_empty() }
 }

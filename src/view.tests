@@ -129,6 +129,14 @@ test "after any keys, the cursor is in sight and Tab only adds multipliers" (cho
   expect only_gains_multipliers(before, screen.app.notes.text())
 }
 
+test "any line can be drawn, and cleared, wherever the cursor is" (choices: List<u8>, moves: u8) {
+  parts = ["H2", "S", "In", "2", " ", " + ", " -> ", "->", " • ", "×", "*", ".", "(", ")", "-", "é"]
+  line = choices.first_items(20).map(choice => parts[choice % parts.size]).join("")
+  after = after_keys(line, "\x1b[C".repeat(moves % 40) + shift_tab)
+  expect after.bytes.filter(c => c is not '2' | ' ') == line.bytes.filter(c => c is not '2' | ' ')
+  expect after.count("H2") == line.count("H2")
+}
+
 test "the title says whether the notes are saved" {
   var screen = Screen.new("")
   expect screen.press("x").text().contains("notes.txt (not saved)")
