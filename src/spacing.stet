@@ -13,6 +13,7 @@ type Joint { span: Span, dot: Text, is_spaced: Bool }
 // These stand for a count that isn't known, as in Fe2O3·xH2O.
 const unknown_counts = "mnxyz"
 
+const dot_chars = formula.dots.join("").char_list()
 const signs = ["+", "-", "−"]
 const units = ["kJ", "kcal", "eV", "V", "°"]
 
@@ -256,9 +257,8 @@ fn may_be_compound(line: Str, word: Span, is_term: Bool, named: Set<Text>) -> Bo
 
 // Lists the words between the dots without their counts, so `·2HCl·x H2O` has HCl and H2O.
 fn between_dots(word: Str) -> List<Text> {
-  var text = "{word}"
-  for dot in formula.dots { text = text.replace(dot, ".") }
-  text.split('.')
+  unicode
+    .split_where(word, char => dot_chars.has(char))
     .filter_map(part => without_count(part.trim()).words().first().map(first => "{first}"))
 }
 
