@@ -334,7 +334,30 @@ fn eliminated(take row: Row, pivot: [Integer], column: Size) -> Row {
     dot_is_linear(combined, 1, row, scale.value(), pivot, -times.value(), values, row.size)
   }
 
-  in_lowest_terms(combined)
+  shrunk(combined)
+}
+
+// Keeps an equation's factors small. Any common divisor would do for that, so this uses the
+// library's gcd, which is faster than `greatest_common_divisor` but isn't proved.
+fn shrunk(take row: Row) -> Row {
+  claim result.size == (old row).size
+  claim every at in 0..result.size { result[at].value().sign() == (old row)[at].value().sign() }
+  claim every values: List<Integer> { solves(values, result) == solves(values, old row) }
+
+  var common = big.Nat.zero()
+  for factor in row {
+    common = common.gcd(factor.magnitude)
+    if common.to_u64() == 1 { return row }
+  }
+
+  if common.is_zero() { return row }
+  divisor = common.to_integer()
+  smaller = row.map(factor => divided(factor, divisor))
+  prove every values: List<Integer> { solves(values, smaller) == solves(values, row) } by {
+    dot_is_linear(smaller, divisor.value(), row, 1, row, 0, values, row.size)
+  }
+
+  smaller
 }
 
 // Puts a positive fraction in its lowest terms.
@@ -366,18 +389,11 @@ fn in_lowest_terms(take numbers: List<Integer>) -> List<Integer> {
 
   claim in_proportion(result, old numbers)
   claim if any number in old numbers { number.value() != 0 } { has_no_common_factor(result) }
-
-  // The numbers may be an equation's factors, or its unknowns.
-  claim every values: List<Integer> { solves(values, result) == solves(values, old numbers) }
   claim every row: List<Integer> { solves(result, row) == solves(old numbers, row) }
 
   divisor = common_divisor(numbers)
   if divisor.compare(Integer.from_int(1)) <= 0 { return numbers }
   lowest = numbers.map(number => divided(number, divisor))
-  prove every values: List<Integer> { solves(values, lowest) == solves(values, numbers) } by {
-    dot_is_linear(lowest, divisor.value(), numbers, 1, numbers, 0, values, numbers.size)
-  }
-
   prove every row: List<Integer> { solves(lowest, row) == solves(numbers, row) } by {
     dot_is_linear_in_values(row, lowest, divisor.value(), numbers, 1, numbers, 0, numbers.size)
   }
