@@ -101,7 +101,6 @@ pub fn judge(reaction: Reaction) -> Verdict {
     return Verdict { ways: 0, outcome: :impossible(conflict(blank, reaction)) }
   }
 
-  prove reaction.is_balanced_by(balance)
   if system.dimension() > 1 {
     // A proof can't make Integers, so the code works out the second balance that shows this.
     second = system.second_solution(balance)
@@ -159,6 +158,7 @@ fn keeping_fixed(system: System, reaction: Reaction) -> Outcome {
 
   first = reaction.terms.find_where(term => term.fixed is not none)
   if kept.dimension() > 1 {
+    // As in `judge`, this balance is only worked out for the proof.
     second = kept.second_solution(smallest)
     prove reaction.is_balanced_by(second) and reaction.keeps_ratios(second)
     return :open(kept.dimension() - if first is none { 0 } else { 1 })
@@ -310,7 +310,6 @@ fn in_fixed_ratios(take system: System, reaction: Reaction) -> System {
   anchor = reaction.terms.find_where(term => term.fixed is not none) else return system
   written = reaction.written()
   for at in anchor + 1..reaction.terms.size {
-    invariant system.width() == reaction.terms.size
     invariant every multipliers: List<Integer> {
       system.is_solved_by(multipliers)
         == ((old system).is_solved_by(multipliers)

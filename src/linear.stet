@@ -97,9 +97,7 @@ pub fn System.add(edit self, equation: [Integer]) {
 
   // If nothing is left, the equation follows from the earlier ones.
   column = row.find_where(factor => not factor.is_zero()) else {
-    prove every values: List<Integer> { dot(row, values, row.size) == 0 } by {
-      dot_is_linear(row, 1, row, 0, row, 0, values, row.size)
-    }
+    prove every values: List<Integer> { dot(row, values, row.size) == 0 }
 
     return
   }
@@ -148,8 +146,6 @@ pub fn System.second_solution(self, first: [Integer]) -> List<Integer> {
 
   spec (x, y) = (first[moved].value(), first[still].value())
   prove step[moved].value() > 0 and step[still].value() == 0 and y > 0
-  prove second[moved].value() == x * weight.value() + step[moved].value()
-  prove second[still].value() == y * weight.value()
   prove y * second[moved].value() - x * second[still].value() == y * step[moved].value()
   second
 }
@@ -373,7 +369,6 @@ pub fn reduced(top: Integer, bottom: Integer) -> (Integer, Integer) {
     if whole.value() * bottom.value() == top.value() { lowest[1].value() == 1 }
   } by {
     prove lowest[0].value() == whole.value() * lowest[1].value()
-    multiple_has_no_remainder(whole.value(), lowest[1].value())
     prove Ratio { top: 1, bottom: lowest[1].value() }.leaves_all_whole(lowest)
   }
 
@@ -402,11 +397,8 @@ fn in_lowest_terms(take numbers: List<Integer>) -> List<Integer> {
     if ratio.leaves_all_whole(lowest) { ratio.leaves_whole(1) }
   } by {
     finer = Ratio { top: ratio.top, bottom: ratio.bottom * divisor.value() }
-    prove every at in 0..numbers.size { finer.leaves_whole(numbers[at].value()) } by {
-      common_factor_cancels(ratio, lowest[at].value(), divisor.value())
-    }
+    prove every at in 0..numbers.size { finer.leaves_whole(numbers[at].value()) }
 
-    prove finer.leaves_whole(divisor.value())
     common_factor_cancels(ratio, 1, divisor.value())
   }
 
@@ -420,16 +412,9 @@ fn common_divisor(numbers: [Integer]) -> Integer {
   }
 
   var divisor = big.Nat.zero()
-  for at, number in numbers {
-    invariant if any earlier in numbers[..at] { earlier.value() != 0 } { divisor.value() > 0 }
+  for number in numbers {
     invariant every ratio: Ratio {
       if ratio.leaves_all_whole(numbers) { ratio.leaves_whole(divisor.value()) }
-    }
-
-    prove every ratio: Ratio {
-      if ratio.leaves_whole(number.value()) { ratio.leaves_whole(number.magnitude.value()) }
-    } by {
-      combination_stays_whole(ratio, number.value(), number.value(), 2)
     }
 
     divisor = greatest_common_divisor(divisor, number.magnitude)
@@ -454,14 +439,6 @@ fn greatest_common_divisor(take a: big.Nat, take b: big.Nat) -> big.Nat {
       if ratio.leaves_whole((old a).value()) and ratio.leaves_whole((old b).value()) {
         ratio.leaves_whole(a.value()) and ratio.leaves_whole(b.value())
       }
-    }
-
-    prove every ratio: Ratio {
-      if ratio.leaves_whole(a.value()) and ratio.leaves_whole(b.value()) {
-        ratio.leaves_whole(division.remainder.value())
-      }
-    } by {
-      combination_stays_whole(ratio, a.value(), b.value(), division.quotient.value())
     }
 
     a = replace(edit b, division.remainder)

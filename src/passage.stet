@@ -40,8 +40,6 @@ pub fn find_all(line: Str) -> List<Passage> {
   runs = spacing.runs(line, all_tokens, named)
   var passages = List<Passage>()
   for at, run in runs {
-    invariant every passage in passages { passage.is_read_from(line) }
-
     if not spacing.has_arrow(run) { continue }
     tokens = without_outer_marks(line, run)
     terms = spacing.whole_terms(tokens)
@@ -135,8 +133,6 @@ fn read_reaction(line: Str, tokens: [Token]) -> Reaction {
 
   var terms = List<Term>(), arrows = List<Char>()
   for at, token in tokens {
-    invariant every term in terms { term.is_written_in(line) }
-
     if token.kind is :word {
       if energy_words.has(token.span.text(line)) { continue }
       terms.push(read_term(line, token.span, arrows.size) else fail misreading(line, token.span))

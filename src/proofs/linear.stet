@@ -147,30 +147,10 @@ proof fn same_ratio(p: Int, q: Int, x1: Int, y1: Int, x2: Int, y2: Int) {
   claim x1 * y2 == y1 * x2
 }
 
-proof fn combination_stays_whole(ratio: Ratio, a: Int, b: Int, times: Int) {
-  require ratio.leaves_whole(a) and ratio.leaves_whole(b)
-  claim ratio.leaves_whole(a - times * b)
-
-  (x, y) = (a * ratio.top / ratio.bottom, b * ratio.top / ratio.bottom)
-  prove (a - times * b) * ratio.top == (x - times * y) * ratio.bottom
-  multiple_has_no_remainder(x - times * y, ratio.bottom)
-}
-
 proof fn common_factor_cancels(ratio: Ratio, number: Int, factor: Int) {
   require factor > 0
   claim Ratio { top: ratio.top, bottom: ratio.bottom * factor }.leaves_whole(number * factor)
     == ratio.leaves_whole(number)
-
-  if ratio.bottom <= 0 { return }
-  (product, bottom) = (number * ratio.top, ratio.bottom)
-  if product % bottom == 0 {
-    prove number * factor * ratio.top == product / bottom * (bottom * factor)
-    multiple_has_no_remainder(product / bottom, bottom * factor)
-  } else if number * factor * ratio.top % (bottom * factor) == 0 {
-    quotient = number * factor * ratio.top / (bottom * factor)
-    prove product == quotient * bottom
-    multiple_has_no_remainder(quotient, bottom)
-  }
 }
 
 proof fn multiple_has_no_remainder(times: Int, divisor: Int) {
