@@ -32,8 +32,9 @@
 - A dot beside an ordinary word is punctuation. Beyond a dot at either end of a reaction, `KF`, `HI`
   and a slip such as `CuS04` are compounds, and `Q1` and a measurement such as `25 C` are words.
 - There, a lone capital such as `S` is in doubt, and so are `I`, `In` and `OK` if the line's formulas
-  have all their elements. A word in doubt is counted if it has an element that its side lacks and
-  another side has. Otherwise the reaction is unreadable, as in `Part B · 2H2 + O2 -> 2H2O`.
+  have all their elements, and a slip such as `NaCL` if they have its first. A word in doubt is
+  counted if it has an element that its side lacks and another side has. Otherwise the reaction is
+  unreadable, as in `Part B · 2H2 + O2 -> 2H2O`.
 - Between two compounds, an `x` or any sign that isn't punctuation, such as `×`, `=` or `&`, makes
   the reaction unreadable. Dashes, quotes, brackets, `|`, `/`, `#` and the `∆` of `∆H` are punctuation.
 - A full stop with a space on both sides, between two formulas of which the second isn't water, is

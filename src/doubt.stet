@@ -22,6 +22,14 @@ pub fn is_made_of(word: Str, named: Set<Text>) -> Bool {
   symbols_in(word).all(symbol => named.has(symbol)) and formula.parse(word) is not none
 }
 
+// Whether this begins with a named element and goes on like a formula with a slip, as NaCL does.
+pub fn may_be_misspelled(word: Str, named: Set<Text>) -> Bool {
+  symbols_in(word) is [first, _, ..]
+    and named.has(first)
+    and word.starts_with(first)
+    and word != word.upper_ascii()
+}
+
 // Whether this is an element's symbol of one letter, which English has no word for.
 pub fn is_lone_symbol(word: Str) -> Bool {
   word.size == 1 and word != "I" and formula.parse(word) is not none

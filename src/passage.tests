@@ -294,3 +294,8 @@ test "a minus and one digit after a formula may be its charge" {
   expect found_in("C + O2 -> CO2 {each("-394", "-2 kJ", "-2kJ", "-2.7", "-5 °C", "−1 V")}")
     == "C + O2 -> CO2"
 }
+
+test "a slip beyond a dot is pointed out, even if it has no count" {
+  expect found_in("NaCL · 2H2O -> NaCl + 2H2O") == "not_a_formula NaCL · 2H2O"
+  expect found_in("20 MPa · N2 + 3H2 -> 2NH3 · PhD work") == "N2 + 3H2 -> 2NH3"
+}

@@ -251,8 +251,11 @@ fn may_be_compound(line: Str, word: Span, is_term: Bool, named: Set<Text>) -> Bo
   if is_compound(line, word, is_term) { return true }
   bare = words.without_closing_marks(line, words.without_opening_marks(line, word))
   not doubt.ends_in_measurement(line[..bare.end])
-    and between_dots(bare.text(line))
-      .any(part => doubt.is_lone_symbol(part) or doubt.is_made_of(part, named))
+    and between_dots(bare.text(line)).any(
+      part => doubt.is_lone_symbol(part)
+        or doubt.is_made_of(part, named)
+        or doubt.may_be_misspelled(part, named)
+    )
 }
 
 // Lists the words between the dots without their counts, so `·2HCl·x H2O` has HCl and H2O.
