@@ -1,9 +1,11 @@
 # Notes
 
 ## Open questions
-- **Should a dot between two reactions keep them apart?** `·`, `•` and `*` join the formulas on each
-  side of them, so `C + O2 -> CO2 • N2 + H2 -> NH3` is one chain, which can't be balanced. It's spelled
-  just like `CuSO4 + H2O -> CuSO4 • 5H2O -> CuO + SO3 + H2O`. A semicolon keeps two reactions apart.
+- **Should `CuSO4. 5H2O -> CuSO4 + 5H2O` be pointed out?** A full stop that touches the word before it
+  ends a sentence, as you asked. So that CuSO4 isn't counted, and Shift-Tab takes the 5 for a
+  multiplier, against rules 2 and 6. The same goes for `CuSO4 - 5H2O`, since a dash is punctuation.
+- **Do you put ` · ` or ` • ` after a label such as `Part B`, or between two reactions?** Either could
+  be a hydrate, so the reaction is marked as unreadable. A comma or a semicolon leaves no doubt.
 
 ## Rules that must always hold
 1. An offered balance conserves every element and the total charge exactly.
@@ -35,6 +37,8 @@
   have all their elements, and a slip such as `NaCL` if they have its first. A word in doubt is
   counted if it has an element that its side lacks and another side has. Otherwise the reaction is
   unreadable, as in `Part B · 2H2 + O2 -> 2H2O`.
+- Between two arrows, a compound after a spaced dot is counted if its side needs it in the same way,
+  or if it's water and the first side has H and O. Otherwise the reaction is unreadable.
 - Between two compounds, an `x` or any sign that isn't punctuation, such as `×`, `=` or `&`, makes
   the reaction unreadable. Dashes, quotes, brackets, `|`, `/`, `#` and the `∆` of `∆H` are punctuation.
 - A full stop with a space on both sides, between two formulas of which the second isn't water, is

@@ -49,7 +49,8 @@ pub fn find_all(line: Str) -> List<Passage> {
 
     reading: Reading = if refused_spelling(line, run) is some(unreadable) {
       :unreadable(unreadable)
-    } else if spacing.doubtful_word(line, tokens) is some(span) {
+    } else if (spacing.doubtful_word(line, tokens) else spacing.doubtful_link(line, tokens))
+        is some(span) {
       :unreadable(Unreadable { problem: :doubtful_word, span })
     } else if stray_word(line, runs, at, named) is some(span) {
       :unreadable(Unreadable { problem: :missing_plus, span })

@@ -299,3 +299,16 @@ test "a slip beyond a dot is pointed out, even if it has no count" {
   expect found_in("NaCL · 2H2O -> NaCl + 2H2O") == "not_a_formula NaCL · 2H2O"
   expect found_in("20 MPa · N2 + 3H2 -> 2NH3 · PhD work") == "N2 + 3H2 -> 2NH3"
 }
+
+test "a dot between two arrows joins a chain's hydrate, but not two reactions" {
+  dot = each("·", "•", "*")
+  chain = each(
+    "CuSO4 + H2O -> CuSO4 {dot} 5H2O -> CuO + SO3 + H2O",
+    "H2SO4 + H2O -> H2SO4 {dot} 2 H2O -> SO3 + H2O",
+    "BF3 + NH3 -> BF3 {dot} NH3 -> BN + HF",
+  )
+  expect found_in(chain) == chain
+  expect found_in("C + O2 -> CO2 {dot} N2 + H2 -> NH3") == "doubtful_word N2"
+  expect found_in("C + O2 -> CO2 {dot} 2H2O -> H2 + O2") == "doubtful_word 2H2O"
+  expect found_in("H2 + O2 -> H2O {dot} H2O2 -> H2O + O2") == "doubtful_word H2O2"
+}

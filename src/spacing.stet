@@ -118,6 +118,27 @@ pub fn doubtful_word(line: Str, run: [Token]) -> Span? {
   none
 }
 
+// Finds a compound after a spaced dot between two arrows, if it may as well begin another reaction,
+// as N2 does in `C + O2 -> CO2 • N2 + H2 -> NH3`.
+pub fn doubtful_link(line: Str, run: [Token]) -> Span? {
+  first_arrow = try run.find_where(token => token.kind is :arrow(_))
+  last_arrow = try run.find_last_where(token => token.kind is :arrow(_))
+  first_side = line[run[0].span.start..run[first_arrow].span.start]
+  var side_start = run[first_arrow].span.end
+  for at in first_arrow + 1..last_arrow {
+    word = run[at].span
+    if run[at].kind is :arrow(_) { side_start = word.end }
+    if not follows_word(run, at) or not formula.dots.has(run[at - 1].span.text(line)) { continue }
+    compound = without_count(word.text(line))
+    is_water = begins_with_water(compound) and first_side.has('H') and first_side.has('O')
+    if not is_water and not doubt.is_needed(compound, line[side_start..word.start], first_side) {
+      return word
+    }
+  }
+
+  none
+}
+
 // Makes one word of the words that a run holds side by side, which are the parts of a hydrate.
 pub fn whole_terms(run: [Token]) -> List<Token> {
   var terms = List<Token>()
