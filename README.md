@@ -30,34 +30,63 @@ The panel below the notes has the counts and the explanation for the reaction at
 | | Examples |
 |-|-|
 | Formulas | `H2O`, `K4[Fe(CN)6]`, `CuSO4.5H2O`, `BF3*NH3`, `NaCl(aq)` |
-| Hydrates with spaces, in a reaction | `CuSO4 · 5H2O`, `BF3 * NH3`, `Na2CO3 . 10 H2O`, `CuSO4.5 H2O` |
+| Hydrates with spaces, in a reaction | `CuSO4 · 5H2O`, `CuSO4 • 5H2O`, `BF3 * NH3`, `Na2CO3 . 10 H2O`, `CuSO4.5 H2O` |
 | Charges | `Na+`, `Fe3+`, `NH4+`, `SO42-`, `e-`, or with a caret to leave no doubt, `SO4^2-` and `I3^-` |
 | Reactions | `H2 + O2 -> H2O`, `N2+H2<=>NH3`, `HgO + heat -> Hg + O2` |
 | Fixed multipliers | Any that's written, even a 1, is kept: `8Al + O2 -> Al2O3` becomes `8Al + 6O2 -> 4Al2O3` |
 
 A reaction is marked as unreadable if it has a space before a charge (`SO4 2-`), or takes electrons
-away (`Zn - 2e-`). Write `SO4^2-`, and add the electrons on the other side.
+away (`Zn - 2e-`). Write `SO4^2-`, and add the electrons on the other side. So is one with an unknown
+sign between two compounds (`CuSO4 × 5H2O`), or with a dot that may or may not join them
+(`Part B · 2H2 + O2 -> 2H2O`).
 
 Any other dash that stands alone is punctuation, and the reaction ends there. So `NaCl -> Na+ + Cl -`
-is read with no charge on the Cl, and in `C2H5OH - H2O -> C2H4` the C2H5OH isn't counted. A
-reaction also ends at a dot beside an ordinary word, at a `*` or a full stop that touches the word
-before it and has a space after it, at a `*` that opens emphasis, and before a number such as `-2`.
+is read with no charge on the Cl, and in `C2H5OH - H2O -> C2H4` the C2H5OH isn't counted. A reaction
+also ends at a full stop that touches the word before it and has a space after it, at the `*` of
+emphasis, before a number such as `-394`, and at a dot beside an ordinary word, a measurement such
+as `25 C`, or a slip that looks like a word, such as `Nacl`. A number that follows any of these is
+taken for a multiplier.
 
 ## How sure it is
 
-The first three points are about a reaction once it has been read, and about the verdict before it's
-put into words.
+The proofs are about a reaction once it has been read, with the atoms that the reader counted in
+each formula. They cover the calls that return, so that the solver ends and doesn't panic is only
+tested. The arithmetic is exact at any size.
 
-- **Proved:** a reaction that has several independent balances is never judged to have just one.
-- **Proved:** a reaction is never judged impossible if it has a balance, and fixed multipliers are
-  never judged to clash if a balance keeps them.
-- **Checked on every call:** an offer has positive whole multipliers, keeps the fixed ones, and
-  conserves every element and the charge. It's proved that no offer gets past that check otherwise.
-  The arithmetic is exact at any size.
-- **Proved:** writing or clearing multipliers changes nothing in the line outside the places that
-  were found for them. Finding those places, and putting the line back in the notes, is only tested.
-- **Only tested:** reading formulas and reactions from text, the wording and the screen, editing and
-  saving, and which elements are blamed. So are that an offer is the smallest, that a single balance
-  isn't called several, and that a fraction is really needed. Verdicts are compared with a search of
-  all small multipliers. Generated reactions, typed with spaces in their hydrates, with loose charges
-  or with electrons taken away, have to be counted in full or marked as unreadable.
+**Proved of the verdict**
+- An offer has positive whole multipliers, keeps the fixed ones, and conserves every element and the
+  charge. No other balance that keeps the fixed ones has a smaller multiplier anywhere.
+- A reaction is judged to have several independent balances if it has, and only then.
+- If there's just one way, and whole numbers can keep the fixed multipliers, there's an offer. More
+  multipliers are only asked for if the ratios of the fixed ones leave a choice.
+- A reaction is judged impossible if it has no balance, and only then. Fixed multipliers are only
+  judged to clash, or to need a fraction, if no balance keeps them.
+
+**Proved of the remark,** even one that's remembered from an earlier key
+- `✓ balanced` means that it balances as written, and in only one way. `› try` means that there's
+  only one way, and `✗` that no balance keeps the fixed multipliers.
+- `∞` means that there are several ways, and the margin's words say so. A reaction with several
+  always gets `∞` or `✗`, and a paragraph for the panel that says it's a mix.
+
+**Proved of Tab and Shift-Tab**
+- They change no byte of the notes outside the multipliers of one reaction on the cursor's line. Each
+  such place is empty or holds just that number and its spaces, and the whole text of the formula
+  that was counted comes straight after it.
+- Tab only fills blanks, and the numbers that it leaves are a balance of that reaction.
+- Two steps of this are **checked on every call**: that a reaction's terms don't overlap, and that
+  the editing library replaced just that line.
+
+**Proved of saving**
+- Ctrl-S hands over the notes exactly as they stand, and a save only counts once that write has
+  succeeded.
+
+**Only tested**
+- Reading: where a reaction and each of its terms begin and end, and what a formula holds. So it's
+  only tested that no part is left out in silence, and that a hydrate's count isn't taken for a
+  multiplier. Reactions are drawn from all the elements, with groups, charges, dots and spaces, and
+  every sign in Unicode's basic plane is tried as a hydrate's dot.
+- The numbers in a remark, such as the count of ways and a fraction, which elements are blamed, and
+  the listed balances. These are compared with a plain model, on up to nine terms, four elements and
+  two arrows, and so is what the screen says.
+- The rest of the screen, that each key runs its command, that Tab and Shift-Tab act when they should,
+  editing, quitting, and keeping the notes through a full disk, a power cut or a signal.
