@@ -33,12 +33,12 @@ pub spec fn Remark.is_true_of(self, reaction: Reaction) -> Bool {
     reaction.is_balanced_by(multipliers) and reaction.keeps_fixed(multipliers)
   }
 
-  match @tone {
-    :balanced => not has_several and reaction.is_balanced_as_written() and @brief == "balanced"
-    :offer => not has_several and can_be_balanced and @brief.starts_with("try ")
-    :several => has_several and @says_several(reaction)
-    :wrong => not can_be_balanced
-    :unreadable => false
+  match @tone.sign {
+    "✓" => not has_several and reaction.is_balanced_as_written() and @brief == "balanced"
+    "›" => not has_several and can_be_balanced and @brief.starts_with("try ")
+    "∞" => has_several and @says_several(reaction)
+    "✗" => not can_be_balanced
+    else => false
   }
 }
 
