@@ -287,3 +287,11 @@ test "the file gets just what was typed, whenever the notes are called saved" (
     expect is_theirs or screen.app.is_saved() == (stored == typed)
   }
 }
+
+test "a plus that touches the term before it doesn't hide that term" {
+  expect after_keys("H2(g)+ O2(g) -> H2O(l)", "\t") == "2H2(g)+ O2(g) -> 2H2O(l)"
+  expect margin_of("CO(g)+ O2 + C -> CO2") == "∞ 2 independent ways"
+  expect margin_of(each("Cl-+ Ag+ -> AgCl", "Ag+(aq)+ Cl-(aq) -> AgCl(s)")) == "✓ balanced"
+  expect margin_of("Ca++ 2Cl- -> CaCl2") == "? stray Ca++"
+  expect margin_of("C + O2 -> CO2 \u{a0}+ CO").starts_with("? ")
+}
