@@ -130,3 +130,30 @@ test "spaces in a term don't hide that its plus is missing" (term: Term, is_firs
 
   expect is_noticed[1] or not is_noticed[0]
 }
+
+// Whether the line's reaction has just these formulas, or else all that's found is unreadable.
+fn is_counted_or_pointed_out(line: Str, formulas: [Text]) -> Bool {
+  meant = formulas.map(typed => formula.parse(typed.words().list().join(""))?.amounts)
+  passages = passage.find_all(line)
+  not passages.is_empty() and passages.all(found => match found.reading {
+    :reaction(reaction) => reaction.terms.map(term => some(term.formula.amounts)) == meant
+    :unreadable(_) => true
+  })
+}
+
+data Plus { before: u8, after: u8 }
+
+test "however a plus is spaced, no term is lost" (drawn: Drawn, plus: Plus, is_first: Bool) {
+  gaps = ["", " ", "\t", "\u{a0}", " \u{a0}", "\u{a0} ", " \u{2009} "]
+  joint = pick(gaps, plus.before) + "+" + pick(gaps, plus.after)
+  extra = each("O2", "O2(g)", "O2 (g)", "Cl-", "e-", "Na+", "Ag+(aq)", "Ca(OH)2", "CuS04")
+  formulas = drawn.terms().map(term => term.formula())
+  line = drawn.line((at, term) => {
+    typed = term.prefix() + term.formula()
+    if is_first and at == 0 { return extra + joint + typed }
+    if not is_first and at == formulas.size - 1 { typed + joint + extra } else { typed }
+  })
+
+  added: List<Text> = [extra]
+  expect is_counted_or_pointed_out(line, if is_first { added + formulas } else { formulas + added })
+}
