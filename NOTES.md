@@ -54,8 +54,11 @@
   of 1, such as `H1N1`, are left as words. In a reaction they're formulas.
 - A reaction is on one line, which may have prose and other reactions too. A formula beside it needs
   a plus or punctuation between them, with or without a number in front. So does `KF`, and so does `C`
-  or `In` if the line's formulas have all its elements. A bare number before its first formula is a
-  multiplier.
+  or `In` if the line's formulas have all its elements, and a slip such as `C02` or `Ca++`. A bare
+  number before its first formula is a multiplier.
+- A plus that touches a word and has a space after it is a charge if that word could take one, as in
+  `H2+ O2`. Otherwise it joins two terms, as in `H2(g)+ O2`.
+- A no-break space, or any other kind, parts words. Inside a term, it makes the reaction unreadable.
 - Arrows are `->`, `=>`, `<-`, `<->`, `<=>`, and their longer and Unicode forms. `=` isn't one.
 - `heat`, `energy`, `light`, `hv` and `hν` may be terms, and count for nothing.
 

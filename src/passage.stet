@@ -30,9 +30,11 @@ pub spec fn Passage.is_read_from(self, line: Str) -> Bool {
   if @reading is :reaction(reaction) { reaction.is_written_in(line) }
 }
 
-pub fn find_all(line: Str) -> List<Passage> {
-  claim every passage in result { passage.is_read_from(line) }
+pub fn find_all(typed: Str) -> List<Passage> {
+  claim every passage in result { passage.is_read_from(typed) }
 
+  // Any kind of space parts two words, but a term is read as it was typed.
+  line = words.with_plain_spaces(typed)
   all_tokens = words.split(line)
   if not spacing.has_arrow(all_tokens) { return [] }
 
@@ -55,7 +57,7 @@ pub fn find_all(line: Str) -> List<Passage> {
     } else if stray_word(line, runs, at, named) is some(span) {
       :unreadable(Unreadable { problem: :missing_plus, span })
     } else {
-      :reaction(read_reaction(line, terms)) catch e { :unreadable(e) }
+      :reaction(read_reaction(typed, terms)) catch e { :unreadable(e) }
     }
 
     span = Span { start: tokens[0].span.start, end: tokens[tokens.size - 1].span.end }
@@ -117,7 +119,7 @@ fn ends_in_multiplier(word: Str) -> Bool {
 }
 
 // A run with no plus or arrow is one word, or a hydrate with spaces in it. Even C or HI seems a
-// term if the line has its elements.
+// term if the line has its elements, and so does a slip such as CuS04 or Ca++.
 fn seems_a_term(line: Str, word: Span, its_run: [Token], named: Set<Text>) -> Bool {
   whole = Span { start: its_run[0].span.start, end: its_run[its_run.size - 1].span.end }
   spacing.has_terms(its_run) or [word, words.without_closing_marks(line, whole)].any(span => {
@@ -125,7 +127,7 @@ fn seems_a_term(line: Str, word: Span, its_run: [Token], named: Set<Text>) -> Bo
     is_aside = text.starts_with("(") and text.ends_with(")")
     if is_aside or doubt.ends_in_measurement(text) { return false }
     bare = words.without_number(text.trim_prefix("."))
-    prose.is_formula(bare) or doubt.is_made_of(bare, named)
+    prose.is_formula(bare) or doubt.is_made_of(bare, named) or prose.is_slip(bare)
   })
 }
 

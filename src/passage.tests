@@ -23,6 +23,13 @@ test "a reaction is found inside a sentence" {
   expect found_in(line) == "C + O2 -> CO2"
 }
 
+test "any kind of space parts words, but only a plain one may be inside a term" {
+  space = each("\u{a0}", "\u{2009}", " \u{a0} ")
+  reaction = "2H2 + O2 -> 2H2O".replace(" ", space)
+  expect found_in("Burn it:{space}{reaction}{space}") == reaction
+  expect found_in("2{space}H2 + O2 -> H2O") == "not_a_formula 2{space}H2"
+}
+
 test "a line may have several reactions" {
   expect found_in("O2 -> O3; N2 + H2 <=> NH3 and S -> S8") == "O2 -> O3 | N2 + H2 <=> NH3 | S -> S8"
 }
@@ -48,6 +55,12 @@ test "a term isn't dropped for want of a plus" {
   expect found_in("Burning:2 H2 + O2 -> H2O") == "missing_plus Burning:2"
   expect found_in("C + hot O2 -> CO2") == "missing_plus hot"
   expect found_in("H2O2 -> H2O vapour + O2") == "missing_plus vapour"
+}
+
+test "nor is a term with a slip in it" {
+  slip = each("H₂O", "H2O(L)", "C02", "Ca++")
+  expect found_in(each("CH4 + O2 -> CO2 {slip}", "{slip} O2 -> O3")) == "missing_plus {slip}"
+  expect found_in("C + O2 -> CO2 {each("p23", "Q1", "(Na+ ions)")}") == "C + O2 -> CO2"
 }
 
 test "a multiplier has to be a whole number above zero" {

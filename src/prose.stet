@@ -72,6 +72,13 @@ pub fn resembles_formula(text: Str) -> Bool {
   counts > 1 or (counts == 1 and (capitals > 1 or is_formula(text.upper_ascii())))
 }
 
+// Whether this isn't a formula, but begins with a capital and seems to be meant for one.
+pub fn is_slip(text: Str) -> Bool {
+  text.get(0) is some('A'..='Z')
+    and formula.parse(text) is none
+    and (text.ends_with("+") or resembles_formula(text) or is_formula(text.replace("0", "O")))
+}
+
 pub fn is_english(text: Str) -> Bool { english_words.has(text) }
 
 // A sign that's followed by a letter or a digit is no charge, as in CO2-rich and C-14.

@@ -293,5 +293,5 @@ test "a plus that touches the term before it doesn't hide that term" {
   expect margin_of("CO(g)+ O2 + C -> CO2") == "∞ 2 independent ways"
   expect margin_of(each("Cl-+ Ag+ -> AgCl", "Ag+(aq)+ Cl-(aq) -> AgCl(s)")) == "✓ balanced"
   expect margin_of("Ca++ 2Cl- -> CaCl2") == "? stray Ca++"
-  expect margin_of("C + O2 -> CO2 \u{a0}+ CO").starts_with("? ")
+  expect margin_of("C + O2 -> CO2 \u{a0}+ CO") == "∞ 2 independent ways"
 }

@@ -42,6 +42,16 @@ pub fn Span.text(self, line: Str) -> Str { line[@start..@end] }
 // Whether a cursor at this offset is inside the span or at one of its ends.
 pub fn Span.touches(self, offset: Size) -> Bool { @start <= offset <= @end }
 
+// Puts a plain space for each byte of any other, such as a no-break space, so no offset changes.
+pub fn with_plain_spaces(line: Str) -> Text {
+  var plain = ""
+  for char in line.chars {
+    if char.is_space() { plain.add(" ".repeat(char.utf8_size())) } else { plain.push_char(char) }
+  }
+
+  plain
+}
+
 // A word takes in a number before it and a state after it, so `2 NaCl (aq)` is one word.
 pub fn split(line: Str) -> List<Token> {
   var tokens = List<Token>(), at: Size = 0
@@ -150,10 +160,18 @@ fn arrow_at(line: Str, start: Size) -> Token? {
   Token { kind: :arrow(symbol), span: Span { start, end: start + typed.size } }
 }
 
-// A plus that touches a word is its charge, unless another term follows at once, as in H2+O2.
+// A plus that touches a word is its charge, unless another term follows at once, as in H2+O2. If
+// the word can't take a charge, there may be a space before that term, as in `H2(g)+ O2`.
 fn ends_word(line: Str, at: Size) -> Bool {
-  if line[at] == '+' { return begins_term(line[at + 1..]) }
-  line[at].is_space() or arrow_at(line, at) is not none
+  if line[at] != '+' { return line[at].is_space() or arrow_at(line, at) is not none }
+  rest = line[at + 1..]
+  begins_term(if can_take_charge(line[..at]) { rest } else { rest.trim_start() })
+}
+
+// Whether this ends in a symbol, a count or the start of a charge, perhaps inside brackets.
+fn can_take_charge(text: Str) -> Bool {
+  stem = unicode.split_suffix_where(text, char => is_among(char, closing_brackets)).0
+  stem.bytes is [.., 'A'..='Z' | '0'..='9' | '^' | '+'] | [.., 'A'..='Z', 'a'..='z']
 }
 
 fn begins_term(text: Str) -> Bool {
