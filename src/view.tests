@@ -295,3 +295,13 @@ test "a plus that touches the term before it doesn't hide that term" {
   expect margin_of("Ca++ 2Cl- -> CaCl2") == "? stray Ca++"
   expect margin_of("C + O2 -> CO2 \u{a0}+ CO") == "∞ 2 independent ways"
 }
+
+test "words between two terms don't hide the one beyond them" {
+  (line, term) = each(
+    ("C + O2 -> CO2 (main product) + CO", "CO"),
+    ("CaCO3 -> CaO as a solid + CO2", "CO2"),
+    ("Zn + dil. HCl -> ZnCl2 + H2", "Zn"),
+    ("Cu + hot, conc. H2SO4 -> CuSO4 + SO2 + H2O", "Cu"),
+  )
+  expect margin_of(line) == "? stray {term}" and after_keys(line, "\t") == line
+}
