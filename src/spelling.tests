@@ -157,3 +157,23 @@ test "however a plus is spaced, no term is lost" (drawn: Drawn, plus: Plus, is_f
   added: List<Text> = [extra]
   expect is_counted_or_pointed_out(line, if is_first { added + formulas } else { formulas + added })
 }
+
+// What a lecturer may say of a term, before it or after it.
+const adjectives = ["hot", "very", "dil.", "conc.", "2 M", "50%", "ice-cold", "(in excess)", "a"]
+const comments = ["as", "a", "gas", "(aq, 1 M)", "(main product)", "[from CaCO3]"]
+
+type Choices = List<u8> where 1 <= it.size <= 3
+
+test "words beside any term lose no other" (drawn: Drawn, place: u8, said: Choices, leads: Bool) {
+  line = drawn.line((at, term) => {
+    typed = term.prefix() + term.formula()
+    if at != place % drawn.terms().size { return typed }
+    if leads {
+      return said.map(choice => pick(adjectives, choice)).join(" ") + " " + typed
+    }
+
+    typed + " " + said.map(choice => pick(comments, choice)).join(" ")
+  })
+
+  expect is_counted_or_pointed_out(line, drawn.terms().map(term => term.formula()))
+}
