@@ -56,6 +56,9 @@
   a plus or punctuation between them, with or without a number in front. So does `KF`, and so does `C`
   or `In` if the line's formulas have all its elements, and a slip such as `C02` or `Ca++`. A bare
   number before its first formula is a multiplier.
+- If a plus joins a formula to words that run on to a reaction, as in `Zn + dil. HCl -> ...`, the
+  reaction is unreadable. Punctuation outside brackets sets the two apart, but not the full stop of
+  `dil.` or `conc.`, nor any comma or full stop if the reaction's side needs that formula.
 - A plus that touches a word and has a space after it is a charge if that word could take one, as in
   `H2+ O2`. Otherwise it joins two terms, as in `H2(g)+ O2`.
 - A no-break space, or any other kind, parts words. Inside a term, it makes the reaction unreadable.

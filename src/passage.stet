@@ -6,6 +6,7 @@ import ./doubt
 import ./formula
 import ./prose
 import ./reaction { Reaction, Term }
+import ./severed
 import ./spacing
 import ./words { Span, Token }
 
@@ -14,6 +15,7 @@ pub type Problem =
   | not_a_multiplier
   | missing_formula
   | missing_plus
+  | severed_term
   | loose_charge
   | subtracted_electrons
   | doubtful_word
@@ -22,9 +24,6 @@ pub data Unreadable { problem: Problem, span: Span }
 
 pub type Reading = reaction(Reaction) | unreadable(Unreadable)
 pub data Passage { span: Span, tokens: List<Token>, reading: Reading }
-
-// These may be written as terms, and count for nothing.
-const energy_words = ["heat", "energy", "light", "hv", "hν"]
 
 pub spec fn Passage.is_read_from(self, line: Str) -> Bool {
   if @reading is :reaction(reaction) { reaction.is_written_in(line) }
@@ -56,12 +55,13 @@ pub fn find_all(typed: Str) -> List<Passage> {
       :unreadable(Unreadable { problem: :doubtful_word, span })
     } else if stray_word(line, runs, at, named) is some(span) {
       :unreadable(Unreadable { problem: :missing_plus, span })
+    } else if severed.term(line, runs, at) is some(span) {
+      :unreadable(Unreadable { problem: :severed_term, span })
     } else {
       :reaction(read_reaction(typed, terms)) catch e { :unreadable(e) }
     }
 
-    span = Span { start: tokens[0].span.start, end: tokens[tokens.size - 1].span.end }
-    passages.push(Passage { span, tokens, reading })
+    passages.push(Passage { span: words.span_of(tokens), tokens, reading })
   }
 
   passages
@@ -121,7 +121,7 @@ fn ends_in_multiplier(word: Str) -> Bool {
 // A run with no plus or arrow is one word, or a hydrate with spaces in it. Even C or HI seems a
 // term if the line has its elements, and so does a slip such as CuS04 or Ca++.
 fn seems_a_term(line: Str, word: Span, its_run: [Token], named: Set<Text>) -> Bool {
-  whole = Span { start: its_run[0].span.start, end: its_run[its_run.size - 1].span.end }
+  whole = words.span_of(its_run)
   spacing.has_terms(its_run) or [word, words.without_closing_marks(line, whole)].any(span => {
     text = span.text(line)
     is_aside = text.starts_with("(") and text.ends_with(")")
@@ -137,7 +137,7 @@ fn read_reaction(line: Str, tokens: [Token]) -> Reaction {
   var terms = List<Term>(), arrows = List<Char>()
   for at, token in tokens {
     if token.kind is :word {
-      if energy_words.has(token.span.text(line)) { continue }
+      if words.is_energy(token.span.text(line)) { continue }
       terms.push(read_term(line, token.span, arrows.size) else fail misreading(line, token.span))
       continue
     }

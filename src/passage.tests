@@ -57,6 +57,31 @@ test "a term isn't dropped for want of a plus" {
   expect found_in("H2O2 -> H2O vapour + O2") == "missing_plus vapour"
 }
 
+test "nor is one that words keep from the reaction" {
+  expect found_in("C + O2 -> CO2, the main product, + CO") == "severed_term CO"
+  expect found_in("Zn + H2SO4 -> ZnSO4 (aq, 1 M)+ H2").starts_with("severed_term")
+  expect found_in("So “H2O + conc. H2SO4 -> H3O+ + HSO4-”") == "severed_term H2O"
+  expect found_in("Zn + warm, dilute HCl -> ZnCl2 + H2") == "severed_term Zn"
+}
+
+test "a sum in the prose beside a reaction isn't a part of it" {
+  before = each(
+    "Zn + acid: ",
+    "Zn + acid - ",
+    "Zn + acid • ",
+    "Try Zn + acid. ",
+    "Zn + acid fizzes, as in ",
+    "Any metal + acid goes like ",
+    "Mg + HCl is faster than ",
+    "O2 -> O3 is slower than ",
+  )
+  after =
+    each("", " as Na + K do", ", and air + H2 burns", "; air + Cu doesn't", " too (air + H2 burns)")
+  expect found_in("{before}Zn + HCl -> ZnCl2 + H2{after}").ends_with("Zn + HCl -> ZnCl2 + H2")
+  expect found_in("Zn + acid works (Zn + HCl -> ZnCl2 + H2) or air + Cu")
+    == "Zn + HCl -> ZnCl2 + H2"
+}
+
 test "nor is a term with a slip in it" {
   slip = each("H₂O", "H2O(L)", "C02", "Ca++")
   expect found_in(each("CH4 + O2 -> CO2 {slip}", "{slip} O2 -> O3")) == "missing_plus {slip}"

@@ -205,6 +205,10 @@ fn on_unreadable(line: Str, unreadable: Unreadable) -> Remark {
       "stray {word}",
       "Is “{word}” part of the reaction? Join it with +, or set it apart with punctuation.",
     )
+    :severed_term => (
+      "stray {word}",
+      "Is “{word}” part of the reaction? Take out the words between, or part them with a semicolon.",
+    )
     :loose_charge => (
       "can't read {word}",
       "If “{word}” is a charge, write it with no space before it, as in SO4^2-.",

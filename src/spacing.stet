@@ -260,7 +260,7 @@ fn word_holding(tokens: [Token], from: Size, offset: Size) -> Size? {
 }
 
 // Tells a compound from an ordinary word. Beside a plus or an arrow, even `In` is a formula.
-fn is_compound(line: Str, word: Span, is_term: Bool) -> Bool {
+pub fn is_compound(line: Str, word: Span, is_term: Bool) -> Bool {
   bare = words.without_closing_marks(line, words.without_opening_marks(line, word))
   between_dots(bare.text(line)).any(part => {
     prose.resembles_formula(part) or (is_term and formula.parse(part) is not none)

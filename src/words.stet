@@ -39,6 +39,10 @@ const number_chars = "0123456789.,/½"
 
 pub fn Span.text(self, line: Str) -> Str { line[@start..@end] }
 
+pub fn span_of(tokens: [Token]) -> Span {
+  Span { start: tokens[0].span.start, end: tokens[tokens.size - 1].span.end }
+}
+
 // Whether a cursor at this offset is inside the span or at one of its ends.
 pub fn Span.touches(self, offset: Size) -> Bool { @start <= offset <= @end }
 
@@ -130,15 +134,17 @@ pub fn is_unknown_sign(char: Char) -> Bool {
     return false
   }
 
-  not [
-    opening_marks,
-    closing_marks,
-    opening_brackets,
-    closing_brackets,
-    separators,
-    heat_signs,
-  ].any(marks => is_among(char, marks))
+  not is_punctuation(char)
 }
+
+pub fn is_punctuation(char: Char) -> Bool {
+  [opening_marks, closing_marks, opening_brackets, closing_brackets, separators, heat_signs].any(
+    marks => is_among(char, marks)
+  )
+}
+
+// These may be written as terms, and count for nothing.
+pub fn is_energy(word: Str) -> Bool { word is "heat" | "energy" | "light" | "hv" | "hν" }
 
 pub fn is_among(char: Char, choices: Str) -> Bool { choices.chars.has(char) }
 
@@ -149,7 +155,7 @@ fn token_at(line: Str, start: Size) -> Token {
   }
 
   var end = start + 1
-  while end < line.size and not ends_word(line, end) { end += 1 }
+  while end < line.size and not ends_word(line, start, end) { end += 1 }
   Token { kind: :word, span: Span { start, end } }
 }
 
@@ -162,15 +168,16 @@ fn arrow_at(line: Str, start: Size) -> Token? {
 
 // A plus that touches a word is its charge, unless another term follows at once, as in H2+O2. If
 // the word can't take a charge, there may be a space before that term, as in `H2(g)+ O2`.
-fn ends_word(line: Str, at: Size) -> Bool {
+fn ends_word(line: Str, start: Size, at: Size) -> Bool {
   if line[at] != '+' { return line[at].is_space() or arrow_at(line, at) is not none }
   rest = line[at + 1..]
-  begins_term(if can_take_charge(line[..at]) { rest } else { rest.trim_start() })
+  begins_term(rest) or (begins_term(rest.trim_start()) and not can_take_charge(line[start..at]))
 }
 
-// Whether this ends in a symbol, a count or the start of a charge, perhaps inside brackets.
-fn can_take_charge(text: Str) -> Bool {
-  stem = unicode.split_suffix_where(text, char => is_among(char, closing_brackets)).0
+// Whether this ends in a symbol, a count or the start of a charge, perhaps in brackets of its own.
+fn can_take_charge(word: Str) -> Bool {
+  if unclosed_brackets(word) < 0 { return false }
+  stem = unicode.split_suffix_where(word, char => is_among(char, closing_brackets)).0
   stem.bytes is [.., 'A'..='Z' | '0'..='9' | '^' | '+'] | [.., 'A'..='Z', 'a'..='z']
 }
 
