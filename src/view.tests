@@ -305,3 +305,14 @@ test "words between two terms don't hide the one beyond them" {
   )
   expect margin_of(line) == "? stray {term}" and after_keys(line, "\t") == line
 }
+
+test "a condition before an arrow isn't taken for the reactants" {
+  line = each(
+    "CaCO3 -- 900 C --> CaO + CO2",
+    "CaCO3 at 900 C -> CaO + CO2",
+    "2H2O2 -- MnO2 --> 2H2O + O2",
+    "N2 + 3H2 --Fe, 450 C--> 2NH3",
+    "C2H5OH --conc. H2SO4--> C2H4 + H2O",
+  )
+  expect margin_of(line) == "? conditions not read" and after_keys(line, shift_tab) == line
+}
