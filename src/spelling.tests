@@ -177,3 +177,19 @@ test "words beside any term lose no other" (drawn: Drawn, place: u8, said: Choic
 
   expect is_counted_or_pointed_out(line, drawn.terms().map(term => term.formula()))
 }
+
+const conditions = [
+  "Pt", "MnO2", "heat", "900 C", "500 K", "conc. H2SO4", "hot Ni", "Fe, 450 C", "V2O5 + heat",
+]
+
+data Condition { text: u8, shaft: u8, head: u8 }
+
+// The last term on the left has an element of its own, as a reactant that was lost would.
+test "no condition on an arrow takes the reactants' place" (drawn: Drawn, condition: Condition) {
+  shaft = pick([" --", " -- ", "--", " ---", " -(", " at 300 K --"], condition.shaft)
+  head = pick(["-->", " -->", "--->", "->"], condition.head)
+  closer = if shaft.ends_with("(") { ")" } else { "" }
+  arrow = " + Xe{shaft}{pick(conditions, condition.text)}{closer}{head} XeF2 + "
+  line = drawn.line((_, term) => term.prefix() + term.formula()).replace(" -> ", arrow)
+  expect pointed_at(line) is not none
+}
