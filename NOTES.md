@@ -50,6 +50,9 @@
   `Zn - 2e-`, `Zn -2e-` or `Zn - 2e`. One after the electrons, as in `2e- - Zn is lost`, is a dash.
 - Bonds (`CH2=CH2`), isotopes, `Fe+3`, `Ca++` and conditions on an arrow aren't read. A reaction with
   one is marked as unreadable, as is one with a multiplier that isn't a whole number from 1 up.
+- A condition is a measurement after `at`, or what stands between some dashes and an arrow's head.
+  With spaces around it, as in `H2O2 -- MnO2 --> ...`, it's only taken for one if the arrow is long
+  and the reaction needs a formula from before the dashes.
 - In a sentence, English words such as `In` and `He`, most words in capitals and names with a count
   of 1, such as `H1N1`, are left as words. In a reaction they're formulas.
 - A reaction is on one line, which may have prose and other reactions too. A formula beside it needs

@@ -16,6 +16,7 @@ pub type Problem =
   | missing_formula
   | missing_plus
   | severed_term
+  | condition
   | loose_charge
   | subtracted_electrons
   | doubtful_word
@@ -53,6 +54,8 @@ pub fn find_all(typed: Str) -> List<Passage> {
     } else if (spacing.doubtful_word(line, tokens) else spacing.doubtful_link(line, tokens))
         is some(span) {
       :unreadable(Unreadable { problem: :doubtful_word, span })
+    } else if severed.condition(line, runs, at) is some(span) {
+      :unreadable(Unreadable { problem: :condition, span })
     } else if stray_word(line, runs, at, named) is some(span) {
       :unreadable(Unreadable { problem: :missing_plus, span })
     } else if severed.term(line, runs, at) is some(span) {

@@ -82,7 +82,17 @@ test "a sum in the prose beside a reaction isn't a part of it" {
     == "Zn + HCl -> ZnCl2 + H2"
 }
 
-test "nor is a term with a slip in it" {
+test "a condition is pointed out, but two dashes in a sentence are punctuation" {
+  expect found_in("SO3 --conc. H2SO4--> H2S2O7") == "condition conc. H2SO4"
+  expect found_in(each("CaCO3 -- 900 C --> CaO + CO2", "CaCO3 at 900 C -> CaO + CO2"))
+    == "condition 900 C"
+  before = each("Decomposing H2O2 -- ", "Catalase -- ", "With MnO2 -- slowly: ", "At 25 C, ")
+  reaction = "2H2O2 {each("->", "-->")} 2H2O + O2"
+  expect found_in(before + reaction) == reaction
+  expect found_in("Burn CH4 -- O2 -> CO2") == "O2 -> CO2"
+}
+
+test "a term with a slip in it isn't dropped for want of a plus" {
   slip = each("H₂O", "H2O(L)", "C02", "Ca++")
   expect found_in(each("CH4 + O2 -> CO2 {slip}", "{slip} O2 -> O3")) == "missing_plus {slip}"
   expect found_in("C + O2 -> CO2 {each("p23", "Q1", "(Na+ ions)")}") == "C + O2 -> CO2"

@@ -209,6 +209,10 @@ fn on_unreadable(line: Str, unreadable: Unreadable) -> Remark {
       "stray {word}",
       "Is “{word}” part of the reaction? Take out the words between, or part them with a semicolon.",
     )
+    :condition => (
+      "conditions not read",
+      "If “{word}” is a condition, write it after the reaction, with a comma before it.",
+    )
     :loose_charge => (
       "can't read {word}",
       "If “{word}” is a charge, write it with no space before it, as in SO4^2-.",

@@ -69,6 +69,55 @@ fn first_joined(line: Str, run: [Token], between: Str, side: Str, others: Str) -
   words.without_closing_marks(line, words.without_opening_marks(line, found.span))
 }
 
+// Finds a condition that stands where the reactants of run `at` would, as 900 C does in
+// `CaCO3 at 900 C -> CaO + CO2` and in `CaCO3 -- 900 C --> CaO + CO2`.
+pub fn condition(line: Str, runs: [List<Token>], at: Size) -> Span? {
+  first = runs[at][0].span
+  last_word = runs.get(at - 1)?.last()?.span.text(line)
+  if last_word is some("at" | "At") and doubt.ends_in_measurement(first.text(line)) { return first }
+
+  start = if runs[..at].last_where(spacing.has_arrow) is some(run) { arrow_end(run) } else { 0 }
+  inside_arrow(line, start, runs[at])
+}
+
+fn arrow_end(run: [Token]) -> Size {
+  run.last_where(token => token.kind is :arrow(_))?.span.end else panic("the run has an arrow")
+}
+
+// Looks from `start` on for dashes that begin the reaction's first arrow. With spaces around them
+// they may be punctuation, unless the reaction needs a formula that comes before them.
+fn inside_arrow(line: Str, start: Size, reaction: [Token]) -> Span? {
+  arrow = (try reaction.first_where(token => token.kind is :arrow(_))).span
+  (before, after) = try around_dashes(line[start..arrow.start])
+  said = after.trim()
+  if said.is_empty() or said.starts_with("+") or line[arrow.start] != '-' { return none }
+  if said.has(':') or said.has(';') { return none }
+  touches_arrow = after.ends_with(said)
+  if not touches_arrow and not arrow.text(line).starts_with("--") { return none }
+
+  is_tight = said.size == after.size
+  others = line[arrow.end..words.span_of(reaction).end]
+  has_reactant = words.split(before).any(token => {
+    spacing.is_compound(before, token.span, is_term: true)
+      and (is_tight or doubt.is_needed(token.span.text(before), said, others))
+  })
+
+  from = arrow.start - after.trim_start().size
+  if has_reactant { Span { start: from, end: from + said.size } } else { none }
+}
+
+// Cuts the text at its last two dashes in a row, or else at its last one that begins a word.
+fn around_dashes(text: Str) -> (Str, Str)? {
+  for dashes in ["--", " -"] {
+    at = text.bytes.find_last_bytes(dashes) else continue
+    after = text[at + dashes.size..]
+    if dashes == " -" and after.get(0) is none | some(' ' | '0'..='9') { continue }
+    return (text[..at].trim_end_chars("-"), after)
+  }
+
+  none
+}
+
 // Whether this is no bullet, and has no punctuation at either end.
 fn is_plain(word: Str) -> Bool {
   if formula.dots.has(word) { return false }
