@@ -316,3 +316,9 @@ test "a condition before an arrow isn't taken for the reactants" {
   )
   expect margin_of(line) == "? conditions not read" and after_keys(line, shift_tab) == line
 }
+
+test "a first multiplier that can't be read isn't taken for prose" {
+  line =
+    each("⅛ S8 + O2 -> SO2", "1 ½ O2 + Al -> Al2O3", "1 / 2 O2 + H2 -> H2O", "•2 H2 + O2 -> H2O")
+  expect margin_of(line).starts_with("? ") and after_keys(line, each("\t", shift_tab)) == line
+}
