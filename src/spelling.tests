@@ -1,5 +1,6 @@
 // Draws a reaction, and types it into a sentence with its spaces in many places. What was drawn
 // says what has to be read, so these tests catch any reader that leaves a part out in silence.
+import unicode
 import ./formula
 import ./passage { Passage }
 import ./rewrite
@@ -192,4 +193,42 @@ test "no condition on an arrow takes the reactants' place" (drawn: Drawn, condit
   arrow = " + Xe{shaft}{pick(conditions, condition.text)}{closer}{head} XeF2 + "
   line = drawn.line((_, term) => term.prefix() + term.formula()).replace(" -> ", arrow)
   expect pointed_at(line) is not none
+}
+
+// Unicode's fractions of one character.
+fn fractions() -> List<Text> {
+  var found: List<Text> = ["¼", "½", "¾"]
+  for code in 0x2150..=0x215e {
+    found.push("{Char.of(u32(code)) else panic("it's a character")}")
+  }
+
+  found
+}
+
+data Odd { whole: u8, part: u8, gap: Gap }
+
+test "a multiplier that isn't whole is pointed out, in any term" (
+  drawn: Drawn,
+  place: u8,
+  odd: Odd,
+) {
+  parts =
+    fractions() + ["1/2", "1 / 2", "1/ 2", "1 /2", "3\u{2044}2", "³\u{2044}₂", "0.5", "n", "x"]
+  multiplier = pick(["", "1", "1 "], odd.whole) + parts[odd.part % parts.size] + odd.gap.text()
+  line = drawn.line((at, term) => {
+    (if at == place % drawn.terms().size { multiplier } else { term.prefix() }) + term.formula()
+  })
+
+  expect passage.find_all(line) is [Passage { reading: :unreadable(_), .. }]
+}
+
+test "whatever sign touches the first multiplier, that's kept or pointed out" {
+  for code in 0x21..0x3000 {
+    sign = Char.of(u32(code)) else continue
+    if unicode.is_letter(sign) or sign is '0'..='9' | '#' { continue }
+    for found in passage.find_all("{sign}4 H2 + O2 -> H2O") {
+      :reaction(reaction) = found.reading else continue
+      expect reaction.terms[0].fixed?.to_int() == 4
+    }
+  }
 }
