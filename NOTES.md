@@ -58,7 +58,8 @@
 - A reaction is on one line, which may have prose and other reactions too. A formula beside it needs
   a plus or punctuation between them, with or without a number in front. So does `KF`, and so does `C`
   or `In` if the line's formulas have all its elements, and a slip such as `C02` or `Ca++`. A bare
-  number before its first formula is a multiplier.
+  number before its first formula is a multiplier. One that touches a sign, as in `•2 H2`, makes the
+  reaction unreadable, and so does a letter such as `n`. `Q2`, `Fig.2` and `#2` are labels.
 - If a plus joins a formula to words that run on to a reaction, as in `Zn + dil. HCl -> ...`, the
   reaction is unreadable. Punctuation outside brackets sets the two apart, but not the full stop of
   `dil.` or `conc.`, nor any comma or full stop if the reaction's side needs that formula.

@@ -1,7 +1,6 @@
 // Finds the reactions in a line. A *passage* is a run of words that are joined by plus signs and
 // arrows. Its extent is settled before its words are read, so one that can't be read spoils the
 // whole passage, and isn't mistaken for the prose around a shorter reaction.
-import unicode
 import ./doubt
 import ./formula
 import ./prose
@@ -104,7 +103,7 @@ fn refused_spelling(line: Str, run: [Token]) -> Unreadable? {
 fn stray_word(line: Str, runs: [List<Token>], at: Size, named: Set<Text>) -> Span? {
   if runs.get(at - 1) is some(before) {
     word = before[before.size - 1].span
-    if ends_in_multiplier(word.text(line)) { return word }
+    if words.ends_in_multiplier(word.text(line)) { return word }
     bare = words.without_opening_marks(line, word)
     if not words.ends_clause(line, word) and seems_a_term(line, bare, before, named) { return bare }
   }
@@ -113,12 +112,6 @@ fn stray_word(line: Str, runs: [List<Token>], at: Size, named: Set<Text>) -> Spa
   if words.ends_clause(line, runs[at][runs[at].size - 1].span) { return none }
   word = words.without_closing_marks(line, after[0].span)
   if seems_a_term(line, word, after, named) { word } else { none }
-}
-
-// In `Burning:2 H2`, the 2 isn't a part of the prose.
-fn ends_in_multiplier(word: Str) -> Bool {
-  (stem, number) = unicode.split_suffix_where(word, char => char.is_digit())
-  not number.is_empty() and [":", ";", "—", "–"].any(mark => stem.ends_with(mark))
 }
 
 // A run with no plus or arrow is one word, or a hydrate with spaces in it. Even C or HI seems a
@@ -181,7 +174,8 @@ fn read_term(line: Str, word: Span, side: Size) -> Term? {
 fn misreading(line: Str, word: Span) -> Unreadable {
   text = word.text(line)
   number = text[..text.skip(0, ascii_set("0123456789.,/"))]
-  if text.starts_with("½") or (words.is_number(number) and formula.parse_count(number) is none) {
+  if words.starts_with_fraction(text)
+      or (words.is_number(number) and formula.parse_count(number) is none) {
     Unreadable { problem: :not_a_multiplier, span: word }
   } else {
     Unreadable { problem: :not_a_formula, span: word }

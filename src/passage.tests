@@ -1,3 +1,4 @@
+import unicode
 import ./elements
 import ./helpers { reaction_in }
 
@@ -103,6 +104,11 @@ test "a multiplier has to be a whole number above zero" {
   expect found_in("{term} + H2 -> H2O") == "not_a_multiplier {term}"
   expect found_in("H2 + {term} -> H2O") == "not_a_multiplier {term}"
   expect found_in("(1/2) O2 + H2 -> H2O") == "not_a_formula (1/2) O2"
+}
+
+test "a label that ends in a number isn't a multiplier" {
+  label = each("Q2", "Fig.2", "#2", "3-1", "(2)", "2.", "Step 1", "12/3", "¹", "×")
+  expect found_in("{label} 2H2 + O2 -> 2H2O") == "2H2 + O2 -> 2H2O"
 }
 
 test "each term knows its side and its multiplier" {

@@ -5,13 +5,10 @@ import unicode
 import ./doubt
 import ./formula
 import ./prose
-import ./words { Span, Token }
+import ./words { Span, Token, unknown_counts }
 
 // A dot with its spaces, and any count after it. The span reaches from one compound to the next.
 type Joint { span: Span, dot: Text, is_spaced: Bool }
-
-// These stand for a count that isn't known, as in Fe2O3·xH2O.
-const unknown_counts = "mnxyz"
 
 const dot_chars = formula.dots.join("").char_list()
 const signs = ["+", "-", "−"]
@@ -249,8 +246,12 @@ fn dot_at_end(text: Str) -> Text? {
 
 // Leaves out a count and the spaces after it, even if the count isn't a whole number.
 fn without_count(text: Str) -> Str {
-  if text.get(0) is some(first) and unknown_counts.has(first) { return text[1..].trim_start() }
-  words.without_number(text)
+  rest = words.without_number(text)
+  if rest.get(0) is some(first) and unknown_counts.has(first) {
+    rest[1..].trim_start()
+  } else {
+    rest
+  }
 }
 
 // Finds the word, from token `from` on, that has the byte at an offset.

@@ -35,7 +35,13 @@ const opening_brackets = "([\{"
 const closing_brackets = ")]}"
 const separators = "-−–—―‒‐‑…/|#«»„‚"
 const heat_signs = "∆△"  // These are typed for the Δ of ΔH.
-const number_chars = "0123456789.,/½"
+const fractions = "¼½¾⅐⅑⅒⅓⅔⅕⅖⅗⅘⅙⅚⅛⅜⅝⅞"
+const slashes = "/\u{2044}"
+const numerals = "0123456789⁰¹²³⁴⁵⁶⁷⁸⁹₀₁₂₃₄₅₆₇₈₉{fractions}"
+const number_chars = "{numerals}{slashes}.,"
+
+// These stand for a number that isn't known, as in Fe2O3·xH2O.
+pub const unknown_counts = "mnxyz"
 
 pub fn Span.text(self, line: Str) -> Str { line[@start..@end] }
 
@@ -119,13 +125,36 @@ pub fn is_number(word: Str) -> Bool {
 
   if bare.is_empty() or not bare.chars.all(char => is_among(char, number_chars)) { return false }
 
-  word[word.size - 1].is_digit() or bare.has('/') or bare.ends_with("½")
+  word[word.size - 1].is_digit()
+    or bare.chars.any(char => is_among(char, slashes) or is_among(char, fractions))
 }
 
-// Leaves out a number at the start of some text, and the spaces after it.
+pub fn starts_with_fraction(text: Str) -> Bool {
+  text.chars.first() is some(char) and is_among(char, fractions)
+}
+
+// Whether a word seems to end in the multiplier of the next one, as `Burning:2`, `•2`, `1 /` and
+// `n` do. The digits in `Q2`, `Fig.2` and `#2` are a part of a label.
+pub fn ends_in_multiplier(word: Str) -> Bool {
+  (stem, number) = unicode.split_suffix_where(word, char => char.is_digit())
+  if not number.is_empty() {
+    is_sign =
+      not stem.is_empty() and stem.chars.all(char => not is_letter_or_digit(char) and char != '#')
+    return is_sign or [":", ";", "—", "–", ",", ")", " /"].any(mark => stem.ends_with(mark))
+  }
+
+  bare = unicode.split_prefix_where(word, char => not is_letter_or_digit(char)).1
+  rest = bare.trim_start_chars(formula.digits).trim_start()
+  (rest.size == 1 and unknown_counts.has(rest[0])) or (rest != bare and rest is "/" | "×")
+}
+
+fn is_letter_or_digit(char: Char) -> Bool { unicode.is_letter(char) or char.is_digit() }
+
+// Leaves out a number at the start of some text, with any spaces in it and after it.
 pub fn without_number(text: Str) -> Str {
-  (number, rest) = unicode.split_prefix_where(text, char => is_among(char, number_chars))
-  if is_number(number) { rest.trim_start() } else { text }
+  (number, rest) =
+    unicode.split_prefix_where(text, char => char == ' ' or is_among(char, number_chars))
+  if is_number(number.replace(" ", "")) { rest.trim_start() } else { text }
 }
 
 // Whether this is a sign such as × or =, which is neither punctuation nor a part of a formula.
@@ -191,7 +220,8 @@ fn begins_state(text: Str) -> Bool { formula.states.any(state => text.starts_wit
 fn belong_together(line: Str, first: Token, second: Token) -> Bool {
   if first.kind is not :word or second.kind is not :word { return false }
   text = second.span.text(line)
-  begins_state(text) or (not text[0].is_digit() and is_number(first.span.text(line)))
+  is_another_number = text.chars.first() is some(char) and is_among(char, numerals)
+  begins_state(text) or (not is_another_number and is_number(first.span.text(line)))
 }
 
 fn unclosed_brackets(text: Str) -> Int {
