@@ -322,3 +322,9 @@ test "a first multiplier that can't be read isn't taken for prose" {
     each("⅛ S8 + O2 -> SO2", "1 ½ O2 + Al -> Al2O3", "1 / 2 O2 + H2 -> H2O", "•2 H2 + O2 -> H2O")
   expect margin_of(line).starts_with("? ") and after_keys(line, each("\t", shift_tab)) == line
 }
+
+test "a charge after a space is pointed out, even if it's raised or in brackets" {
+  charge = each("2–", "²⁻", "⁻", "(2-)", "^\{2-}", "–2")
+  expect margin_of("H2SO4 -> H+ + SO4 {charge}") == "? can't read {charge}"
+  expect after_keys("Fe3+ + e- -> Fe ²⁺", "\t") == "Fe3+ + e- -> Fe ²⁺"
+}
