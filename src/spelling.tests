@@ -90,10 +90,19 @@ test "spaces change nothing in what's counted, or in what can't be read" (drawn:
   }
 }
 
-data Charge { size: u8, sign: u8, state: u8 }
+data Charge { size: u8, sign: u8, is_raised: Bool, wrapping: u8, state: u8 }
+
+fn Charge.text(self) -> Text {
+  size = "{Int(@size) + 1}"
+  raised = "⁰¹²³⁴⁵⁶⁷⁸⁹".char_list()
+  digits = if @is_raised { size.bytes.map(digit => "{raised[digit - '0']}").join("") } else { size }
+  wrappings = [("", ""), ("^", ""), ("(", ")"), ("^(", ")"), ("^\{", "}"), ("[", "]")]
+  (opener, closer) = wrappings[@wrapping % wrappings.size]
+  opener + digits + pick(["+", "-", "−", "–", "‐", "‑", "⁺", "⁻"], @sign) + closer
+}
 
 test "a charge after a space is pointed at, in any term" (drawn: Drawn, place: u8, loose: Charge) {
-  charge = "{Int(loose.size) + 1}{pick(["+", "-", "−"], loose.sign)}"
+  charge = loose.text()
   charged = place % drawn.terms().size
   line = drawn.line((at, term) => {
     typed = term.prefix() + term.formula()
