@@ -44,8 +44,8 @@
 - A full stop with a space on both sides, between two formulas of which the second isn't water, is
   punctuation if there's a sentence or a reaction on each side. Otherwise the reaction is unreadable.
 - After a reaction's formula and a space, digits and a sign make the reaction unreadable, if they
-  stand alone or have just a state or punctuation after them. So do `^2-` and `-2`, but `2-3`,
-  `-394` and `-2 kJ` are prose.
+  stand alone or have just a state or punctuation after them. So do `^2-`, `²⁻`, `(2-)` and `-2`,
+  with any short dash for the minus, but `2-3`, `-394`, `-2 kJ` and `(-)` are prose.
 - A minus after a formula and a space makes the reaction unreadable if electrons come next, as in
   `Zn - 2e-`, `Zn -2e-` or `Zn - 2e`. One after the electrons, as in `2e- - Zn is lost`, is a dash.
 - Bonds (`CH2=CH2`), isotopes, `Fe+3`, `Ca++` and conditions on an arrow aren't read. A reaction with

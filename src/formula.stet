@@ -35,7 +35,7 @@ pub const states = ["(s)", "(l)", "(g)", "(aq)", "↑", "↓"]
 pub const oxidation_states = ["(I)", "(II)", "(III)", "(IV)", "(V)", "(VI)", "(VII)", "(VIII)"]
 
 const spaces = ascii_set_where(c => c.is_space())
-const brackets = [("(", ")"), ("[", "]"), ("\{", "}")]
+pub const brackets = [("(", ")"), ("[", "]"), ("\{", "}")]
 
 // Returns none unless all of the text is one formula.
 pub fn parse(text: Str) -> Formula? {

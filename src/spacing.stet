@@ -11,7 +11,9 @@ import ./words { Span, Token, unknown_counts }
 type Joint { span: Span, dot: Text, is_spaced: Bool }
 
 const dot_chars = formula.dots.join("").char_list()
-const signs = ["+", "-", "−"]
+const minuses = "-−–‐‑"
+const raised_signs = "⁺⁻"
+const charge_digits = "0123456789⁰¹²³⁴⁵⁶⁷⁸⁹"
 const units = ["kJ", "kcal", "eV", "V", "°"]
 
 // The elements of the line's terms, and of its other words that are plainly formulas.
@@ -59,17 +61,29 @@ pub fn loose_charge(line: Str, tokens: [Token], at: Size) -> Span? {
   Span { start: word.start, end: word.end - rest.size }
 }
 
-// Measures a charge such as 2- or ^- at the start of a word.
+// Measures a charge such as 2-, ^-, ²⁻ or (2-) at the start of a word. A plain sign by itself is
+// punctuation.
 fn charge_size(word: Str) -> Size? {
-  unsized = word.trim_prefix("^").trim_start_chars(formula.digits)
-  if unsized.size == word.size { return none }
-  sign = try signs.first_where(each_sign => unsized.starts_with(each_sign))
-  word.size - unsized.size + sign.size
+  after_caret = word.trim_prefix("^")
+  bracket = formula.brackets.first_where(((opener, _)) => after_caret.starts_with(opener))
+  inside = if bracket is none { after_caret } else { after_caret[1..] }
+  (number, rest) = unicode.split_prefix_where(inside, char => words.is_among(char, charge_digits))
+  sign = try rest.chars.first()
+  is_marked = after_caret != word or not number.is_empty()
+  is_plain_sign = sign == '+' or words.is_among(sign, minuses)
+  if not words.is_among(sign, raised_signs) and not (is_plain_sign and is_marked) { return none }
+  closer = if bracket is some((_, its_closer)) { its_closer } else { "" }
+  word.size - (try rest[sign.utf8_size()..].strip_prefix(closer)).size
+}
+
+fn without_minus(text: Str) -> Str? {
+  first = try text.chars.first()
+  if words.is_among(first, minuses) { text[first.utf8_size()..] } else { none }
 }
 
 // Measures a minus and one digit, as in `SO4 -2`, unless a unit comes next.
 fn reversed_charge_size(text: Str) -> Size? {
-  number = try (text.strip_prefix("-") else text.strip_prefix("−"))
+  number = try without_minus(text)
   if not (try number.get(0)).is_digit() { return none }
   next_word = number[1..].words().first() else ""
   if units.any(unit => next_word.starts_with(unit)) { return none }
