@@ -328,3 +328,8 @@ test "a charge after a space is pointed out, even if it's raised or in brackets"
   expect margin_of("H2SO4 -> H+ + SO4 {charge}") == "? can't read {charge}"
   expect after_keys("Fe3+ + e- -> Fe ²⁺", "\t") == "Fe3+ + e- -> Fe ²⁺"
 }
+
+test "a reaction with a longer or a Unicode arrow gets its offer" {
+  arrow = each("---->", "===>", "<--->", "<==", "⟵", "⟷", "⇋", "⇔", "—>")
+  expect after_keys("N2 + H2 {arrow} NH3", "\t") == "N2 + 3H2 {arrow} 2NH3"
+}
