@@ -34,3 +34,18 @@ test "the tokens hold all of a line but its spaces" (line: Text) {
   typed = split(line).map(token => "{token.span.text(line)}").join("")
   expect typed.bytes.filter(c => not c.is_space()) == line.bytes.filter(c => not c.is_space())
 }
+
+data Arrow { length: u8, is_double: Bool, points_left: Bool, points_right: Bool, is_spaced: Bool }
+
+test "an arrow of any length is one token, and is shown by its heads" (arrow: Arrow) {
+  shaft = (if arrow.is_double { "=" } else { "-" }).repeat(Int(arrow.length) + 2)
+  (typed, shown) = match (arrow.points_left, arrow.points_right) {
+    (true, true) => ("<{shaft}>", if arrow.is_double { "⇌" } else { "↔" })
+    (true, false) => ("<{shaft}", "←")
+    (false, true) => ("{shaft}>", "→")
+    (false, false) => return
+  }
+
+  gap = if arrow.is_spaced { " " } else { "" }
+  expect tokens_of("O2{gap}{typed}{gap}O3") == "O2|{shown}|O3"
+}
