@@ -66,7 +66,8 @@
 - A plus that touches a word and has a space after it is a charge if that word could take one, as in
   `H2+ O2`. Otherwise it joins two terms, as in `H2(g)+ O2`.
 - A no-break space, or any other kind, parts words. Inside a term, it makes the reaction unreadable.
-- Arrows are `->`, `=>`, `<-`, `<->`, `<=>`, and their longer and Unicode forms. `=` isn't one.
+- Arrows are `->`, `=>`, `<-`, `<->`, `<=>`, of any length, and `→`, `←`, `↔`, `⇌`, `⇄` and their
+  usual variants, such as `⟶`, `⇋`, `⇔` and `—>`. `=`, `<=` and `⇒` aren't arrows.
 - `heat`, `energy`, `light`, `hv` and `hν` may be terms, and count for nothing.
 
 ### Balancing

@@ -8,27 +8,17 @@ pub data Span { start: Size, end: Size } where start <= end
 pub type Kind = word | plus | arrow(symbol: Char)
 pub data Token { kind: Kind, span: Span }
 
-// How an arrow may be typed, and how it's shown. A spelling comes before any that it begins with.
-const arrows: List<(Text, Char)> = [
-  ("<==>", '⇌'),
-  ("<=>", '⇌'),
-  ("⇌", '⇌'),
-  ("⇄", '⇄'),
-  ("<-->", '↔'),
-  ("<->", '↔'),
-  ("↔", '↔'),
-  ("<--", '←'),
-  ("<-", '←'),
-  ("←", '←'),
-  ("--->", '→'),
-  ("-->", '→'),
-  ("->", '→'),
-  ("==>", '→'),
-  ("=>", '→'),
-  ("→", '→'),
-  ("⟶", '→'),
+// The arrows that aren't drawn with - or =, and how each is shown. ⇒ is left to mean “therefore”.
+const set_arrows: List<(List<Text>, Char)> = [
+  (["→", "⟶", "➔", "➝", "—>", "–>", "−>"], '→'),
+  (["←", "⟵"], '←'),
+  (["↔", "⟷"], '↔'),
+  (["⇌", "⇋", "⇔", "⟺"], '⇌'),
+  (["⇄", "⇆"], '⇄'),
 ]
 
+const hyphen = ascii_set("-")
+const equals_sign = ascii_set("=")
 const opening_marks = "\"'`*_“‘\u{feff}"  // The last may be at the start of a file.
 const closing_marks = "\"'`*_”’.,;:!?"
 const opening_brackets = "([\{"
@@ -190,9 +180,32 @@ fn token_at(line: Str, start: Size) -> Token {
 
 fn arrow_at(line: Str, start: Size) -> Token? {
   if line[start].is_letter() or line[start].is_digit() { return none }
-  (typed, symbol) =
-    try arrows.first_where(((spelling, _)) => { line.bytes[start..].starts_with(spelling) })
-  Token { kind: :arrow(symbol), span: Span { start, end: start + typed.size } }
+  if line[start] is '<' | '-' | '=' { return drawn_arrow_at(line, start) }
+  for (spellings, symbol) in set_arrows {
+    typed =
+      spellings.first_where(spelling => line.bytes[start..].starts_with(spelling)) else continue
+    return Token { kind: :arrow(symbol), span: Span { start, end: start + typed.size } }
+  }
+
+  none
+}
+
+// Reads a shaft of any length, with a head at one end or both. `<=` only means “at most”.
+fn drawn_arrow_at(line: Str, start: Size) -> Token? {
+  points_left = line[start] == '<'
+  from = if points_left { start + 1 } else { start }
+  stroke = try line.get(from)
+  if stroke is not '-' | '=' or line.get(from - 1) == stroke { return none }
+  to = line.skip(from, if stroke == '-' { hyphen } else { equals_sign })
+  points_right = line.get(to) == '>'
+  symbol = match (points_left, points_right) {
+    (true, true) => if stroke == '=' { '⇌' } else { '↔' }
+    (true, false) if line[start..to] != "<=" => '←'
+    (false, true) => '→'
+    else => return none
+  }
+
+  Token { kind: :arrow(symbol), span: Span { start, end: if points_right { to + 1 } else { to } } }
 }
 
 // A plus that touches a word is its charge, unless another term follows at once, as in H2+O2. If
