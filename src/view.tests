@@ -333,3 +333,12 @@ test "a reaction with a longer or a Unicode arrow gets its offer" {
   arrow = each("---->", "===>", "<--->", "<==", "⟵", "⟷", "⇋", "⇔", "—>")
   expect after_keys("N2 + H2 {arrow} NH3", "\t") == "N2 + 3H2 {arrow} 2NH3"
 }
+
+fn saved_after(text: Str, keys: Str) -> List<u8> {
+  _ = after_keys(text, keys + "\x13")
+  Fs.files["notes.txt"]
+}
+
+test "a multiplier can be typed at the start of a file that has a byte-order mark" {
+  expect saved_after("\u{feff}H2 + O2 -> H2O", "4\t") == "\u{feff}4H2 + 2O2 -> 4H2O"
+}
