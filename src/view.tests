@@ -342,3 +342,11 @@ fn saved_after(text: Str, keys: Str) -> List<u8> {
 test "a multiplier can be typed at the start of a file that has a byte-order mark" {
   expect saved_after("\u{feff}H2 + O2 -> H2O", "4\t") == "\u{feff}4H2 + 2O2 -> 4H2O"
 }
+
+test "a byte-order mark changes nothing in what keys do, and stays first" (choices: List<u8>) {
+  more = ["2", "\r", "\x7f", "\t", "\x15", "\x17", "\x19", "\x1b[H", "\x1b[1;5H", "\x1b[5~"]
+  all_keys = commands[..] + more[..]
+  keys = choices.first_items(12).map(choice => all_keys[choice % all_keys.size]).join("")
+  notes = "O2 -> O3\nC"
+  expect saved_after("\u{feff}{notes}", keys) == concat(["\u{feff}", saved_after(notes, keys)])
+}
