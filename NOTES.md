@@ -83,4 +83,5 @@
 - Quitting, by Ctrl-Q or Ctrl-C, asks about unsaved work. So does saving over another program's change.
 - If the terminal closes or a signal stops the editor, unsaved work is saved to the file. If that
   fails, it's added to rescued-notes.txt in the working folder, or as a last resort printed.
-- A file that isn't UTF-8 is refused. Line breaks are kept as they are.
+- A file that isn't UTF-8 is refused. Line breaks are kept as they are, and a byte-order mark stays
+  at the start. Enter types the file's kind of line break, but a pasted one is always LF.

@@ -116,7 +116,8 @@ fn Compound.has_no_count(self) -> Bool {
 
 // Opens the notes, with the cursor at the start of the line that follows `above`.
 fn opened(above: Str, rest: Str) -> App {
-  Fs.files["notes.txt"] = concat([above, rest])
+  // With a byte-order mark in front, one that was drawn is a part of the notes like any other text.
+  Fs.files["notes.txt"] = concat(["\u{feff}", above, rest])
   var app = App.new(NotesFile.open("notes.txt"))
   while app.notes.current_line().0.start < above.size {
     _ = app.notes.handle(:key(:right, :plain), 80, 24)

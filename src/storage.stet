@@ -2,12 +2,21 @@
 import file_changes { Snapshot }
 import io
 
-// `saved` is what the file held when it was last read or written, or none if it wasn't there.
-pub type NotesFile { pub readonly path: Path, saved: Text? }
+const byte_order_mark = "\u{feff}"
+
+pub type NotesFile {
+  pub readonly path: Path,
+  mark: Text,    // A byte-order mark isn't a part of the notes, and stays at the file's start.
+  saved: Text?,  // the notes when they were last read or written, or none if there was no file
+} where mark == "" or mark == byte_order_mark
 
 pub fn NotesFile.open(take path: Path) -> NotesFile {
-  saved = some(io.read_text(path)) catch io.Error { reason: :missing, .. } { none }
-  NotesFile { path, saved }
+  text = io.read_text(path) catch io.Error { reason: :missing, .. } {
+    return NotesFile { path, mark: "", saved: none }
+  }
+
+  mark = if text.starts_with(byte_order_mark) { byte_order_mark } else { "" }
+  NotesFile { path, mark, saved: text.trim_prefix(mark) }
 }
 
 pub fn NotesFile.text(self) -> Str {
@@ -20,20 +29,22 @@ pub fn NotesFile.save(edit self, text: Str) {
   claim if succeeds {
     @text() == text
       and any Snapshot.replace_if_unchanged(_, path, bytes) returned _ {
-        path == @path and bytes == text
+        path == @path and bytes == (old @mark) + text
       }
   }
 
-  Snapshot { bytes: @saved.map(saved => copy saved.bytes) }.replace_if_unchanged(@path, text)
+  snapshot = Snapshot { bytes: @saved.map(saved => concat([@mark, saved])) }
+  snapshot.replace_if_unchanged(@path, @mark + text)
   @saved = text
 }
 
 pub fn NotesFile.overwrite(edit self, text: Str) {
   claim if fails { @saved == old @saved }
   claim if succeeds {
-    @text() == text and any io.save(path, bytes, _) returned _ { path == @path and bytes == text }
+    @text() == text
+      and any io.save(path, bytes, _) returned _ { path == @path and bytes == (old @mark) + text }
   }
 
-  io.save(@path, text)
+  io.save(@path, @mark + text)
   @saved = text
 }

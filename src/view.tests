@@ -283,7 +283,8 @@ test "the file gets just what was typed, whenever the notes are called saved" (
       :free_disk => Fs.free_bytes = 1 << 30
     }
 
-    expect screen.app.notes.text() == typed and Fs.files["notes.txt"] == stored
+    expect screen.app.notes.text() == typed.trim_prefix("\u{feff}")
+    expect Fs.files["notes.txt"] == stored
     expect is_theirs or screen.app.is_saved() == (stored == typed)
   }
 }

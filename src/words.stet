@@ -19,7 +19,7 @@ const set_arrows: List<(List<Text>, Char)> = [
 
 const hyphen = ascii_set("-")
 const equals_sign = ascii_set("=")
-const opening_marks = "\"'`*_“‘\u{feff}"  // The last may be at the start of a file.
+const opening_marks = "\"'`*_“‘\u{feff}"  // The last may be pasted from the start of a file.
 const closing_marks = "\"'`*_”’.,;:!?"
 const opening_brackets = "([\{"
 const closing_brackets = ")]}"
