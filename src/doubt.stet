@@ -2,7 +2,7 @@
 // it stands at one end of a reaction.
 import ./formula
 
-// After a number such as 25 or 1.5 and a space, these are units.
+// After a number such as 25, 1.5 or +1 and a space, these are units.
 const units = "CFKNVW"
 
 // Lists whatever is spelled like an element's symbol.
@@ -36,7 +36,7 @@ pub fn is_lone_symbol(word: Str) -> Bool {
 }
 
 pub fn ends_in_measurement(text: Str) -> Bool {
-  text.bytes is [.., '0'..='9' | '.', '0'..='9', ' ', unit] and units.has(unit)
+  text.bytes is [.., '0'..='9' | '.' | '+', '0'..='9', ' ', unit] and units.has(unit)
 }
 
 // Whether the word has an element that the other sides have, and that the rest of its own side

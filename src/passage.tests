@@ -83,6 +83,12 @@ test "a sum in the prose beside a reaction isn't a part of it" {
     == "Zn + HCl -> ZnCl2 + H2"
 }
 
+test "a measurement with a plus isn't a term that was cut off" {
+  after =
+    each(" E° = +0.34 V", " has a potential of +1 V.", " is + 0.34 V or so", " at about +25 C")
+  expect found_in("Cu2+ + 2e- -> Cu then{after}") == "Cu2+ + 2e- -> Cu"
+}
+
 test "a condition is pointed out, but two dashes in a sentence are punctuation" {
   expect found_in("SO3 --conc. H2SO4--> H2S2O7") == "condition conc. H2SO4"
   expect found_in(each("CaCO3 -- 900 C --> CaO + CO2", "CaCO3 at 900 C -> CaO + CO2"))
@@ -107,7 +113,7 @@ test "a multiplier has to be a whole number above zero" {
 }
 
 test "a label that ends in a number isn't a multiplier" {
-  label = each("Q2", "Fig.2", "#2", "3-1", "(2)", "2.", "Step 1", "12/3", "¹", "×")
+  label = each("Q2", "Fig.2", "#2", "3-1", "(2)", "2.", "Step 1", "12/3", "1,2", "¹", "×")
   expect found_in("{label} 2H2 + O2 -> 2H2O") == "2H2 + O2 -> 2H2O"
 }
 

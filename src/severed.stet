@@ -51,7 +51,14 @@ fn is_loose_end(line: Str, run: [Token], end: Token) -> Bool {
   spacing.has_terms(run)
     and formula.parse(text) is none
     and not words.is_energy(text)
-    and run.any(token => spacing.is_compound(line, token.span, is_term: true))
+    and run.any(token => is_substance(line, token))
+}
+
+// The V in `E = +0.34 V` isn't vanadium.
+fn is_substance(line: Str, token: Token) -> Bool {
+  end = words.without_closing_marks(line, token.span).end
+  spacing.is_compound(line, token.span, is_term: true)
+    and not doubt.ends_in_measurement(line[..end])
 }
 
 // Chooses a formula of the run, unless the words `between` it and the reaction set it apart. A
@@ -62,7 +69,7 @@ fn first_joined(line: Str, run: [Token], between: Str, side: Str, others: Str) -
   if not said.all(word => is_plain(word.trim_end_chars(ascii_set(",.")))) { return none }
   is_one_clause = said.all(word => is_plain(word) or abbreviations.has(word))
   found = try run.first_where(token => {
-    spacing.is_compound(line, token.span, is_term: true)
+    is_substance(line, token)
       and (is_one_clause or doubt.is_needed(token.span.text(line), side, others))
   })
 
@@ -98,7 +105,7 @@ fn inside_arrow(line: Str, start: Size, reaction: [Token]) -> Span? {
   is_tight = said.size == after.size
   others = line[arrow.end..words.span_of(reaction).end]
   has_reactant = words.split(before).any(token => {
-    spacing.is_compound(before, token.span, is_term: true)
+    is_substance(before, token)
       and (is_tight or doubt.is_needed(token.span.text(before), said, others))
   })
 

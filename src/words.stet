@@ -124,10 +124,11 @@ pub fn starts_with_fraction(text: Str) -> Bool {
 }
 
 // Whether a word seems to end in the multiplier of the next one, as `Burning:2`, `•2`, `1 /` and
-// `n` do. The digits in `Q2`, `Fig.2` and `#2` are a part of a label.
+// `n` do. The digits in `Q2`, `Fig.2` and `#2` are a label, and so is a whole word of them.
 pub fn ends_in_multiplier(word: Str) -> Bool {
   (stem, number) = unicode.split_suffix_where(word, char => char.is_digit())
   if not number.is_empty() {
+    if is_number(word) { return false }
     is_sign =
       not stem.is_empty() and stem.chars.all(char => not is_letter_or_digit(char) and char != '#')
     return is_sign or [":", ";", "—", "–", ",", ")", " /"].any(mark => stem.ends_with(mark))
