@@ -6,6 +6,18 @@
   multiplier, against rules 2 and 6. The same goes for `CuSO4 - 5H2O`, since a dash is punctuation.
 - **Do you put ` · ` or ` • ` after a label such as `Part B`, or between two reactions?** Either could
   be a hydrate, so the reaction is marked as unreadable. A comma or a semicolon leaves no doubt.
+- **Is a number before a reaction's first formula always its multiplier?** It's read as one, so in
+  `In 1909 N2 + H2 -> NH3` or `Step 2 N2 + ...` Tab scales by it and Shift-Tab deletes it. The same
+  goes for the 3 of a mineral such as `3CaO·Al2O3`, and for an isotope such as `13CO2`.
+- **Is `Cl-->` a chloride and a short arrow?** It's read as Cl and a long one, as `H2+O2-->H2O` needs.
+  So `Ag+ + Cl-->AgCl` is marked “charge unmatched”. It could be marked as unreadable instead.
+- **Should a dash between two formulas be pointed out?** It's punctuation, as you asked. So
+  `C2H4 + H2 -> CH3 - CH3` is offered 2CH3, and the second CH3 isn't counted.
+- **Should an offer warn of a charge that may be misread?** By the convention that you settled,
+  `O2 + e- -> O2-` makes O²⁻ and is offered four electrons. The hint about `^` only comes with `✗`.
+- **Should the editor search for whole numbers when there are several ways?** It doesn't. So it asks
+  for one more multiplier in `3C + O2 -> CO + CO2`, where only one set fits, and with `1C`, where
+  none does.
 
 ## Rules that must always hold
 1. An offered balance conserves every element and the total charge exactly.

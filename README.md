@@ -38,7 +38,8 @@ The panel below the notes has the counts and the explanation for the reaction at
 A reaction is marked as unreadable if it has a space before a charge (`SO4 2-`), or takes electrons
 away (`Zn - 2e-`). Write `SO4^2-`, and add the electrons on the other side. So is one with an unknown
 sign between two compounds (`CuSO4 × 5H2O`), or with a dot that may or may not join them
-(`Part B · 2H2 + O2 -> 2H2O`).
+(`Part B · 2H2 + O2 -> 2H2O`). So is one with words among its terms (`Zn + dil. HCl -> ...`), with a
+condition before its arrow (`CaCO3 --900 C--> ...`), or with a fraction for a multiplier (`⅛ S8`).
 
 Any other dash that stands alone is punctuation, and the reaction ends there. So `NaCl -> Na+ + Cl -`
 is read with no charge on the Cl, and in `C2H5OH - H2O -> C2H4` the C2H5OH isn't counted. A reaction
@@ -46,6 +47,10 @@ also ends at a full stop that touches the word before it and has a space after i
 emphasis, before a number such as `-394`, and at a dot beside an ordinary word, a measurement such
 as `25 C`, or a slip that looks like a word, such as `Nacl`. A number that follows any of these is
 taken for a multiplier.
+
+Only a `+` joins two terms. Whatever comes beyond a comma or a word such as `and`, with no `+`, is
+prose, and so is an aside in brackets. So the CO isn't counted in `C + O2 -> CO2 and CO`, nor the
+`(II)` in `Fe3+ + e- -> Fe (II)`, nor the 2 in `2 mol H2 + O2 -> H2O`.
 
 ## How sure it is
 
@@ -69,24 +74,25 @@ tested. The arithmetic is exact at any size.
   always gets `∞` or `✗`, and a paragraph for the panel that says it's a mix.
 
 **Proved of Tab and Shift-Tab**
-- They change no byte of the notes outside the multipliers of one reaction on the cursor's line. Each
-  such place is empty or holds just that number and its spaces, and the whole text of the formula
-  that was counted comes straight after it.
+- They change no byte of the notes outside the multipliers of one reaction. Each such place is empty
+  or holds just that number and its spaces, and the whole text of the formula that was counted comes
+  straight after it.
 - Tab only fills blanks, and the numbers that it leaves are a balance of that reaction.
 - Two steps of this are **checked on every call**: that a reaction's terms don't overlap, and that
   the editing library replaced just that line.
 
 **Proved of saving**
-- Ctrl-S hands over the notes exactly as they stand, and a save only counts once that write has
-  succeeded.
+- Whatever Ctrl-S writes is the notes exactly as they stand, after the file's byte-order mark if it
+  had one. They're only recorded as saved once that write has succeeded.
 
 **Only tested**
 - Reading: where a reaction and each of its terms begin and end, and what a formula holds. So it's
   only tested that no part is left out in silence, and that a hydrate's count isn't taken for a
   multiplier. Reactions are drawn from all the elements, with groups, charges, dots and spaces, and
   every sign in Unicode's basic plane is tried as a hydrate's dot.
-- The numbers in a remark, such as the count of ways and a fraction, which elements are blamed, and
-  the listed balances. These are compared with a plain model, on up to nine terms, four elements and
-  two arrows, and so is what the screen says.
-- The rest of the screen, that each key runs its command, that Tab and Shift-Tab act when they should,
-  editing, quitting, and keeping the notes through a full disk, a power cut or a signal.
+- The numbers in a remark, even an offer's as it's shown, which elements are blamed, and the listed
+  balances. These are compared with a plain model, on up to nine terms, four elements and two
+  arrows, and so is what the screen says.
+- The rest of the screen, that each key runs its command, that Tab and Shift-Tab act when they
+  should and on the reaction at the cursor, editing, quitting, the message “Saved.”, and keeping the
+  notes through a full disk, a power cut or a signal.
