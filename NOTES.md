@@ -60,7 +60,7 @@
   with any short dash for the minus, but `2-3`, `-394`, `-2 kJ` and `(-)` are prose.
 - A minus after a formula and a space makes the reaction unreadable if electrons come next, as in
   `Zn - 2e-`, `Zn -2e-` or `Zn - 2e`. One after the electrons, as in `2e- - Zn is lost`, is a dash.
-- Bonds (`CH2=CH2`), isotopes, `Fe+3`, `Ca++` and conditions on an arrow aren't read. A reaction with
+- Bonds (`CH2=CH2`), isotopes (`C-14`), `Fe+3`, `Ca++` and conditions aren't read. A reaction with
   one is marked as unreadable, as is one with a multiplier that isn't a whole number from 1 up.
 - A condition is a measurement after `at`, or what stands between some dashes and an arrow's head.
   With spaces around it, as in `H2O2 -- MnO2 --> ...`, it's only taken for one if the arrow is long
