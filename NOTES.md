@@ -1,23 +1,8 @@
 # Notes
 
 ## Open questions
-- **Should `CuSO4. 5H2O -> CuSO4 + 5H2O` be pointed out?** A full stop that touches the word before it
-  ends a sentence, as you asked. So that CuSO4 isn't counted, and Shift-Tab takes the 5 for a
-  multiplier, against rules 2 and 6. The same goes for `CuSO4 - 5H2O`, since a dash is punctuation.
-- **Do you put ` · ` or ` • ` after a label such as `Part B`, or between two reactions?** Either could
-  be a hydrate, so the reaction is marked as unreadable. A comma or a semicolon leaves no doubt.
-- **Is a number before a reaction's first formula always its multiplier?** It's read as one, so in
-  `In 1909 N2 + H2 -> NH3` or `Step 2 N2 + ...` Tab scales by it and Shift-Tab deletes it. The same
-  goes for the 3 of a mineral such as `3CaO·Al2O3`, and for an isotope such as `13CO2`.
 - **Is `Cl-->` a chloride and a short arrow?** It's read as Cl and a long one, as `H2+O2-->H2O` needs.
   So `Ag+ + Cl-->AgCl` is marked “charge unmatched”. It could be marked as unreadable instead.
-- **Should a dash between two formulas be pointed out?** It's punctuation, as you asked. So
-  `C2H4 + H2 -> CH3 - CH3` is offered 2CH3, and the second CH3 isn't counted.
-- **Should an offer warn of a charge that may be misread?** By the convention that you settled,
-  `O2 + e- -> O2-` makes O²⁻ and is offered four electrons. The hint about `^` only comes with `✗`.
-- **Should the editor search for whole numbers when there are several ways?** It doesn't. So it asks
-  for one more multiplier in `3C + O2 -> CO + CO2`, where only one set fits, and with `1C`, where
-  none does.
 
 ## Rules that must always hold
 1. An offered balance conserves every element and the total charge exactly.
@@ -28,13 +13,20 @@
 6. No part of a reaction is left out of the count in silence. It's counted, or I'm told that it can't
    be read.
 7. My notes are saved as I typed them, and aren't lost unless I choose to discard them.
+8. Ctrl-Y straight after any run of Ctrl-K that cut something gives me back my notes exactly.
+9. The multipliers that I'm shown in an offer are the ones that Tab writes, in the reaction at the
+   cursor.
+10. I'm never told that my notes are saved when they aren't.
+
+Rules 2 and 6 hold within the limits of reading that README.md gives.
 
 ## Other rules
 
 ### Reading
 - With no caret, one digit before a sign is the charge after a lone element or `]`, and otherwise a
   count. Of several digits the last is the charge, unless it's 0 or 1 or would leave a count of 1.
-  A caret overrules this, as in `I3^-`.
+  A caret overrules this, as in `I3^-`. The panel's hint about that comes with `✗`, and not with an
+  offer.
 - Groups use `()`, `[]` or `{}`. D is an element of its own. A count can't begin with 0, and
   `Fe(III)` is a name and not a formula.
 - `*` and `·` join any two compounds, but a full stop only joins water, so a decimal is refused.
@@ -84,6 +76,8 @@
 
 ### Balancing
 - Every written multiplier is fixed, including a 1 and those of an offer that I accepted.
+- The reaction at the cursor is the last one on its line that starts at or before it, or else the
+  first. The panel, Tab and Shift-Tab all go by that one.
 - Every term needs a multiplier of at least 1 on the side where it's written.
 - In a chain such as `O -> O2 -> O3`, all of the sides have to agree.
 - The counts are of the line as it stands, where a blank is 1. In an offer, a blank is free.

@@ -46,7 +46,11 @@ is read with no charge on the Cl, and in `C2H5OH - H2O -> C2H4` the C2H5OH isn't
 also ends at a full stop that touches the word before it and has a space after it, at the `*` of
 emphasis, before a number such as `-394`, and at a dot beside an ordinary word, a measurement such
 as `25 C`, or a slip that looks like a word, such as `Nacl`. A number that follows any of these is
-taken for a multiplier.
+taken for a multiplier. So in `CuSO4. 5H2O -> ...` and `CuSO4 - 5H2O -> ...` the CuSO4 isn't counted,
+and Shift-Tab clears the 5.
+
+A number before the first formula is its multiplier, even in `In 1909 N2 + ...`, `3CaO·Al2O3` or
+`13CO2`. Tab scales the others by it, and Shift-Tab clears it.
 
 Only a `+` joins two terms. Whatever comes beyond a comma or a word such as `and`, with no `+`, is
 prose, and so is an aside in brackets. So the CO isn't counted in `C + O2 -> CO2 and CO`, nor the
