@@ -351,3 +351,19 @@ test "a byte-order mark changes nothing in what keys do, and stays first" (choic
   notes = "O2 -> O3\nC"
   expect saved_after("\u{feff}{notes}", keys) == concat(["\u{feff}", saved_after(notes, keys)])
 }
+
+const cut = "\x0b"
+const put_back = "\x19"
+
+test "a line can be moved, with its line break of either kind" {
+  (line, line_break) = ("CH4 + O2 -> CO2 + H2O", each("\n", "\r\n"))
+  expect saved_after("{line}{line_break}End{line_break}", "{cut}{cut}{down}{put_back}")
+    == "End{line_break}{line}{line_break}"
+}
+
+test "presses of Ctrl-K in a row make one cut, which is kept at the end of the notes" {
+  notes = "one\ntwo\nthree\n"
+  expect after_keys(notes, cut.repeat(4)) == "three\n"
+  expect after_keys(notes, cut.repeat(4) + put_back) == notes
+  expect after_keys(notes, "{cut}{down}{cut}\x1b[1;5F{cut}{put_back}") == "\n\nthree\ntwo"
+}
