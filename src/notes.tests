@@ -1,14 +1,23 @@
+import ./helpers
+
 const up = "\x1b[A"
 const down = "\x1b[B"
 const home = "\x1b[H"
 const end = "\x1b[F"
 const undo = "\x1a"
+const cut = "\x0b"
+const put_back = "\x19"
+
+fn Notes.press(edit self, keys: Str) {
+  var parser = tui.InputParser.new(1000)
+  parser.push(keys)
+  while parser.next() is some(event) { _ = @handle(event, 40, 2) }
+}
 
 // Returns the text after these keys, with | for the cursor.
 fn after_keys(text: Str, keys: Str) -> Text {
-  var notes = Notes.new(text), parser = tui.InputParser.new(1000)
-  parser.push(keys)
-  while parser.next() is some(event) { _ = notes.handle(event, 40, 2) }
+  var notes = Notes.new(text)
+  notes.press(keys)
   "{notes.editor.before_cursor}|{notes.editor.after_cursor}"
 }
 
@@ -39,3 +48,84 @@ test "a file with Windows line breaks keeps them" {
 }
 
 test "opening notes changes nothing in them" (text: Text) { expect Notes.new(text).text() == text }
+
+// Once what's between them is cut, some of these join into one character, as CR and LF do.
+const pieces = [
+  "a",
+  "H2 ",
+  "\n",
+  "\r\n",
+  "\r",
+  "\t",
+  "\u{301}",
+  "\u{200d}",
+  "👩",
+  "🇫",
+  "\u{600}",
+  "\u{1100}",
+]
+
+type Few = Int where 1 <= it <= 6
+
+// Each line's text is a part, and so is its line break.
+fn parts_of(text: Str) -> List<Text> {
+  var parts = List<Text>(), rest = text
+  while rest.cut('\n') is (line, some(after)) {
+    parts.push(line.trim_suffix("\r"))
+    parts.push(if line.ends_with("\r") { "\r\n" } else { "\n" })
+    rest = after
+  }
+
+  parts.push(rest)
+  parts.filter(part => not part.is_empty())
+}
+
+fn check_cutting(text: Str, offset: Int, presses: Few) {
+  var notes = Notes.new(text)
+  notes.editor.set_cursor(offset)
+  (kept, parts) = (text[..notes.cursor()], parts_of(text[notes.cursor()..]))
+  taken = parts.first_items(presses).join("")
+  rest = text[kept.size + taken.size..]
+  notes.press(cut.repeat(presses))
+  expect notes.text() == kept + rest
+  notes.press(put_back)
+  expect notes.text() == text and notes.cursor() == kept.size + taken.size
+  notes.press(put_back)
+  expect notes.text() == kept + taken + taken + rest
+}
+
+test "Ctrl-Y puts back all that a run of Ctrl-K cut" (choices: List<u8>, offset: u8, presses: Few) {
+  text = choices.map(choice => pieces[choice % pieces.size]).join("")
+  check_cutting(text, offset % (text.size + 1), presses)
+}
+
+test "it does so even if the two sides of the cut have joined" {
+  for first in pieces {
+    for last in pieces {
+      for between in ["x", "\n", "\r\n", "x\n"] {
+        for presses in 1..=4 {
+          check_cutting("{first}{between}{last}{last}", first.size, presses)
+        }
+      }
+    }
+  }
+}
+
+test "Ctrl-Y still puts back whatever another of the library's keys has cut since" {
+  text = "first\nsome of the words\nlast"
+  moves = "\x1b[C".repeat(each(1, 6))
+  for event in helpers.all_keys() {
+    var notes = Notes.new(text), library = copy notes.editor
+    notes.press(cut + moves)
+    _ = library.handle_event(:key(:char('k'), :ctrl))
+    library.set_cursor(notes.cursor())
+    _ = notes.handle(event, 40, 2)
+    _ = library.handle_event(event)
+
+    notes.editor.set_text("", "")
+    library.set_text("", "")
+    notes.press(put_back)
+    _ = library.handle_event(:key(:char('y'), :ctrl))
+    expect notes.text() == library.text()
+  }
+}

@@ -1,5 +1,6 @@
 // A Session runs the view with no terminal.
 import system { FakeDisk }
+import ./helpers
 import ./storage { NotesFile }
 
 with Fs, Disk = FakeDisk.new()
@@ -366,4 +367,28 @@ test "presses of Ctrl-K in a row make one cut, which is kept at the end of the n
   expect after_keys(notes, cut.repeat(4)) == "three\n"
   expect after_keys(notes, cut.repeat(4) + put_back) == notes
   expect after_keys(notes, "{cut}{down}{cut}\x1b[1;5F{cut}{put_back}") == "\n\nthree\ntwo"
+}
+
+fn Screen.send(edit self, event: tui.Event) {
+  @session.send_event(event)
+  _ = @press("")
+}
+
+test "after any other key or a paste, Ctrl-K starts a new cut" {
+  others: List<tui.Event> = [:paste("H2"), :paste(""), :unknown(copy "\x1b[99~".bytes)]
+  for event in helpers.all_keys() + others {
+    if event is :key(:char('k'), :ctrl) { continue }
+    var screen = Screen.new("one\ntwo\nthree\nfour", (30, 12))
+    _ = screen.press(cut)
+    screen.send(event)
+    screen.app.dialog = none
+    before = screen.app.notes.text()
+    _ = screen.press(cut + put_back)
+    is_at_end = event is :key(:end, :ctrl)
+    expect screen.app.notes.text() == if is_at_end { before + "one" } else { before }
+  }
+}
+
+test "a look at another window doesn't end a run of Ctrl-K" {
+  expect after_keys("one\ntwo", "{cut}\x1b[O\x1b[I{cut}{put_back}") == "one\ntwo"
 }
