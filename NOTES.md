@@ -85,6 +85,12 @@ Rules 2 and 6 hold within the limits of reading that README.md gives.
   for the rest to follow, and is still marked as having several. Until then the editor doesn't search
   for whole numbers that would fit. It shows up to three of the independent balances.
 
+### Cutting
+- After any other key or a paste, Ctrl-K starts a new cut. At the very end of the notes it cuts
+  nothing, and the last cut is kept. Each press is an undo step.
+- Ctrl-Y puts back the last cut, byte for byte, as often as it's pressed. Ctrl-U, Ctrl-W, Alt-D and
+  Backspace with Alt or Ctrl cut too, and each press of those is a cut by itself.
+
 ### Saving
 - Quitting, by Ctrl-Q or Ctrl-C, asks about unsaved work. So does saving over another program's change.
 - If the terminal closes or a signal stops the editor, unsaved work is saved to the file. If that

@@ -1,4 +1,5 @@
 // The text that's being edited, with its cursor and its undo history.
+import unicode
 import extra/tui
 import ./page { Line, Page }
 import ./rewrite { Rewritten }
@@ -7,6 +8,8 @@ pub type Notes {
   editor: tui.Editor,
   line_break: Text,           // what Enter types, which follows the file
   goal_column: Size? = none,  // where a run of moves up and down began
+  cut: Text? = none,          // what Ctrl-K last cut, unless the editor has a newer cut of its own
+  cut_at: Size? = none,       // where that was, until another key ends the run of Ctrl-K
 }
 
 pub fn Notes.new(text: Str) -> Notes {
@@ -32,6 +35,7 @@ pub fn Notes.page(self, columns: Size) -> Page {
 
 // Applies a key or a paste, on a page of this size. Returns false if it means nothing here.
 pub fn Notes.handle(edit self, event: tui.Event, columns: Size, rows: Size) -> Bool {
+  if event is not :key(:char('k' | 'y'), :ctrl) | :focus_gained | :focus_lost { @end_cut() }
   if rows_to_move(event, rows) is some(distance) {
     @move_by(distance, columns)
     return true
@@ -44,11 +48,16 @@ pub fn Notes.handle(edit self, event: tui.Event, columns: Size, rows: Size) -> B
     :key(:end, :ctrl) => @editor.set_cursor(@text().size)
     :key(:char('z'), :ctrl) => _ = @editor.undo()
     :key(:char('r'), :ctrl) => _ = @editor.redo()
-    else => return @editor.handle_event(event)
+    :key(:char('k'), :ctrl) => @cut_to_line_end()
+    :key(:char('y'), :ctrl) if @cut is some(cut) => @put_back(cut)
+    else => return @leave_to_editor(event)
   }
 
   true
 }
+
+// Makes the next Ctrl-K start a new cut.
+pub fn Notes.end_cut(edit self) { @cut_at = none }
 
 // Returns the cursor's line, and its offset in that.
 pub fn Notes.current_line(self) -> (Line, Size) {
@@ -73,15 +82,55 @@ pub fn Notes.replace_line(edit self, line: Line, rewritten: Rewritten) {
 
   @editor.set_cursor(line.start + rewritten.cursor)
   @goal_column = none
+  @end_cut()
 }
 
 fn Notes.cursor(self) -> Size { @editor.before_cursor.size }
+
+fn Notes.size(self) -> Size { @cursor() + @editor.after_cursor.size }
 
 // This is an undo step of its own.
 fn Notes.replace(edit self, start: Size, end: Size, text: Str) {
   @editor.end_undo_step()
   _ = @editor.replace(start, end, text)
   @editor.end_undo_step()
+}
+
+// A cut can join its two sides into one grapheme, such as a letter and an accent, and the cursor
+// then moves past the join. The editor only replaces whole graphemes, so this retypes that one.
+fn Notes.replace_at_cut(edit self, start: Size, end: Size, text: Str) {
+  notes = @text()
+  (from, to) = (unicode.grapheme_start(notes, start), max(end, @cursor()))
+  @replace(from, to, notes[from..start] + text + notes[end..to])
+}
+
+// Cuts the rest of the line's text, or else its line break.
+fn Notes.cut_to_line_end(edit self) {
+  start = @cut_at else @cursor()
+  rest = @text()[start..]
+  if rest.is_empty() { return @editor.end_undo_step() }
+
+  line = page.line_at(rest, 0).text
+  taken: Str = if not line.is_empty() { line } else if rest[0] == '\r' { "\r\n" } else { "\n" }
+  @replace_at_cut(start, start + taken.size, "")
+  @cut = if @cut_at is not none and @cut is some(earlier) { earlier + taken } else { taken }
+  @cut_at = start
+}
+
+fn Notes.put_back(edit self, cut: Str) {
+  start = @cut_at else @cursor()
+  @replace_at_cut(start, start, cut)
+  if @cut_at.take() is not none { @editor.set_cursor(start + cut.size) }
+}
+
+// The editor keeps what its own keys cut, and its Ctrl-Y puts that back.
+fn Notes.leave_to_editor(edit self, event: tui.Event) -> Bool {
+  size = @size()
+  is_handled = @editor.handle_event(event)
+  is_cut =
+    event is :key(:char('u' | 'w'), :ctrl) | :key(:char('d'), :alt) | :key(:backspace, :alt | :ctrl)
+  if is_cut and @size() < size { @cut = none }
+  is_handled
 }
 
 fn Notes.move_by(edit self, distance: Int, columns: Size) {

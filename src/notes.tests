@@ -111,6 +111,12 @@ test "it does so even if the two sides of the cut have joined" {
   }
 }
 
+test "each cut is an undo step, and so is putting it back" {
+  expect after_keys("a\r\nb", "{cut}{cut}{undo}") == "|\r\nb"
+  expect after_keys("a\r\nb", "{cut}{cut}{put_back}{undo}") == "|b"
+  expect after_keys("", "a{cut}b{undo}") == "a|"
+}
+
 test "Ctrl-Y still puts back whatever another of the library's keys has cut since" {
   text = "first\nsome of the words\nlast"
   moves = "\x1b[C".repeat(each(1, 6))
@@ -122,6 +128,8 @@ test "Ctrl-Y still puts back whatever another of the library's keys has cut sinc
     _ = notes.handle(event, 40, 2)
     _ = library.handle_event(event)
 
+    // In empty notes, the cut is all that Ctrl-Y leaves.
+    notes.end_cut()
     notes.editor.set_text("", "")
     library.set_text("", "")
     notes.press(put_back)

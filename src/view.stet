@@ -29,8 +29,10 @@ pub fn show(edit app: App) {
     app.notice.clear()
 
     // Ctrl-C asks about unsaved work too, since it's easily pressed in the hope of copying.
-    if event is :key(:char('c'), :ctrl) { quit_if_saved(edit app) }
-    event is :key(:char('c'), :ctrl)
+    if event is not :key(:char('c'), :ctrl) { return false }
+    app.notes.end_cut()
+    quit_if_saved(edit app)
+    true
   })
 
   title(app)
