@@ -392,3 +392,23 @@ test "after any other key or a paste, Ctrl-K starts a new cut" {
 test "a look at another window doesn't end a run of Ctrl-K" {
   expect after_keys("one\ntwo", "{cut}\x1b[O\x1b[I{cut}{put_back}") == "one\ntwo"
 }
+
+test "a long arrow that may have swallowed a minus is pointed out, with its formula" {
+  (line, doubtful) = each(
+    ("H+ + e- + MnO4--> Mn2+ + H2O", "MnO4-->"),
+    ("Ag+ + Cl-->AgCl", "Cl-->"),
+    ("2Cl--->Cl2 + 2e-", "Cl--->"),
+    ("Cu2+ + Zn--> Cu + Zn2+", "Zn-->"),
+  )
+  expect margin_of(line) == "? can't read {doubtful}" and underlined_in(line) == doubtful
+  expect after_keys(line, each("\t", shift_tab)) == line
+  var screen = Screen.new(line)
+  expect screen.press("").text().contains("put a space before the arrow")
+}
+
+test "any other arrow may touch its formula" {
+  expect after_keys("H+ + e- + MnO4- --> Mn2+ + H2O", "\t") == "8H+ + 5e- + MnO4- --> Mn2+ + 4H2O"
+  expect after_keys("H2+O2-->H2O", "\t") == "2H2+O2-->2H2O"
+  line = each("Zn+Cu2+-->Zn2++Cu", "Cu2+ + Zn-> Cu + Zn2+", "Cu2+(aq) + Zn(s)-->Cu(s) + Zn2+(aq)")
+  expect margin_of(line) == "✓ balanced"
+}
