@@ -241,3 +241,60 @@ test "whatever sign touches the first multiplier, that's kept or pointed out" {
     }
   }
 }
+
+data Ion { term: Term, charge: u8 }
+type Ions = List<Ion> where 1 <= it.size <= 2
+
+// A side, and the arrow after it unless it's the last.
+data Stage { ions: Ions, before: Gap, arrow: u8, after: Gap }
+type Stages = List<Stage> where 2 <= it.size <= 3
+
+const arrows = ["-->", "->", "--->", "------>", "<-->", "<--", "==>", "<=>", "→", "—>"]
+
+fn Ion.charge_text(self) -> Text { pick(["", "", "", "^+", "^-", "^2-"], @charge) }
+
+fn Ion.is_electron(self) -> Bool { @term.compound % 9 == 8 }
+
+fn Ion.has_charge(self) -> Bool { @is_electron() or @charge_text() != "" }
+
+fn Ion.state(self) -> Text { pick(["", "", "", "(aq)", " (s)", "↑"], @term.state) }
+
+fn Ion.formula(self) -> Text {
+  if @is_electron() { return "e-" }
+  water = if @term.adducts.size == 1 { " · 5 H2O" } else { "" }
+  pick(compounds, @term.compound) + water + @charge_text() + @state()
+}
+
+test "an arrow is pointed at if it may have taken a minus, and only then" (stages: Stages) {
+  ions = stages.flat_map(stage => stage.ions)
+  var line = "", doubtful = List<Text>(), has_run_in = false
+  for at, stage in stages {
+    line.add(stage.ions.map(ion => ion.term.prefix() + ion.formula()).join(" + "))
+    if at == stages.size - 1 { break }
+    (last, arrow) = (stage.ions[stage.ions.size - 1], pick(arrows, stage.arrow))
+    line.add(stage.before.text() + arrow + stage.after.text())
+    if stage.before is not :tight { continue }
+    if last.formula().ends_with("-") and arrow.starts_with("-") { has_run_in = true }
+    if arrow.starts_with("--") and not last.has_charge() and last.state() == "" {
+      doubtful.push(last.formula() + arrow)
+    }
+  }
+
+  expect is_counted_or_pointed_out(line, ions.map(ion => ion.formula()))
+  if not has_run_in {
+    has_charges = ions.any(ion => ion.has_charge())
+    expect pointed_at(line) == if has_charges { doubtful.first() } else { none }
+  }
+}
+
+test "a minus that runs into an arrow is pointed out, if any other term has a charge" {
+  anion = each("", "2") + each("Cl-", "MnO4-", "SO42-", "SO4^2-", "[CuCl4]2-", "I3^-", "e-")
+  joint = each("->", "-->", "-> ")
+  other = each("Na+", "2e-", "OH-(aq)")
+  line = each(
+    "{other} + {anion}{joint}H2O",
+    "{anion}{joint}H2O + {other}",
+    "{other} -> {anion}{joint}H2O",
+  )
+  expect pointed_at(line) is not none
+}
