@@ -1,8 +1,7 @@
 # Notes
 
 ## Open questions
-- **Is `Cl-->` a chloride and a short arrow?** It's read as Cl and a long one, as `H2+O2-->H2O` needs.
-  So `Ag+ + Cl-->AgCl` is marked “charge unmatched”. It could be marked as unreadable instead.
+None.
 
 ## Rules that must always hold
 1. An offered balance conserves every element and the total charge exactly.

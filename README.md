@@ -41,6 +41,12 @@ sign between two compounds (`CuSO4 × 5H2O`), or with a dot that may or may not 
 (`Part B · 2H2 + O2 -> 2H2O`). So is one with words among its terms (`Zn + dil. HCl -> ...`), with a
 condition before its arrow (`CaCO3 --900 C--> ...`), or with a fraction for a multiplier (`⅛ S8`).
 
+A minus can run into an arrow. So a reaction is marked as unreadable if an arrow that starts with `--`
+touches a formula that has no charge and no state, and another term has a charge or is an electron,
+as in `Ag+ + Cl-->AgCl`. Put a space before the arrow: `Cl- ->` or `Zn -->`. If no other term has a
+charge, or the arrow is just `->`, every dash belongs to the arrow. So `H2+O2-->H2O` is read as it's
+meant, but in `MnO4-->MnO2 + O2` and `Ag+ + Cl->AgCl` the MnO4 and the Cl have no charge.
+
 Any other dash that stands alone is punctuation, and the reaction ends there. So `NaCl -> Na+ + Cl -`
 is read with no charge on the Cl, and in `C2H5OH - H2O -> C2H4` the C2H5OH isn't counted. A reaction
 also ends at a full stop that touches the word before it and has a space after it, at the `*` of

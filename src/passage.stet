@@ -19,6 +19,7 @@ pub type Problem =
   | loose_charge
   | subtracted_electrons
   | doubtful_word
+  | doubtful_arrow
 
 pub data Unreadable { problem: Problem, span: Span }
 
@@ -156,7 +157,25 @@ fn read_reaction(line: Str, tokens: [Token]) -> Reaction {
     fail Unreadable { problem: :missing_formula, span: tokens[tokens.size - 1].span }
   }
 
+  if doubtful_arrow(line, tokens, terms) is some(span) {
+    fail Unreadable { problem: :doubtful_arrow, span }
+  }
+
   Reaction { terms, arrows }
+}
+
+// Finds a formula and the long arrow that touches it, if the arrow's first dash may as well be the
+// formula's charge, as in `Ag+ + Cl-->AgCl`. Where no term has a charge, that's just an arrow.
+fn doubtful_arrow(line: Str, tokens: [Token], terms: [Term]) -> Span? {
+  if not terms.any(term => term.formula.amounts.has(:charge)) { return none }
+  for token in tokens {
+    if not token.span.text(line).starts_with("--") { continue }
+    touched = terms.first_where(term => term.end == token.span.start) else continue
+    if touched.formula.pieces.any(piece => piece.role is :superscript | :state) { continue }
+    return Span { start: touched.prefix.end, end: token.span.end }
+  }
+
+  none
 }
 
 fn read_term(line: Str, word: Span, side: Size) -> Term? {

@@ -225,6 +225,10 @@ fn on_unreadable(line: Str, unreadable: Unreadable) -> Remark {
       "stray {word}",
       "Is “{word}” part of a formula? Join it with no spaces, or set it apart with a comma.",
     )
+    :doubtful_arrow => (
+      "can't read {word}",
+      "In “{word}”, put a space before the arrow, to show whether the first - is a charge.",
+    )
   }
 
   Remark { tone: :unreadable, brief, details: [why], culprits: [unreadable.span] }

@@ -261,7 +261,7 @@ fn Ion.state(self) -> Text { pick(["", "", "", "(aq)", " (s)", "↑"], @term.sta
 
 fn Ion.formula(self) -> Text {
   if @is_electron() { return "e-" }
-  water = if @term.adducts.size == 1 { " · 5 H2O" } else { "" }
+  water = if @term.adducts.size == 1 { "·5 H2O" } else { "" }
   pick(compounds, @term.compound) + water + @charge_text() + @state()
 }
 
