@@ -88,6 +88,8 @@ tested. The arithmetic is exact at any size.
   or holds just that number and its spaces, and the whole text of the formula that was counted comes
   straight after it.
 - Tab only fills blanks, and the numbers that it leaves are a balance of that reaction.
+- That reaction is the one at the cursor: the last on its line that starts at or before the cursor,
+  or else the first. Finding the cursor's line is only tested.
 - Two steps of this are **checked on every call**: that a reaction's terms don't overlap, and that
   the editing library replaced just that line.
 
@@ -102,7 +104,8 @@ tested. The arithmetic is exact at any size.
   every sign in Unicode's basic plane is tried as a hydrate's dot.
 - The numbers in a remark, even an offer's as it's shown, which elements are blamed, and the listed
   balances. These are compared with a plain model, on up to nine terms, four elements and two
-  arrows, and so is what the screen says.
+  arrows, and so is what the screen says. An offer is also read off the margin and the panel and
+  compared with what Tab writes, for each multiplier up to 1,200 and drawn ones of up to 24 digits.
 - The rest of the screen, that each key runs its command, that Tab and Shift-Tab act when they
-  should and on the reaction at the cursor, editing, quitting, the message “Saved.”, and keeping the
-  notes through a full disk, a power cut or a signal.
+  should, that the panel is about the same reaction, editing, quitting, the message “Saved.”, and
+  keeping the notes through a full disk, a power cut or a signal.

@@ -23,20 +23,24 @@ const no_reaction = "There's no reaction here that can be read."
 
 pub fn App.new(take file: NotesFile) -> App { App { notes: Notes.new(file.text()), file } }
 
-// Whether the reader finds this reaction in the line, with its terms where they're written.
-spec fn is_read_from(reaction: Reaction, line: Str) -> Bool {
-  reaction.is_written_in(line) and any found in passage.find_all(line) {
-    found.reading is :reaction(its_own) and identical(its_own, reaction)
+// Whether the reader finds this reaction in the line, with its terms where they're written. The
+// cursor has to have reached it, unless it's the line's first, and not to have reached a later one.
+spec fn is_at_cursor(reaction: Reaction, line: Str, cursor: Size) -> Bool {
+  found = passage.find_all(line)
+  reaction.is_written_in(line) and any at in 0..found.size {
+    (found[at].reading is :reaction(its_own) and identical(its_own, reaction))
+      and (at == 0 or found[at].span.start <= cursor)
+      and every later in at + 1..found.size { cursor < found[later].span.start }
   }
 }
 
-// Whether the notes differ only in the blanks of a reaction on the cursor's line, which now hold a
+// Whether the notes differ only in the blanks of the reaction at the cursor, which now hold a
 // balance.
 spec fn has_gained_a_balance(after: Notes, before: Notes) -> Bool {
-  line = before.current_line().0
+  (line, cursor) = before.current_line()
   any text: Text {
     after.replaces(before, line, text) and any reaction: Reaction {
-      is_read_from(reaction, line.text) and any multipliers: List<Integer> {
+      is_at_cursor(reaction, line.text, cursor) and any multipliers: List<Integer> {
         reaction.is_balanced_by(multipliers)
           and reaction.keeps_fixed(multipliers)
           and rewrite.is_filled(text, line.text, reaction, multipliers)
@@ -45,12 +49,12 @@ spec fn has_gained_a_balance(after: Notes, before: Notes) -> Bool {
   }
 }
 
-// Whether the notes have lost only the multipliers of a reaction on the cursor's line.
+// Whether the notes have lost only the multipliers of the reaction at the cursor.
 spec fn has_lost_multipliers(after: Notes, before: Notes) -> Bool {
-  line = before.current_line().0
+  (line, cursor) = before.current_line()
   any text: Text {
     after.replaces(before, line, text) and any reaction: Reaction {
-      is_read_from(reaction, line.text) and rewrite.is_cleared(text, line.text, reaction)
+      is_at_cursor(reaction, line.text, cursor) and rewrite.is_cleared(text, line.text, reaction)
     }
   }
 }
@@ -79,7 +83,7 @@ pub fn App.clear_multipliers(edit self) {
 fn App.notify(edit self, notice: Str) { @notice = notice }
 
 fn App.reaction_at(edit self, line: Str, cursor: Size) -> Reaction? {
-  claim if result is some(reaction) { is_read_from(reaction, line) }
+  claim if result is some(reaction) { is_at_cursor(reaction, line, cursor) }
 
   review = try memo.nearest(@memo.review(line), cursor)
   if review.passage.reading is :reaction(reaction) { reaction } else { none }

@@ -7,6 +7,7 @@ pub data Reviewed { passage: Passage, remark: Remark }
 
 pub type Memo { by_line: Map<Text, Frozen<List<Reviewed>>> = Map() }
   claim every line, reviews in @by_line { identical(reviews, reviewed(line)) }
+  claim every line, reviews in @by_line { are_reviews_of(reviews, passage.find_all(line)) }
 
 // This is more than a screen shows.
 const max_lines = 500
@@ -17,11 +18,18 @@ pub spec fn Reviewed.is_true_of(self, line: Str) -> Bool {
     and @remark.is_fair_to(@passage)
 }
 
+// Whether there's a review for each passage, in the same order.
+pub spec fn are_reviews_of(reviews: [Reviewed], passages: [Passage]) -> Bool {
+  reviews.size == passages.size
+    and every at in 0..reviews.size { identical(reviews[at].passage, passages[at]) }
+}
+
 pub fn Memo.new() -> Memo { Memo {} }
 
 pub fn Memo.review(edit self, line: Str) -> Frozen<List<Reviewed>> {
   claim identical(result, reviewed(line))
   claim every review in result { review.is_true_of(line) }
+  claim are_reviews_of(result, passage.find_all(line))
 
   if @by_line.get(line) is some(known) { return known }
 
@@ -33,6 +41,7 @@ pub fn Memo.review(edit self, line: Str) -> Frozen<List<Reviewed>> {
 
 fn reviewed(line: Str) -> Frozen<List<Reviewed>> {
   claim every review in result { review.is_true_of(line) }
+  claim are_reviews_of(result, passage.find_all(line))
 
   Frozen.of(passage.find_all(line).map(found => {
     Reviewed { passage: found, remark: remark.on_passage(line, found) }

@@ -62,6 +62,7 @@ pub fn Notes.end_cut(edit self) { @cut_at = none }
 // Returns the cursor's line, and its offset in that.
 pub fn Notes.current_line(self) -> (Line, Size) {
   claim result.0.is_in(@contents())
+  claim result.0.start + result.1 == @editor.before_cursor.size
 
   line = page.line_at(@text(), @cursor())
   (line, @cursor() - line.start)

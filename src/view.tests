@@ -412,3 +412,65 @@ test "any other arrow may touch its formula" {
   line = each("Zn+Cu2+-->Zn2++Cu", "Cu2+ + Zn-> Cu + Zn2+", "Cu2+(aq) + Zn(s)-->Cu(s) + Zn2+(aq)")
   expect margin_of(line) == "✓ balanced"
 }
+
+const right = "\x1b[C"
+
+test "Tab balances the second reaction from its first letter on, and the first before that" {
+  line = "H2 + O2 -> H2O; N2 + H2 -> NH3"
+  for cursor in 0..=line.size {
+    expect after_keys(line, right.repeat(cursor) + "\t")
+      == if cursor >= "H2 + O2 -> H2O; ".size {
+        "H2 + O2 -> H2O; N2 + 3H2 -> 2NH3"
+      } else {
+        "2H2 + O2 -> 2H2O; N2 + H2 -> NH3"
+      }
+  }
+}
+
+// The cursor is in a part's reaction from the part's first character to its last.
+data Part { typed: Text, panel: Text, balanced: Text, cleared: Text }
+
+const parts_of_a_line = [
+  Part {
+    typed: "Café (6O2 → O3), then “",
+    panel: "Offer: 6O₂ → 4O₃",
+    balanced: "Café (6O2 → 4O3), then “",
+    cleared: "Café (O2 → O3), then “",
+  },
+  Part {
+    typed: "2 N2 + H2 <=> NH3”; ",
+    panel: "Offer: 2N₂ + 6H₂ ⇌ 4NH₃",
+    balanced: "2 N2 + 6H2 <=> 4NH3”; ",
+    cleared: "N2 + H2 <=> NH3”; ",
+  },
+  Part {
+    typed: "2h2 + O2 -> H2O; ",
+    panel: "“2h2” isn't a formula",
+    balanced: "2h2 + O2 -> H2O; ",
+    cleared: "2h2 + O2 -> H2O; ",
+  },
+  Part {
+    typed: "S -> 2S8 at last",
+    panel: "Offer: 16S → 2S₈",
+    balanced: "16S -> 2S8 at last",
+    cleared: "S -> S8 at last",
+  },
+]
+
+test "wherever the cursor is, the panel, Tab and Shift-Tab are about the same reaction" {
+  (key, above) = (each("\t", shift_tab), "2C -> C4\n")
+  typed = parts_of_a_line.map(part => part.typed)
+  var cursor = above.size
+  for at, part in parts_of_a_line {
+    changed = if key == shift_tab { part.cleared } else { part.balanced }
+    expected = above + typed[..at].join("") + changed + typed[at + 1..].join("")
+    for _ in part.typed.chars {
+      var screen = Screen.new(above + typed.join(""))
+      for _ in 0..cursor { _ = screen.app.notes.handle(:key(:right, :plain), 80, 24) }
+      expect screen.press("").text().contains(part.panel)
+      _ = screen.press(key)
+      expect screen.app.notes.text() == expected
+      cursor += 1
+    }
+  }
+}
