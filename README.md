@@ -96,6 +96,8 @@ tested. The arithmetic is exact at any size.
 **Proved of saving**
 - Whatever Ctrl-S writes is the notes exactly as they stand, after the file's byte-order mark if it
   had one. They're only recorded as saved once that write has succeeded.
+- Ctrl-S, and Ctrl-O over another program's change, give the message “Saved.” if the write
+  succeeded. If it didn't, they give “Not saved”, or Ctrl-S asks whether to overwrite.
 
 **Only tested**
 - Reading: where a reaction and each of its terms begin and end, and what a formula holds. So it's
@@ -107,5 +109,7 @@ tested. The arithmetic is exact at any size.
   arrows, and so is what the screen says. An offer is also read off the margin and the panel and
   compared with what Tab writes, for each multiplier up to 1,200 and drawn ones of up to 24 digits.
 - The rest of the screen, that each key runs its command, that Tab and Shift-Tab act when they
-  should, that the panel is about the same reaction, editing, quitting, the message “Saved.”, and
-  keeping the notes through a full disk, a power cut or a signal.
+  should, that the panel is about the same reaction, editing, quitting, that the last row shows a
+  message until the next key, and keeping the notes through a full disk, a power cut or a signal.
+- That Ctrl-Y puts back all that a run of Ctrl-K cut. It's tried with both kinds of line break, and
+  with characters that join when what's between them is cut.

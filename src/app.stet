@@ -93,6 +93,13 @@ pub fn App.is_saved(self) -> Bool { @notes.text() == @file.text() }
 
 pub fn App.save(edit self) {
   claim before NotesFile.save(_, text) { text == (old @notes).contents() }
+  claim if NotesFile.save returned _ {
+    @notice == "Saved."
+  } else {
+    @file.text() == (old @file).text()
+      and (@notice.starts_with("Not saved: ")
+        or (@dialog == :changed_elsewhere and @notice == old @notice))
+  }
 
   @dialog = none
   @file.save(@notes.text()) catch e {
@@ -105,6 +112,11 @@ pub fn App.save(edit self) {
 
 pub fn App.overwrite(edit self) {
   claim before NotesFile.overwrite(_, text) { text == (old @notes).contents() }
+  claim if NotesFile.overwrite returned _ {
+    @notice == "Saved."
+  } else {
+    @file.text() == (old @file).text() and @notice.starts_with("Not saved: ")
+  }
 
   @dialog = none
   @notice = "Saved."

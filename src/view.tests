@@ -1,9 +1,10 @@
 // A Session runs the view with no terminal.
+import io
 import system { FakeDisk }
 import ./helpers
 import ./storage { NotesFile }
 
-with Fs, Disk = FakeDisk.new()
+with Fs, Disk, FileInfo, FileControl = FakeDisk.new()
 
 const down = "\x1b[B"
 const end = "\x1b[F"
@@ -250,6 +251,24 @@ test "electrons that are taken away are pointed out, and the panel says where to
   expect screen.press("").text().contains("Add the electrons on the other side")
 }
 
+fn last_row(frame: tui.Frame) -> Text { frame.text().lines()[frame.rows - 1].trim() }
+
+test "an overwrite that fails says why, and the notes are still unsaved" {
+  Fs.files["talks/notes.txt"] = copy "old".bytes
+  opened = App.new(NotesFile.open("talks/notes.txt"))
+  var screen = Screen { app: opened, session: ui.Session.new((80, 24)) }
+  _ = screen.press("x")
+  Fs.files["talks/notes.txt"] = copy "theirs".bytes
+  expect screen.press("\x13").text().contains("Another program has changed this file.")
+  io.remove_tree("talks")
+
+  frame = screen.press("\x0f")
+  expect last_row(frame).starts_with("Not saved: ") and last_row(frame).contains("no such file")
+  expect frame.text().lines()[0].contains("(not saved)")
+  expect screen.press("\x11").text().contains("Save your changes first?")
+  expect not screen.session.has_quit()
+}
+
 type Step = type_key(u8) | save | overwrite | write_elsewhere | fill_disk | free_disk
 type Steps = List<Step> where it.size <= 12
 
@@ -271,9 +290,15 @@ test "the file gets just what was typed, whenever the notes are called saved" (
         is_asked = screen.press("\x13").text().contains("Another program has changed")
         if is_asked and step is :overwrite { _ = screen.press("\x0f") }
         screen.app.dialog = none
+        said = last_row(screen.press(""))
         has_room = Fs.free_bytes > 0 or typed.is_empty()
         if has_room and (step is :overwrite or not is_theirs) {
           (stored, is_theirs) = (typed, false)
+          expect said == "Saved."
+        } else if is_theirs and step is :save {
+          expect is_asked and not said.contains("Saved")
+        } else {
+          expect said.starts_with("Not saved: ")
         }
       }
       :write_elsewhere => {
@@ -287,6 +312,9 @@ test "the file gets just what was typed, whenever the notes are called saved" (
     expect screen.app.notes.text() == typed.trim_prefix("\u{feff}")
     expect Fs.files["notes.txt"] == stored
     expect is_theirs or screen.app.is_saved() == (stored == typed)
+    frame = screen.press("")
+    expect frame.text().lines()[0].contains("(not saved)") == not screen.app.is_saved()
+    if step is :type_key(_) { expect last_row(frame) != "Saved." }
   }
 }
 
