@@ -287,7 +287,8 @@ test "the file gets just what was typed, whenever the notes are called saved" (
         typed.add(if key != "\r" { key } else if opening.contains("\r\n") { "\r\n" } else { "\n" })
       }
       :save | :overwrite => {
-        is_asked = screen.press("\x13").text().contains("Another program has changed")
+        _ = screen.press("\x13")
+        is_asked = screen.app.dialog == :changed_elsewhere
         if is_asked and step is :overwrite { _ = screen.press("\x0f") }
         screen.app.dialog = none
         said = last_row(screen.press(""))
