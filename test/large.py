@@ -3,6 +3,7 @@
 import fcntl, os, pty, random, select, struct, termios, time
 
 END_OF_NOTES, UP, TAB, SAVE, QUIT = "\x1b[1;5F", "\x1b[A", "\t", "\x13", "\x11"
+CUT, PUT_BACK = "\x0b", "\x19"
 TIME_LIMIT = 50
 
 
@@ -43,11 +44,18 @@ book = "Octane, C8H18, burns:\nC8H18 + O2 -> CO2 + H2O\n" * 20_000
 saved = edited("40,000 lines", book, END_OF_NOTES + UP + TAB + END_OF_NOTES + "x" * 50)
 assert saved == book[: book.rindex("C8H18 +")] + "2C8H18 + 25O2 -> 16CO2 + 18H2O\n" + "x" * 50
 
+heading = "".join(f"Line {number}\n" for number in range(100))
+saved = edited("100 lines moved", heading + book, CUT * 200 + END_OF_NOTES + PUT_BACK)
+assert saved == book + heading
+
 paragraph = "Add H2SO4 to the CuSO4.5H2O slowly. " * 1000
 assert edited("a line of 36 KB", paragraph, "x" * 50) == "x" * 50 + paragraph
 
 hydrate = "CuSO4" + " · 2 H2O" * 4000 + " -> CuSO4 + "
 assert edited("4,000 spaced dots", hydrate + "H2O", TAB) == hydrate + "8000H2O"
+
+chain = "Na+-->" * 2000 + "Cl-->2Cl"
+assert edited("2,000 touching arrows", chain, "\x1b[Z") == chain
 
 nested = "(" * 1000 + "H" + ")2" * 1000
 assert edited("1,000 nested groups", f"H -> {nested}", TAB) == f"{2 ** 1000}H -> {nested}"
