@@ -1,7 +1,11 @@
 # Notes
 
 ## Open questions
-None.
+- **Should the title say “(not saved)” once another program has changed or removed the file?** It
+  only says whether you've changed the notes since they were last read or written. If you haven't,
+  Ctrl-Q doesn't ask either, even after a Ctrl-S that said “Not saved”.
+- **Should the margin leave out a number that doesn't fit whole?** An offer that's too long ends in
+  `…`, which can fall inside a number, so that 122 shows as `12…`. The panel has all of it.
 
 ## Rules that must always hold
 1. An offered balance conserves every element and the total charge exactly.
