@@ -8,12 +8,15 @@ import ./view
 
 with Fs, Disk = FakeDisk.new()
 
+// The longest offer that's drawn has to fit on one row of the panel.
+const screen_size = (800, 8)
+
 // `written` is the line after Tab.
 data Offer { margin: Text, panel: Text, written: Text }
 
 fn offer_on(line: Str) -> Offer {
   Fs.files["notes.txt"] = copy line.bytes
-  var opened = App.new(NotesFile.open("notes.txt")), session = ui.Session.new((300, 12))
+  var opened = App.new(NotesFile.open("notes.txt")), session = ui.Session.new(screen_size)
   frame = session.render((edit provider) => with ui.View = edit provider { view.show(edit opened) })
   rows = frame.text().lines()
   rule = rows.find_where(row => row.starts_with("─")) else panic("there's no panel")
