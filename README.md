@@ -21,7 +21,8 @@ The panel below the notes has the counts and the explanation for the reaction at
 | Tab | Writes in the multipliers on offer |
 | Shift-Tab | Clears the reaction's multipliers |
 | Ctrl-Z, Ctrl-R | Undo, redo |
-| Ctrl-K, Ctrl-Y | Cuts to the end of the line, or there its line break, and puts the cut back. Presses of Ctrl-K in a row make one cut |
+| Ctrl-K | Cuts the rest of the line, or else its line break. Presses in a row make one cut |
+| Ctrl-Y | Puts the last cut back |
 | Ctrl-S, Ctrl-Q | Saves, quits |
 | F1 | Help |
 
