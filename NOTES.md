@@ -1,11 +1,7 @@
 # Notes
 
 ## Open questions
-- **Should the title say “(not saved)” once another program has changed or removed the file?** It
-  only says whether you've changed the notes since they were last read or written. If you haven't,
-  Ctrl-Q doesn't ask either, even after a Ctrl-S that said “Not saved”.
-- **Should the margin leave out a number that doesn't fit whole?** An offer that's too long ends in
-  `…`, which can fall inside a number, so that 122 shows as `12…`. The panel has all of it.
+None.
 
 ## Rules that must always hold
 1. An offered balance conserves every element and the total charge exactly.
@@ -20,6 +16,11 @@
 9. The multipliers that I'm shown in an offer are the ones that Tab writes, in the reaction at the
    cursor.
 10. I'm never told that my notes are saved when they aren't.
+11. Once F2 or F3 has added a term, the line is read as the reaction that the panel showed, and
+    conserves every element and the charge.
+12. F2 and F3 only insert multipliers, water, the medium's ion, electrons and their spaces, in one
+    reaction. Nothing that I typed is changed or removed.
+13. Several independent completions are never presented as just one.
 
 Rules 2 and 6 hold within the limits of reading that README.md gives.
 
@@ -80,13 +81,29 @@ Rules 2 and 6 hold within the limits of reading that README.md gives.
 ### Balancing
 - Every written multiplier is fixed, including a 1 and those of an offer that I accepted.
 - The reaction at the cursor is the last one on its line that starts at or before it, or else the
-  first. The panel, Tab and Shift-Tab all go by that one.
+  first. The panel, Tab, Shift-Tab, F2 and F3 all go by that one.
 - Every term needs a multiplier of at least 1 on the side where it's written.
 - In a chain such as `O -> O2 -> O3`, all of the sides have to agree.
 - The counts are of the line as it stands, where a blank is 1. In an offer, a blank is free.
 - A reaction with several independent balances gets an offer only once enough multipliers are fixed
   for the rest to follow, and is still marked as having several. Until then the editor doesn't search
   for whole numbers that would fit. It shows up to three of the independent balances.
+- An offer that's too long for the margin ends in `…`, and leaves out any number that doesn't fit
+  whole.
+
+### Completing
+- The step is chosen from the formulas alone, so my multipliers never bring in electrons.
+- A species that I've written as a term is known by its atoms and charge, and is never added on either
+  side. `H3O+` counts as `H+`, and a hydrate's water isn't a term.
+- Added terms go after their side's last term, even if that's `heat`, in the order water, ion,
+  electrons. One that would touch the arrow gets a space. A cursor at that place moves past them.
+- They get states if all my formulas other than electrons have one. `↑` and `↓` count as states.
+- The panel spells a completion as it does an offer, with no `heat` and no 1. “One of several ways”
+  comes before it, so that a small screen can't cut off just those words.
+- Past step 1, a key that writes nothing gives the first of these that applies: “one arrow”, “not in
+  acid” or “not in base”, “can't be completed”, “your multipliers”, “several ways”, “would be misread”.
+- As with Tab, a fraction is only found once my multipliers leave no choice. Until then I'm told
+  “several ways”.
 
 ### Cutting
 - After any other key or a paste, Ctrl-K starts a new cut. At the very end of the notes it cuts
@@ -95,6 +112,7 @@ Rules 2 and 6 hold within the limits of reading that README.md gives.
   Backspace with Alt or Ctrl cut too, and each press of those is a cut by itself.
 
 ### Saving
+- “(not saved)” follows only my own changes, and not another program's.
 - Quitting, by Ctrl-Q or Ctrl-C, asks about unsaved work. So does saving over another program's change.
 - If the terminal closes or a signal stops the editor, unsaved work is saved to the file. If that
   fails, it's added to rescued-notes.txt in the working folder, or as a last resort printed.
