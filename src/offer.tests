@@ -64,8 +64,21 @@ fn check_offer(line: Str, has_several_ways: Bool = false) {
   expect panel == "{heading} {terms.join(" ")}"
 
   // The margin has room for 24 characters.
-  whole = "{brief} {numbers.join(" ")}".char_list()
-  expect margin.char_list() == if whole.size <= 24 { whole } else { whole[..23] + ['…'] }
+  expect margin == cut_to(24, brief, numbers)
+}
+
+// If the offer doesn't fit, as many of its numbers and arrows as do are followed by an ellipsis.
+fn cut_to(columns: Size, brief: Str, numbers: [Text]) -> Text {
+  whole = "{brief} {numbers.join(" ")}"
+  if whole.char_count() <= columns { return whole }
+  var shown = "{brief}"
+  for number in numbers {
+    if shown.char_count() + 1 < columns { shown.add(" ") }
+    if shown.char_count() + number.char_count() >= columns { break }
+    shown.add(number)
+  }
+
+  shown + "…"
 }
 
 fn lowered(typed: Str) -> Text {

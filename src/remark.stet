@@ -21,6 +21,7 @@ pub data Remark {
   brief: Text,                // for the margin
   details: List<Text>,        // paragraphs for the panel
   culprits: List<Span> = [],  // the parts of the line to point at
+  is_offer: Bool = false,     // whether `brief` ends in the multipliers that Tab would write
 }
 
 // The panel has room for about this many, and says so if there are more.
@@ -117,9 +118,9 @@ fn on_settled(reaction: Reaction, multipliers: [Integer], ways: Size) -> Remark 
   offer = equation(reaction, multipliers)
   if ways > 1 {
     chosen = "One of several ways, chosen by your multipliers: {offer}"
-    Remark { tone: :several, brief: "one way: {numbers}", details: [chosen] }
+    Remark { tone: :several, brief: "one way: {numbers}", details: [chosen], is_offer: true }
   } else {
-    Remark { tone: :offer, brief: "try {numbers}", details: ["Offer: {offer}"] }
+    Remark { tone: :offer, brief: "try {numbers}", details: ["Offer: {offer}"], is_offer: true }
   }
 }
 

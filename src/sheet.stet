@@ -1,6 +1,7 @@
 // Draws the notes, and the margin beside them.
 import unicode
 import extra/tui { Frame, Style }
+import ./formula
 import ./memo { Memo, Reviewed }
 import ./page { Line, Page, Row }
 import ./remark { Remark, Tone }
@@ -69,9 +70,17 @@ fn draw_row(edit frame: Frame, y: Int, row: Row, culprits: Set<Size>) {
 fn draw_margin(edit frame: Frame, x: Int, y: Int, remarks: [Remark]) {
   for at, said in remarks {
     share = max((frame.columns - x + 1) / remarks.size, 2)
-    text = unicode.truncate("{said.tone.sign} {said.brief}", share - 1)
-    frame.put(x + at * share, y, text, tone_style(said.tone))
+    frame.put(x + at * share, y, fitted(said, share - 1), tone_style(said.tone))
   }
+}
+
+// An offer is never cut inside a number, since 12… would pass for 12.
+fn fitted(said: Remark, columns: Size) -> Text {
+  whole = "{said.tone.sign} {said.brief}"
+  text = unicode.truncate(whole, columns)
+  if text == whole or not said.is_offer { return text }
+  kept = text.trim_suffix("…")
+  if whole[kept.size].is_digit() { "{kept.trim_end_chars(formula.digits)}…" } else { text }
 }
 
 table ink_style(ink: Ink) -> Style {

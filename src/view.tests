@@ -42,6 +42,19 @@ test "each reaction has its verdict in the margin" {
   ]
 }
 
+test "an offer that's too long for the margin shows no part of a number" {
+  (line, columns, margin) = each(
+    ("C -> C122", 33, "› try …"),
+    ("C -> C122", 36, "› try 122…"),
+    ("C122 -> C", 45, "› try 1 → 122"),
+    ("C122 -> C", 42, "› try 1 → …"),
+    ("C -> C122; C -> C12", 66, "› try …   › try 12…"),
+    ("C + 1Pt -> 1C122 + Pt", 48, "∞ one way: …"),
+  )
+  var screen = Screen.new(line, (columns, 24))
+  expect screen.press("").text().lines()[1].cut_text("│ ").1 == margin
+}
+
 test "the unmatched element is underlined wherever it's written" {
   var screen = Screen.new("CoCl2 + CH4 + C -> Co + HCl")
   underlined = screen.press("").runs()[1].filter(run => run.style.underline)
