@@ -120,6 +120,12 @@ pub fn judge(reaction: Reaction) -> Verdict {
   Verdict { ways: system.dimension(), outcome: keeping_fixed(system, reaction) }
 }
 
+// Whether there's any balance, leaving aside what's fixed. This is quicker than `judge`, since it
+// doesn't look for what's to blame.
+pub fn is_possible(reaction: Reaction) -> Bool {
+  conservation(reaction).positive_solution() is not none
+}
+
 // Returns up to `limit` independent balances, each with as few terms as it can have. A term that a
 // balance leaves out has the multiplier 0.
 pub fn simplest_balances(reaction: Reaction, limit: Size) -> List<List<Integer>> {

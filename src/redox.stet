@@ -1,0 +1,155 @@
+// Works out the water, ions and electrons that complete a reaction in acid or in base.
+//
+// Any amounts of H, O and charge can be made up in just one way from water, the medium's ion and
+// electrons, if some may be taken away. So each formula is recounted in those three. One that may
+// be added needn't agree, and is left out. What remains is balanced like any other reaction, and
+// the sides then differ by just what has to be added.
+import big { Integer }
+import ./balance
+import ./formula { Amounts, Formula, Quantity }
+import ./reaction { Reaction, Term }
+
+pub table Medium | key: Str | ion: Str {
+  acid           | "F2"     | "H+"
+  base           | "F3"     | "OH-"
+}
+
+// A term to put after the last one on its side.
+pub data Addition { side: Size, multiplier: Integer, formula: Text }
+
+pub data Plan {
+  multipliers: List<Integer>,  // for the terms that are written
+  additions: List<Addition>,
+  is_one_of_several: Bool,
+}
+
+pub type Refusal =
+  | chain
+  | other_medium         // The other medium's ion is written.
+  | impossible           // whatever is fixed
+  | fixed                // What's fixed clashes, or needs a fraction.
+  | open(choices: Size)  // This many more have to be fixed before the rest follow.
+
+pub type Outcome =
+  | not_needed  // It can be balanced with the terms that it has.
+  | planned(Plan)
+  | refused(Refusal)
+
+// What may be added.
+data Step { medium: Medium, water: Bool, ion: Bool, electrons: Bool }
+
+// Some H, O and charge, recounted. Any of these may be negative.
+data Shares { water: Integer, ion: Integer, electrons: Integer }
+
+const hydrogen = Quantity.element("H")
+const oxygen = Quantity.element("O")
+
+pub fn complete(reaction: Reaction, medium: Medium) -> Outcome {
+  if balance.is_possible(reaction) { return :not_needed }
+  if reaction.arrows.size != 1 { return :refused(:chain) }
+  if has_ion(reaction, if medium is :acid { :base } else { :acid }) {
+    return :refused(:other_medium)
+  }
+
+  step = first_possible_step(reaction, medium) else return :refused(:impossible)
+  verdict = balance.judge(step.remainder(reaction))
+  match verdict.outcome {
+    :settled(multipliers) => {
+      additions = additions_for(reaction, medium, multipliers)
+      :planned(Plan { multipliers, additions, is_one_of_several: verdict.ways > 1 })
+    }
+    :open(choices) => :refused(:open(choices))
+    :clash(_) | :fraction(_) => :refused(:fixed)
+    :impossible(_) => panic("the step was chosen because it's possible")
+  }
+}
+
+// Electrons are only added if there's no balance without them.
+fn first_possible_step(reaction: Reaction, medium: Medium) -> Step? {
+  without = step_for(reaction, medium, with_electrons: false)
+  if balance.is_possible(without.remainder(reaction)) { return without }
+  half = step_for(reaction, medium, with_electrons: true)
+  if balance.is_possible(half.remainder(reaction)) { half } else { none }
+}
+
+fn step_for(reaction: Reaction, medium: Medium, with_electrons: Bool) -> Step {
+  Step {
+    medium,
+    water: not has_term(reaction, "H2O"),
+    ion: not has_ion(reaction, medium),
+    electrons: with_electrons and not has_term(reaction, "e-"),
+  }
+}
+
+fn has_ion(reaction: Reaction, medium: Medium) -> Bool {
+  has_term(reaction, medium.ion) or (medium is :acid and has_term(reaction, "H3O+"))
+}
+
+fn has_term(reaction: Reaction, species: Str) -> Bool {
+  reaction.terms.any(term => is_species(term.formula, species))
+}
+
+// A species is known by its atoms and charge, however it's spelled.
+fn is_species(written: Formula, species: Str) -> Bool {
+  written.amounts == (formula.parse(species) else panic("a species is a formula")).amounts
+}
+
+// The reaction with only what has to agree in this step.
+fn Step.remainder(self, reaction: Reaction) -> Reaction {
+  terms = reaction.terms.map(term => {
+    Term { ..term, formula: Formula { ..term.formula, amounts: @recounted(term.formula) } }
+  })
+
+  Reaction { terms, arrows: reaction.arrows }
+}
+
+// Water is counted in the place of O, the ion in that of H, and electrons in that of the charge.
+fn Step.recounted(self, written: Formula) -> Amounts {
+  shares =
+    shares_of(@medium, written.amount(hydrogen), written.amount(oxygen), written.amount(:charge))
+  zero = Integer.from_int(0)
+  var amounts = written.amounts
+  amounts[oxygen] = if @water { zero } else { shares.water }
+  amounts[hydrogen] = if @ion { zero } else { shares.ion }
+  amounts[:charge] = if @electrons { zero } else { shares.electrons }
+  amounts
+}
+
+fn shares_of(medium: Medium, h: Integer, o: Integer, charge: Integer) -> Shares {
+  spare_h = h.sub(o.mul_int(2))
+  electrons = spare_h.sub(charge)
+  match medium {
+    :acid => Shares { water: o, ion: spare_h, electrons }
+    :base => Shares { water: h.sub(o), ion: spare_h.neg(), electrons }
+  }
+}
+
+// Makes up the difference between the sides.
+fn additions_for(reaction: Reaction, medium: Medium, multipliers: [Integer]) -> List<Addition> {
+  lacking = shares_of(
+    medium,
+    lack_on_left(reaction, multipliers, hydrogen),
+    lack_on_left(reaction, multipliers, oxygen),
+    lack_on_left(reaction, multipliers, :charge),
+  )
+
+  (liquid, dissolved) = if has_states(reaction) { ("(l)", "(aq)") } else { ("", "") }
+  addition(lacking.water, "H2O{liquid}")
+    + addition(lacking.ion, "{medium.ion}{dissolved}")
+    + addition(lacking.electrons, "e-")
+}
+
+fn lack_on_left(reaction: Reaction, multipliers: [Integer], quantity: Quantity) -> Integer {
+  reaction.total(multipliers, quantity, 1).sub(reaction.total(multipliers, quantity, 0))
+}
+
+fn addition(lack: Integer, species: Str) -> List<Addition> {
+  if lack.is_zero() { return [] }
+  [Addition { side: if lack.sign() > 0 { 0 } else { 1 }, multiplier: lack.abs(), formula: species }]
+}
+
+fn has_states(reaction: Reaction) -> Bool {
+  reaction.terms.all(term => {
+    term.formula.pieces.any(piece => piece.role is :state) or is_species(term.formula, "e-")
+  })
+}
