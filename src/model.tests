@@ -1,12 +1,13 @@
 // Compares each verdict, and what the screen says of it, with a plain model's. The model shares no
 // code with the solver, and tries every set of terms where the solver searches. It takes up to nine
-// terms, four elements, a charge and two arrows.
+// terms, four elements, a charge and two arrows. Completions are compared with it too.
 import system { FakeDisk }
 import extra/term_ui as ui
 import ./app { App }
 import ./balance { Conflict, Fraction, Verdict }
 import ./formula { Quantity }
 import ./helpers { integers, reaction_in }
+import ./redox { Medium }
 import ./storage { NotesFile }
 import ./typeset
 import ./view
@@ -71,11 +72,17 @@ fn spelled(terms: [Term]) -> Text {
     }
 
     if term.fixed is some(fixed) { line.add("{fixed}") }
+    if term.counts == electron {
+      line.add("e-")
+      continue
+    }
+
     for element, symbol in symbols {
       if term.counts[element] > 0 { line.add("{symbol}{term.counts[element]}") }
     }
 
     if term.counts[4] > 0 { line.add("^{term.counts[4]}-") }
+    if term.counts[4] < 0 { line.add("^{-term.counts[4]}+") }
   }
 
   line
@@ -280,4 +287,103 @@ test "the screen shows one balance as one, and several as several" (drawn: Drawn
   } else {
     expect margin.starts_with("✗") and screen.contains("which isn't whole")
   }
+}
+
+const water: List<Int> = [0, 2, 1, 0, 0]
+const proton: List<Int> = [0, 1, 0, 0, -1]
+const hydronium: List<Int> = [0, 3, 1, 0, -1]
+const hydroxide: List<Int> = [0, 1, 1, 0, 1]
+const electron: List<Int> = [0, 0, 0, 0, 1]
+
+// A skeleton has a compound of carbon on each side, and up to four more terms. Nitrogen usually
+// gets a partner on the other side.
+data Compound { hydrogen: u8, oxygen: u8, charge: u8, fixed: u8 }
+data Extra { compound: Compound, kind: u8, is_product: Bool }
+type Extras = List<Extra> where it.size <= 3
+data Skeleton { reactant: Compound, product: Compound, extras: Extras }
+
+fn Compound.term(self, side: Size, carbon: Int, nitrogen: Int) -> Term {
+  counts: List<Int> = [carbon, @hydrogen % 4, @oxygen % 4, nitrogen, [0, 1, -1, 2, -2][@charge % 5]]
+  Term { side, counts, fixed: if @fixed % 12 < 8 { none } else { [1, 2, 3, 6][@fixed % 4] } }
+}
+
+fn Skeleton.terms(self) -> List<Term> {
+  var terms: List<Term> = [@reactant.term(0, 1, 0), @product.term(1, 2, 0)]
+  for extra in @extras {
+    (side, kind) = (if extra.is_product { 1 } else { 0 }, extra.kind % 10)
+    var term = extra.compound.term(side, if kind < 7 { 1 } else { 0 }, if kind < 7 { 0 } else { 1 })
+    if kind < 5 {
+      term.counts = [water, proton, hydronium, hydroxide, electron][kind]
+    }
+
+    terms.push(term)
+    if kind > 7 and terms.size < 5 { terms.push(@product.term(1 - side, 0, 1)) }
+  }
+
+  terms.sorted_by(term => term.side)
+}
+
+// Lists every way to put each species on the left, on the right or nowhere.
+fn placings(species: Rows) -> List<List<Term>> {
+  var found: List<List<Term>> = [[]]
+  for counts in species {
+    (left, right) = (Term { side: 0, counts, fixed: none }, Term { side: 1, counts, fixed: none })
+    found = found + found.map(others => others + [left]) + found.map(others => others + [right])
+  }
+
+  found
+}
+
+fn has_a_balance(terms: [Term], keeps_ratios: Bool) -> Bool {
+  kept: Rows = if keeps_ratios { ratios(terms) } else { [] }
+  is_possible(conservation(terms, quantities) + kept, terms.size)
+}
+
+// This follows the ticket's words, and tries each placing where the program recounts.
+fn modeled_completion(terms: List<Term>, medium: Medium) -> redox.Outcome {
+  if has_a_balance(terms, keeps_ratios: false) { return :not_needed }
+  var written = terms.map(term => term.counts)
+  if written.has(hydronium) { written.push(proton) }
+  (ion, other_ion) = if medium is :acid { (proton, hydroxide) } else { (hydroxide, proton) }
+  if written.has(other_ion) { return :refused(:other_medium) }
+
+  steps: List<Rows> = [[water, ion], [water, ion, electron]]
+  for step in steps {
+    species = step.filter(counts => not written.has(counts))
+    if placings(species).any(added => has_a_balance(added + terms, keeps_ratios: false)) {
+      return modeled_step(terms, species)
+    }
+  }
+
+  :refused(:impossible)
+}
+
+fn modeled_step(terms: List<Term>, species: Rows) -> redox.Outcome {
+  added = placings(species).first_where(one => has_a_balance(one + terms, keeps_ratios: true))
+    else return :refused(:fixed)
+
+  // To count the independent completions, a species on the right is a negative one on the left.
+  all = species.map(counts => Term { side: 0, counts, fixed: none }) + terms
+  ways = solutions(conservation(all, quantities), units(all.size)).size
+  left = solutions(conservation(all, quantities) + ratios(all), units(all.size)).size
+  if left > 1 {
+    return :refused(:open(left - if terms.any(term => term.fixed is not none) { 1 } else { 0 }))
+  }
+
+  whole = added + terms
+  smallest = solutions(conservation(whole, quantities) + ratios(whole), units(whole.size))[0]
+  :settled(multipliers) = scaled(whole, smallest) else return :refused(:fixed)
+  names = Map.of_pairs([(water, "H2O"), (proton, "H+"), (hydroxide, "OH-"), (electron, "e-")])
+  additions = List.filled_by(added.size, at => {
+    name = names.get(added[at].counts) else panic("it's one of those four")
+    redox.Addition { side: added[at].side, multiplier: multipliers[at], formula: name }
+  })
+
+  is_one_of_several = ways > 1
+  :planned(redox.Plan { multipliers: multipliers[added.size..], additions, is_one_of_several })
+}
+
+test "a completion, or the reason for none, is as the model says" (skeleton: Skeleton) {
+  (terms, medium) = (skeleton.terms(), each(Medium.all))
+  expect redox.complete(reaction_in(spelled(terms)), medium) == modeled_completion(terms, medium)
 }
