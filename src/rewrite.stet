@@ -1,4 +1,4 @@
-// Changes the multipliers in a line, and nothing else.
+// Changes the multipliers in a line or puts some text in, and leaves the rest as it is.
 import big { Integer }
 import ./reaction { Reaction, Term }
 
@@ -18,6 +18,12 @@ pub fn cleared(line: Str, cursor: Size, reaction: Reaction) -> Rewritten {
   claim is_cleared(result.line, line, reaction)
 
   with_prefixes(line, cursor, reaction.terms, blanks(reaction.terms.size))
+}
+
+// Puts some text in. A cursor that's at that offset moves past it.
+pub fn Rewritten.with_text(self, at: Size, text: Str) -> Rewritten {
+  cursor = if @cursor < at { @cursor } else { @cursor + text.size }
+  Rewritten { line: @line[..at] + text + @line[at..], cursor }
 }
 
 // Whether `after` is the line with a number in each blank that needs one.

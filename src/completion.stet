@@ -1,0 +1,97 @@
+// Writes a redox plan into its line, and makes sure that the line is then read as was meant.
+import big { Integer }
+import ./formula { Formula }
+import ./passage { Passage }
+import ./reaction { Reaction }
+import ./redox { Addition, Medium, Plan, Refusal }
+import ./rewrite { Rewritten }
+
+pub data Completion {
+  rewritten: Rewritten,
+  reaction: Reaction,  // as it's read from the new line
+  is_one_of_several: Bool,
+}
+
+pub type Attempt =
+  | like_tab  // It can be balanced with the terms that it has, or it can't be read.
+  | completed(Completion)
+  | refused(Refusal)
+  | misread
+
+// A term, wherever it's written.
+data Counted { side: Size, multiplier: Integer, formula: Formula }
+
+// `found` is one of the line's passages.
+pub fn attempt(line: Str, cursor: Size, found: Passage, medium: Medium) -> Attempt {
+  :reaction(skeleton) = found.reading else return :like_tab
+  plan = match redox.complete(skeleton, medium) {
+    :not_needed => return :like_tab
+    :refused(refusal) => return :refused(refusal)
+    :planned(its_plan) => its_plan
+  }
+
+  rewritten = written_in(line, cursor, found, skeleton, plan)
+  reaction = reaction_from(rewritten.line, found.span.start) else return :misread
+  if reaction.arrows != skeleton.arrows
+      or counted(reaction, reaction.written()) != meant(skeleton, plan) {
+    return :misread
+  }
+
+  if not reaction.agrees(reaction.written()) { panic("the added terms don't balance the reaction") }
+  :completed(Completion { rewritten, reaction, is_one_of_several: plan.is_one_of_several })
+}
+
+// A side ends with its last word, which may be one such as heat that isn't among the terms.
+fn written_in(
+  line: Str,
+  cursor: Size,
+  found: Passage,
+  skeleton: Reaction,
+  plan: Plan,
+) -> Rewritten {
+  arrow = found.tokens.find_where(token => token.kind is :arrow(_)) else panic("there's an arrow")
+  left_end = found.tokens[arrow - 1].span.end
+  left = spelled(plan.additions, 0, touches_arrow: left_end == found.tokens[arrow].span.start)
+  right = spelled(plan.additions, 1, touches_arrow: false)
+
+  // The multipliers move the ends of the sides just as they move a cursor.
+  left_at = rewrite.filled(line, left_end, skeleton, plan.multipliers).cursor
+  right_at = rewrite.filled(line, found.span.end, skeleton, plan.multipliers).cursor
+  filled = rewrite.filled(line, cursor, skeleton, plan.multipliers)
+  filled.with_text(right_at, right).with_text(left_at, left)
+}
+
+// Spells what's added to one side, as in ` + 8H+ + e-`.
+fn spelled(additions: [Addition], side: Size, touches_arrow: Bool) -> Text {
+  var text = ""
+  for added in additions {
+    if added.side != side { continue }
+    number = if added.multiplier.to_int() == 1 { "" } else { added.multiplier.decimal() }
+    text.add(" + {number}{added.formula}")
+  }
+
+  if touches_arrow and not text.is_empty() { text + " " } else { text }
+}
+
+fn reaction_from(line: Str, start: Size) -> Reaction? {
+  passages = passage.find_all(line)
+  found = try passages.first_where(each_one => each_one.span.start == start)
+  if found.reading is :reaction(reaction) { reaction } else { none }
+}
+
+fn counted(reaction: Reaction, multipliers: [Integer]) -> List<Counted> {
+  List.filled_by(reaction.terms.size, at => {
+    term = reaction.terms[at]
+    Counted { side: term.side, multiplier: multipliers[at], formula: term.formula }
+  })
+}
+
+// The terms that the new line should have, in order.
+fn meant(skeleton: Reaction, plan: Plan) -> List<Counted> {
+  added = plan.additions.map(term => {
+    parsed = formula.parse(term.formula) else panic("an added term is a formula")
+    Counted { side: term.side, multiplier: term.multiplier, formula: parsed }
+  })
+
+  (counted(skeleton, plan.multipliers) + added).sorted_by(term => term.side)
+}
