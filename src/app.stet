@@ -1,10 +1,13 @@
 // The program's state, and the commands that change it.
 import big { Integer }
 import ./balance
+import ./completion
 import ./memo { Memo }
 import ./notes { Notes }
 import ./passage
 import ./reaction { Reaction }
+import ./redox { Medium }
+import ./remark
 import ./rewrite
 import ./storage { NotesFile }
 
@@ -69,6 +72,18 @@ pub fn App.accept_offer(edit self) {
     else return @notify("There's no single balance to offer, so nothing was changed.")
   if multipliers == reaction.written() { return @notify("It's balanced already.") }
   @notes.replace_line(line, rewrite.filled(line.text, cursor, reaction, multipliers))
+}
+
+// Writes in the terms and multipliers that complete the reaction at the cursor.
+pub fn App.complete(edit self, medium: Medium) {
+  (line, cursor) = @notes.current_line()
+  review = memo.nearest(@memo.review(line.text), cursor) else return @accept_offer()
+  match completion.attempt(line.text, cursor, review.passage, medium) {
+    :like_tab => @accept_offer()
+    :completed(done) => @notes.replace_line(line, done.rewritten)
+    :refused(refusal) => @notify(remark.on_refusal(refusal, medium))
+    :misread => @notify("The completed line would be misread, so nothing was changed.")
+  }
 }
 
 pub fn App.clear_multipliers(edit self) {

@@ -22,6 +22,7 @@ pub fn all_keys() -> List<tui.Event> {
     :delete,
     :function(1),
     :function(2),
+    :function(3),
     :up,
     :down,
     :left,

@@ -367,7 +367,8 @@ fn modeled_step(terms: List<Term>, species: Rows) -> redox.Outcome {
   ways = solutions(conservation(all, quantities), units(all.size)).size
   left = solutions(conservation(all, quantities) + ratios(all), units(all.size)).size
   if left > 1 {
-    return :refused(:open(left - if terms.any(term => term.fixed is not none) { 1 } else { 0 }))
+    choices = left - if terms.any(term => term.fixed is not none) { 1 } else { 0 }
+    return :refused(:open(choices, ways))
   }
 
   whole = added + terms

@@ -25,10 +25,10 @@ pub data Plan {
 
 pub type Refusal =
   | chain
-  | other_medium         // The other medium's ion is written.
-  | impossible           // whatever is fixed
-  | fixed                // What's fixed clashes, or needs a fraction.
-  | open(choices: Size)  // This many more have to be fixed before the rest follow.
+  | other_medium                     // The other medium's ion is written.
+  | impossible                       // whatever is fixed
+  | fixed                            // What's fixed clashes, or needs a fraction.
+  | open(choices: Size, ways: Size)  // `choices` more have to be fixed before the rest follow.
 
 pub type Outcome =
   | not_needed  // It can be balanced with the terms that it has.
@@ -58,7 +58,7 @@ pub fn complete(reaction: Reaction, medium: Medium) -> Outcome {
       additions = additions_for(reaction, medium, multipliers)
       :planned(Plan { multipliers, additions, is_one_of_several: verdict.ways > 1 })
     }
-    :open(choices) => :refused(:open(choices))
+    :open(choices) => :refused(:open(choices, verdict.ways))
     :clash(_) | :fraction(_) => :refused(:fixed)
     :impossible(_) => panic("the step was chosen because it's possible")
   }

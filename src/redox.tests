@@ -54,8 +54,8 @@ test "added terms have states only if every formula but the electrons has" {
 }
 
 test "several completions need multipliers to choose, and are still called several" {
-  expect refusal("MnO4- + H2O2 -> Mn2+ + O2", :acid) == :open(2)
-  expect refusal("2MnO4- + H2O2 -> Mn2+ + O2", :acid) == :open(1)
+  expect refusal("MnO4- + H2O2 -> Mn2+ + O2", :acid) == :open(2, 2)
+  expect refusal("2MnO4- + H2O2 -> Mn2+ + O2", :acid) == :open(1, 2)
   expect complete(reaction_in("2MnO4- + 5H2O2 -> Mn2+ + O2"), :acid)
     is :planned(Plan { is_one_of_several: true, .. })
   expect complete(reaction_in("2MnO4- + 10Fe2+ -> Mn2+ + Fe3+"), :acid)

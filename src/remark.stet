@@ -5,6 +5,7 @@ import ./formula { Quantity }
 import ./passage { Passage, Unreadable }
 import ./prose { Mention }
 import ./reaction { Reaction }
+import ./redox { Medium, Refusal }
 import ./typeset
 import ./words { Span }
 
@@ -69,6 +70,18 @@ pub fn on_passage(line: Str, found: Passage) -> Remark {
   }
 }
 
+// Says why F2 or F3 wrote nothing, in one row.
+pub fn on_refusal(refusal: Refusal, medium: Medium) -> Text {
+  match refusal {
+    :chain => "Only a reaction with one arrow can be completed."
+    :other_medium if medium is :acid => "It has hydroxide, so it's not in acid."
+    :other_medium => "It has H⁺ or H₃O⁺, so it's not in base."
+    :impossible => "It can't be completed in {medium.name}."
+    :fixed => "No completion in whole numbers keeps your multipliers."
+    :open(choices, ways) => "There are several ways, so fix {how_many(choices, ways)} to choose."
+  }
+}
+
 pub fn name_of(quantity: Quantity) -> Text {
   match quantity {
     :element(symbol) => symbol
@@ -130,9 +143,12 @@ fn on_open(reaction: Reaction, choices: Size, ways: Size) -> Remark {
 
   if reaction.agrees(reaction.written()) { return balanced_in_one_of_several_ways() }
 
-  more = if choices < ways { "{choices} more" } else { "{choices}" }
-  advice = "There's no single way to balance this. Fix {more} of the multipliers to choose."
+  advice = "There's no single way to balance this. Fix {how_many(choices, ways)} to choose."
   Remark { tone: :several, brief: "{ways} independent ways", details: [advice] }
+}
+
+fn how_many(choices: Size, ways: Size) -> Text {
+  "{choices}{if choices < ways { " more" } else { "" }} of the multipliers"
 }
 
 fn balanced_in_one_of_several_ways() -> Remark {

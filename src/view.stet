@@ -16,6 +16,7 @@ const help = """
 
   Tab              Write in the multipliers that are on offer
   Shift-Tab        Clear this reaction's multipliers
+  F2  F3           Complete it in acid, in base: adds H2O, H+ or OH-, e-
   Ctrl-Z  Ctrl-R   Undo, redo
   Ctrl-K  Ctrl-Y   Cut to the end of the line, put it back
   Ctrl-Home, -End  Go to the start or the end of the notes
@@ -42,6 +43,10 @@ pub fn show(edit app: App) {
   if ui.is_pressed(:function(1), help: "help") { app.dialog = :help }
   if ui.is_pressed(:char('s'), mods: :ctrl, help: "save") { app.save() }
   if ui.is_pressed(:char('q'), mods: :ctrl, help: "quit") { quit_if_saved(edit app) }
+
+  // The last row has no room for these at 80 columns, so the panel and the help name them.
+  if ui.is_pressed(:function(2)) { app.complete(:acid) }
+  if ui.is_pressed(:function(3)) { app.complete(:base) }
   if app.notice.is_empty() {
     ui.key_help()
   } else {
