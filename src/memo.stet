@@ -2,10 +2,14 @@
 // large reaction is slow to solve. A remark depends only on its line's text, so none goes stale.
 import ./passage { Passage }
 import ./remark { Remark }
+import ./words { Span }
 
 pub data Reviewed { passage: Passage, remark: Remark }
 
-pub type Memo { by_line: Map<Text, Frozen<List<Reviewed>>> = Map() }
+// Completions are only worked out for the passage at the cursor, since each reads its line again.
+type Completions { line: Text, span: Span, paragraphs: List<Text> }
+
+pub type Memo { by_line: Map<Text, Frozen<List<Reviewed>>> = Map(), latest: Completions? = none }
   claim every line, reviews in @by_line { identical(reviews, reviewed(line)) }
   claim every line, reviews in @by_line { are_reviews_of(reviews, passage.find_all(line)) }
 
@@ -37,6 +41,19 @@ pub fn Memo.review(edit self, line: Str) -> Frozen<List<Reviewed>> {
   if @by_line.size >= max_lines { @by_line.clear() }
   if not reviews.is_empty() { @by_line[line] = reviews }
   reviews
+}
+
+// Returns the panel's paragraphs on what F2 and F3 would write.
+pub fn Memo.completions(edit self, line: Str, review: Reviewed) -> List<Text> {
+  // Any other sign means that it has a balance or can't be read, so nothing would be added.
+  if review.remark.tone is not :wrong { return [] }
+  if @latest is some(known) and known.line == line and known.span == review.passage.span {
+    return known.paragraphs
+  }
+
+  paragraphs = remark.on_completions(line, review.passage)
+  @latest = Completions { line, span: review.passage.span, paragraphs }
+  paragraphs
 }
 
 fn reviewed(line: Str) -> Frozen<List<Reviewed>> {

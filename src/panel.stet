@@ -2,7 +2,7 @@
 import big
 import unicode
 import extra/tui { Run, Style }
-import ./memo { Reviewed }
+import ./memo { Memo, Reviewed }
 import ./prose { Mention }
 import ./reaction { Reaction }
 import ./remark
@@ -15,8 +15,10 @@ const label_style = Style { dim: true }
 const label_columns = 8
 const hint = "Type formulas as H2O, Ca(OH)2 or SO4^2-, and a reaction as H2 + O2 -> H2O."
 
-pub fn rows(line: Str, reviews: [Reviewed], cursor: Size, columns: Size) -> Rows {
-  if memo.nearest(reviews, cursor) is some(review) { return review_rows(review, columns) }
+pub fn rows(line: Str, edit remembered: Memo, cursor: Size, columns: Size) -> Rows {
+  if memo.nearest(remembered.review(line), cursor) is some(review) {
+    return review_rows(review, remembered.completions(line, review), columns)
+  }
 
   mention = typeset.mentions(line, []).first_where(each_one => each_one.span().touches(cursor))
     else return paragraph(hint, label_style, columns)
@@ -33,11 +35,15 @@ fn contents(mention: Mention) -> Text {
 }
 
 // The verdict comes first and the counts next, so that they're the last to be cut off.
-fn review_rows(review: Reviewed, columns: Size) -> Rows {
+fn review_rows(review: Reviewed, completions: [Text], columns: Size) -> Rows {
   said = review.remark
   var shown =
     paragraph(said.details[0], Style { ..sheet.tone_style(said.tone), bold: true }, columns)
   if review.passage.reading is :reaction(reaction) { shown.append(count_table(reaction, columns)) }
+  for text in completions {
+    shown.append(paragraph(text, sheet.tone_style(:offer), columns))
+  }
+
   for detail in said.details[1..] { shown.append(paragraph(detail, Style {}, columns)) }
   shown
 }

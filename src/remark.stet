@@ -1,6 +1,7 @@
 // Puts a verdict into words.
 import big { Integer }
 import ./balance { Conflict, Fraction }
+import ./completion
 import ./formula { Quantity }
 import ./passage { Passage, Unreadable }
 import ./prose { Mention }
@@ -68,6 +69,17 @@ pub fn on_passage(line: Str, found: Passage) -> Remark {
     :reaction(reaction) => on_reaction(reaction)
     :unreadable(unreadable) => on_unreadable(line, unreadable)
   }
+}
+
+// Shows what F2 and F3 would make of a passage, in a paragraph for each that would add a term.
+pub fn on_completions(line: Str, found: Passage) -> List<Text> {
+  Medium.all.filter_map(medium => {
+    :completed(done) = completion.attempt(line, 0, found, medium) else return none
+
+    // This comes first, so that a panel that's cut off can't show the result without it.
+    caveat = if done.is_one_of_several { "one of several ways: " } else { "" }
+    "In {medium.name} ({medium.key}): {caveat}{equation(done.reaction, done.reaction.written())}"
+  })
 }
 
 // Says why F2 or F3 wrote nothing, in one row.

@@ -71,7 +71,7 @@ fn title(app: App) {
 fn workspace(edit app: App, columns: Size, rows: Size) {
   page = app.notes.page(sheet.text_columns(columns))
   (line, cursor) = app.notes.current_line()
-  details = panel.rows(line.text, app.memo.review(line.text), cursor, max(columns - 1, 0))
+  details = panel.rows(line.text, edit app.memo, cursor, max(columns - 1, 0))
   panel_rows = min(1 + max(details.size, usual_panel_rows), rows * 2 / 3)
   text_rows = rows - panel_rows
   ui.on_event(event => app.notes.handle(event, page.columns, text_rows))

@@ -625,3 +625,12 @@ test "the help names F2 and F3, and the list of keys still fits on the last row"
   expect help_text.contains("F2  F3           Complete it in acid, in base")
     and help_text.contains("Save, quit")
 }
+
+test "the panel's completions follow the cursor, and each change to the line" {
+  var screen = Screen.new("Fe2+ -> Fe3+; Cu -> Cu2+\nSn2+ -> Sn4+")
+  expect screen.press("").text().contains("In acid (F2): Fe²⁺ → Fe³⁺ + e⁻")
+  expect screen.press(down).text().contains("In acid (F2): Sn²⁺ → Sn⁴⁺ + 2e⁻")
+  expect screen.press("\x1b[A" + end).text().contains("In acid (F2): Cu → Cu²⁺ + 2e⁻")
+  expect screen.press("\x7f\x7f3+").text().contains("In acid (F2): Cu → Cu³⁺ + 3e⁻")
+  expect not screen.press(f2).text().contains("In acid")
+}
