@@ -3,7 +3,7 @@
 import fcntl, os, pty, random, select, struct, termios, time
 
 END_OF_NOTES, UP, TAB, SAVE, QUIT = "\x1b[1;5F", "\x1b[A", "\t", "\x13", "\x11"
-CUT, PUT_BACK = "\x0b", "\x19"
+CUT, PUT_BACK, ACID, BASE = "\x0b", "\x19", "\x1bOQ", "\x1bOR"
 TIME_LIMIT = 50
 
 
@@ -70,3 +70,20 @@ assert edited("80 terms, many balances", dense, TAB + "\x1b[C" * 50) == dense
 
 tangle = " + ".join(compounds[:20]) + " -> " + " + ".join(compounds[20:])
 assert edited("40 terms, no balance", tangle, TAB + "\x1b[C" * 50) == tangle
+assert edited("40 terms, no completion", tangle, ACID + BASE) == tangle
+
+saved = edited("a skeleton after 40,000 lines", book + "Cu -> Cu2+", END_OF_NOTES + ACID)
+assert saved == book + "Cu -> Cu2+ + 2e-"
+
+skeletons = "SO2 -> SO3; " * 500
+saved = edited("500 skeletons on a line", skeletons, BASE + "\x1b[C" * 10)
+assert saved == "SO2 + 2OH- -> SO3 + H2O + 2e-; " + skeletons[len("SO2 -> SO3; "):]
+
+oxide = "Fe" + nested.replace("H", "O")
+saved = edited("a completion of 300 digits", f"{oxide} -> Fe", ACID)
+assert saved == f"{oxide} + {2 ** 1001}H+ + {2 ** 1001}e- -> Fe + {2 ** 1000}H2O"
+
+metals = [symbol for symbol in symbols if symbol not in ("H", "O")]
+ores = " + ".join("2" + symbol + "O2" for symbol in metals)
+saved = edited("76 terms completed", f"{ores} -> {' + '.join(metals)}", ACID)
+assert saved == f"{ores} + 304H+ + 304e- -> {' + '.join('2' + metal for metal in metals)} + 152H2O"
