@@ -45,8 +45,7 @@ pub fn Memo.review(edit self, line: Str) -> Frozen<List<Reviewed>> {
 
 // Returns the panel's paragraphs on what F2 and F3 would write.
 pub fn Memo.completions(edit self, line: Str, review: Reviewed) -> List<Text> {
-  // Any other sign means that it has a balance or can't be read, so nothing would be added.
-  if review.remark.tone is not :wrong { return [] }
+  if not review.remark.is_skeleton { return [] }
   if @latest is some(known) and known.line == line and known.span == review.passage.span {
     return known.paragraphs
   }

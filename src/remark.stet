@@ -24,6 +24,7 @@ pub data Remark {
   details: List<Text>,        // paragraphs for the panel
   culprits: List<Span> = [],  // the parts of the line to point at
   is_offer: Bool = false,     // whether `brief` ends in the multipliers that Tab would write
+  is_skeleton: Bool = false,  // whether it has one arrow, and no balance with the terms that it has
 }
 
 // The panel has room for about this many, and says so if there are more.
@@ -188,7 +189,8 @@ fn on_impossible(reaction: Reaction, conflict: Conflict) -> Remark {
 
   details: List<Text> = ["Can't be balanced. {why}"]
   culprits = places_of(reaction, unmatched)
-  Remark { tone: :wrong, brief: "{names(unmatched)} {brief}", details, culprits }
+  is_skeleton = reaction.arrows.size == 1
+  Remark { tone: :wrong, brief: "{names(unmatched)} {brief}", details, culprits, is_skeleton }
 }
 
 // Says why a quantity can't agree even by itself.
