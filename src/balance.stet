@@ -123,6 +123,8 @@ pub fn judge(reaction: Reaction) -> Verdict {
 // Whether there's any balance, leaving aside what's fixed. This is quicker than `judge`, since it
 // doesn't look for what's to blame.
 pub fn is_possible(reaction: Reaction) -> Bool {
+  claim result == any multipliers: List<Integer> { reaction.is_balanced_by(multipliers) }
+
   conservation(reaction).positive_solution() is not none
 }
 
