@@ -1,10 +1,10 @@
 // The program's state, and the commands that change it.
 import big { Integer }
 import ./balance
-import ./completion
+import ./completion { Completion }
 import ./memo { Memo }
 import ./notes { Notes }
-import ./passage
+import ./passage { Passage }
 import ./reaction { Reaction }
 import ./redox { Medium }
 import ./remark
@@ -62,6 +62,16 @@ spec fn has_lost_multipliers(after: Notes, before: Notes) -> Bool {
   }
 }
 
+// Whether the notes differ only by a completion of the reaction at the cursor.
+spec fn has_gained_terms(after: Notes, before: Notes, medium: Medium) -> Bool {
+  (line, cursor) = before.current_line()
+  any done: Completion {
+    after.replaces(before, line, done.rewritten.line) and any skeleton: Reaction {
+      is_at_cursor(skeleton, line.text, cursor) and done.is_true_of(line.text, skeleton, medium)
+    }
+  }
+}
+
 // Writes in the multipliers that are on offer for the reaction at the cursor.
 pub fn App.accept_offer(edit self) {
   claim @notes.contents() == (old @notes).contents() or has_gained_a_balance(@notes, old @notes)
@@ -76,9 +86,13 @@ pub fn App.accept_offer(edit self) {
 
 // Writes in the terms and multipliers that complete the reaction at the cursor.
 pub fn App.complete(edit self, medium: Medium) {
+  claim @notes.contents() == (old @notes).contents()
+    or has_gained_a_balance(@notes, old @notes)
+    or has_gained_terms(@notes, old @notes, medium)
+
   (line, cursor) = @notes.current_line()
-  review = memo.nearest(@memo.review(line.text), cursor) else return @accept_offer()
-  match completion.attempt(line.text, cursor, review.passage, medium) {
+  found = @passage_at(line.text, cursor) else return @accept_offer()
+  match completion.attempt(line.text, cursor, found, medium) {
     :like_tab => @accept_offer()
     :completed(done) => @notes.replace_line(line, done.rewritten)
     :refused(refusal) => @notify(remark.on_refusal(refusal, medium))
@@ -100,8 +114,17 @@ fn App.notify(edit self, notice: Str) { @notice = notice }
 fn App.reaction_at(edit self, line: Str, cursor: Size) -> Reaction? {
   claim if result is some(reaction) { is_at_cursor(reaction, line, cursor) }
 
+  found = try @passage_at(line, cursor)
+  if found.reading is :reaction(reaction) { reaction } else { none }
+}
+
+fn App.passage_at(edit self, line: Str, cursor: Size) -> Passage? {
+  claim if result is some(found) and found.reading is :reaction(reaction) {
+    is_at_cursor(reaction, line, cursor)
+  }
+
   review = try memo.nearest(@memo.review(line), cursor)
-  if review.passage.reading is :reaction(reaction) { reaction } else { none }
+  review.passage
 }
 
 pub fn App.is_saved(self) -> Bool { @notes.text() == @file.text() }

@@ -21,8 +21,29 @@ pub type Attempt =
 // A term, wherever it's written.
 data Counted { side: Size, multiplier: Integer, formula: Formula }
 
+// Whether the new line only adds to the old one, and is read as a reaction that's balanced.
+pub spec fn Completion.is_true_of(self, line: Str, skeleton: Reaction, medium: Medium) -> Bool {
+  (any plan: Plan {
+    plan.is_right_for(skeleton, medium)
+      and rewrite.is_extended(@rewritten.line, line, skeleton, plan.multipliers)
+  })
+    and @is_one_of_several == redox.has_several_completions(skeleton, medium)
+    and @reaction.is_balanced_as_written()
+    and is_found_in(@rewritten.line, @reaction)
+}
+
+spec fn is_found_in(line: Str, reaction: Reaction) -> Bool {
+  any found in passage.find_all(line) {
+    found.reading is :reaction(its_own) and identical(its_own, reaction)
+  }
+}
+
 // `found` is one of the line's passages.
 pub fn attempt(line: Str, cursor: Size, found: Passage, medium: Medium) -> Attempt {
+  claim if result is :completed(done) {
+    found.reading is :reaction(skeleton) and done.is_true_of(line, skeleton, medium)
+  }
+
   :reaction(skeleton) = found.reading else return :like_tab
   plan = match redox.complete(skeleton, medium) {
     :not_needed => return :like_tab
@@ -49,6 +70,8 @@ fn written_in(
   skeleton: Reaction,
   plan: Plan,
 ) -> Rewritten {
+  claim rewrite.is_extended(result.line, line, skeleton, plan.multipliers)
+
   arrow = found.tokens.find_where(token => token.kind is :arrow(_)) else panic("there's an arrow")
   left_end = found.tokens[arrow - 1].span.end
   left = spelled(plan.additions, 0, touches_arrow: left_end == found.tokens[arrow].span.start)
@@ -74,6 +97,8 @@ fn spelled(additions: [Addition], side: Size, touches_arrow: Bool) -> Text {
 }
 
 fn reaction_from(line: Str, start: Size) -> Reaction? {
+  claim if result is some(reaction) { is_found_in(line, reaction) }
+
   passages = passage.find_all(line)
   found = try passages.first_where(each_one => each_one.span.start == start)
   if found.reading is :reaction(reaction) { reaction } else { none }

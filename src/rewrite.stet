@@ -22,6 +22,8 @@ pub fn cleared(line: Str, cursor: Size, reaction: Reaction) -> Rewritten {
 
 // Puts some text in. A cursor that's at that offset moves past it.
 pub fn Rewritten.with_text(self, at: Size, text: Str) -> Rewritten {
+  claim has_one_insertion(result.line, @line)
+
   cursor = if @cursor < at { @cursor } else { @cursor + text.size }
   Rewritten { line: @line[..at] + text + @line[at..], cursor }
 }
@@ -40,6 +42,26 @@ pub spec fn is_cleared(after: [u8], line: [u8], reaction: Reaction) -> Bool {
     prefixes.size == reaction.terms.size
       and (every prefix in prefixes { prefix.size == 0 })
       and after == spliced(line, reaction.terms, prefixes)
+  }
+}
+
+// Whether `after` is the line with its blanks filled, and with some text put in at two places.
+pub spec fn is_extended(
+  after: [u8],
+  line: [u8],
+  reaction: Reaction,
+  multipliers: [Integer],
+) -> Bool {
+  any first: Text {
+    is_filled(first, line, reaction, multipliers) and any second: Text {
+      has_one_insertion(second, first) and has_one_insertion(after, second)
+    }
+  }
+}
+
+pub spec fn has_one_insertion(after: [u8], line: [u8]) -> Bool {
+  after.size >= line.size and any at in 0..=line.size {
+    after[..at] == line[..at] and after[at + after.size - line.size..] == line[at..]
   }
 }
 
