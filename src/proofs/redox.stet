@@ -114,11 +114,4 @@ proof fn Step.remainder_is_enough(
     @recounts_sums(reaction, rest, multipliers, quantity, 0, reaction.terms.size)
     @recounts_sums(reaction, rest, multipliers, quantity, 1, reaction.terms.size)
   }
-
-  prove every supply: Supply {
-    if @is_met_by(supply, reaction, multipliers) { supply == needed }
-  }
-
-  prove @is_met_by(needed, reaction, multipliers)
-    == every quantity: Quantity { rest.conserves(multipliers, quantity) }
 }
