@@ -102,6 +102,8 @@ Rules 2 and 6 hold within the limits of reading that README.md gives.
   comes before it, so that a small screen can't cut off just those words.
 - Past step 1, a key that writes nothing gives the first of these that applies: “one arrow”, “not in
   acid” or “not in base”, “can't be completed”, “your multipliers”, “several ways”, “would be misread”.
+- “Would be misread” is only about the reaction that's completed. The rest of its line is read as if
+  I'd typed the new terms.
 - As with Tab, a fraction is only found once my multipliers leave no choice. Until then I'm told
   “several ways”.
 

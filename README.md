@@ -20,6 +20,7 @@ The panel below the notes has the counts and the explanation for the reaction at
 |-|-|
 | Tab | Writes in the multipliers on offer |
 | Shift-Tab | Clears the reaction's multipliers |
+| F2, F3 | Completes a redox reaction in acid, in base |
 | Ctrl-Z, Ctrl-R | Undo, redo |
 | Ctrl-K | Cuts the rest of the line, or else its line break. Presses in a row make one cut |
 | Ctrl-Y | Puts the last cut back |
@@ -63,6 +64,29 @@ Only a `+` joins two terms. Whatever comes beyond a comma or a word such as `and
 prose, and so is an aside in brackets. So the CO isn't counted in `C + O2 -> CO2 and CO`, nor the
 `(II)` in `Fe3+ + e- -> Fe (II)`, nor the 2 in `2 mol H2 + O2 -> H2O`.
 
+## Completing a redox reaction
+
+On a skeleton such as `MnO4- + Fe2+ -> Mn2+ + Fe3+`, the panel shows what F2 and F3 would write:
+
+    In acid (F2): MnO₄⁻ + 5Fe²⁺ + 8H⁺ → Mn²⁺ + 5Fe³⁺ + 4H₂O
+    In base (F3): MnO₄⁻ + 5Fe²⁺ + 4H₂O → Mn²⁺ + 5Fe³⁺ + 8OH⁻
+
+Each key stops at the first step that allows a balance, whatever your multipliers are:
+1. With the terms that it has, as Tab does.
+2. With `H2O`, and `H+` in acid or `OH-` in base, each on either side or neither.
+3. With `e-` too, for a half-equation.
+
+A species that you've written is never added, on either side, and `H3O+` counts as `H+`. Your
+multipliers are kept, and if there are several ways, nothing is written until they settle the rest.
+When a key writes nothing, the last row says why. One Ctrl-Z takes a completion back.
+
+`H2O2 -> O2` stops at step 2, as `2H2O2 -> O2 + 2H2O`. For its half-equation, write the electrons
+yourself, and fix both multipliers to say that all the oxygen ends up as O₂: `1H2O2 -> 1O2 + e-`.
+F2 then gives `1H2O2 -> 1O2 + 2e- + 2H+`, and F3 `1H2O2 + 2OH- -> 1O2 + 2e- + 2H2O`.
+
+If a line “would be misread”, put spaces around its arrow, and a comma between the reaction and any
+word beside it. For example, `H2S-->S` would gain a charge in acid, which puts its arrow in doubt.
+
 ## How sure it is
 
 The proofs are about a reaction once it has been read, with the atoms that the reader counted in
@@ -94,6 +118,17 @@ tested. The arithmetic is exact at any size.
 - Two steps of this are **checked on every call**: that a reaction's terms don't overlap, and that
   the editing library replaced just that line.
 
+**Proved of F2 and F3,** given the species that they may add
+- A completion is only worked out if there's no balance with the terms that are written. Its
+  multipliers for those terms come from the first step that allows a balance, keep the fixed ones,
+  and are the smallest that do.
+- It's judged to be one of several if that step has several independent completions, and only then.
+  A reaction is only judged to have no completion, or none that keeps the fixed multipliers, if so.
+- Unless a key does what Tab does, it only fills the blanks of the reaction at the cursor, and
+  inserts text at two places in that line. No byte of the notes is changed or removed.
+- The new line is read again, and it's **checked on every call** that it has the terms that were
+  meant, and that it conserves every element and the charge.
+
 **Proved of saving**
 - Whatever Ctrl-S writes is the notes exactly as they stand, after the file's byte-order mark if it
   had one. They're only recorded as saved once that write has succeeded.
@@ -109,8 +144,12 @@ tested. The arithmetic is exact at any size.
   balances. These are compared with a plain model, on up to nine terms, four elements and two
   arrows, and so is what the screen says. An offer is also read off the margin and the panel and
   compared with what Tab writes, for each multiplier up to 1,200 and drawn ones of up to 24 digits.
-- The rest of the screen, that each key runs its command, that Tab and Shift-Tab act when they
-  should, that the panel is about the same reaction, editing, quitting, that the last row shows a
-  message until the next key, and keeping the notes through a full disk, a power cut or a signal.
+- Which species count as written, which terms F2 and F3 add, where they go and how they're spelled,
+  and what the panel and the last row say of them, including “one of several ways”. Completions are
+  compared with a model that tries each species on each side, and skeletons are drawn among other
+  notes to compare the panel with what's written.
+- The rest of the screen, that each key runs its command, that Tab, Shift-Tab, F2 and F3 act when
+  they should, that the panel is about the same reaction, editing, quitting, that the last row shows
+  a message until the next key, and keeping the notes through a full disk, a power cut or a signal.
 - That Ctrl-Y puts back all that a run of Ctrl-K cut. It's tried with both kinds of line break, and
   with characters that join when what's between them is cut.

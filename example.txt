@@ -8,6 +8,9 @@ Groups and charges: K4[Fe(CN)6], CuSO4.5H2O, SO4^2-, Fe3+.
 Ca(OH)2 + H3PO4 -> Ca3(PO4)2 + H2O
 MnO4- + Fe2+ + H+ -> Mn2+ + Fe3+ + H2O
 
+F2 completes a skeleton in acid, and F3 in base:
+Cr2O7^2- + Fe2+ -> Cr3+ + Fe3+
+
 A multiplier that you write is kept:
 8Al + O2 -> Al2O3
 
