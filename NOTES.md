@@ -1,7 +1,9 @@
 # Notes
 
 ## Open questions
-None.
+- **Should F4 divide out the common factor of a reaction that has several independent balances?**
+  `6C + 4O2 -> 4CO + 2CO2` is marked “not lowest”, but it has no single smallest balance, and to show
+  one would break rule 3. So it has no “Smallest (F4):”, and F4 changes nothing and says why.
 
 ## Rules that must always hold
 1. An offered balance conserves every element and the total charge exactly.
@@ -21,8 +23,11 @@ None.
 12. F2 and F3 only insert multipliers, water, the medium's ion, electrons and their spaces, in one
     reaction. Nothing that I typed is changed or removed.
 13. Several independent completions are never presented as just one.
+14. Once F4 has changed a line, the reaction is balanced and in lowest terms, and is the one that the
+    panel showed.
+15. F4 changes only the multipliers of one reaction, and never adds or removes a term.
 
-Rules 2 and 6 hold within the limits of reading that README.md gives.
+Rules 2, 6 and 15 hold within the limits of reading that README.md gives.
 
 ## Other rules
 
@@ -79,9 +84,10 @@ Rules 2 and 6 hold within the limits of reading that README.md gives.
 - `heat`, `energy`, `light`, `hv` and `hν` may be terms, and count for nothing.
 
 ### Balancing
-- Every written multiplier is fixed, including a 1 and those of an offer that I accepted.
+- For Tab, F2 and F3, every written multiplier is fixed, including a 1 and those of an offer that I
+  accepted.
 - The reaction at the cursor is the last one on its line that starts at or before it, or else the
-  first. The panel, Tab, Shift-Tab, F2 and F3 all go by that one.
+  first. The panel, Tab, Shift-Tab, F2, F3 and F4 all go by that one.
 - Every term needs a multiplier of at least 1 on the side where it's written.
 - In a chain such as `O -> O2 -> O3`, all of the sides have to agree.
 - The counts are of the line as it stands, where a blank is 1. In an offer, a blank is free.
@@ -106,6 +112,17 @@ Rules 2 and 6 hold within the limits of reading that README.md gives.
   I'd typed the new terms.
 - As with Tab, a fraction is only found once my multipliers leave no choice. Until then I'm told
   “several ways”.
+
+### Lowest terms
+- A reaction that's balanced as written is “not lowest” if all its multipliers share a factor over 1.
+  A blank counts as 1, and `heat` doesn't count. If it has several independent balances, its margin
+  is “∞ not unique, not lowest”, since there's no room for “balanced” too.
+- The panel has “Smallest (F4):” after the counts, whenever a multiplier that I wrote differs from
+  the smallest balance's. It's spelled as an offer is, with no `heat` and no 1.
+- F4 leaves a multiplier that's right as I typed it, even a 1. A wrong one is replaced and keeps its
+  spaces, or goes with them if 1 is right. A blank is filled as Tab fills it. It's one undo step.
+- F4 changes nothing if the reaction would then be read differently, as in
+  `In 1909 2N2 + 6H2 -> 4NH3`, where 1909 would become a multiplier. The panel still shows the balance.
 
 ### Cutting
 - After any other key or a paste, Ctrl-K starts a new cut. At the very end of the notes it cuts
