@@ -375,6 +375,9 @@ pub fn reduced(top: Integer, bottom: Integer) -> (Integer, Integer) {
   (lowest[0], lowest[1])
 }
 
+// Whether some positive numbers all share a factor over 1.
+pub fn share_a_factor(numbers: [Integer]) -> Bool { in_lowest_terms(numbers) != numbers }
+
 // Divides the numbers by their greatest common divisor.
 fn in_lowest_terms(take numbers: List<Integer>) -> List<Integer> {
   claim result.size == (old numbers).size

@@ -269,7 +269,12 @@ test "the screen shows one balance as one, and several as several" (drawn: Drawn
   written = terms.map(term => term.fixed else 1)
   kept = solutions(conserved + ratios(terms), units(terms.size))
   if conserved.all(row => sum_of(row, written) == 0) {
-    expect margin == if ways > 1 { "∞ balanced, not unique" } else { "✓ balanced" }
+    expect margin == match (ways > 1, lowest(written) == written) {
+      (false, true) => "✓ balanced"
+      (false, false) => "✓ balanced, not lowest"
+      (true, true) => "∞ balanced, not unique"
+      (true, false) => "∞ not unique, not lowest"
+    }
   } else if kept.size > 1 {
     expect margin == "∞ {ways} independent ways"
   } else if scaled(terms, kept[0]) is :settled(offered) {

@@ -3,6 +3,7 @@ import big { Integer }
 import ./balance { Conflict, Fraction }
 import ./completion
 import ./formula { Quantity }
+import ./linear
 import ./passage { Passage, Unreadable }
 import ./prose { Mention }
 import ./reaction { Reaction }
@@ -38,7 +39,9 @@ pub spec fn Remark.is_true_of(self, reaction: Reaction) -> Bool {
   }
 
   match @tone.sign {
-    "✓" => not has_several and reaction.is_balanced_as_written() and @brief == "balanced"
+    "✓" => not has_several
+      and reaction.is_balanced_as_written()
+      and (@brief == "balanced" or @brief == "balanced, not lowest")
     "›" => not has_several and can_be_balanced and @brief.starts_with("try ")
     "∞" => has_several and @says_several(reaction)
     "✗" => not can_be_balanced
@@ -49,7 +52,8 @@ pub spec fn Remark.is_true_of(self, reaction: Reaction) -> Bool {
 spec fn Remark.says_several(self, reaction: Reaction) -> Bool {
   @brief.ends_with(" independent ways")
     or @brief.starts_with("one way: ")
-    or (@brief == "balanced, not unique" and reaction.is_balanced_as_written())
+    or ((@brief == "balanced, not unique" or @brief == "not unique, not lowest")
+      and reaction.is_balanced_as_written())
 }
 
 pub spec fn Remark.is_fair_to(self, found: Passage) -> Bool {
@@ -134,11 +138,7 @@ fn on_settled(reaction: Reaction, multipliers: [Integer], ways: Size) -> Remark 
   proved require (ways > 1) == balance.has_several_balances(reaction)
   claim result.is_true_of(reaction)
 
-  is_written = multipliers == reaction.written()
-  if is_written and ways > 1 { return balanced_in_one_of_several_ways() }
-  if is_written {
-    return Remark { tone: :balanced, brief: "balanced", details: ["Balanced."] }
-  }
+  if multipliers == reaction.written() { return on_balanced(reaction, ways) }
 
   numbers = by_sides(reaction, multipliers.map(number => some("{number}")), " ")
   offer = equation(reaction, multipliers)
@@ -154,7 +154,7 @@ fn on_open(reaction: Reaction, choices: Size, ways: Size) -> Remark {
   proved require balance.has_several_balances(reaction)
   claim result.is_true_of(reaction)
 
-  if reaction.agrees(reaction.written()) { return balanced_in_one_of_several_ways() }
+  if reaction.agrees(reaction.written()) { return on_balanced(reaction, ways) }
 
   advice = "There's no single way to balance this. Fix {how_many(choices, ways)} to choose."
   Remark { tone: :several, brief: "{ways} independent ways", details: [advice] }
@@ -164,9 +164,18 @@ fn how_many(choices: Size, ways: Size) -> Text {
   "{choices}{if choices < ways { " more" } else { "" }} of the multipliers"
 }
 
-fn balanced_in_one_of_several_ways() -> Remark {
+// The reaction is balanced as it's written.
+fn on_balanced(reaction: Reaction, ways: Size) -> Remark {
+  is_lowest = not linear.share_a_factor(reaction.written())
+  if ways <= 1 {
+    brief = if is_lowest { "balanced" } else { "balanced, not lowest" }
+    return Remark { tone: :balanced, brief, details: ["Balanced."] }
+  }
+
+  // The margin has no room for all three, so it's left to the panel to say that it's balanced.
+  brief = if is_lowest { "balanced, not unique" } else { "not unique, not lowest" }
   details: List<Text> = ["Balanced as written, but that's only one of several ways."]
-  Remark { tone: :several, brief: "balanced, not unique", details }
+  Remark { tone: :several, brief, details }
 }
 
 fn independent_balances(reaction: Reaction, ways: Size) -> List<Text> {

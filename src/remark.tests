@@ -9,6 +9,21 @@ test "a single balance is offered, and then confirmed" {
   expect said_of(each("2H2 + O2 -> 2H2O", "C + O2 -> CO2")) == ["✓ balanced", "Balanced."]
 }
 
+test "a balance whose multipliers all share a factor is called not lowest" {
+  line = each(
+    "4H2 + 2O2 -> 4H2O",
+    "Haber: 2 N2 + 6 H2 <=> 4 NH3 + heat.",
+    "12O -> 6O2 -> 4O3",
+    "100000000000000000039C -> 100000000000000000039C",
+  )
+  expect said_of(line)[0] == "✓ balanced, not lowest"
+}
+
+test "a blank counts as 1, and a factor that only some multipliers have is none" {
+  expect said_of(each("2H2O -> 2H2 + O2", "2H2 + 1O2 -> 2H2O", "15C2 -> 10C3 -> 6C5"))[0]
+    == "✓ balanced"
+}
+
 test "several balances are explained" {
   expect said_of("C + O2 -> CO + CO2") == [
     "∞ 2 independent ways",

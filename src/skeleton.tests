@@ -152,6 +152,16 @@ fn after_label(rows: [Text], label: Str) -> Text? {
   "{row.trim_prefix(label).trim_prefix("one of several ways: ")}"
 }
 
+// Whether a row's margin fits this balanced equation, which is spelled as in the panel.
+fn is_marked_balanced(row: Str, equation: Str) -> Bool {
+  var factor = 0
+  for term in equation.replace("→", "+").replace("⇌", "+").split_text(" + ") {
+    factor = factor.gcd(term[..term.skip(0, formula.digits)].to_int() else 1)
+  }
+
+  row.contains("│ ✓") or row.contains(if factor == 1 { "│ ∞ balanced" } else { "│ ∞ not uniq" })
+}
+
 test "a key writes what the panel showed, which conserves all, and no other byte" (drawn: Drawn) {
   (key, label, ion) =
     each(("\x1bOQ", "In acid (F2): ", proton), ("\x1bOR", "In base (F3): ", hydroxide))
@@ -171,7 +181,7 @@ test "a key writes what the panel showed, which conserves all, and no other byte
   written = drawn.completion_in(text[above.size..text.size - below.size], ion)
   has_new_term = text.count("+ ") > notes.count("+ ")
   expect shown == if has_new_term { some(written) } else { none }
-  expect rows[2].contains("│ ✓") or rows[2].contains("│ ∞ balanced")
+  expect is_marked_balanced(rows[2], written)
   _ = screen.press("\x1a")
   expect screen.app.notes.text() == notes
 }
@@ -214,9 +224,7 @@ test "whatever surrounds a skeleton, a key only inserts, and then the line is ba
   rows = screen.press(key)
   written = screen.app.notes.text()
   expect (shown is not none) == (written.count("+") > line.count("+"))
-  if shown is not none {
-    expect rows[1].contains("│ ✓") or rows[1].contains("│ ∞ balanced")
-  }
+  if shown is some(equation) { expect is_marked_balanced(rows[1], equation) }
 
   var kept = 0
   for c in written.bytes {

@@ -191,7 +191,9 @@ test "a hydrate with spaces is balanced as one formula, and keeps its count" {
     ("HCl + Na2CO3 . 10 H2O -> NaCl + CO2 + H2O", "2HCl + Na2CO3 . 10 H2O -> 2NaCl + CO2 + 11H2O"),
     ("CuSO4·5 H2O -> CuSO4 + 10H2O", "2CuSO4·5 H2O -> 2CuSO4 + 10H2O"),
   )
-  expect after_keys(line, "\t") == balanced and margin_of(balanced) == "✓ balanced"
+  expect after_keys(line, "\t") == balanced
+  expect margin_of(balanced)
+    == if balanced.starts_with("2CuSO4") { "✓ balanced, not lowest" } else { "✓ balanced" }
   expect after_keys(balanced, shift_tab) == line.replace("+ 10H2O", "+ H2O")
 }
 
@@ -543,7 +545,9 @@ test "F2 and F3 complete a reaction, and one undo takes it all back" {
     ("H2O2 -> O2", each(f2, f3), "2H2O2 -> O2 + 2H2O"),
     ("H2O2 -> H2O", f2, "H2O2 + 2H+ + 2e- -> 2H2O"),
   )
-  expect after_keys(line, key) == completed and margin_of(completed) == "✓ balanced"
+  expect after_keys(line, key) == completed
+  expect margin_of(completed)
+    == if line.starts_with("3MnO4-") { "✓ balanced, not lowest" } else { "✓ balanced" }
   expect after_keys(line, key + undo) == line
   expect after_keys(line, "{end} x{key}{undo}") == "{line} x"
 }
@@ -633,4 +637,15 @@ test "the panel's completions follow the cursor, and each change to the line" {
   expect screen.press("\x1b[A" + end).text().contains("In acid (F2): Cu → Cu²⁺ + 2e⁻")
   expect screen.press("\x7f\x7f3+").text().contains("In acid (F2): Cu → Cu³⁺ + 3e⁻")
   expect not screen.press(f2).text().contains("In acid")
+}
+
+test "“not lowest” fits in the margin, and doesn't hide that there are several ways" {
+  (line, margin) = each(
+    ("4H2 + 2O2 -> 4H2O", "✓ balanced, not lowest"),
+    ("6C + 4O2 -> 4CO + 2CO2", "∞ not unique, not lowest"),
+    ("4C + 3O2 -> 2CO + 2CO2", "∞ balanced, not unique"),
+  )
+  var screen = Screen.new(line)
+  text = screen.press("").text()
+  expect text.lines()[1].cut_text("│ ").1 == margin and text.contains(" Balanced")
 }
