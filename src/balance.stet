@@ -24,6 +24,9 @@ pub data Verdict {
   // above 1 although the outcome is settled.
   ways: Size,
   outcome: Outcome,
+
+  // Its balance in lowest terms, leaving aside what's fixed, if there's just one way.
+  smallest: List<Integer>? = none,
 }
 
 pub fn Conflict.quantities(self) -> List<Quantity> {
@@ -117,7 +120,9 @@ pub fn judge(reaction: Reaction) -> Verdict {
     linear.one_dimension_is_one_solution(system, a, b)
   }
 
-  Verdict { ways: system.dimension(), outcome: keeping_fixed(system, reaction) }
+  ways = system.dimension()
+  smallest = if ways > 1 { none } else { some(balance) }
+  Verdict { ways, outcome: keeping_fixed(system, reaction), smallest }
 }
 
 // Whether there's any balance, leaving aside what's fixed. This is quicker than `judge`, since it

@@ -3,7 +3,7 @@ import ./helpers { integers, reaction_in }
 fn verdict_on(line: Str) -> Verdict { judge(reaction_in(line)) }
 
 fn only(multipliers: [Int]) -> Verdict {
-  Verdict { ways: 1, outcome: :settled(integers(multipliers)) }
+  Verdict { ways: 1, outcome: :settled(integers(multipliers)), smallest: integers(multipliers) }
 }
 
 fn impossible(take conflict: Conflict) -> Verdict {
@@ -32,12 +32,13 @@ test "multipliers can outgrow a machine word" {
 }
 
 test "fixed multipliers are kept, and set the scale" {
-  expect verdict_on(each("H2 + 3O2 -> H2O", "6H2 + O2 -> 6H2O")) == only([6, 3, 6])
+  expect verdict_on(each("H2 + 3O2 -> H2O", "6H2 + O2 -> 6H2O"))
+    == Verdict { ..only([2, 1, 2]), outcome: :settled(integers([6, 3, 6])) }
 }
 
 test "a fixed multiplier may call for a fraction, or clash with another" {
   half = Fraction { term: 1, numerator: Integer.from_int(3), denominator: Integer.from_int(2) }
-  expect verdict_on("3H2 + O2 -> H2O") == Verdict { ways: 1, outcome: :fraction(half) }
+  expect verdict_on("3H2 + O2 -> H2O") == Verdict { ..only([2, 1, 2]), outcome: :fraction(half) }
   expect verdict_on("2H2 + O2 -> 4H2O").outcome == :clash(:each_of([:element("H")]))
   expect verdict_on("2H2 + 2O2 -> H2O").outcome == :clash(:together([:element("H"), :element("O")]))
 }
@@ -57,7 +58,8 @@ test "a term can't be given zero, or be moved across the arrow" {
 test "several balances are reported as several, whatever is fixed" {
   expect verdict_on("C + O2 -> CO + CO2") == Verdict { ways: 2, outcome: :open(2) }
   expect verdict_on("4C + O2 -> CO + CO2") == Verdict { ways: 2, outcome: :open(1) }
-  expect verdict_on("C + O2 -> 2CO + 1CO2") == Verdict { ..only([3, 2, 2, 1]), ways: 2 }
+  expect verdict_on("C + O2 -> 2CO + 1CO2")
+    == Verdict { ways: 2, outcome: :settled(integers([3, 2, 2, 1])) }
   expect verdict_on("H2 + Cl2 + Pt -> 2HCl + Pt") == Verdict { ways: 2, outcome: :open(1) }
 }
 

@@ -186,6 +186,12 @@ fn is_to_blame(conflict: Conflict, terms: [Term], base: Rows) -> Bool {
   }
 }
 
+// A reaction only has a smallest balance if it has just one independent one.
+fn smallest_of(terms: [Term]) -> List<Int>? {
+  [only] = solutions(conservation(terms, quantities), units(terms.size)) else return none
+  if only.all(value => value > 0) { only } else { none }
+}
+
 fn scaled(terms: [Term], smallest: [Int]) -> balance.Outcome {
   anchor = terms.find_where(term => term.fixed is not none) else return :settled(integers(smallest))
   fixed = terms[anchor].fixed else 1
@@ -197,7 +203,8 @@ fn scaled(terms: [Term], smallest: [Int]) -> balance.Outcome {
 
 test "every part of a verdict is as the model says" (drawn: Drawn) {
   terms = drawn.terms()
-  Verdict { ways, outcome } = balance.judge(reaction_in(spelled(terms)))
+  Verdict { ways, outcome, smallest } = balance.judge(reaction_in(spelled(terms)))
+  expect smallest == smallest_of(terms).map(numbers => integers(numbers))
   conserved = conservation(terms, quantities)
   if not is_possible(conserved, terms.size) {
     expect ways == 0 and outcome is :impossible(conflict) and is_to_blame(conflict, terms, [])
@@ -291,6 +298,17 @@ test "the screen shows one balance as one, and several as several" (drawn: Drawn
     expect screen.contains("{detail} {typeset_with(terms, numbers)}")
   } else {
     expect margin.starts_with("✗") and screen.contains("which isn't whole")
+  }
+}
+
+test "the panel has the smallest balance just when a fixed multiplier differs" (drawn: Drawn) {
+  terms = drawn.terms()
+  rows = shown(spelled(terms)).1.lines().filter(row => row.contains("Smallest"))
+  if smallest_of(terms) is some(smallest)
+      and smallest != List.filled_by(terms.size, at => terms[at].fixed else smallest[at]) {
+    expect rows == [" Smallest (F4): {typeset_with(terms, smallest)}"]
+  } else {
+    expect rows == []
   }
 }
 

@@ -121,9 +121,8 @@ fn on_reaction(reaction: Reaction) -> Remark {
 
   if verdict.ways > 1 {
     remark.details.append(independent_balances(reaction, verdict.ways))
-  } else if verdict.outcome is :clash(_) | :fraction(_) {
-    unfixed = balance.simplest_balances(reaction, 1)[0]
-    remark.details.push("Without your multipliers: {equation(reaction, unfixed)}")
+  } else if verdict.smallest is some(smallest) and not reaction.allows(smallest) {
+    remark.details.push("Smallest (F4): {equation(reaction, smallest)}")
   }
 
   if remark.tone is :wrong and reaction.terms.any(term => term.formula.has_unclear_charge) {

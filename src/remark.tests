@@ -69,9 +69,35 @@ test "trouble with fixed multipliers shows the balance without them" {
   expect said_of("3H2 + O2 -> H2O") == [
     "✗ O₂ needs 3/2",
     "With the multipliers that you fixed, O₂ would need 3/2, which isn't whole.",
-    "Without your multipliers: 2H₂ + O₂ → 2H₂O",
+    "Smallest (F4): 2H₂ + O₂ → 2H₂O",
   ]
   expect said_of("2H2 + O2 -> 4H2O")[1] == "With the multipliers that you fixed, H can't agree."
+}
+
+test "the smallest balance is shown whenever a multiplier that's written differs from it" {
+  expect said_of("4H2 + 2O2 -> 4H2O")
+    == ["✓ balanced, not lowest", "Balanced.", "Smallest (F4): 2H₂ + O₂ → 2H₂O"]
+  expect said_of("2H2 + 2O2 -> 2H2O") == [
+    "✗ O off as fixed",
+    "With the multipliers that you fixed, O can't agree.",
+    "Smallest (F4): 2H₂ + O₂ → 2H₂O",
+  ]
+  expect said_of("8Al + O2 -> Al2O3")
+    == ["› try 8 6 → 4", "Offer: 8Al + 6O₂ → 4Al₂O₃", "Smallest (F4): 4Al + 3O₂ → 2Al₂O₃"]
+  expect said_of("1N2 + 6 H2 <=> NH3 + heat").last() == "Smallest (F4): N₂ + 3H₂ ⇌ 2NH₃"
+}
+
+test "no smallest balance is shown if no multiplier is wrong, or if there isn't just one way" {
+  line = each(
+    "CH4 + O2 -> CO2 + H2O",
+    "CH4 + 2O2 -> CO2 + H2O",
+    "1CH4 + 2O2 -> CO2 + 2H2O",
+    "2NaCl + 2H2SO4 -> 2Na2SO4",
+    "6C + 4O2 -> 4CO + 2CO2",
+    "C + O2 -> 4CO + 2CO2",
+    "1C + 3O2 -> CO + CO2",
+  )
+  expect not said_of(line).any(text => text.contains("Smallest"))
 }
 
 test "a word that can't be read is quoted" {
