@@ -1,9 +1,9 @@
 // Writes a redox plan into its line, and makes sure that the line is then read as was meant.
-import big { Integer }
-import ./formula { Formula }
+import ./formula
 import ./passage { Passage }
 import ./reaction { Reaction }
 import ./redox { Addition, Medium, Plan, Refusal }
+import ./reread { Counted }
 import ./rewrite { Rewritten }
 
 pub data Completion {
@@ -18,9 +18,6 @@ pub type Attempt =
   | refused(Refusal)
   | misread
 
-// A term, wherever it's written.
-data Counted { side: Size, multiplier: Integer, formula: Formula }
-
 // Whether the new line only adds to the old one, and is read as a reaction that's balanced.
 pub spec fn Completion.is_true_of(self, line: Str, skeleton: Reaction, medium: Medium) -> Bool {
   (any plan: Plan {
@@ -29,13 +26,7 @@ pub spec fn Completion.is_true_of(self, line: Str, skeleton: Reaction, medium: M
   })
     and @is_one_of_several == redox.has_several_completions(skeleton, medium)
     and @reaction.is_balanced_as_written()
-    and is_found_in(@rewritten.line, @reaction)
-}
-
-spec fn is_found_in(line: Str, reaction: Reaction) -> Bool {
-  any found in passage.find_all(line) {
-    found.reading is :reaction(its_own) and identical(its_own, reaction)
-  }
+    and reread.is_found_in(@rewritten.line, @reaction)
 }
 
 // `found` is one of the line's passages.
@@ -52,12 +43,9 @@ pub fn attempt(line: Str, cursor: Size, found: Passage, medium: Medium) -> Attem
   }
 
   rewritten = written_in(line, cursor, found, skeleton, plan)
-  reaction = reaction_from(rewritten.line, found.span.start) else return :misread
-  if reaction.arrows != skeleton.arrows
-      or counted(reaction, reaction.written()) != meant(skeleton, plan) {
-    return :misread
-  }
-
+  terms = meant(skeleton, plan)
+  reaction =
+    reread.as_meant(rewritten.line, found.span.start, skeleton.arrows, terms) else return :misread
   if not reaction.agrees(reaction.written()) { panic("the added terms don't balance the reaction") }
   :completed(Completion { rewritten, reaction, is_one_of_several: plan.is_one_of_several })
 }
@@ -96,21 +84,6 @@ fn spelled(additions: [Addition], side: Size, touches_arrow: Bool) -> Text {
   if touches_arrow and not text.is_empty() { text + " " } else { text }
 }
 
-fn reaction_from(line: Str, start: Size) -> Reaction? {
-  claim if result is some(reaction) { is_found_in(line, reaction) }
-
-  passages = passage.find_all(line)
-  found = try passages.first_where(each_one => each_one.span.start == start)
-  if found.reading is :reaction(reaction) { reaction } else { none }
-}
-
-fn counted(reaction: Reaction, multipliers: [Integer]) -> List<Counted> {
-  List.filled_by(reaction.terms.size, at => {
-    term = reaction.terms[at]
-    Counted { side: term.side, multiplier: multipliers[at], formula: term.formula }
-  })
-}
-
 // The terms that the new line should have, in order.
 fn meant(skeleton: Reaction, plan: Plan) -> List<Counted> {
   added = plan.additions.map(term => {
@@ -118,5 +91,5 @@ fn meant(skeleton: Reaction, plan: Plan) -> List<Counted> {
     Counted { side: term.side, multiplier: term.multiplier, formula: parsed }
   })
 
-  (counted(skeleton, plan.multipliers) + added).sorted_by(term => term.side)
+  (reread.counted(skeleton, plan.multipliers) + added).sorted_by(term => term.side)
 }
