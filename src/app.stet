@@ -8,6 +8,7 @@ import ./passage { Passage }
 import ./reaction { Reaction }
 import ./redox { Medium }
 import ./remark
+import ./reread
 import ./rewrite
 import ./storage { NotesFile }
 
@@ -98,6 +99,28 @@ pub fn App.complete(edit self, medium: Medium) {
     :refused(refusal) => @notify(remark.on_refusal(refusal, medium))
     :misread => @notify("The completed line would be misread, so nothing was changed.")
   }
+}
+
+// Writes the smallest balance into the reaction at the cursor, whatever multipliers it has.
+pub fn App.write_smallest(edit self) {
+  (line, cursor) = @notes.current_line()
+  found = @passage_at(line.text, cursor) else return @notify(no_reaction)
+  :reaction(reaction) = found.reading else return @notify(no_reaction)
+  verdict = balance.judge(reaction)
+  if verdict.ways > 1 {
+    return @notify("There are several ways, so no single balance is the smallest.")
+  }
+
+  smallest = verdict.smallest else return @notify("It can't be balanced, so nothing was changed.")
+  if smallest == reaction.written() { return @notify("It's balanced and in lowest terms already.") }
+
+  rewritten = rewrite.corrected(line.text, cursor, reaction, smallest)
+  terms = reread.counted(reaction, smallest)
+  if reread.as_meant(rewritten.line, found.span.start, reaction.arrows, terms) is none {
+    return @notify("The new line would be misread, so nothing was changed.")
+  }
+
+  @notes.replace_line(line, rewritten)
 }
 
 pub fn App.clear_multipliers(edit self) {

@@ -23,6 +23,7 @@ pub fn all_keys() -> List<tui.Event> {
     :function(1),
     :function(2),
     :function(3),
+    :function(4),
     :up,
     :down,
     :left,

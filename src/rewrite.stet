@@ -1,5 +1,6 @@
 // Changes the multipliers in a line or puts some text in, and leaves the rest as it is.
 import big { Integer }
+import ./formula
 import ./reaction { Reaction, Term }
 
 // A line, and a cursor that has kept its place in it.
@@ -11,6 +12,13 @@ pub fn filled(line: Str, cursor: Size, reaction: Reaction, multipliers: [Integer
   claim is_filled(result.line, line, reaction, multipliers)
 
   with_prefixes(line, cursor, reaction.terms, filled_prefixes(line, reaction.terms, multipliers))
+}
+
+// Writes in these multipliers, in place of any others. One that's right already stays as it is.
+pub fn corrected(line: Str, cursor: Size, reaction: Reaction, multipliers: [Integer]) -> Rewritten {
+  require multipliers.size == reaction.terms.size
+
+  with_prefixes(line, cursor, reaction.terms, corrected_prefixes(line, reaction.terms, multipliers))
 }
 
 // Takes out all of a reaction's multipliers.
@@ -115,6 +123,19 @@ fn filled_prefixes(line: Str, terms: [Term], multipliers: [Integer]) -> List<Tex
 fn filled_prefix(line: Str, term: Term, multiplier: Integer) -> Text {
   if term.fixed is not none { return term.prefix.text(line) }
   if multiplier.compare(Integer.from_int(1)) == 0 { "" } else { multiplier.decimal() }
+}
+
+fn corrected_prefixes(line: Str, terms: [Term], multipliers: [Integer]) -> List<Text> {
+  require multipliers.size == terms.size
+
+  List.filled_by(terms.size, at => corrected_prefix(line, terms[at], multipliers[at]))
+}
+
+fn corrected_prefix(line: Str, term: Term, multiplier: Integer) -> Text {
+  typed = term.prefix.text(line)
+  if term.fixed is some(fixed) and fixed.compare(multiplier) == 0 { return typed }
+  if multiplier.compare(Integer.from_int(1)) == 0 { return "" }
+  multiplier.decimal() + typed[typed.skip(0, formula.digits)..]
 }
 
 fn with_prefixes(line: Str, cursor: Size, terms: [Term], prefixes: [Text]) -> Rewritten {

@@ -23,6 +23,23 @@ test "a fixed multiplier keeps its spelling" {
   expect filled_with("2  H2 + 1O2 -> H2O|", [2, 1, 2]) == "2  H2 + 1O2 -> 2H2O|"
 }
 
+fn corrected_to(marked: Str, multipliers: [Int]) -> Text {
+  changed(
+    marked,
+    (line, cursor, reaction) => corrected(line, cursor, reaction, integers(multipliers)),
+  )
+}
+
+test "a wrong multiplier is replaced and keeps its spaces, or goes with them if 1 is right" {
+  expect corrected_to("12 \tH2 + 10  O|2 -> 4H2O", [2, 1, 2]) == "2 \tH2 + O|2 -> 2H2O"
+  expect corrected_to("|1 H2 + 1O2 -> H2O", [20, 10, 20]) == "|20 H2 + 10O2 -> 20H2O"
+}
+
+test "a multiplier that's right stays as it was typed, even a 1" {
+  expect corrected_to("1 CH4 + 3O2 -> CO2 + 2  H2O|", [1, 2, 1, 2])
+    == "1 CH4 + 2O2 -> CO2 + 2  H2O|"
+}
+
 test "clearing takes out the multipliers, but not a hydrate's count" {
   expect changed("1. 2 CuSO4.5H2O -> 2CuSO4 + 1|0H2O", cleared) == "1. CuSO4.5H2O -> CuSO4 + |H2O"
 }

@@ -12,11 +12,12 @@ const help = """
   Formulas     H2O   K4[Fe(CN)6]   CuSO4.5H2O   NaCl(aq)
   Charges      Na+   Fe3+   NH4+   e-   and to be exact, SO4^2-   I3^-
   Reactions    H2 + O2 -> H2O   N2 + H2 <=> NH3   HgO + heat -> Hg + O2
-  Multipliers  Any that's written, even a 1, is fixed and will be kept.
+  Multipliers  Any that's written, even a 1, is kept by Tab, F2 and F3.
 
   Tab              Write in the multipliers that are on offer
   Shift-Tab        Clear this reaction's multipliers
   F2  F3           Complete it in acid, in base: adds H2O, H+ or OH-, e-
+  F4               Replace its multipliers with the smallest balance
   Ctrl-Z  Ctrl-R   Undo, redo
   Ctrl-K  Ctrl-Y   Cut to the end of the line, put it back
   Ctrl-Home, -End  Go to the start or the end of the notes
@@ -47,6 +48,7 @@ pub fn show(edit app: App) {
   // The last row has no room for these at 80 columns, so the panel and the help name them.
   if ui.is_pressed(:function(2)) { app.complete(:acid) }
   if ui.is_pressed(:function(3)) { app.complete(:base) }
+  if ui.is_pressed(:function(4)) { app.write_smallest() }
   if app.notice.is_empty() {
     ui.key_help()
   } else {
