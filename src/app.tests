@@ -1,5 +1,5 @@
-// Draws a reaction from any elements, types it among any other notes, and presses Tab or Shift-Tab.
-// What was drawn says what each term holds and where its multiplier goes, without the reader's
+// Draws a reaction from any elements, types it among any other notes, and presses Tab, Shift-Tab or
+// F4. What was drawn says what each term holds and where its multiplier goes, without the reader's
 // help.
 import system { FakeDisk }
 import ./elements
@@ -165,4 +165,42 @@ test "Tab writes multipliers that conserve all, and no other byte" (drawn: Drawn
 
   expect text == above + drawn.line(multipliers) + below
   expect totals.all((_, total) => total == 0)
+}
+
+test "F4 leaves a balance in lowest terms, and changes no other byte" (drawn: Drawn, other: Text) {
+  (above, below) = (other + "\n2H2 -> 4H\r\n", "\r\n2H2 -> 4H\n" + other)
+  var app = opened(above, drawn.as_typed() + below)
+  app.write_smallest()
+  if app.notice != "" and not app.notice.contains("already") {
+    expect app.is_saved()
+    expect if app.notice == no_reaction or app.notice.contains("misread") {
+      drawn.may_be_refused()
+    } else {
+      drawn.substances.size > 1 and app.notice.contains("several ways")
+    }
+
+    return
+  }
+
+  text = app.notes.text()
+  var multipliers = List<Text>(), at = above.size, totals = Map<Text, Int>(), factor = 0
+  for term in drawn.terms() {
+    at += term.before.size
+    number = value_of(text[at..text.skip(at, ascii_set("0123456789"))])
+    multiplier: Text = if number == value_of(term.multiplier) {
+      term.multiplier
+    } else if number == 1 {
+      ""
+    } else {
+      "{number}{if term.multiplier.ends_with(" ") { " " } else { "" }}"
+    }
+
+    for name, amount in term.amounts { totals.get_or_insert(name, 0) += amount * number }
+    factor = factor.gcd(number)
+    at += multiplier.size + term.formula.size
+    multipliers.push(multiplier)
+  }
+
+  expect text == above + drawn.line(multipliers) + below
+  expect totals.all((_, total) => total == 0) and factor == 1
 }

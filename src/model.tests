@@ -312,6 +312,22 @@ test "the panel has the smallest balance just when a fixed multiplier differs" (
   }
 }
 
+test "F4 writes the smallest balance if there's one, and otherwise nothing" (drawn: Drawn) {
+  var terms = drawn.terms()
+  Fs.files["notes.txt"] = copy spelled(terms).bytes
+  var opened = App.new(NotesFile.open("notes.txt"))
+  opened.write_smallest()
+  if smallest_of(terms) is some(smallest) {
+    for at, number in smallest {
+      if terms[at].fixed != number {
+        terms[at].fixed = if number == 1 { none } else { number }
+      }
+    }
+  }
+
+  expect opened.notes.text() == spelled(terms) and opened.is_saved() == (opened.notice != "")
+}
+
 const water: List<Int> = [0, 2, 1, 0, 0]
 const proton: List<Int> = [0, 1, 0, 0, -1]
 const hydronium: List<Int> = [0, 3, 1, 0, -1]

@@ -1,7 +1,9 @@
 // A Session runs the view with no terminal.
 import io
 import system { FakeDisk }
+import ./formula
 import ./helpers
+import ./passage
 import ./storage { NotesFile }
 
 with Fs, Disk, FileInfo, FileControl = FakeDisk.new()
@@ -749,4 +751,59 @@ test "the help names F4, which does nothing while that's open" {
   help_text = screen.press("\x1bOP" + f4).text()
   expect help_text.contains("F4               Replace its multipliers with the smallest balance")
   expect screen.app.is_saved()
+}
+
+const scrap_words = ["3", "3 ", "at ", "In", "S", "O2 -> O3"]
+
+const scrap_signs = [
+  " ",
+  " ",
+  " ",
+  "(",
+  ")",
+  ".",
+  " . ",
+  " · ",
+  "*",
+  "-",
+  "--",
+  ";",
+  "+",
+  "\u{301}",
+]
+
+fn scraps_from(choices: [u8]) -> Text {
+  scraps = scrap_words[..] + scrap_signs[..]
+  choices.first_items(4).map(choice => scraps[choice % scraps.size]).join("")
+}
+
+// Lists the formulas of each of a line's reactions, or none for one that can't be read.
+fn formulas_in(line: Str) -> List<List<formula.Formula>?> {
+  passage.find_all(line).map(found => {
+    :reaction(reaction) = found.reading else return none
+    reaction.terms.map(term => term.formula)
+  })
+}
+
+test "whatever surrounds a reaction, F4 leaves it as the panel showed, with the same terms" (
+  before: List<u8>,
+  after: List<u8>,
+) {
+  typed = each("2 C + 2O2 -> 2CO2", "2In->2In3++6e-", "2(NH4)2S+4O2-->(NH4)2SO4", "S8 -> 1 S")
+  line = scraps_from(before) + typed + scraps_from(after)
+  var screen = Screen.new(line, (200, 24))
+  rows = screen.press("").text().lines()
+  shown = rows.last_where(row => row.starts_with(" Smallest (F4): ") or row.starts_with(" Offer: "))
+  _ = screen.press(f4)
+  written = screen.app.notes.text()
+  if written == line { return }
+
+  expect formulas_in(written) == formulas_in(line)
+  frame = screen.press("")
+  expect frame.text().lines().has(" Balanced.") and smallest_row(frame) is none
+  :reaction(reaction) = passage.find_all(written)[0].reading else panic("it can't be read")
+  numbers = reaction.written().map(number => if number.to_int() == 1 { "" } else { "{number}" })
+  equation = shown?.cut_text(": ").1 else panic("the panel showed no balance")
+  terms = equation.replace("→", "+").split_text(" + ")
+  expect terms.map(term => "{term[..term.skip(0, formula.digits)]}") == numbers
 }
