@@ -3,7 +3,7 @@
 import fcntl, os, pty, random, select, struct, termios, time
 
 END_OF_NOTES, UP, TAB, SAVE, QUIT = "\x1b[1;5F", "\x1b[A", "\t", "\x13", "\x11"
-CUT, PUT_BACK, ACID, BASE = "\x0b", "\x19", "\x1bOQ", "\x1bOR"
+CUT, PUT_BACK, ACID, BASE, SMALLEST = "\x0b", "\x19", "\x1bOQ", "\x1bOR", "\x1bOS"
 TIME_LIMIT = 50
 
 
@@ -87,3 +87,18 @@ metals = [symbol for symbol in symbols if symbol not in ("H", "O")]
 ores = " + ".join("2" + symbol + "O2" for symbol in metals)
 saved = edited("76 terms completed", f"{ores} -> {' + '.join(metals)}", ACID)
 assert saved == f"{ores} + 304H+ + 304e- -> {' + '.join('2' + metal for metal in metals)} + 152H2O"
+
+saved = edited("lowest terms after 40,000 lines", book + "6O2 -> 4O3", END_OF_NOTES + SMALLEST)
+assert saved == book + "3O2 -> 2O3"
+
+doubled = "6O2 -> 4O3; "
+saved = edited("500 doubled reactions on a line", doubled * 500, SMALLEST + "\x1b[C" * 10)
+assert saved == "3O2 -> 2O3; " + doubled * 499
+
+factor = 3 ** 2000
+saved = edited("a factor of 950 digits", f"{factor * 2 ** 1000} H -> {factor} {nested}", SMALLEST)
+assert saved == f"{2 ** 1000} H -> {nested}"
+
+saved = edited("a chain of 300 sides", " -> ".join(["6O2", "4O3"] * 150), SMALLEST)
+assert saved == " -> ".join(["3O2", "2O3"] * 150)
+assert edited("80 terms, no smallest balance", "2" + dense, SMALLEST) == "2" + dense
