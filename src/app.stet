@@ -73,6 +73,21 @@ spec fn has_gained_terms(after: Notes, before: Notes, medium: Medium) -> Bool {
   }
 }
 
+// Whether the notes differ only in the multipliers of the reaction at the cursor, which is now read
+// as its smallest balance.
+spec fn has_become_smallest(after: Notes, before: Notes) -> Bool {
+  (line, cursor) = before.current_line()
+  any text: Text {
+    after.replaces(before, line, text) and any reaction: Reaction {
+      is_at_cursor(reaction, line.text, cursor) and any multipliers: List<Integer> {
+        balance.is_smallest(reaction, multipliers)
+          and rewrite.is_corrected(text, line.text, reaction, multipliers)
+          and reread.is_read_with(text, reaction, multipliers)
+      }
+    }
+  }
+}
+
 // Writes in the multipliers that are on offer for the reaction at the cursor.
 pub fn App.accept_offer(edit self) {
   claim @notes.contents() == (old @notes).contents() or has_gained_a_balance(@notes, old @notes)
@@ -103,6 +118,8 @@ pub fn App.complete(edit self, medium: Medium) {
 
 // Writes the smallest balance into the reaction at the cursor, whatever multipliers it has.
 pub fn App.write_smallest(edit self) {
+  claim @notes.contents() == (old @notes).contents() or has_become_smallest(@notes, old @notes)
+
   (line, cursor) = @notes.current_line()
   found = @passage_at(line.text, cursor) else return @notify(no_reaction)
   :reaction(reaction) = found.reading else return @notify(no_reaction)
@@ -115,8 +132,7 @@ pub fn App.write_smallest(edit self) {
   if smallest == reaction.written() { return @notify("It's balanced and in lowest terms already.") }
 
   rewritten = rewrite.corrected(line.text, cursor, reaction, smallest)
-  terms = reread.counted(reaction, smallest)
-  if reread.as_meant(rewritten.line, found.span.start, reaction.arrows, terms) is none {
+  if not reread.has_multipliers(rewritten.line, found.span.start, reaction, smallest) {
     return @notify("The new line would be misread, so nothing was changed.")
   }
 

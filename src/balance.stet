@@ -57,6 +57,17 @@ pub spec fn leaves_a_choice(reaction: Reaction) -> Bool {
   }
 }
 
+// Whether this is a balance in lowest terms, and every other one is a larger multiple of it.
+pub spec fn is_smallest(reaction: Reaction, multipliers: [Integer]) -> Bool {
+  reaction.is_balanced_by(multipliers)
+    and linear.has_no_common_factor(multipliers)
+    and every other: List<Integer> {
+      if reaction.is_balanced_by(other) {
+        linear.in_proportion(multipliers, other) and linear.is_at_least(other, multipliers)
+      }
+    }
+}
+
 pub fn judge(reaction: Reaction) -> Verdict {
   // An offer conserves every element and the charge, and keeps what's fixed.
   claim if result.outcome is :settled(offered) {
@@ -98,6 +109,11 @@ pub fn judge(reaction: Reaction) -> Verdict {
     any multipliers: List<Integer> { reaction.is_balanced_by(multipliers) }
   }
 
+  // There's a smallest balance if there's just one way, and only then.
+  claim if result.smallest is some(smallest) { is_smallest(reaction, smallest) }
+  claim (result.smallest is none)
+    == (result.outcome is :impossible(_) or has_several_balances(reaction))
+
   system = conservation(reaction)
   balance = system.positive_solution() else {
     blank = System.new(reaction.terms.size)
@@ -118,6 +134,14 @@ pub fn judge(reaction: Reaction) -> Verdict {
     }
   } by {
     linear.one_dimension_is_one_solution(system, a, b)
+  }
+
+  prove every other: List<Integer> {
+    if system.dimension() <= 1 and reaction.is_balanced_by(other) {
+      linear.is_at_least(other, balance)
+    }
+  } by {
+    linear.lowest_terms_are_least(balance, other)
   }
 
   ways = system.dimension()

@@ -376,7 +376,19 @@ pub fn reduced(top: Integer, bottom: Integer) -> (Integer, Integer) {
 }
 
 // Whether some positive numbers all share a factor over 1.
-pub fn share_a_factor(numbers: [Integer]) -> Bool { in_lowest_terms(numbers) != numbers }
+pub fn share_a_factor(numbers: [Integer]) -> Bool {
+  proved require all_positive(numbers)
+  claim result == not has_no_common_factor(numbers)
+
+  lowest = in_lowest_terms(numbers)
+  prove if has_no_common_factor(numbers) { lowest == numbers } by {
+    lowest_terms_are_least(lowest, numbers)
+    lowest_terms_are_least(numbers, lowest)
+    equal_by_values(lowest, numbers)
+  }
+
+  lowest != numbers
+}
 
 // Divides the numbers by their greatest common divisor.
 fn in_lowest_terms(take numbers: List<Integer>) -> List<Integer> {

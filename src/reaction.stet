@@ -191,6 +191,24 @@ pub fn Reaction.allows(self, multipliers: [Integer]) -> Bool {
   true
 }
 
+// No other multipliers can make it balanced as written.
+pub proof fn Reaction.written_decides(self, written: [Integer]) {
+  require written.size == @terms.size and every at, term in @terms {
+    written[at].value() == if term.fixed is some(fixed) { fixed.value() } else { 1 }
+  }
+
+  claim if @is_balanced_as_written() { @is_balanced_by(written) }
+
+  prove every other: List<Integer> {
+    if @is_balanced_by(other)
+        and every at in 0..other.size { other[at].value() == written[at].value() } {
+      @is_balanced_by(written)
+    }
+  } by {
+    @multiple_is_a_balance(written, other, 1, 1)
+  }
+}
+
 // Scaling a balance by `top / bottom` gives another one.
 pub proof fn Reaction.multiple_is_a_balance(
   self,

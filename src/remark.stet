@@ -38,7 +38,9 @@ pub spec fn Remark.is_true_of(self, reaction: Reaction) -> Bool {
     reaction.is_balanced_by(multipliers) and reaction.keeps_fixed(multipliers)
   }
 
-  match @tone.sign {
+  is_not_lowest =
+    reaction.is_balanced_as_written() and not linear.has_no_common_factor(reaction.written())
+  @says_not_lowest() == is_not_lowest and match @tone.sign {
     "✓" => not has_several
       and reaction.is_balanced_as_written()
       and (@brief == "balanced" or @brief == "balanced, not lowest")
@@ -47,6 +49,11 @@ pub spec fn Remark.is_true_of(self, reaction: Reaction) -> Bool {
     "✗" => not can_be_balanced
     else => false
   }
+}
+
+spec fn Remark.says_not_lowest(self) -> Bool {
+  (@tone is :balanced and @brief == "balanced, not lowest")
+    or (@tone is :several and @brief == "not unique, not lowest")
 }
 
 spec fn Remark.says_several(self, reaction: Reaction) -> Bool {
@@ -135,9 +142,23 @@ fn on_reaction(reaction: Reaction) -> Remark {
 fn on_settled(reaction: Reaction, multipliers: [Integer], ways: Size) -> Remark {
   proved require reaction.is_balanced_by(multipliers) and reaction.keeps_fixed(multipliers)
   proved require (ways > 1) == balance.has_several_balances(reaction)
+  proved require every other: List<Integer> {
+    if reaction.is_balanced_by(other) and reaction.keeps_fixed(other) {
+      linear.is_at_least(other, multipliers)
+    }
+  }
+
   claim result.is_true_of(reaction)
 
-  if multipliers == reaction.written() { return on_balanced(reaction, ways) }
+  written = reaction.written()
+  if multipliers == written { return on_balanced(reaction, ways) }
+
+  // If it balanced as written, that would be the offer, since no multiplier is less than 1.
+  proof reaction.written_decides(written)
+  prove if reaction.is_balanced_by(written) { multipliers == written } by {
+    prove reaction.keeps_fixed(written)
+    linear.equal_by_values(multipliers, written)
+  }
 
   numbers = by_sides(reaction, multipliers.map(number => some("{number}")), " ")
   offer = equation(reaction, multipliers)
@@ -150,10 +171,12 @@ fn on_settled(reaction: Reaction, multipliers: [Integer], ways: Size) -> Remark 
 }
 
 fn on_open(reaction: Reaction, choices: Size, ways: Size) -> Remark {
-  proved require balance.has_several_balances(reaction)
+  proved require ways > 1 and balance.has_several_balances(reaction)
   claim result.is_true_of(reaction)
 
-  if reaction.agrees(reaction.written()) { return on_balanced(reaction, ways) }
+  written = reaction.written()
+  proof reaction.written_decides(written)
+  if reaction.agrees(written) { return on_balanced(reaction, ways) }
 
   advice = "There's no single way to balance this. Fix {how_many(choices, ways)} to choose."
   Remark { tone: :several, brief: "{ways} independent ways", details: [advice] }
@@ -163,8 +186,11 @@ fn how_many(choices: Size, ways: Size) -> Text {
   "{choices}{if choices < ways { " more" } else { "" }} of the multipliers"
 }
 
-// The reaction is balanced as it's written.
 fn on_balanced(reaction: Reaction, ways: Size) -> Remark {
+  proved require reaction.is_balanced_as_written()
+  proved require (ways > 1) == balance.has_several_balances(reaction)
+  claim result.is_true_of(reaction)
+
   is_lowest = not linear.share_a_factor(reaction.written())
   if ways <= 1 {
     brief = if is_lowest { "balanced" } else { "balanced, not lowest" }

@@ -17,6 +17,7 @@ pub fn filled(line: Str, cursor: Size, reaction: Reaction, multipliers: [Integer
 // Writes in these multipliers, in place of any others. One that's right already stays as it is.
 pub fn corrected(line: Str, cursor: Size, reaction: Reaction, multipliers: [Integer]) -> Rewritten {
   require multipliers.size == reaction.terms.size
+  claim is_corrected(result.line, line, reaction, multipliers)
 
   with_prefixes(line, cursor, reaction.terms, corrected_prefixes(line, reaction.terms, multipliers))
 }
@@ -40,6 +41,19 @@ pub fn Rewritten.with_text(self, at: Size, text: Str) -> Rewritten {
 pub spec fn is_filled(after: [u8], line: [u8], reaction: Reaction, multipliers: [Integer]) -> Bool {
   any prefixes: List<Text> {
     fill(prefixes, line, reaction.terms, multipliers)
+      and after == spliced(line, reaction.terms, prefixes)
+  }
+}
+
+// Whether `after` is the line with these multipliers in place of its own.
+pub spec fn is_corrected(
+  after: [u8],
+  line: [u8],
+  reaction: Reaction,
+  multipliers: [Integer],
+) -> Bool {
+  any prefixes: List<Text> {
+    correct(prefixes, line, reaction.terms, multipliers)
       and after == spliced(line, reaction.terms, prefixes)
   }
 }
@@ -86,6 +100,25 @@ spec fn fill(prefixes: [Text], line: [u8], terms: [Term], multipliers: [Integer]
   }
 }
 
+// Whether the prefixes spell these multipliers. One that's right is as it was typed, any other 1 is
+// blank, and the rest have the spaces that they had.
+spec fn correct(prefixes: [Text], line: [u8], terms: [Term], multipliers: [Integer]) -> Bool {
+  prefixes.size == terms.size and multipliers.size == terms.size and every at, term in terms {
+    is_correct(
+      prefixes[at],
+      part_of(line, term.prefix.start, term.prefix.end),
+      term,
+      multipliers[at].value(),
+    )
+  }
+}
+
+spec fn is_correct(prefix: [u8], typed: [u8], term: Term, multiplier: Int) -> Bool {
+  if term.fixed is some(fixed) and fixed.value() == multiplier { return prefix == typed }
+  if multiplier == 1 { return prefix.size == 0 }
+  prefix == signed_decimal(multiplier) + typed[typed.skip(0, formula.digits)..]
+}
+
 // The line with each term's prefix replaced, and with every byte around those as it was.
 spec fn spliced(line: [u8], terms: [Term], prefixes: [Text]) -> [u8] {
   spliced_up_to(line, terms, prefixes, terms.size)
@@ -127,6 +160,7 @@ fn filled_prefix(line: Str, term: Term, multiplier: Integer) -> Text {
 
 fn corrected_prefixes(line: Str, terms: [Term], multipliers: [Integer]) -> List<Text> {
   require multipliers.size == terms.size
+  claim correct(result, line, terms, multipliers)
 
   List.filled_by(terms.size, at => corrected_prefix(line, terms[at], multipliers[at]))
 }

@@ -173,3 +173,10 @@ pub proof fn lowest_terms_are_least(lowest: [Integer], other: [Integer]) {
     prove ratio.leaves_whole(1)
   }
 }
+
+pub proof fn equal_by_values(a: [Integer], b: [Integer]) {
+  require a.size == b.size and every at in 0..a.size { a[at].value() == b[at].value() }
+  claim a == b
+
+  prove every at in 0..a.size { a[at] == b[at] } by { a[at].equals_by_value(b[at]) }
+}
