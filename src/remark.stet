@@ -156,7 +156,6 @@ fn on_settled(reaction: Reaction, multipliers: [Integer], ways: Size) -> Remark 
   // If it balanced as written, that would be the offer, since no multiplier is less than 1.
   proof reaction.written_decides(written)
   prove if reaction.is_balanced_by(written) { multipliers == written } by {
-    prove reaction.keeps_fixed(written)
     linear.equal_by_values(multipliers, written)
   }
 
