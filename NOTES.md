@@ -123,6 +123,7 @@ Rules 2, 6 and 15 hold within the limits of reading that README.md gives.
   spaces, or goes with them if 1 is right. A blank is filled as Tab fills it. It's one undo step.
 - F4 changes nothing if the reaction would then be read differently, as in
   `In 1909 2N2 + 6H2 -> 4NH3`, where 1909 would become a multiplier. The panel still shows the balance.
+  As with F2 and F3, that's only about the reaction that's changed.
 
 ### Cutting
 - After any other key or a paste, Ctrl-K starts a new cut. At the very end of the notes it cuts

@@ -21,6 +21,7 @@ The panel below the notes has the counts and the explanation for the reaction at
 | Tab | Writes in the multipliers on offer |
 | Shift-Tab | Clears the reaction's multipliers |
 | F2, F3 | Completes a redox reaction in acid, in base |
+| F4 | Replaces the reaction's multipliers with its smallest balance |
 | Ctrl-Z, Ctrl-R | Undo, redo |
 | Ctrl-K | Cuts the rest of the line, or else its line break. Presses in a row make one cut |
 | Ctrl-Y | Puts the last cut back |
@@ -35,7 +36,7 @@ The panel below the notes has the counts and the explanation for the reaction at
 | Hydrates with spaces, in a reaction | `CuSO4 · 5H2O`, `CuSO4 • 5H2O`, `BF3 * NH3`, `Na2CO3 . 10 H2O`, `CuSO4.5 H2O` |
 | Charges | `Na+`, `Fe3+`, `NH4+`, `SO42-`, `e-`, or with a caret to leave no doubt, `SO4^2-` and `I3^-` |
 | Reactions | `H2 + O2 -> H2O`, `N2+H2<=>NH3`, `HgO + heat -> Hg + O2` |
-| Fixed multipliers | Any that's written, even a 1, is kept: `8Al + O2 -> Al2O3` becomes `8Al + 6O2 -> 4Al2O3` |
+| Fixed multipliers | Tab, F2 and F3 keep any that's written, even a 1: `8Al + O2 -> Al2O3` becomes `8Al + 6O2 -> 4Al2O3` |
 
 A reaction is marked as unreadable if it has a space before a charge (`SO4 2-`), or takes electrons
 away (`Zn - 2e-`). Write `SO4^2-`, and add the electrons on the other side. So is one with an unknown
@@ -55,14 +56,30 @@ also ends at a full stop that touches the word before it and has a space after i
 emphasis, before a number such as `-394`, and at a dot beside an ordinary word, a measurement such
 as `25 C`, or a slip that looks like a word, such as `Nacl`. A number that follows any of these is
 taken for a multiplier. So in `CuSO4. 5H2O -> ...` and `CuSO4 - 5H2O -> ...` the CuSO4 isn't counted,
-and Shift-Tab clears the 5.
+and Shift-Tab or F4 can change the 5.
 
 A number before the first formula is its multiplier, even in `In 1909 N2 + ...`, `3CaO·Al2O3` or
-`13CO2`. Tab scales the others by it, and Shift-Tab clears it.
+`13CO2`. Tab scales the others by it, Shift-Tab clears it, and F4 replaces it if it's wrong.
 
 Only a `+` joins two terms. Whatever comes beyond a comma or a word such as `and`, with no `+`, is
 prose, and so is an aside in brackets. So the CO isn't counted in `C + O2 -> CO2 and CO`, nor the
 `(II)` in `Fe3+ + e- -> Fe (II)`, nor the 2 in `2 mol H2 + O2 -> H2O`.
+
+## Lowest terms
+
+A balance whose multipliers all share a factor, such as `4H2 + 2O2 -> 4H2O`, is marked
+`✓ balanced, not lowest`. Whenever a multiplier that you wrote differs from the one in the smallest
+balance, the panel shows what F4 would write:
+
+    Smallest (F4): 2H₂ + O₂ → 2H₂O
+
+F4 leaves a multiplier that's right as you typed it, even a 1. It replaces a wrong one, or removes it
+if 1 is right, and fills the blanks as Tab does. One Ctrl-Z takes it all back. When it writes
+nothing, the last row says why.
+
+A reaction with several independent balances has no single smallest one, so F4 leaves it alone, even
+if it's marked `∞ not unique, not lowest`. F4 also leaves a line that “would be misread”. In
+`In 1909 2N2 + 6H2 -> 4NH3`, the year would become a multiplier, so put a comma after it.
 
 ## Completing a redox reaction
 
@@ -101,12 +118,16 @@ tested. The arithmetic is exact at any size.
   multipliers are only asked for if the ratios of the fixed ones leave a choice.
 - A reaction is judged impossible if it has no balance, and only then. Fixed multipliers are only
   judged to clash, or to need a fraction, if no balance keeps them.
+- A reaction gets a smallest balance if it has just one way, and only then. That conserves every
+  element and the charge, has no common factor, and is nowhere larger than any other balance.
 
 **Proved of the remark,** even one that's remembered from an earlier key
 - `✓ balanced` means that it balances as written, and in only one way. `› try` means that there's
   only one way, and `✗` that no balance keeps the fixed multipliers.
 - `∞` means that there are several ways, and the margin's words say so. A reaction with several
   always gets `∞` or `✗`, and a paragraph for the panel that says it's a mix.
+- The margin's words end in “not lowest” if it balances as written and all its multipliers share a
+  factor over 1. With `✓`, that's the only time they do.
 
 **Proved of Tab and Shift-Tab**
 - They change no byte of the notes outside the multipliers of one reaction. Each such place is empty
@@ -129,6 +150,14 @@ tested. The arithmetic is exact at any size.
 - The new line is read again, and it's **checked on every call** that it has the terms that were
   meant, and that it conserves every element and the charge.
 
+**Proved of F4**
+- It changes no byte of the notes outside the multipliers of the reaction at the cursor, and the
+  numbers that it leaves are that reaction's smallest balance.
+- A multiplier that's right stays as it was typed. A wrong one keeps its spaces, unless 1 is right,
+  and then it's removed with them.
+- The new line is read again, and it's **checked on every call** that it has the same formulas and
+  arrows, with those numbers.
+
 **Proved of saving**
 - Whatever Ctrl-S writes is the notes exactly as they stand, after the file's byte-order mark if it
   had one. They're only recorded as saved once that write has succeeded.
@@ -144,12 +173,15 @@ tested. The arithmetic is exact at any size.
   balances. These are compared with a plain model, on up to nine terms, four elements and two
   arrows, and so is what the screen says. An offer is also read off the margin and the panel and
   compared with what Tab writes, for each multiplier up to 1,200 and drawn ones of up to 24 digits.
+- When the panel has “Smallest (F4):”, and that it shows the numbers that F4 writes. The row and the
+  key are each compared with the same model, and with each other among drawn words and signs.
 - Which species count as written, which terms F2 and F3 add, where they go and how they're spelled,
   and what the panel and the last row say of them, including “one of several ways”. Completions are
   compared with a model that tries each species on each side, and skeletons are drawn among other
   notes to compare the panel with what's written.
-- The rest of the screen, that each key runs its command, that Tab, Shift-Tab, F2 and F3 act when
-  they should, that the panel is about the same reaction, editing, quitting, that the last row shows
-  a message until the next key, and keeping the notes through a full disk, a power cut or a signal.
+- The rest of the screen, that each key runs its command, that Tab, Shift-Tab, F2, F3 and F4 act
+  when they should, that the panel is about the same reaction, editing, quitting, that the last row
+  shows a message until the next key, and keeping the notes through a full disk, a power cut or a
+  signal.
 - That Ctrl-Y puts back all that a run of Ctrl-K cut. It's tried with both kinds of line break, and
   with characters that join when what's between them is cut.

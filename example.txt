@@ -11,8 +11,11 @@ MnO4- + Fe2+ + H+ -> Mn2+ + Fe3+ + H2O
 F2 completes a skeleton in acid, and F3 in base:
 Cr2O7^2- + Fe2+ -> Cr3+ + Fe3+
 
-A multiplier that you write is kept:
+Tab keeps a multiplier that you write:
 8Al + O2 -> Al2O3
+
+F4 puts a reaction in lowest terms:
+4H2 + 2O2 -> 4H2O
 
 Some have no balance, and some have several:
 NaCl + H2SO4 -> Na2SO4 + H2O

@@ -746,6 +746,10 @@ test "F4 changes nothing if the reaction would then be read differently" {
   expect last_row(screen.press(f4)).contains("would be misread") and screen.app.notes.text() == line
 }
 
+test "a comma after a number lets F4 write, as README.md says" {
+  expect after_keys("In 1909, 2N2 + 6H2 -> 4NH3", f4) == "In 1909, N2 + 3H2 -> 2NH3"
+}
+
 test "the help names F4, which does nothing while that's open" {
   var screen = Screen.new("4H2 + 2O2 -> 4H2O")
   help_text = screen.press("\x1bOP" + f4).text()
