@@ -106,82 +106,81 @@ word beside it. For example, `H2S-->S` would gain a charge in acid, which puts i
 
 ## How sure it is
 
-The proofs are about a reaction once it has been read, with the atoms that the reader counted in
-each formula. They cover the calls that return, so that the solver ends and doesn't panic is only
-tested. The arithmetic is exact at any size.
+The proofs are about a reaction as it was read, and reading is only tested. So they can't tell if a
+term was missed, or if a number such as the year in `In 1909 N2 + ...` was taken for a multiplier.
+It's also only tested that the program always answers, and doesn't hang or panic. The arithmetic is
+exact at any size.
 
 **Proved of the verdict**
 - An offer has positive whole multipliers, keeps the fixed ones, and conserves every element and the
   charge. No other balance that keeps the fixed ones has a smaller multiplier anywhere.
 - A reaction is judged to have several independent balances if it has, and only then.
-- If there's just one way, and whole numbers can keep the fixed multipliers, there's an offer. More
-  multipliers are only asked for if the ratios of the fixed ones leave a choice.
+- If there's just one way, and whole numbers can keep the fixed multipliers, there's an offer. You're
+  only asked to fix more if several independent balances have the fixed ones in the same ratios.
 - A reaction is judged impossible if it has no balance, and only then. Fixed multipliers are only
   judged to clash, or to need a fraction, if no balance keeps them.
 - A reaction gets a smallest balance if it has just one way, and only then. That conserves every
   element and the charge, has no common factor, and is nowhere larger than any other balance.
 
-**Proved of the remark,** even one that's remembered from an earlier key
+**Proved of the margin's remark,** before it's cut to fit
 - `✓ balanced` means that it balances as written, and in only one way. `› try` means that there's
   only one way, and `✗` that no balance keeps the fixed multipliers.
-- `∞` means that there are several ways, and the margin's words say so. A reaction with several
-  always gets `∞` or `✗`, and a paragraph for the panel that says it's a mix.
-- The margin's words end in “not lowest” if it balances as written and all its multipliers share a
-  factor over 1. With `✓`, that's the only time they do.
+- `∞` means that there are several ways, and its words say so. A reaction with several always gets
+  `∞` or `✗`, and a paragraph for the panel that says it's a mix.
+- The remark ends in “not lowest” if the reaction balances as written and all its multipliers share
+  a factor over 1. With `✓`, that's the only time it does. On a narrow screen, or with two reactions
+  on a row, it can be cut to `✓ balanced…`.
 
-**Proved of Tab and Shift-Tab**
-- They change no byte of the notes outside the multipliers of one reaction. Each such place is empty
-  or holds just that number and its spaces, and the whole text of the formula that was counted comes
-  straight after it.
-- Tab only fills blanks, and the numbers that it leaves are a balance of that reaction.
-- That reaction is the one at the cursor: the last on its line that starts at or before the cursor,
-  or else the first. Finding the cursor's line is only tested.
-- Two steps of this are **checked on every call**: that a reaction's terms don't overlap, and that
-  the editing library replaced just that line.
+**Proved of Tab, Shift-Tab, F2, F3 and F4**
+- Each changes only the reaction at the cursor: the last on its line that starts at or before the
+  cursor, or else the first. Finding the cursor's line is only tested, and so is where in that line
+  F2 and F3 put their terms.
+- Tab, Shift-Tab and F4 change nothing but multipliers. A multiplier is a number and its spaces,
+  straight before a whole formula that was counted.
+- Tab only fills blanks, and the numbers that it leaves are a balance. Shift-Tab leaves only blanks.
+- If F4 changes the line, it leaves the smallest balance. A multiplier that's right stays as it was
+  typed. A wrong one keeps its spaces, unless 1 is right, and then it's removed with them.
+- F2 and F3 either do what Tab does, or fill the blanks and insert text at two places in the line.
+  They change and remove nothing that you typed.
 
-**Proved of F2 and F3,** given the species that they may add
+**Checked on every call** of those keys, before a change is kept
+- A reaction's terms don't overlap, and only its line was replaced.
+- After F4, the line is read again, and has the same formulas and arrows, with the new numbers.
+- After F2 or F3 adds a term, the line is read again. It has the terms that were meant, and conserves
+  every element and the charge. A line that Tab or Shift-Tab changed isn't checked like this.
+
+**Proved of a completion,** given the species that F2 or F3 may add
 - A completion is only worked out if there's no balance with the terms that are written. Its
   multipliers for those terms come from the first step that allows a balance, keep the fixed ones,
   and are the smallest that do.
 - It's judged to be one of several if that step has several independent completions, and only then.
   A reaction is only judged to have no completion, or none that keeps the fixed multipliers, if so.
-- Unless a key does what Tab does, it only fills the blanks of the reaction at the cursor, and
-  inserts text at two places in that line. No byte of the notes is changed or removed.
-- The new line is read again, and it's **checked on every call** that it has the terms that were
-  meant, and that it conserves every element and the charge.
-
-**Proved of F4**
-- It changes no byte of the notes outside the multipliers of the reaction at the cursor, and the
-  numbers that it leaves are that reaction's smallest balance.
-- A multiplier that's right stays as it was typed. A wrong one keeps its spaces, unless 1 is right,
-  and then it's removed with them.
-- The new line is read again, and it's **checked on every call** that it has the same formulas and
-  arrows, with those numbers.
 
 **Proved of saving**
-- Whatever Ctrl-S writes is the notes exactly as they stand, after the file's byte-order mark if it
-  had one. They're only recorded as saved once that write has succeeded.
+- When Ctrl-S succeeds, it has written the notes to their file exactly as they stand, with at most a
+  byte-order mark before them. They're only recorded as saved once that write has succeeded.
 - Ctrl-S, and Ctrl-O over another program's change, give the message “Saved.” if the write
   succeeded. If it didn't, they give “Not saved”, or Ctrl-S asks whether to overwrite.
 
 **Only tested**
-- Reading: where a reaction and each of its terms begin and end, and what a formula holds. So it's
-  only tested that no part is left out in silence, and that a hydrate's count isn't taken for a
-  multiplier. Reactions are drawn from all the elements, with groups, charges, dots and spaces, and
-  every sign in Unicode's basic plane is tried as a hydrate's dot.
-- The numbers in a remark, even an offer's as it's shown, which elements are blamed, and the listed
-  balances. These are compared with a plain model, on up to nine terms, four elements and two
-  arrows, and so is what the screen says. An offer is also read off the margin and the panel and
-  compared with what Tab writes, for each multiplier up to 1,200 and drawn ones of up to 24 digits.
+- Reading: which text is a reaction, where each term begins and ends, which side it's on, and what a
+  formula holds. So it's only tested that no part is left out in silence, and that a hydrate's count
+  isn't taken for a multiplier. Random reactions are made from all the elements, with groups,
+  charges, dots and spaces, and every sign in Unicode's basic plane is tried as a hydrate's dot.
+- The numbers in a remark, even an offer's, the reason after a `✗`, and the listed balances. These
+  are compared with a plain model, on up to nine terms, four elements and two arrows, and so is what
+  the screen says. An offer is also read off the margin and the panel and compared with what Tab
+  writes, for each multiplier up to 1,200 and random ones of up to 24 digits.
 - When the panel has “Smallest (F4):”, and that it shows the numbers that F4 writes. The row and the
-  key are each compared with the same model, and with each other among drawn words and signs.
-- Which species count as written, which terms F2 and F3 add, where they go and how they're spelled,
-  and what the panel and the last row say of them, including “one of several ways”. Completions are
-  compared with a model that tries each species on each side, and skeletons are drawn among other
-  notes to compare the panel with what's written.
-- The rest of the screen, that each key runs its command, that Tab, Shift-Tab, F2, F3 and F4 act
-  when they should, that the panel is about the same reaction, editing, quitting, that the last row
-  shows a message until the next key, and keeping the notes through a full disk, a power cut or a
-  signal.
+  key are each compared with the same model, and with each other among random words and signs.
+- Which species count as written, which terms F2 and F3 add, how they're spelled, and what the panel
+  and the last row say of them, including “one of several ways”. Completions are compared with a
+  model that tries each species on each side, and random skeletons are put among other notes to
+  compare the panel with what's written.
+- That Tab, Shift-Tab, F2, F3 and F4 act when they should, and on the reaction that the panel shows.
+  The same goes for the other keys, editing, undo, and the rest of the screen.
+- Opening a file, keeping its byte-order mark, and noticing that another program has changed it.
+- That the title says “(not saved)” and quitting asks when they should, and that the notes are kept
+  through a full disk, a power cut or a signal.
 - That Ctrl-Y puts back all that a run of Ctrl-K cut. It's tried with both kinds of line break, and
   with characters that join when what's between them is cut.
