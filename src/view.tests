@@ -811,3 +811,26 @@ test "whatever surrounds a reaction, F4 leaves it as the panel showed, with the 
   terms = equation.replace("→", "+").split_text(" + ")
   expect terms.map(term => "{term[..term.skip(0, formula.digits)]}") == numbers
 }
+
+// Whether the margin has a question mark, and none of the five keys changes the line.
+fn is_unreadable(line: Str) -> Bool {
+  margin_of(line).starts_with("? ")
+    and ["\t", shift_tab, f2, f3, f4].all(key => after_keys(line, key) == line)
+}
+
+test "words on both sides of a plus don't hide the term beyond them" {
+  (line, term) = each(
+    ("C + O2 -> CO2 (main product) + some CO", "CO"),
+    ("CH4 + O2 -> CO2 + H2O (water vapour) + some CO", "CO"),
+    ("Zn granules + dil. HCl -> ZnCl2 + H2", "Zn"),
+    ("3C + 2O2 -> CO2 (main product) + about 2CO", "2CO"),
+    ("CaCO3 (marble chips) + dil. HCl -> CaCl2 + H2O + CO2", "CaCO3"),
+  )
+  expect margin_of(line) == "? stray {term}" and is_unreadable(line)
+}
+
+test "a plus between words is prose if punctuation sets it apart, or it adds no formula" {
+  expect margin_of("Zn granules + dil. HCl: Zn + HCl -> ZnCl2 + H2") == "› try 1 2 → 1 1"
+  after = each(". Then acid + some NaOH gives a salt.", " gives water + heat")
+  expect margin_of("H2 + O2 -> H2O{after}") == "› try 2 1 → 2"
+}
