@@ -1,6 +1,7 @@
 // Draws a reaction, and types it into a sentence with its spaces in many places. What was drawn
 // says what has to be read, so these tests catch any reader that leaves a part out in silence.
 import unicode
+import ./elements
 import ./formula
 import ./passage { Passage }
 import ./rewrite
@@ -186,6 +187,44 @@ test "words beside any term lose no other" (drawn: Drawn, place: u8, said: Choic
   })
 
   expect is_counted_or_pointed_out(line, drawn.terms().map(term => term.formula()))
+}
+
+// What's said of the term before a plus, and of the one after it.
+data Aside { comments: Choices?, adjectives: Choices? }
+type Asides = List<Aside> where 1 <= it.size <= 4
+
+fn phrase(choices: [Str], said: Choices?) -> Text {
+  chosen = said else return ""
+  chosen.map(choice => pick(choices, choice)).join(" ")
+}
+
+test "words around every plus lose no term" (drawn: Drawn, asides: Asides) {
+  last = drawn.terms().size - 1
+  line = drawn.line((at, term) => {
+    var typed = term.prefix() + term.formula()
+    if at != 0 and at != drawn.left.size {
+      typed = "{phrase(adjectives, asides[(at - 1) % asides.size].adjectives)} {typed}"
+    }
+
+    if at != last and at != drawn.left.size - 1 {
+      typed.add(" {phrase(comments, asides[at % asides.size].comments)}")
+    }
+
+    typed
+  })
+
+  expect is_counted_or_pointed_out(line, drawn.terms().map(term => term.formula()))
+}
+
+test "words around a plus lose no element, even one that's spelled like a word" {
+  for symbol in elements.symbols {
+    for line in [
+      "{symbol} powder + conc. HNO3 -> {symbol}O2 + NO2 + H2O",
+      "{symbol}O2 -> {symbol}O (main product) + some {symbol}",
+    ] {
+      expect pointed_at(line) == symbol
+    }
+  }
 }
 
 const conditions = [
