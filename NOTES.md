@@ -76,6 +76,8 @@ Rules 2, 6 and 15 hold within the limits of reading that README.md gives.
 - If a plus joins a formula to words that run on to a reaction, as in `Zn + dil. HCl -> ...`, the
   reaction is unreadable. Punctuation outside brackets sets the two apart, but not the full stop of
   `dil.` or `conc.`, nor any comma or full stop if the reaction's side needs that formula.
+- So it is if there are words between the formula and the plus too, with the same punctuation. Such a
+  formula may be any that would be counted or in doubt beyond a dot, but not `4 K` or `900C` after `at`.
 - A plus that touches a word and has a space after it is a charge if that word could take one, as in
   `H2+ O2`. Otherwise it joins two terms, as in `H2(g)+ O2`.
 - A no-break space, or any other kind, parts words. Inside a term, it makes the reaction unreadable.

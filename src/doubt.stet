@@ -39,6 +39,14 @@ pub fn ends_in_measurement(text: Str) -> Bool {
   text.bytes is [.., '0'..='9' | '.' | '+', '0'..='9', ' ', unit] and units.has(unit)
 }
 
+// Returns what comes before any number and a unit, such as 900C or 4 K, if the text ends in those.
+pub fn before_measurement(text: Str) -> Str? {
+  if not units.has(try text.bytes.last()) { return none }
+  numbered = text[..text.size - 1].trim_end()
+  if not (try numbered.bytes.last()).is_digit() { return none }
+  numbered.trim_end_chars(ascii_set("0123456789.,"))
+}
+
 // Whether the word has an element that the other sides have, and that the rest of its own side
 // lacks. Then the reaction can't be balanced without it, so it's no label.
 pub fn is_needed(word: Str, rest_of_side: Str, other_sides: Str) -> Bool {

@@ -58,7 +58,7 @@ pub fn find_all(typed: Str) -> List<Passage> {
       :unreadable(Unreadable { problem: :condition, span })
     } else if stray_word(line, runs, at, named) is some(span) {
       :unreadable(Unreadable { problem: :missing_plus, span })
-    } else if severed.term(line, runs, at) is some(span) {
+    } else if severed.term(line, runs, at, named) is some(span) {
       :unreadable(Unreadable { problem: :severed_term, span })
     } else {
       :reaction(read_reaction(typed, terms)) catch e { :unreadable(e) }
@@ -121,8 +121,7 @@ fn seems_a_term(line: Str, word: Span, its_run: [Token], named: Set<Text>) -> Bo
   whole = words.span_of(its_run)
   spacing.has_terms(its_run) or [word, words.without_closing_marks(line, whole)].any(span => {
     text = span.text(line)
-    is_aside = text.starts_with("(") and text.ends_with(")")
-    if is_aside or doubt.ends_in_measurement(text) { return false }
+    if words.is_aside(text) or doubt.ends_in_measurement(text) { return false }
     bare = words.without_number(text.trim_prefix("."))
     prose.is_formula(bare) or doubt.is_made_of(bare, named) or prose.is_slip(bare)
   })

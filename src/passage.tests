@@ -83,6 +83,44 @@ test "a sum in the prose beside a reaction isn't a part of it" {
     == "Zn + HCl -> ZnCl2 + H2"
 }
 
+test "nor is one that has words on both sides of its plus" {
+  after = each(
+    ", a gas, + some CO",
+    " (with soot + ash) + some (from C) CO gas.",
+    " (main product) + heat + a trace of CO",
+    " releasing heat + some CO",
+    " (main product) + light CO",
+    " at 900C + some CO",
+    " at 900 C + CO",
+    " (main product) +2 mol CO",
+  )
+  expect found_in("C + O2 -> CO2{after}") == "severed_term CO"
+  before = each("Zn (from ZnO) granules + dil.", "Add Zn, in lumps + hot, conc.", "(Zn dust + dil.")
+  expect found_in("{before} HCl -> ZnCl2 + H2") == "severed_term Zn"
+}
+
+test "a plus between words doesn't reach past punctuation, or to a word that's no formula" {
+  before = each("", "In general metal + acid goes like ", "Mg: metal + acid goes like ")
+  after = each(
+    " (a salt + gas) as with MgCl2",
+    " is salt + gas (H2SO4 works too)",
+    " is salt + gas; MgCl2 is a salt",
+    " is salt + gas, like MgCl2",
+    " is salt + gas as I said",
+    " is salt + gas at 300K",
+    " gives gas + heat (a lot) from Zn",
+    " needs heat + CuSO4.",
+    " as with Mg + dil. HCl",
+  )
+  expect found_in("{before}Zn + HCl -> ZnCl2 + H2{after}") == "Zn + HCl -> ZnCl2 + H2"
+}
+
+test "a number's sign adds no formula" {
+  after =
+    each("∆H = +178 kJ per mol of", "and takes + 178 kJ for", "keeps the +2 of", "and is +ve for")
+  expect found_in("CaCO3 -> CaO + CO2 {after} CaCO3") == "CaCO3 -> CaO + CO2"
+}
+
 test "a measurement with a plus isn't a term that was cut off" {
   after =
     each(" E° = +0.34 V", " has a potential of +1 V.", " is + 0.34 V or so", " at about +25 C")

@@ -1,4 +1,5 @@
 // Finds a part of a reaction that some words have cut off from the run with its arrow.
+import unicode
 import ./doubt
 import ./formula
 import ./spacing
@@ -7,42 +8,146 @@ import ./words { Span, Token }
 // These full stops end no sentence.
 const abbreviations = ["alc.", "anhyd.", "aq.", "cat.", "conc.", "dil.", "liq.", "sat.", "xs."]
 
+// The start or the end of a reaction, with the text of the side there and of the other sides.
+type Edge { offset: Size, is_start: Bool, side: Str, others: Str }
+
 // Finds a formula that a plus joins to words which lead to the reaction in run `at`, as Zn is
-// joined in `Zn + dil. HCl -> ZnCl2 + H2`, and CO in `C + O2 -> CO2 (main product) + CO`.
-pub fn term(line: Str, runs: [List<Token>], at: Size) -> Span? {
-  term_before(line, runs[..at], runs[at]) else term_after(line, runs[at], runs[at + 1..])
+// joined in `Zn + dil. HCl -> ZnCl2 + H2`, and CO in `C + O2 -> CO2 (main product) + some CO`.
+pub fn term(line: Str, runs: [List<Token>], at: Size, named: Set<Text>) -> Span? {
+  (start, end) = edges(line, runs[at])
+  (earlier, later) = (prose_before(runs, at), prose_after(runs, at))
+  term_before(line, start, earlier)
+    else term_after(line, end, later)
+    else distant_term(line, start, earlier.join([]).reversed(), named)
+    else distant_term(line, end, later.join([]), named)
 }
 
-fn term_before(line: Str, earlier: [List<Token>], reaction: [Token]) -> Span? {
-  run = try earlier.last_where(other => {
-    spacing.has_arrow(other) or is_loose_end(line, other, other[other.size - 1])
-  })
-
-  if spacing.has_arrow(run) { return none }
+fn edges(line: Str, reaction: [Token]) -> (Edge, Edge) {
   whole = words.span_of(reaction)
-  start = words.without_opening_marks(line, reaction[0].span).start
-  arrow = (try reaction.first_where(token => token.kind is :arrow(_))).span
+  arrows = reaction.filter(token => token.kind is :arrow(_))
+  (first, last) = (arrows[0].span, arrows[arrows.size - 1].span)
+  start = Edge {
+    offset: words.without_opening_marks(line, reaction[0].span).start,
+    is_start: true,
+    side: line[whole.start..first.start],
+    others: line[first.end..whole.end],
+  }
+
+  end = Edge {
+    offset: words.without_closing_marks(line, reaction[reaction.size - 1].span).end,
+    is_start: false,
+    side: line[last.end..whole.end],
+    others: line[whole.start..last.start],
+  }
+
+  (start, end)
+}
+
+// The runs before run `at`, as far back as another arrow.
+fn prose_before(runs: [List<Token>], at: Size) -> [List<Token>] {
+  if runs[..at].find_last_where(spacing.has_arrow) is some(other) {
+    runs[other + 1..at]
+  } else {
+    runs[..at]
+  }
+}
+
+fn prose_after(runs: [List<Token>], at: Size) -> [List<Token>] {
+  later = runs[at + 1..]
+  later[..later.find_where(spacing.has_arrow) else later.size]
+}
+
+fn term_before(line: Str, start: Edge, earlier: [List<Token>]) -> Span? {
+  run = try earlier.last_where(other => is_loose_end(line, other, other[other.size - 1]))
   plus = (try run.last_where(token => token.kind is :plus)).span
-  (side, others) = (line[whole.start..arrow.start], line[arrow.end..whole.end])
-  first_joined(line, run, line[plus.end..start], side, others)
+  first_joined(line, run, line[plus.end..start.offset], start)
 }
 
-fn term_after(line: Str, reaction: [Token], later: [List<Token>]) -> Span? {
-  run = try later.first_where(other => {
-    spacing.has_arrow(other) or is_loose_end(line, other, other[0])
-  })
-
-  if spacing.has_arrow(run) { return none }
-  whole = words.span_of(reaction)
-  end = words.without_closing_marks(line, reaction[reaction.size - 1].span).end
-  arrow = (try reaction.last_where(token => token.kind is :arrow(_))).span
+fn term_after(line: Str, end: Edge, later: [List<Token>]) -> Span? {
+  run = try later.first_where(other => is_loose_end(line, other, other[0]))
   plus = (try run.first_where(token => token.kind is :plus)).span
-  (side, others) = (line[arrow.end..whole.end], line[whole.start..arrow.start])
+  first_joined(line, run, without_comma_aside(line[end.offset..plus.start]), end)
+}
 
-  // A comma before the plus closes an aside, as in `CO2, a gas, + CO`.
-  between = line[end..plus.start].trim()
-  is_aside = between.starts_with(",") and between.ends_with(",")
-  first_joined(line, run, if is_aside { between.trim_chars(",") } else { between }, side, others)
+// Finds a formula that has words between it and its plus too. The tokens lead away from the edge.
+fn distant_term(line: Str, edge: Edge, outward: [Token], named: Set<Text>) -> Span? {
+  added = added_formulas(line, edge, outward, named)
+
+  // Whatever sets a formula apart does so to those beyond it, so only these two can be joined.
+  needed = added.find_where(token => doubt.is_needed(token.span.text(line), edge.side, edge.others))
+  for token in [try added.first(), added[needed else 0]] {
+    between: Text = if edge.is_start {
+      line[words.without_closing_marks(line, token.span).end..edge.offset]
+    } else {
+      without_comma_aside(line[edge.offset..token.span.start])
+    }
+
+    if first_joined(line, [token], between, edge) is some(span) { return span }
+  }
+
+  none
+}
+
+// Lists the formulas outside brackets that a plus adds to the words on the edge's side of it.
+fn added_formulas(line: Str, edge: Edge, outward: [Token], named: Set<Text>) -> List<Token> {
+  var added = List<Token>(), depth = 0, is_adding = false
+  for at, token in outward {
+    was_in_aside = depth > 0
+    unclosed = words.unclosed_brackets(token.span.text(line))
+    depth += if edge.is_start { -unclosed } else { unclosed }
+    if was_in_aside { continue }
+
+    if token.kind is :plus {
+      if is_loose_plus(line, outward, at) { is_adding = true }
+    } else if is_adding and depth <= 0 and is_mentioned(line, token, named) {
+      added.push(token)
+    } else if outward.get(at - 2)?.kind == :plus and is_energy(line, outward[at - 1]) {
+      is_adding = false  // In `water + heat from H2`, the plus has its term.
+    }
+  }
+
+  added
+}
+
+// A sum that has a formula on the edge's side, or `heat` and a term, is one of its own.
+fn is_loose_plus(line: Str, outward: [Token], at: Size) -> Bool {
+  near = outward.get(at - 1) else return false
+  far = outward.get(at + 1) else return false
+  is_own_sum = is_formula(line, near)
+    or (is_energy(line, near) and (is_substance(line, far) or is_energy(line, far)))
+  not is_own_sum and not spacing.is_sign(line, outward[at].span)
+}
+
+fn is_formula(line: Str, token: Token) -> Bool {
+  text = words.without_number(token.span.text(line))
+  formula.parse(text) is not none and not words.is_aside(text) and not is_measured(line, token.span)
+}
+
+fn is_energy(line: Str, token: Token) -> Bool { words.is_energy(token.span.text(line)) }
+
+// Whether a word among other words may be a formula.
+fn is_mentioned(line: Str, token: Token, named: Set<Text>) -> Bool {
+  is_substance(line, token)
+    and spacing.may_be_compound(line, token.span, is_term: false, named: named)
+    and not is_measured(line, token.span)
+}
+
+// 25 C is always a measurement, and 4 K and 900C are after `at`.
+fn is_measured(line: Str, word: Span) -> Bool {
+  text = line[..words.without_closing_marks(line, word).end]
+  doubt.ends_in_measurement(text)
+    or (doubt.before_measurement(text) is some(before) and ends_in_at(before))
+}
+
+fn ends_in_at(text: Str) -> Bool {
+  unicode.split_suffix_where(text.trim_end(), unicode.is_letter).1 is "at" | "At"
+}
+
+// A comma before the plus closes an aside, as in `CO2, a gas, + CO`.
+fn without_comma_aside(text: Str) -> Text {
+  near = text.cut('+').0
+  is_aside = near.trim().starts_with(",") and near.trim().ends_with(",")
+  if is_aside { "{near.trim().trim_chars(",")} {text[near.size..]}" } else { text }
 }
 
 // Whether the run adds formulas to something else, which is at this end of it.
@@ -63,14 +168,14 @@ fn is_substance(line: Str, token: Token) -> Bool {
 
 // Chooses a formula of the run, unless the words `between` it and the reaction set it apart. A
 // comma or a full stop doesn't do that to one that the reaction's side needs.
-fn first_joined(line: Str, run: [Token], between: Str, side: Str, others: Str) -> Span? {
+fn first_joined(line: Str, run: [Token], between: Str, edge: Edge) -> Span? {
   unbracketed = without_asides(between)
   said = unbracketed.words().list()
   if not said.all(word => is_plain(word.trim_end_chars(ascii_set(",.")))) { return none }
   is_one_clause = said.all(word => is_plain(word) or abbreviations.has(word))
   found = try run.first_where(token => {
     is_substance(line, token)
-      and (is_one_clause or doubt.is_needed(token.span.text(line), side, others))
+      and (is_one_clause or doubt.is_needed(token.span.text(line), edge.side, edge.others))
   })
 
   words.without_closing_marks(line, words.without_opening_marks(line, found.span))

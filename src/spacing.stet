@@ -90,6 +90,16 @@ fn reversed_charge_size(text: Str) -> Size? {
   text.size - number.size + 1
 }
 
+// Whether a plus joins nothing, since it's the sign in `+2`, `+ 178 kJ` or `+ve`.
+pub fn is_sign(line: Str, plus: Span) -> Bool {
+  after = line[plus.end..]
+  if unicode.split_prefix_where(after, unicode.is_letter).0 == "ve" { return true }
+  rest = words.without_number(after.trim_start())
+  if rest.size == after.trim_start().size { return false }
+  is_prefix = not after[0].is_space() and line.get(plus.start - 1) is some(' ' | '=')
+  units.any(unit => rest.starts_with(unit)) or (is_prefix and not rest.starts_with("mol"))
+}
+
 // Finds a minus in token `at` and the electrons after it, if they follow a formula, as in
 // `Zn - 2e-`. Any other dash is punctuation.
 pub fn subtracted_electrons(line: Str, tokens: [Token], at: Size) -> Span? {
@@ -283,7 +293,7 @@ pub fn is_compound(line: Str, word: Span, is_term: Bool) -> Bool {
 }
 
 // A word that's in doubt is kept in the run, where `doubtful_word` decides about it.
-fn may_be_compound(line: Str, word: Span, is_term: Bool, named: Set<Text>) -> Bool {
+pub fn may_be_compound(line: Str, word: Span, is_term: Bool, named: Set<Text>) -> Bool {
   if is_compound(line, word, is_term) { return true }
   bare = words.without_closing_marks(line, words.without_opening_marks(line, word))
   not doubt.ends_in_measurement(line[..bare.end])

@@ -107,6 +107,8 @@ pub fn without_closing_marks(line: Str, word: Span) -> Span {
 
 pub fn ends_clause(line: Str, word: Span) -> Bool { without_closing_marks(line, word) != word }
 
+pub fn is_aside(word: Str) -> Bool { word.starts_with("(") and word.ends_with(")") }
+
 // Whether this is meant as a multiplier, even one that isn't whole. `1.` and `(1)` are labels.
 pub fn is_number(word: Str) -> Bool {
   bare = unicode.trim_where(word, char => {
@@ -238,6 +240,6 @@ fn belong_together(line: Str, first: Token, second: Token) -> Bool {
   begins_state(text) or (not is_another_number and is_number(first.span.text(line)))
 }
 
-fn unclosed_brackets(text: Str) -> Int {
+pub fn unclosed_brackets(text: Str) -> Int {
   text.bytes.count(c => opening_brackets.has(c)) - text.bytes.count(c => closing_brackets.has(c))
 }
