@@ -834,3 +834,28 @@ test "a plus between words is prose if punctuation sets it apart, or it adds no 
   after = each(". Then acid + some NaOH gives a salt.", " gives water + heat")
   expect margin_of("H2 + O2 -> H2O{after}") == "› try 2 1 → 2"
 }
+
+test "a condition isn't counted in place of the reactants, and no key changes its number" {
+  line = each(
+    "CaCO3 at 900C -> CaO + CO2",
+    "Heat it at 900C -> CaO + CO2",
+    "He(g) at 4 K -> He(l)",
+    "H2O at 2 V -> H2 + O2",
+    "CaCO3 heated to 900 C -> CaO + CO2",
+    "CaCO3 above 1100 K -> CaO + CO2",
+    "CaCO3 — 900 C —> CaO + CO2",
+    "CaCO3 -- 900 C -> CaO + CO2",
+    "C2H4 + H2 --Ni; 150 C--> C2H6",
+    "C2H4 + H2 --cat: Ni--> C2H6",
+    "KClO3 --cat. MnO2→ KCl + O2",
+  )
+  expect margin_of(line) == "? conditions not read" and is_unreadable(line)
+}
+
+test "elsewhere, a number and a letter such as K are still a term" {
+  expect margin_of(each("Look at 4 K + O2 -> 2K2O", "CaCO3 -> CaO + CO2 at 900C")) == "✓ balanced"
+  expect margin_of("Step 1 -- burning: CH4 + O2 --> CO2 + H2O") == "› try 1 2 → 1 2"
+  expect after_keys("In H2O: 2V -> V2O5", f2) == "In H2O: 2V + 5H2O -> V2O5 + 10H+ + 10e-"
+  expect after_keys("Na -> Na+ + e- and 2K -> 2K+ + 2e-", end + f4)
+    == "Na -> Na+ + e- and K -> K+ + e-"
+}
