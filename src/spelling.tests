@@ -239,8 +239,64 @@ test "no condition on an arrow takes the reactants' place" (drawn: Drawn, condit
   head = pick(["-->", " -->", "--->", "->"], condition.head)
   closer = if shaft.ends_with("(") { ")" } else { "" }
   arrow = " + Xe{shaft}{pick(conditions, condition.text)}{closer}{head} XeF2 + "
-  line = drawn.line((_, term) => term.prefix() + term.formula()).replace(" -> ", arrow)
-  expect pointed_at(line) is not none
+  expect pointed_at(drawn.with_arrow(arrow)) is not none
+}
+
+// The reaction's own arrow becomes this one.
+fn Drawn.with_arrow(self, arrow: Str) -> Text {
+  @line((_, term) => term.prefix() + term.formula()).replace(" -> ", arrow)
+}
+
+// Whether there's one passage, which is refused for this condition.
+fn is_refused_for(line: Str, condition: Str) -> Bool {
+  only_passage(line).reading is :unreadable(unreadable)
+    and unreadable.problem is :condition
+    and unreadable.span.text(line).ends_with(condition)
+}
+
+data Measurement { number: u16, is_decimal: Bool, gap: Gap, unit: u8 }
+
+fn Measurement.text(self) -> Text {
+  unit = pick(["C", "F", "K", "N", "V", "W"], @unit)
+  "{@number}{if @is_decimal { ".5" } else { "" }}{@gap.text()}{unit}"
+}
+
+const lead_ins = ["at", "heated", "to", "above", "(dry)", "dil.", "2 hours", "-", "--", "–", "—"]
+
+test "no measurement after words takes the reactants' place" (
+  drawn: Drawn,
+  said: Choices,
+  measurement: Measurement,
+  arrow: u8,
+) {
+  lead = phrase(lead_ins, said)
+  line = drawn.with_arrow(" + Xe {lead} {measurement.text()} {pick(arrows, arrow)} XeF2 + ")
+  expect is_refused_for(line, measurement.text())
+}
+
+test "a measurement is a condition after at, and a term after punctuation" (typed: Measurement) {
+  expect is_refused_for("{each("Heat it at", "At", "Then (at")} {typed.text()} -> O2", typed.text())
+  if typed.is_decimal or typed.number == 0 { return }
+  before = each("", "In H2O: ", "In H2O, heat ", "In water ", "Part B ", "O2 -> O3 and ", "Heat ")
+  found = passage.find_all("{before}{typed.text()} -> O2").last()
+  expect found?.reading is some(:reaction(_))
+}
+
+const condition_scraps = [
+  "Ni", "MnO2", "150 C", "2V", "cat", "hv", " ", " ", ";", ":", ".", ",", "!", "/", "(", ")",
+  " -- ",
+]
+
+test "whatever touches two dashes and an arrow is a condition" (
+  drawn: Drawn,
+  scraps: List<u8>,
+  arrow: u8,
+) {
+  ending = scraps.map(choice => pick(condition_scraps, choice)).join("") + each(" Pt", " 4 K", "")
+  said = "cat{ending}".trim_end_chars(ascii_set(" -"))
+  shaft = each(" --", "--", " ---", " gas ––")
+  line = drawn.with_arrow(" + Xe{shaft}{said}{pick(arrows, arrow)} XeF2 + ")
+  expect is_refused_for(line, "")
 }
 
 // Unicode's fractions of one character.
