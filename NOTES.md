@@ -63,9 +63,14 @@ Rules 2, 6 and 15 hold within the limits of reading that README.md gives.
   `Zn - 2e-`, `Zn -2e-` or `Zn - 2e`. One after the electrons, as in `2e- - Zn is lost`, is a dash.
 - Bonds (`CH2=CH2`), isotopes (`C-14`), `Fe+3`, `Ca++` and conditions aren't read. A reaction with
   one is marked as unreadable, as is one with a multiplier that isn't a whole number from 1 up.
-- A condition is a measurement after `at`, or what stands between some dashes and an arrow's head.
-  With spaces around it, as in `H2O2 -- MnO2 --> ...`, it's only taken for one if the arrow is long
-  and the reaction needs a formula from before the dashes.
+- A number and C, F, K, N, V or W, with or without a space, is a condition if it's the whole left
+  side, and follows `at`, or a formula that's in no other reaction and then only words or dashes. An
+  aside in brackets counts as words. With two digits and a space, it's one after `at` even in a sum.
+- Text that touches both two dashes and an arrow is a condition, if there's a formula before those
+  dashes and after any earlier arrow.
+- So is other text between some dashes and an arrow of dashes, if it has no `:` or `;` and the
+  reaction needs a formula from before them, as in `H2O2 -- MnO2 --> ...`. If there's a space before
+  the arrow, that has to be a long one.
 - In a sentence, English words such as `In` and `He`, most words in capitals and names with a count
   of 1, such as `H1N1`, are left as words. In a reaction they're formulas.
 - A reaction is on one line, which may have prose and other reactions too. A formula beside it needs

@@ -54,7 +54,7 @@ pub fn find_all(typed: Str) -> List<Passage> {
     } else if (spacing.doubtful_word(line, tokens) else spacing.doubtful_link(line, tokens))
         is some(span) {
       :unreadable(Unreadable { problem: :doubtful_word, span })
-    } else if severed.condition(line, runs, at) is some(span) {
+    } else if severed.condition(line, runs, at, named) is some(span) {
       :unreadable(Unreadable { problem: :condition, span })
     } else if stray_word(line, runs, at, named) is some(span) {
       :unreadable(Unreadable { problem: :missing_plus, span })

@@ -137,6 +137,24 @@ test "a condition is pointed out, but two dashes in a sentence are punctuation" 
   expect found_in("Burn CH4 -- O2 -> CO2") == "O2 -> CO2"
 }
 
+test "a measurement is a condition after a formula in brackets or at a dash, and in a range" {
+  before = each(
+    "Limestone (CaCO3) heated to ",
+    "CaCO3 (with MgCO3) heated to ",
+    "CaCO3—heated to ",
+    "CaCO3 ",
+    "CaCO3 below -",
+    "Heat it at 800-",
+  )
+  expect found_in("{before}900 C -> CaO + CO2") == "condition 900 C"
+}
+
+test "two dashes only begin a condition after a formula" {
+  before = each("In short--", "Part B--", "At 900 C--")
+  expect found_in("{before}burning: CH4+O2->CO2") == "CH4+O2->CO2"
+  expect found_in("N2 + H2 <--Fe; 450 C--> NH3").ends_with("| condition Fe; 450 C")
+}
+
 test "a term with a slip in it isn't dropped for want of a plus" {
   slip = each("H₂O", "H2O(L)", "C02", "Ca++")
   expect found_in(each("CH4 + O2 -> CO2 {slip}", "{slip} O2 -> O3")) == "missing_plus {slip}"

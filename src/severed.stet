@@ -183,13 +183,78 @@ fn first_joined(line: Str, run: [Token], between: Str, edge: Edge) -> Span? {
 
 // Finds a condition that stands where the reactants of run `at` would, as 900 C does in
 // `CaCO3 at 900 C -> CaO + CO2` and in `CaCO3 -- 900 C --> CaO + CO2`.
-pub fn condition(line: Str, runs: [List<Token>], at: Size) -> Span? {
+pub fn condition(line: Str, runs: [List<Token>], at: Size, named: Set<Text>) -> Span? {
   first = runs[at][0].span
   last_word = runs.get(at - 1)?.last()?.span.text(line)
   if last_word is some("at" | "At") and doubt.ends_in_measurement(first.text(line)) { return first }
 
   start = if runs[..at].last_where(spacing.has_arrow) is some(run) { arrow_end(run) } else { 0 }
   inside_arrow(line, start, runs[at])
+    else touching_arrow(line, start, runs[at], named)
+    else lone_measurement(line, runs, at, named)
+}
+
+// Finds text from `start` on that follows a formula, and touches both two dashes and the reaction's
+// first arrow, as in `C2H4 + H2 --cat: Ni--> C2H6`.
+fn touching_arrow(line: Str, start: Size, reaction: [Token], named: Set<Text>) -> Span? {
+  arrow = (try reaction.first_where(token => token.kind is :arrow(_))).span
+  text = line[start..arrow.start]
+  if text != text.trim_end() { return none }
+
+  // The dashes may be those of an earlier arrow, as in `N2 + H2 <--Fe; 450 C--> NH3`.
+  var last: Span? = none, dashes = if line[..start].ends_with("--") { 2 } else { 0 }
+  for (offset, char) in unicode.char_indices(text) {
+    if dashes >= 2 and not words.is_dash(char) and not char.is_space() {
+      last = Span { start: start + offset, end: arrow.start }
+    }
+
+    dashes = if words.is_dash(char) { dashes + 1 } else { 0 }
+  }
+
+  said = try last
+  follows_formula =
+    said.start == start or after_last_formula(line[start..said.start], named) is not none
+  if follows_formula { said } else { none }
+}
+
+// Finds a measurement that's the whole left side of run `at`, if it follows `at`, or else a formula
+// and nothing but words and dashes. Anywhere else, 2 K may well be potassium.
+fn lone_measurement(line: Str, runs: [List<Token>], at: Size, named: Set<Text>) -> Span? {
+  [only, Token { kind: :arrow(_), .. }, ..] = runs[at][..] else return none
+  before = try doubt.before_measurement(line[..only.span.end])
+  measurement = Span { start: before.size, end: only.span.end }
+
+  // It may be below zero, or end a range.
+  lead = unicode.split_suffix_where(before, char => char.is_digit() or words.is_dash(char)).0
+  if ends_in_at(lead) { return measurement }
+
+  start = (prose_before(runs, at).first()?.first() else only).span.start
+  prose = try before.slice(start, before.size)
+  follows_formula = [prose, without_asides(prose)].any(text => {
+    after_last_formula(text, named) is some(said) and is_just_words(without_asides(said))
+  })
+
+  if follows_formula { measurement } else { none }
+}
+
+// Returns what follows the last formula in some prose, where any dash but a minus parts two words.
+fn after_last_formula(prose: Str, named: Set<Text>) -> Text? {
+  parts = unicode.split_where(prose, char => char != '-' and words.is_dash(char))
+  text = parts.join(" ").replace("--", " ")
+  for token in words.split(text).reversed() {
+    bare = words.without_closing_marks(text, words.without_opening_marks(text, token.span))
+    is_plainly_formula = spacing.is_compound(text, bare, is_term: false)
+      or doubt.is_made_of(words.without_number(bare.text(text)), named)
+    if is_plainly_formula and not is_measured(text, bare) { return text[bare.end..] }
+  }
+
+  none
+}
+
+fn is_just_words(text: Str) -> Bool {
+  text.replace("-", " ").words().all(word => {
+    abbreviations.has(word) or (is_plain(word) and word.chars.any(words.is_letter_or_digit))
+  })
 }
 
 fn arrow_end(run: [Token]) -> Size {

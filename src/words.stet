@@ -23,7 +23,8 @@ const opening_marks = "\"'`*_“‘\u{feff}"  // The last may be pasted from the
 const closing_marks = "\"'`*_”’.,;:!?"
 const opening_brackets = "([\{"
 const closing_brackets = ")]}"
-const separators = "-−–—―‒‐‑…/|#«»„‚"
+const dashes = "-−–—―‒‐‑"
+const separators = "{dashes}…/|#«»„‚"
 const heat_signs = "∆△"  // These are typed for the Δ of ΔH.
 const fractions = "¼½¾⅐⅑⅒⅓⅔⅕⅖⅗⅘⅙⅚⅛⅜⅝⅞"
 const slashes = "/\u{2044}"
@@ -141,7 +142,7 @@ pub fn ends_in_multiplier(word: Str) -> Bool {
   (rest.size == 1 and unknown_counts.has(rest[0])) or (rest != bare and rest is "/" | "×")
 }
 
-fn is_letter_or_digit(char: Char) -> Bool { unicode.is_letter(char) or char.is_digit() }
+pub fn is_letter_or_digit(char: Char) -> Bool { unicode.is_letter(char) or char.is_digit() }
 
 // Leaves out a number at the start of some text, with any spaces in it and after it.
 pub fn without_number(text: Str) -> Str {
@@ -164,6 +165,8 @@ pub fn is_punctuation(char: Char) -> Bool {
     marks => is_among(char, marks)
   )
 }
+
+pub fn is_dash(char: Char) -> Bool { is_among(char, dashes) }
 
 // These may be written as terms, and count for nothing.
 pub fn is_energy(word: Str) -> Bool { word is "heat" | "energy" | "light" | "hv" | "hν" }
