@@ -859,3 +859,43 @@ test "elsewhere, a number and a letter such as K are still a term" {
   expect after_keys("Na -> Na+ + e- and 2K -> 2K+ + 2e-", end + f4)
     == "Na -> Na+ + e- and K -> K+ + e-"
 }
+
+test "a reaction is marked even if none of its terms can be read" {
+  line = each(
+    "Fe++ + Ce++++ -> Fe+++ + Ce+++",
+    "CH2=CH2 + H-H -> CH3-CH3",
+    "CH3-CH2-CH=CH2 -> CH3-CH=CH-CH3",
+    "U-238 -> Th-234 + He-4",
+    "1/2 N2 + 3/2 H2 -> 1/2 N2H6",
+    "CH₄ + O₂ → CO₂ + H₂O",
+    "Fe²⁺ → Fe³⁺ + e⁻",
+  )
+  expect is_unreadable(line)
+}
+
+test "for real subscripts and superscripts, the panel says to type plain digits and signs" {
+  var screen = Screen.new(
+    each(
+      "CH₄ + O₂ → CO₂ + H₂O",
+      "Fe²⁺ → Fe³⁺ + e⁻",
+      "CH4 + O2 → CO2 + H₂O",
+      "½ O₂ + H₂ → H₂O",
+      "CH₄ O2 → CO2 + H2O",
+    )
+  )
+  expect screen.press("").text().contains("type plain digits and signs")
+}
+
+test "other arrows in prose have an empty margin" {
+  var screen = Screen.new(
+    each(
+      "acid + base -> salt + water",
+      "yes -> No",
+      "v1.2 -> v1.3",
+      "Q1 -> Q2",
+      "A-level -> B-grade",
+      "1/2 -> 3/4",
+    )
+  )
+  expect screen.press("").text().lines()[1].trim_end().ends_with("│")
+}
