@@ -4,6 +4,7 @@ import unicode
 import ./elements
 import ./formula
 import ./passage { Passage }
+import ./prose
 import ./rewrite
 
 type Gap = tight | space | wide
@@ -392,4 +393,34 @@ test "a minus that runs into an arrow is pointed out, if any other term has a ch
     "{other} -> {anion}{joint}H2O",
   )
   expect pointed_at(line) is not none
+}
+
+// A formula in which any of the spellings that aren't read may be mixed.
+data Atom { element: u8, count: u8, bond: u8 }
+type Atoms = List<Atom> where 1 <= it.size <= 3
+data Unread { multiplier: u8, isotope: u8, atoms: Atoms, charge: u8, state: u8 }
+
+fn Unread.text(self) -> Text {
+  masses = [("", ""), ("", ""), ("²³⁸", ""), ("¹⁴₆", ""), ("^14", ""), ("", "-238")]
+  (mass_before, mass_after) = masses[@isotope % masses.size]
+  multipliers = ["", "", "2", "1/2 ", "0.5", "½", "1 ½ ", "(3/2) ", "³\u{2044}₂ "]
+  var text = pick(multipliers, @multiplier) + mass_before
+  for at, atom in @atoms {
+    if at > 0 { text.add(pick(["", "", "-", "=", "≡", "–", "#"], atom.bond)) }
+    text.add(elements.symbols.keys()[atom.element % elements.symbols.size])
+    text.add(pick(["", "", "2", "₂", "₁₂", "ₙ"], atom.count))
+  }
+
+  charge = pick(["", "", "", "++", "+++", "--", "^2-", "²⁺", "⁻", "⁺³"], @charge)
+  text + mass_after + charge + pick(["", "", "(g)", " (aq)"], @state)
+}
+
+test "one term is enough for a mark, however it's spelled" (term: Unread, sentence: u8, arrow: u8) {
+  typed = term.text()
+  if prose.is_english(typed) { return }
+  (opening, ending) = sentences[sentence % sentences.size]
+  (left, right) = each((typed, "salt"), ("acid + {typed}", "salt"), ("acid", typed), (typed, typed))
+  found = only_passage("{opening}{left} {pick(arrows, arrow)} {right}{ending}")
+  is_plain = formula.parse(typed.trim_start_chars(formula.digits)) is not none
+  expect is_plain or found.reading is :unreadable(_)
 }
