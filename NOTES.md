@@ -63,6 +63,9 @@ Rules 2, 6 and 15 hold within the limits of reading that README.md gives.
   `Zn - 2e-`, `Zn -2e-` or `Zn - 2e`. One after the electrons, as in `2e- - Zn is lost`, is a dash.
 - Bonds (`CH2=CH2`), isotopes (`C-14`), `Fe+3`, `Ca++` and conditions aren't read. A reaction with
   one is marked as unreadable, as is one with a multiplier that isn't a whole number from 1 up.
+- An arrow gets a mark if one of its terms is a formula, or would be but for its bonds, isotope
+  number, repeated signs, fractional multiplier, or real subscripts or superscripts. If an unreadable
+  reaction has any of the last two, the panel says to type plain digits and signs.
 - A number and C, F, K, N, V or W, with or without a space, is a condition if it's the whole left
   side, and follows `at`, or a formula that's in no other reaction and then only words or dashes. An
   aside in brackets counts as words. With two digits and a space, it's one after `at` even in a sum.

@@ -47,6 +47,7 @@ pub fn find_all(typed: Str) -> List<Passage> {
     terms = spacing.whole_terms(tokens)
     names_something = tokens.any(token => names_substance(line, token))
       or terms.any(term => spacing.is_hydrate(term.span.text(line)))
+      or ends_in_split_term(line, tokens, runs[at + 1..])
     if not names_something { continue }
 
     reading: Reading = if refused_spelling(line, run) is some(unreadable) {
@@ -81,7 +82,16 @@ fn without_outer_marks(line: Str, run: [Token]) -> List<Token> {
 // An arrow with no formula around it, as in `yes -> No`, is just prose.
 fn names_substance(line: Str, token: Token) -> Bool {
   text = token.span.text(line)
-  read_term(line, token.span, 0) is not none and not prose.is_english(text)
+  (read_term(line, token.span, 0) is not none and not prose.is_english(text))
+    or prose.is_formula_but_for_spelling(text)
+}
+
+// A space after a number ends the run in `water -> 1 ½ O2`.
+fn ends_in_split_term(line: Str, run: [Token], later: [List<Token>]) -> Bool {
+  next = later.first_where(other => other.size > 1 or not words.is_number(other[0].span.text(line)))
+    else return false
+  end = words.without_closing_marks(line, next[0].span).end
+  prose.is_formula_but_for_spelling(line[run[run.size - 1].span.start..end])
 }
 
 // Finds a spelling that was kept in the run only to be pointed out.

@@ -39,6 +39,15 @@ test "an arrow between ordinary words is no reaction" {
   expect found_in(each("reactants -> products", "yes -> No", "->", "x <- 3", "H2 + O2", "")) == ""
 }
 
+test "nor is one between labels or numbers" {
+  expect found_in(each("B01 -> B02", "x² -> y²", "V^2 -> e^2", "0 K -> cold", "...No -> yes")) == ""
+}
+
+test "electrons with a raised sign are enough for a mark, as plain ones are" {
+  electrons = each("e-", "2e⁻")
+  expect found_in("hole + {electrons} -> light") == "not_a_formula hole"
+}
+
 test "a term that can't be read is pointed out" {
   expect found_in("ch4 + O2 -> CO2 + H2O") == "not_a_formula ch4"
   expect found_in("Ca(OH2 -> CaO + H2O") == "not_a_formula Ca(OH2"

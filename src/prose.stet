@@ -18,6 +18,8 @@ const words_in_capitals = [
   "SO", "UP", "UV", "VI", "VII", "VIII", "WHY",
 ]
 
+const bonds_and_signs = "=≡#+"  // Any dash is one too.
+
 pub fn Mention.span(self) -> Span {
   Span { start: @start, end: @start + @formula.pieces.sum(piece => piece.text.size) }
 }
@@ -77,6 +79,28 @@ pub fn is_slip(text: Str) -> Bool {
   text.get(0) is some('A'..='Z')
     and formula.parse(text) is none
     and (text.ends_with("+") or resembles_formula(text) or is_formula(text.replace("0", "O")))
+}
+
+// Whether a term would be a formula but for its bonds, isotope number, repeated signs, fractional
+// multiplier, subscripts or superscripts.
+pub fn is_formula_but_for_spelling(term: Str) -> Bool {
+  var level = ""
+  for char in term.chars {
+    if char is '₀'..='₉' {
+      level.add_int(Int(char) - Int('₀'))
+    } else if not words.is_script(char) {
+      level.push_char(char)
+    }
+  }
+
+  (head, rest) = level.cut(')')
+  numbered = if words.is_number(head) and rest is some(after) { after.trim_start() } else { level }
+  bare = words.without_number(words.without_number(numbered).trim_prefix("^"))
+  plain = unicode
+    .split_where(bare, char => words.is_dash(char) or words.is_among(char, bonds_and_signs))
+    .join("")
+  if plain == term.trim_start_chars(formula.digits).trim_start() { return false }
+  formula.parse(plain.replace("^", "")) is not none or (plain == "e" and term.contains("⁻"))
 }
 
 pub fn is_english(text: Str) -> Bool { english_words.has(text) }

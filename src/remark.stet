@@ -31,6 +31,8 @@ pub data Remark {
 // The panel has room for about this many, and says so if there are more.
 const max_examples = 3
 
+const script_advice = "For subscripts and superscripts, type plain digits and signs, as in SO4^2-."
+
 // What a reader may take each of the margin's signs to mean, and the words that go with it.
 pub spec fn Remark.is_true_of(self, reaction: Reaction) -> Bool {
   has_several = balance.has_several_balances(reaction)
@@ -79,7 +81,7 @@ pub fn on_passage(line: Str, found: Passage) -> Remark {
 
   match found.reading {
     :reaction(reaction) => on_reaction(reaction)
-    :unreadable(unreadable) => on_unreadable(line, unreadable)
+    :unreadable(unreadable) => on_unreadable(line, found.span, unreadable)
   }
 }
 
@@ -253,9 +255,10 @@ fn on_fraction(reaction: Reaction, fraction: Fraction) -> Remark {
   Remark { tone: :wrong, brief: "{name} needs {needed}", details: [why] }
 }
 
-fn on_unreadable(line: Str, unreadable: Unreadable) -> Remark {
+fn on_unreadable(line: Str, whole: Span, unreadable: Unreadable) -> Remark {
   word = unreadable.span.text(line)
   (brief, why) = match unreadable.problem {
+    :not_a_formula if word.chars.any(words.is_script) => ("can't read {word}", "{script_advice}")
     :not_a_formula => (
       "can't read {word}",
       "“{word}” isn't a formula. Check its capitals and brackets, and write a charge as in SO4^2-.",
@@ -295,7 +298,12 @@ fn on_unreadable(line: Str, unreadable: Unreadable) -> Remark {
     )
   }
 
-  Remark { tone: :unreadable, brief, details: [why], culprits: [unreadable.span] }
+  var details: List<Text> = [why]
+  if [word, whole.text(line)].any(text => text.chars.any(words.is_script)) {
+    details.push_unique(script_advice)
+  }
+
+  Remark { tone: :unreadable, brief, details, culprits: [unreadable.span] }
 }
 
 // Finds each symbol and charge that stands for one of these quantities.

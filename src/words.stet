@@ -168,6 +168,9 @@ pub fn is_punctuation(char: Char) -> Bool {
 
 pub fn is_dash(char: Char) -> Bool { is_among(char, dashes) }
 
+// Whether this is a real subscript or superscript.
+pub fn is_script(char: Char) -> Bool { char is '¹' | '²' | '³' | '⁰'..='ₜ' }
+
 // These may be written as terms, and count for nothing.
 pub fn is_energy(word: Str) -> Bool { word is "heat" | "energy" | "light" | "hv" | "hν" }
 
