@@ -899,3 +899,15 @@ test "other arrows in prose have an empty margin" {
   )
   expect screen.press("").text().lines()[1].trim_end().ends_with("│")
 }
+
+test "a word processor's dash before electrons is refused as a minus is" {
+  line = each("Zn – 2e- -> Zn2+", "Zn — 2e- -> Zn2+", "2Cl- – 2e- -> Cl2")
+  expect is_unreadable(line)
+  var screen = Screen.new(line)
+  expect screen.press("").text().contains("Add the electrons on the other side")
+}
+
+test "it's still punctuation after a word, or before one" {
+  expect margin_of(each("Cathode – 2e- + Cu2+ -> Cu", "Zn -> Zn2+ + 2e- – Zn is lost"))
+    == "✓ balanced"
+}
