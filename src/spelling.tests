@@ -119,15 +119,18 @@ fn pointed_at(line: Str) -> Text? {
   unreadable.span.text(line)
 }
 
-data Electrons { minus: u8, count: u8, spelling: u8 }
+data Electrons { before: Gap, dash: u8, after: Gap, count: u8, spelling: u8 }
 
 test "electrons taken from any term are pointed at" (drawn: Drawn, place: u8, lost: Electrons) {
   count = pick(["", "2", "2 ", "10", "n"], lost.count)
-  taken =
-    "{pick(["-", "−"], lost.minus)} {count}{pick(["e-", "e^-", "e-(aq)", "e"], lost.spelling)}"
+  dash = pick(["-", "−", "–", "—", "―", "‒", "‐", "‑"], lost.dash)
+  taken = dash + lost.after.text() + count + pick(["e-", "e^-", "e-(aq)", "e"], lost.spelling)
+
+  // A hyphen that touches a formula is its charge.
+  gap: Text = if dash == "-" { " " } else { lost.before.text() }
   line = drawn.line((at, term) => {
     typed = term.prefix() + term.formula()
-    if at == place % drawn.terms().size { "{typed} {taken}" } else { typed }
+    if at == place % drawn.terms().size { typed + gap + taken } else { typed }
   })
 
   expect pointed_at(line) == taken
