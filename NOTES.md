@@ -59,8 +59,9 @@ Rules 2, 6 and 15 hold within the limits of reading that README.md gives.
 - After a reaction's formula and a space, digits and a sign make the reaction unreadable, if they
   stand alone or have just a state or punctuation after them. So do `^2-`, `²⁻`, `(2-)` and `-2`,
   with any short dash for the minus, but `2-3`, `-394`, `-2 kJ` and `(-)` are prose.
-- A minus after a formula and a space makes the reaction unreadable if electrons come next, as in
-  `Zn - 2e-`, `Zn -2e-` or `Zn - 2e`. One after the electrons, as in `2e- - Zn is lost`, is a dash.
+- A dash of any kind after a formula makes the reaction unreadable if electrons come next, as in
+  `Zn - 2e-`, `Zn –2e-`, `Zn—2e-` or `Zn - 2e`. One after the electrons, as in `2e- - Zn is lost`, is
+  punctuation.
 - Bonds (`CH2=CH2`), isotopes (`C-14`), `Fe+3`, `Ca++` and conditions aren't read. A reaction with
   one is marked as unreadable, as is one with a multiplier that isn't a whole number from 1 up.
 - An arrow gets a mark if one of its terms is a formula, or would be but for its bonds, isotope

@@ -96,7 +96,7 @@ fn ends_in_split_term(line: Str, run: [Token], later: [List<Token>]) -> Bool {
 
 // Finds a spelling that was kept in the run only to be pointed out.
 fn refused_spelling(line: Str, run: [Token]) -> Unreadable? {
-  for at in 1..run.size {
+  for at in 0..run.size {
     if spacing.loose_charge(line, run, at) is some(span) {
       return Unreadable { problem: :loose_charge, span }
     }

@@ -308,13 +308,15 @@ test "electrons that are taken away spoil their reaction" {
   line = each("In - e- -> In+", "2I- - e- -> I2", "So (Na+ -> Na (s) - e-).", "K - e- -> K+ -> K")
   expect found_in(line) == "subtracted_electrons - e-"
   expect found_in("Zn2+ -> Zn -2e-") == "subtracted_electrons -2e-"
+  expect found_in("2e- + Cu2+ -> Cu – 2e- each") == "subtracted_electrons – 2e-"
+  expect found_in("KF -> H2O * KF−e- + H2O") == "subtracted_electrons −e-"
   expect found_in("Fe 2+ - e- -> Fe3+") == "loose_charge 2+"
 }
 
 test "any other dash is punctuation" {
   before = each("Reduction - ", "At the Cu, - ", "- ")
   after =
-    each(" - e.g. in a cell", " - electrons go", " - Cu is made", " – 2e- each", " - me too", " -")
+    each(" - e.g. in a cell", " - electrons go", " - Cu is made", " – each time", " - me too", " -")
   expect found_in("{before}2e- + Cu2+ -> Cu{after}") == "2e- + Cu2+ -> Cu"
   expect found_in("Zn -> Zn2+ + 2e- - Zn is oxidized") == "Zn -> Zn2+ + 2e-"
 }

@@ -34,9 +34,9 @@ pub fn runs(line: Str, tokens: [Token], named: Set<Text>) -> List<List<Token>> {
   for at in 1..tokens.size {
     if tokens[at].span.start < reach or not follows_word(tokens, at) { continue }
     rest_of_term = rest_of_hydrate(line, tokens, start, at, named)
+      else subtracted_electrons(line, tokens, at - 1)
       else loose_charge(line, tokens, at)
-      else subtracted_electrons(line, tokens, at)
-    if rest_of_term is some(rest) {
+    if rest_of_term is some(rest) and rest.end > tokens[at].span.start {
       reach = rest.end
     } else {
       found.push(copy tokens[start..at])
@@ -100,21 +100,38 @@ pub fn is_sign(line: Str, plus: Span) -> Bool {
   units.any(unit => rest.starts_with(unit)) or (is_prefix and not rest.starts_with("mol"))
 }
 
-// Finds a minus in token `at` and the electrons after it, if they follow a formula, as in
-// `Zn - 2e-`. Any other dash is punctuation.
+// Finds a dash and the electrons after it, if they follow a formula in token `at`, as in `Zn - 2e-`
+// and `Zn—2e-`. Any other dash is punctuation.
 pub fn subtracted_electrons(line: Str, tokens: [Token], at: Size) -> Span? {
-  if not follows_word(tokens, at) { return none }
-  start = tokens[at].span.start
-  after_minus = try (line[start..].strip_prefix("-") else line[start..].strip_prefix("−"))
-  electrons = words.without_number(after_minus.trim_start()).trim_start_chars(ascii_set("nx "))
+  if electrons_within(line, tokens, at) is some(taken) { return taken }
+  if not follows_word(tokens, at + 1) { return none }
+  taken = try dash_and_electrons(line, tokens, at + 1, tokens[at + 1].span.start)
+  follows_formula =
+    ends_in_formula(line, tokens[at].span) or loose_charge(line, tokens, at) is not none
+  if follows_formula { taken } else { none }
+}
+
+// Finds those whose dash touches the formula. A hyphen there would be its charge.
+fn electrons_within(line: Str, tokens: [Token], at: Size) -> Span? {
+  word = tokens[at].span
+  (stem, dashed) =
+    unicode.split_prefix_where(word.text(line), char => char == '-' or not words.is_dash(char))
+  if dashed.is_empty() { return none }
+  formula_span = Span { start: word.start, end: word.start + stem.size }
+  taken = try dash_and_electrons(line, tokens, at, formula_span.end)
+  if ends_in_formula(line, formula_span) { taken } else { none }
+}
+
+// Reads a dash and electrons from `start`, which is in token `at`.
+fn dash_and_electrons(line: Str, tokens: [Token], at: Size, start: Size) -> Span? {
+  dash = try line[start..].chars.first()
+  if not words.is_dash(dash) { return none }
+  after_dash = line[start + dash.utf8_size()..].trim_start()
+  electrons = words.without_number(after_dash).trim_start_chars(ascii_set("nx "))
   if not electrons.starts_with("e") { return none }
   symbol = line.size - electrons.size
   end = tokens[try word_holding(tokens, at, symbol)].span.end
   if not is_state_or_punctuation(line[symbol + 1..end]) { return none }
-  if not ends_in_formula(line, tokens[at - 1].span) and loose_charge(line, tokens, at - 1) is none {
-    return none
-  }
-
   words.without_closing_marks(line, Span { start, end })
 }
 
@@ -203,7 +220,10 @@ fn rest_of_hydrate(line: Str, tokens: [Token], start: Size, at: Size, named: Set
   if words.ends_clause(line, first) { return none }
   if words.without_opening_marks(line, second) != second { return none }
   if not may_be_compound(line, first, is_joined(tokens, at - 1), named) { return none }
-  if not may_be_compound(line, second, is_joined(tokens, last), named) { return none }
+  if not may_be_compound(line, second, is_joined(tokens, last), named)
+      and electrons_within(line, tokens, last) is none {
+    return none
+  }
 
   // A full stop before anything but water may end a sentence. If it can't, the term is unreadable.
   may_end_sentence =
