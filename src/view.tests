@@ -911,3 +911,15 @@ test "it's still punctuation after a word, or before one" {
   expect margin_of(each("Cathode – 2e- + Cu2+ -> Cu", "Zn -> Zn2+ + 2e- – Zn is lost"))
     == "✓ balanced"
 }
+
+test "a slash sets a reaction apart from a heading, or from another reaction" {
+  expect margin_of("Haber / N2 + H2 -> NH3") == "› try 1 3 → 2"
+  (line, key) = each(("Haber / N2 + H2 -> NH3", "\t"), ("Haber / 2N2 + 6H2 -> 4NH3", f4))
+  expect after_keys(line, key) == "Haber / N2 + 3H2 -> 2NH3"
+  expect after_keys("Fe2+ -> Fe3+ / MnO4- -> Mn2+", end + f2)
+    == "Fe2+ -> Fe3+ / MnO4- + 8H+ + 5e- -> Mn2+ + 4H2O"
+}
+
+test "a slash in a fraction or between alternatives makes a reaction unreadable" {
+  expect is_unreadable(each("1 / 2 O2 + H2 -> H2O", "C + O2 -> CO / CO2"))
+}
