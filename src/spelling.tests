@@ -427,3 +427,35 @@ test "one term is enough for a mark, however it's spelled" (term: Unread, senten
   is_plain = formula.parse(typed.trim_start_chars(formula.digits)) is not none
   expect is_plain or found.reading is :unreadable(_)
 }
+
+const headings = [
+  "", "Haber", "Step 1", "1909", "Q2", "At 450 C", "acid + base", "O2 -> O3", "In air",
+]
+
+fn readings(line: Str) -> List<passage.Reading> {
+  passage.find_all(line).map(found => found.reading)
+}
+
+test "before a reaction, a slash is read as a bar is" (drawn: Drawn, heading: u8, gap: Gap) {
+  typed = drawn.terms().map(term => term.prefix() + term.formula())
+  reaction = "{typed[..drawn.left.size].join(" + ")} -> {typed[drawn.left.size..].join(" + ")}"
+  before = pick(headings, heading)
+  line = "{before} {gap.text()}/ {gap.text()}{reaction}"
+  if ["Step 1", "1909"].has(before) and reaction[0].is_digit() {
+    expect pointed_at(line) is not none  // It's a fraction.
+  } else {
+    expect readings(line) == readings(line.replace(" {gap.text()}/ ", " {gap.text()}| "))
+  }
+}
+
+test "an alternative to any term is pointed out" (drawn: Drawn, place: u8, is_first: Bool) {
+  other = each("Xe", "2Xe", "2 XeF2 (g)")
+  line = drawn.line((at, term) => {
+    // The first reactant has no multiplier, since a slash before one always sets it apart.
+    typed = if at == 0 { term.formula() } else { term.prefix() + term.formula() }
+    if at != place % drawn.terms().size { return typed }
+    if is_first or at == 0 { "{other} / {typed}" } else { "{typed} / {other}" }
+  })
+
+  expect pointed_at(line) is not none
+}
