@@ -4,6 +4,9 @@
 - **Should F4 divide out the common factor of a reaction that has several independent balances?**
   `6C + 4O2 -> 4CO + 2CO2` is marked “not lowest”, but it has no single smallest balance, and to show
   one would break rule 3. So it has no “Smallest (F4):”, and F4 changes nothing and says why.
+- **Is a formula before a slash a heading, or an alternative to the first reactant?** To set the Zn
+  apart in `Zn / Mg + HCl -> ...` would break rule 6, so that's unreadable. But so is
+  `Uses of H2SO4 / Zn + HCl -> ...`, where `|` or a colon would do. The rule is under “Reading”.
 
 ## Rules that must always hold
 1. An offered balance conserves every element and the total charge exactly.
@@ -54,6 +57,11 @@ Rules 2, 6 and 15 hold within the limits of reading that README.md gives.
   or if it's water and the first side has H and O. Otherwise the reaction is unreadable.
 - Between two compounds, an `x` or any sign that isn't punctuation, such as `×`, `=` or `&`, makes
   the reaction unreadable. Dashes, quotes, brackets, `|`, `/`, `#` and the `∆` of `∆H` are punctuation.
+- A `/` with a space on each side sets a reaction apart from what's before it, as `|` does. But the
+  reaction is unreadable if the slash is between two numbers, or beside an alternative: after the
+  reaction, a term that begins no other, and before it, a formula that's in no reaction. That one is
+  a heading if the reaction has it too, or if a multiplier follows the slash. A sum is only a heading
+  if the reaction begins with its formulas, as in `Zn + acid / Zn + HCl -> ...`.
 - A full stop with a space on both sides, between two formulas of which the second isn't water, is
   punctuation if there's a sentence or a reaction on each side. Otherwise the reaction is unreadable.
 - After a reaction's formula and a space, digits and a sign make the reaction unreadable, if they

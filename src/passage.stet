@@ -114,15 +114,35 @@ fn refused_spelling(line: Str, run: [Token]) -> Unreadable? {
 fn stray_word(line: Str, runs: [List<Token>], at: Size, named: Set<Text>) -> Span? {
   if runs.get(at - 1) is some(before) {
     word = before[before.size - 1].span
-    if words.ends_in_multiplier(word.text(line)) { return word }
+
+    // `Step 1 / N2` has no fraction.
+    ends_heading =
+      word.text(line).ends_with(" /") and not words.starts_with_numeral(runs[at][0].span.text(line))
+    if not ends_heading and words.ends_in_multiplier(word.text(line)) { return word }
     bare = words.without_opening_marks(line, word)
     if not words.ends_clause(line, word) and seems_a_term(line, bare, before, named) { return bare }
   }
 
+  if severed.alternative_before(line, runs, at, named) is some(span) { return span }
+
   after = try runs.get(at + 1)
   if words.ends_clause(line, runs[at][runs[at].size - 1].span) { return none }
+  if spacing.is_slash(line, after) { return alternative_after(line, runs[at + 1..], named) }
   word = words.without_closing_marks(line, after[0].span)
   if seems_a_term(line, word, after, named) { word } else { none }
+}
+
+// Finds a slash and a term, as in `C + O2 -> CO / CO2`, unless they begin another reaction.
+fn alternative_after(line: Str, later: [List<Token>], named: Set<Text>) -> Span? {
+  [slash, other, ..] = later else return none
+  word =
+    words.without_closing_marks(line, Span { start: slash[0].span.start, end: other[0].span.end })
+  if spacing.has_arrow(other) or doubt.before_measurement(word.text(line)) is not none {
+    return none
+  }
+
+  is_hydrate = spacing.is_hydrate(words.span_of(other).text(line))
+  if is_hydrate or seems_a_term(line, word, slash + other, named) { word } else { none }
 }
 
 // A run with no plus or arrow is one word, or a hydrate with spaces in it. Even C or HI seems a

@@ -439,3 +439,17 @@ test "a dot between two arrows joins a chain's hydrate, but not two reactions" {
   expect found_in("C + O2 -> CO2 {dot} 2H2O -> H2 + O2") == "doubtful_word 2H2O"
   expect found_in("H2 + O2 -> H2O {dot} H2O2 -> H2O + O2") == "doubtful_word H2O2"
 }
+
+test "a formula before a slash is a heading if the reaction has it too, or a multiplier follows" {
+  heading = each("NH3", "Making NH3", "N2 + H2", "Uses of HNO3,", "Part B", "At 450C")
+  expect found_in("{heading} / N2(g) + H2(g) -> NH3(g).") == "N2(g) + H2(g) -> NH3(g)"
+  expect found_in("CH4 / 2H2 + O2 -> 2H2O") == "2H2 + O2 -> 2H2O"
+  expect found_in("C / CO + O2 -> CO2") == "missing_plus C /"
+  expect found_in("Na + Cl2 / 2Br2 -> NaBr") == "missing_plus Na + Cl2 /"
+}
+
+test "after a reaction, only a term beyond a slash is an alternative" {
+  expect found_in("C + O2 -> CO / {each("CO2", "CO2.", "CO2 in air")}") == "missing_plus / CO2"
+  expect found_in("H2O -> Xe / (NH4)2SO4.x H2O") == "missing_plus / (NH4)2SO4.x"
+  expect found_in("C + O2 -> CO2 /{each("", " fast", " 2 marks", " 900C")}") == "C + O2 -> CO2"
+}

@@ -181,6 +181,34 @@ fn first_joined(line: Str, run: [Token], between: Str, edge: Edge) -> Span? {
   words.without_closing_marks(line, words.without_opening_marks(line, found.span))
 }
 
+// Finds a formula before a slash that may be an alternative to the first reactant of run `at`, as
+// in `Zn / Mg + HCl -> ...`. The NH3 in `NH3 / N2 + H2 -> NH3` is a heading.
+pub fn alternative_before(line: Str, runs: [List<Token>], at: Size, named: Set<Text>) -> Span? {
+  [.., other, slash] = runs[..at] else return none
+  if not spacing.is_slash(line, slash) or spacing.has_arrow(other) { return none }
+  if words.ends_clause(line, other[other.size - 1].span) { return none }
+  formulas = spacing.whole_terms(other)
+    .map(term => words.without_opening_marks(line, term.span))
+    .filter(term => is_plainly_formula(line, term, named))
+  first = try formulas.first()
+
+  said = formulas.map(term => amounts_in(line, term))
+  terms = spacing.whole_terms(runs[at]).filter(term => term.kind is :word)
+  counted = terms.map(term => amounts_in(line, term.span))
+  is_heading = if spacing.has_terms(other) {
+    counted.first_items(said.size) == said
+  } else {
+    counted.has(said[0]) or words.starts_with_numeral(runs[at][0].span.text(line))
+  }
+
+  if is_heading { none } else { Span { start: first.start, end: slash[0].span.end } }
+}
+
+fn amounts_in(line: Str, term: Span) -> formula.Amounts? {
+  bare = words.without_closing_marks(line, words.without_opening_marks(line, term))
+  formula.parse(words.without_number(bare.text(line)))?.amounts
+}
+
 // Finds a condition that stands where the reactants of run `at` would, as 900 C does in
 // `CaCO3 at 900 C -> CaO + CO2` and in `CaCO3 -- 900 C --> CaO + CO2`.
 pub fn condition(line: Str, runs: [List<Token>], at: Size, named: Set<Text>) -> Span? {
@@ -243,12 +271,17 @@ fn after_last_formula(prose: Str, named: Set<Text>) -> Text? {
   text = parts.join(" ").replace("--", " ")
   for token in words.split(text).reversed() {
     bare = words.without_closing_marks(text, words.without_opening_marks(text, token.span))
-    is_plainly_formula = spacing.is_compound(text, bare, is_term: false)
-      or doubt.is_made_of(words.without_number(bare.text(text)), named)
-    if is_plainly_formula and not is_measured(text, bare) { return text[bare.end..] }
+    if is_plainly_formula(text, bare, named) { return text[bare.end..] }
   }
 
   none
+}
+
+// A word such as C or In is only a formula if the line has its elements.
+fn is_plainly_formula(line: Str, word: Span, named: Set<Text>) -> Bool {
+  is_spelled_so = spacing.is_compound(line, word, is_term: false)
+    or doubt.is_made_of(words.without_number(word.text(line)), named)
+  is_spelled_so and not is_measured(line, word)
 }
 
 fn is_just_words(text: Str) -> Bool {

@@ -126,6 +126,10 @@ pub fn starts_with_fraction(text: Str) -> Bool {
   text.chars.first() is some(char) and is_among(char, fractions)
 }
 
+pub fn starts_with_numeral(text: Str) -> Bool {
+  text.chars.first() is some(char) and is_among(char, numerals)
+}
+
 // Whether a word seems to end in the multiplier of the next one, as `Burning:2`, `•2`, `1 /` and
 // `n` do. The digits in `Q2`, `Fig.2` and `#2` are a label, and so is a whole word of them.
 pub fn ends_in_multiplier(word: Str) -> Bool {
@@ -242,8 +246,8 @@ fn begins_state(text: Str) -> Bool { formula.states.any(state => text.starts_wit
 fn belong_together(line: Str, first: Token, second: Token) -> Bool {
   if first.kind is not :word or second.kind is not :word { return false }
   text = second.span.text(line)
-  is_another_number = text.chars.first() is some(char) and is_among(char, numerals)
-  begins_state(text) or (not is_another_number and is_number(first.span.text(line)))
+  number = first.span.text(line)
+  begins_state(text) or (not starts_with_numeral(text) and is_number(number) and number != "/")
 }
 
 pub fn unclosed_brackets(text: Str) -> Int {
