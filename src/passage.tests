@@ -199,7 +199,8 @@ test "no line makes the reader panic" (choices: List<u8>) {
   parts = ["H2", "O", " ", " ", "+", "->", "2", "(", ")", ".", "-", "(g)", "“", "é", "⇌", "heat"]
   joints = ["·", " · ", " . ", "*", "x", "½", "H2O", " 2+", " − ", "e-"]
   doubts = ["S", "In", "25 C", "(II)", " • ", "×", "\u{a0}", " -2", "* ", " *", "=", " -> "]
-  all_parts = parts[..] + joints[..] + doubts[..]
+  asides = [" / ", "–", "—", "--", " at ", "4 K", " some ", " + ", ",", "₂", "⁻", "^"]
+  all_parts = parts[..] + joints[..] + doubts[..] + asides[..]
   line = choices.map(choice => all_parts[choice % all_parts.size]).join("")
   for passage in find_all(line) { expect not passage.span.text(line).is_empty() }
 }

@@ -102,3 +102,17 @@ assert saved == f"{2 ** 1000} H -> {nested}"
 saved = edited("a chain of 300 sides", " -> ".join(["6O2", "4O3"] * 150), SMALLEST)
 assert saved == " -> ".join(["3O2", "2O3"] * 150)
 assert edited("80 terms, no smallest balance", "2" + dense, SMALLEST) == "2" + dense
+
+shift_tab = "\x1b[Z"
+distant = "2C + 2O2 -> 2CO2 (main product)" + " + some soot (and ash)" * 500 + " + some CO"
+assert edited("500 pluses between words", distant, shift_tab + SMALLEST) == distant
+
+heated = "CaCO3 " + "very " * 2000 + "hot at about 900 C -> CaO + CO2"
+assert edited("2,000 words before a condition", heated, shift_tab + ACID) == heated
+
+pasted = "2CH₄ + " * 4000 + "O₂ → CO₂"
+assert edited("4,000 terms with subscripts", pasted, shift_tab) == pasted
+
+slashed = "Ozone / O2 -> O3 / "
+saved = edited("500 reactions between slashes", slashed * 500, TAB)
+assert saved == "Ozone / 3O2 -> 2O3 / " + slashed * 499
