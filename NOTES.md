@@ -1,9 +1,6 @@
 # Notes
 
 ## Open questions
-- **Should F4 divide out the common factor of a reaction that has several independent balances?**
-  `6C + 4O2 -> 4CO + 2CO2` is marked “not lowest”, but it has no single smallest balance, and to show
-  one would break rule 3. So it has no “Smallest (F4):”, and F4 changes nothing and says why.
 - **Is a formula before a slash a heading, or an alternative to the first reactant?** To set the Zn
   apart in `Zn / Mg + HCl -> ...` would break rule 6, so that's unreadable. But so is
   `Uses of H2SO4 / Zn + HCl -> ...`, where `|` or a colon would do. The rule is under “Reading”.
@@ -29,8 +26,9 @@
 14. Once F4 has changed a line, the reaction is balanced and in lowest terms, and is the one that the
     panel showed.
 15. F4 changes only the multipliers of one reaction, and never adds or removes a term.
+16. Tab, Shift-Tab, F2, F3 and F4 never change an unreadable reaction, or the number in a condition.
 
-Rules 2, 6 and 15 hold within the limits of reading that README.md gives.
+Rules 2, 6, 15 and 16 hold within the limits of reading that README.md gives.
 
 ## Other rules
 
@@ -80,9 +78,9 @@ Rules 2, 6 and 15 hold within the limits of reading that README.md gives.
   aside in brackets counts as words. With two digits and a space, it's one after `at` even in a sum.
 - Text that touches both two dashes and an arrow is a condition, if there's a formula before those
   dashes and after any earlier arrow.
-- So is other text between some dashes and an arrow of dashes, if it has no `:` or `;` and the
-  reaction needs a formula from before them, as in `H2O2 -- MnO2 --> ...`. If there's a space before
-  the arrow, that has to be a long one.
+- So is other text between some dashes and an arrow of dashes, if it has no `:` or `;`. With spaces
+  around it, as in `H2O2 -- MnO2 --> ...`, it's only taken for one if the arrow is long and the
+  reaction needs a formula from before the dashes.
 - In a sentence, English words such as `In` and `He`, most words in capitals and names with a count
   of 1, such as `H1N1`, are left as words. In a reaction they're formulas.
 - A reaction is on one line, which may have prose and other reactions too. A formula beside it needs
@@ -93,8 +91,9 @@ Rules 2, 6 and 15 hold within the limits of reading that README.md gives.
 - If a plus joins a formula to words that run on to a reaction, as in `Zn + dil. HCl -> ...`, the
   reaction is unreadable. Punctuation outside brackets sets the two apart, but not the full stop of
   `dil.` or `conc.`, nor any comma or full stop if the reaction's side needs that formula.
-- So it is if there are words between the formula and the plus too, with the same punctuation. Such a
-  formula may be any that would be counted or in doubt beyond a dot, but not `4 K` or `900C` after `at`.
+- The same goes for a formula with words between it and the plus too, as in
+  `Zn granules + dil. HCl -> ...`. That's any that would be counted or in doubt beyond a dot, but not
+  `4 K` or `900C` after `at`.
 - A plus that touches a word and has a space after it is a charge if that word could take one, as in
   `H2+ O2`. Otherwise it joins two terms, as in `H2(g)+ O2`.
 - A no-break space, or any other kind, parts words. Inside a term, it makes the reaction unreadable.

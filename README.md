@@ -38,11 +38,21 @@ The panel below the notes has the counts and the explanation for the reaction at
 | Reactions | `H2 + O2 -> H2O`, `N2+H2<=>NH3`, `HgO + heat -> Hg + O2` |
 | Fixed multipliers | Tab, F2 and F3 keep any that's written, even a 1: `8Al + O2 -> Al2O3` becomes `8Al + 6O2 -> 4Al2O3` |
 
+An unreadable reaction has `?` in the margin and the reason in the panel, and Tab, Shift-Tab, F2, F3
+and F4 don't change it.
+
 A reaction is marked as unreadable if it has a space before a charge (`SO4 2-`), or takes electrons
-away (`Zn - 2e-`). Write `SO4^2-`, and add the electrons on the other side. So is one with an unknown
-sign between two compounds (`CuSO4 × 5H2O`), or with a dot that may or may not join them
-(`Part B · 2H2 + O2 -> 2H2O`). So is one with words among its terms (`Zn + dil. HCl -> ...`), with a
-condition before its arrow (`CaCO3 --900 C--> ...`), or with a fraction for a multiplier (`⅛ S8`).
+away (`Zn - 2e-`, `Zn – 2e-`). Write `SO4^2-`, and add the electrons on the other side. So is one with
+an unknown sign between two compounds (`CuSO4 × 5H2O`), or with a dot that may or may not join them
+(`Part B · 2H2 + O2 -> 2H2O`). So is one with words among its terms (`Zn granules + dil. HCl -> ...`),
+with a condition before its arrow (`CaCO3 at 900C -> ...`), or with an alternative (`CO / CO2`).
+
+So is one with a bond (`CH2=CH2`), an isotope number (`U-238`), repeated signs (`Fe++`), a fraction
+for a multiplier (`⅛ S8`), or real subscripts or superscripts (`CH₄`), even if all its terms have
+them. Prose that looks like these, such as `A-B -> C-D`, may get a `?` too. An arrow gets no mark if
+none of its terms is a formula or one of these, as in `h2o -> ice` and `H2O vapour -> liquid H2O`.
+
+## Limits of reading
 
 A minus can run into an arrow. So a reaction is marked as unreadable if an arrow that starts with `--`
 touches a formula that has no charge and no state, and another term has a charge or is an electron,
@@ -56,14 +66,45 @@ also ends at a full stop that touches the word before it and has a space after i
 emphasis, before a number such as `-394`, and at a dot beside an ordinary word, a measurement such
 as `25 C`, or a slip that looks like a word, such as `Nacl`. A number that follows any of these is
 taken for a multiplier. So in `CuSO4. 5H2O -> ...` and `CuSO4 - 5H2O -> ...` the CuSO4 isn't counted,
-and Shift-Tab or F4 can change the 5.
+and Shift-Tab or F4 can change the 5. Two hyphens are punctuation even before electrons, so the Zn
+isn't counted in `Zn -- 2e- -> Zn2+`.
 
 A number before the first formula is its multiplier, even in `In 1909 N2 + ...`, `3CaO·Al2O3` or
 `13CO2`. Tab scales the others by it, Shift-Tab clears it, and F4 replaces it if it's wrong.
 
 Only a `+` joins two terms. Whatever comes beyond a comma or a word such as `and`, with no `+`, is
 prose, and so is an aside in brackets. So the CO isn't counted in `C + O2 -> CO2 and CO`, nor the
-`(II)` in `Fe3+ + e- -> Fe (II)`, nor the 2 in `2 mol H2 + O2 -> H2O`.
+`(II)` in `Fe3+ + e- -> Fe (II)`, nor the 2 in `2 mol H2 + O2 -> H2O`. The 2 isn't counted in
+`2 * H2O -> ...` or `... -> CO 2` either.
+
+**Words around a plus.** A formula that words keep from a reaction is pointed out if a plus joins it
+on. It isn't noticed, and isn't counted, in these cases:
+- Punctuation outside brackets comes between, as in `... CO2 (mostly) + hot, toxic CO`. A comma or a
+  full stop doesn't hide a formula with an element that its side lacks and another side has.
+- It's in an aside, in another reaction, or in a sum of its own, as in `... as with Mg + dil. HCl`
+  and `... needs heat + MnO2`.
+- The plus already has `heat` for its term (`... gives water + heat from H2`), or is a sign, as in
+  `+2`, `+ 178 kJ` and `+ve`.
+- It looks like a measurement (`12 C`), or like a word (`He`, `In`) whose elements the line lacks. One
+  that can't be read, such as `C02`, `O₂` or `Fe++`, may be missed too.
+
+**Conditions.** `2 K` may be potassium, so a condition is only known by these rules:
+- A number and C, F, K, N, V or W is one if it's the whole left side, and follows either `at`, or a
+  formula that's in no other reaction and then only words or dashes. An aside counts as words.
+- After a formula, text that touches both two dashes and an arrow is one, as in `--Ni; 150 C-->`.
+  With a space at either end, it's only one if it has no `:` or `;`, the reaction needs a formula from
+  before it, and the arrow is `-->` or longer, or is a `->` that it touches.
+
+Any other condition that's spelled like a formula is counted in place of the reactants, and the keys
+can change its number. That happens in `CaCO3, heated to 900 C -> ...`, `CaCO3 at 900° C -> ...` and
+`N2 + H2 --Fe; 450 C --> NH3`. A catalyst after a word, as in `N2 + H2 over Fe -> NH3`, is taken for
+the reactant. So write conditions after the reaction, with a comma before them.
+
+**Slashes.** A `/` with a space on each side sets a reaction apart from a heading or from another
+reaction, as `|` does. Between two numbers it's a fraction, so `Step 1 / 2H2 + ...` is unreadable,
+though the n isn't noticed in `n / 2 O2 + ...`. A formula straight before it may be an alternative, so
+`Zn / Mg + HCl -> ...` is unreadable too. But a lone one is a heading, and isn't counted, if the
+reaction has it as well or a multiplier follows, as in `Na / 2K + Cl2 -> 2KCl`.
 
 ## Lowest terms
 
@@ -135,6 +176,7 @@ exact at any size.
 - Each changes only the reaction at the cursor: the last on its line that starts at or before the
   cursor, or else the first. Finding the cursor's line is only tested, and so is where in that line
   F2 and F3 put their terms.
+- None changes anything if the reaction at the cursor was found to be unreadable.
 - Tab, Shift-Tab and F4 change nothing but multipliers. A multiplier is a number and its spaces,
   straight before a whole formula that was counted.
 - Tab only fills blanks, and the numbers that it leaves are a balance. Shift-Tab leaves only blanks.
@@ -165,8 +207,9 @@ exact at any size.
 **Only tested**
 - Reading: which text is a reaction, where each term begins and ends, which side it's on, and what a
   formula holds. So it's only tested that no part is left out in silence, and that a hydrate's count
-  isn't taken for a multiplier. Random reactions are made from all the elements, with groups,
-  charges, dots and spaces, and every sign in Unicode's basic plane is tried as a hydrate's dot.
+  or a condition's number isn't taken for a multiplier. Random reactions are made from all the
+  elements, with groups, charges, dots and spaces, and every sign in Unicode's basic plane is tried as
+  a hydrate's dot. Others have words, conditions, dashes, slashes and spellings that aren't read.
 - The numbers in a remark, even an offer's, the reason after a `✗`, and the listed balances. These
   are compared with a plain model, on up to nine terms, four elements and two arrows, and so is what
   the screen says. An offer is also read off the margin and the panel and compared with what Tab
