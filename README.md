@@ -79,7 +79,7 @@ prose, and so is an aside in brackets. So the CO isn't counted in `C + O2 -> CO2
 
 **Words around a plus.** A formula that words keep from a reaction is pointed out if a plus joins it
 on. It isn't noticed, and isn't counted, in these cases:
-- Punctuation outside brackets comes between, as in `... CO2 (mostly) + hot, toxic CO`. A comma or a
+- Punctuation outside brackets comes between, as in `... CO2 as a gas + hot, toxic CO`. A comma or a
   full stop doesn't hide a formula with an element that its side lacks and another side has.
 - It's in an aside, in another reaction, or in a sum of its own, as in `... as with Mg + dil. HCl`
   and `... needs heat + MnO2`.
