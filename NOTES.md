@@ -1,10 +1,5 @@
 # Notes
 
-## Open questions
-- **Is a formula before a slash a heading, or an alternative to the first reactant?** To set the Zn
-  apart in `Zn / Mg + HCl -> ...` would break rule 6, so that's unreadable. But so is
-  `Uses of H2SO4 / Zn + HCl -> ...`, where `|` or a colon would do. The rule is under “Reading”.
-
 ## Rules that must always hold
 1. An offered balance conserves every element and the total charge exactly.
 2. Tab and Shift-Tab change only the multipliers in front of formulas, and never a count inside one.
