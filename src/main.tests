@@ -2,6 +2,7 @@
 import sockets { FakeSignals }
 import system { FakeDisk, FakeEnv, FakeLog, FakeStdin, FakeStdout }
 import unix { FakeTerminal }
+import ./keys { ctrl_c, discard, escape, quit, save }
 
 with Env = FakeEnv.new(),
   Fs, Disk, FileInfo, FileControl = FakeDisk.new(),
@@ -15,28 +16,28 @@ test "Ctrl-Q quits, and the terminal is put back" {
   // If the key were lost, the program would rightly keep running.
   run_as_written()
   Fs.files["notes.txt"] = copy "H2O".bytes
-  Stdin.after(1s, "\x11")
+  Stdin.after(1s, quit)
   expect main() == 0 and Terminal.mode is :normal
   expect Stdout.out.contains("H₂O")
 }
 
 test "Ctrl-S saves the notes as they were typed" {
   run_as_written()
-  Stdin.after(1s, "SO4^2- -> é\r\x13\x11")
+  Stdin.after(1s, "SO4^2- -> é\r{save}{quit}")
   expect main() == 0 and Fs.files["notes.txt"] == "SO4^2- -> é\n"
 }
 
 test "quitting asks before it drops any work" {
   run_as_written()
-  Stdin.after(1s, "H2" + each("\x11", "\x03") + "no, discard\r")
-  Stdin.after(2s, "\x1b")
-  Stdin.after(3s, "O\x11\x13")
+  Stdin.after(1s, "H2" + each(quit, ctrl_c) + "no, discard\r")
+  Stdin.after(2s, escape)
+  Stdin.after(3s, "O{quit}{save}")
   expect main() == 0 and Fs.files["notes.txt"] == "H2O"
 }
 
 test "work can be discarded" {
   run_as_written()
-  Stdin.after(1s, "H2\x11\x04")
+  Stdin.after(1s, "H2{quit}{discard}")
   expect main() == 0 and not Fs.files.has("notes.txt")
 }
 
@@ -53,7 +54,7 @@ test "after a signal, the work is saved and the terminal is put back" {
 test "a failed save doesn't quit, and as a last resort the notes are printed" {
   run_as_written()
   Fs.free_bytes = 0
-  Stdin.after(1s, "H2O\x11\x13")
+  Stdin.after(1s, "H2O{quit}{save}")
   Signals.after(2s, :term)
   expect main() == 130
   expect Stdout.out.contains("Not saved") and Stdout.out.ends_with("H2O\n")
@@ -75,6 +76,6 @@ test "it says so if there's no terminal" {
 
 test "a file that isn't text is left alone" {
   Fs.files["notes.txt"] = [0xff]
-  Stdin.after(1s, "\x11")
+  Stdin.after(1s, quit)
   expect main() == 1 and Fs.files["notes.txt"] == [0xff]
 }

@@ -1,12 +1,7 @@
-import ./helpers
-
-const up = "\x1b[A"
-const down = "\x1b[B"
-const home = "\x1b[H"
-const end = "\x1b[F"
-const undo = "\x1a"
-const cut = "\x0b"
-const put_back = "\x19"
+import ./keys {
+  all_keys, backspace, cut, down, end, end_of_notes, home, page_down, put_back, redo, right,
+  start_of_notes, undo, up,
+}
 
 fn Notes.press(edit self, keys: Str) {
   var parser = tui.InputParser.new(1000)
@@ -22,29 +17,29 @@ fn after_keys(text: Str, keys: Str) -> Text {
 }
 
 test "typing, Enter and Backspace edit the text" {
-  expect after_keys("", "H2O\rCO3\x7f2") == "H2O\nCO2|"
-  expect after_keys("a\nb", "{down}\x7f") == "a|b"
+  expect after_keys("", "H2O\rCO3{backspace}2") == "H2O\nCO2|"
+  expect after_keys("a\nb", "{down}{backspace}") == "a|b"
 }
 
 test "Home and End keep to the line, and with Ctrl they don't" {
   expect after_keys("ab\ncd\nef", "{down}{end}!{home}") == "ab\n|cd!\nef"
-  expect after_keys("ab\ncd", "\x1b[1;5F!\x1b[1;5H") == "|ab\ncd!"
+  expect after_keys("ab\ncd", "{end_of_notes}!{start_of_notes}") == "|ab\ncd!"
 }
 
 test "a short line doesn't make the cursor forget its column" {
   expect after_keys("abc\n\ndefg", "{end}{down}{down}") == "abc\n\ndef|g"
   expect after_keys("abc\n\ndefg", "{end}{down}x{up}") == "a|bc\nx\ndefg"
-  expect after_keys("a\nb\nc\nd", "\x1b[6~") == "a\nb\n|c\nd"
+  expect after_keys("a\nb\nc\nd", page_down) == "a\nb\n|c\nd"
 }
 
 test "changes can be undone and redone" {
   expect after_keys("", "a\rb{undo}{undo}") == "a|"
-  expect after_keys("", "a\rb{undo}{undo}\x12") == "a\n|"
+  expect after_keys("", "a\rb{undo}{undo}{redo}") == "a\n|"
 }
 
 test "a file with Windows line breaks keeps them" {
   expect after_keys("a\r\nb", "{end}!\rc") == "a!\r\nc|\r\nb"
-  expect after_keys("a\r\nb", "{down}\x7f") == "a|b"
+  expect after_keys("a\r\nb", "{down}{backspace}") == "a|b"
 }
 
 test "opening notes changes nothing in them" (text: Text) { expect Notes.new(text).text() == text }
@@ -119,8 +114,8 @@ test "each cut is an undo step, and so is putting it back" {
 
 test "Ctrl-Y still puts back whatever another of the library's keys has cut since" {
   text = "first\nsome of the words\nlast"
-  moves = "\x1b[C".repeat(each(1, 6))
-  for event in helpers.all_keys() {
+  moves = right.repeat(each(1, 6))
+  for event in all_keys() {
     var notes = Notes.new(text), library = copy notes.editor
     notes.press(cut + moves)
     _ = library.handle_event(:key(:char('k'), :ctrl))

@@ -4,6 +4,7 @@ import system { FakeDisk }
 import extra/term_ui as ui
 import ./app { App }
 import ./formula
+import ./keys { down, f2, f3, undo }
 import ./storage { NotesFile }
 import ./view
 
@@ -163,12 +164,11 @@ fn is_marked_balanced(row: Str, equation: Str) -> Bool {
 }
 
 test "a key writes what the panel showed, which conserves all, and no other byte" (drawn: Drawn) {
-  (key, label, ion) =
-    each(("\x1bOQ", "In acid (F2): ", proton), ("\x1bOR", "In base (F3): ", hydroxide))
+  (key, label, ion) = each((f2, "In acid (F2): ", proton), (f3, "In base (F3): ", hydroxide))
   (above, below) = ("Cu -> Cu2+\r\n", "\r\nZn -> Zn2+\n")
   notes = above + drawn.line() + below
   var screen = Screen.new(notes)
-  shown = after_label(screen.press("\x1b[B"), label)
+  shown = after_label(screen.press(down), label)
   rows = screen.press(key)
   text = screen.app.notes.text()
   if text == notes {
@@ -182,7 +182,7 @@ test "a key writes what the panel showed, which conserves all, and no other byte
   has_new_term = text.count("+ ") > notes.count("+ ")
   expect shown == if has_new_term { some(written) } else { none }
   expect is_marked_balanced(rows[2], written)
-  _ = screen.press("\x1a")
+  _ = screen.press(undo)
   expect screen.app.notes.text() == notes
 }
 
@@ -216,7 +216,7 @@ test "whatever surrounds a skeleton, a key only inserts, and then the line is ba
   before: List<u8>,
   after: List<u8>,
 ) {
-  (key, label) = each(("\x1bOQ", "In acid (F2): "), ("\x1bOR", "In base (F3): "))
+  (key, label) = each((f2, "In acid (F2): "), (f3, "In base (F3): "))
   (left, right) = couples[couple % couples.size]
   line = scraps_from(before) + left + each("->", "-->", " -> ") + right + scraps_from(after)
   var screen = Screen.new(line)

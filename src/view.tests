@@ -2,14 +2,15 @@
 import io
 import system { FakeDisk }
 import ./formula
-import ./helpers
+import ./keys {
+  all_keys, backspace, cut, cut_to_start, cut_word, delete, down, end, end_of_notes, f1, f2, f3, f4,
+  home, left, overwrite, page_down, page_up, put_back, quit, redo, right, save, shift_tab,
+  start_of_notes, undo, up,
+}
 import ./passage
 import ./storage { NotesFile }
 
 with Fs, Disk, FileInfo, FileControl = FakeDisk.new()
-
-const down = "\x1b[B"
-const end = "\x1b[F"
 
 type Screen { app: App, session: ui.Session }
 
@@ -76,13 +77,13 @@ test "Tab accepts the offer at the cursor, and one undo takes it back" {
   var screen = Screen.new(before)
   _ = screen.press("{down}{end}\t!")
   expect screen.app.notes.text() == "H2 + O2 -> H2O\r\nO2 -> O3; 2N2 + 6H2 <=> 4NH3.!\r\n"
-  _ = screen.press("\x1a\x1a")
+  _ = screen.press("{undo}{undo}")
   expect screen.app.notes.text() == before
 }
 
 test "Shift-Tab frees the multipliers, so that Tab finds the smallest" {
   var screen = Screen.new("4H2 + O2 -> 3H2O")
-  expect screen.press("\x1b[Z\t").text().contains("✓ balanced")
+  expect screen.press("{shift_tab}\t").text().contains("✓ balanced")
   expect screen.app.notes.text() == "2H2 + O2 -> 2H2O"
 }
 
@@ -99,24 +100,13 @@ test "without an offer, Tab changes nothing and says why" {
 
 test "F1 shows the help, which takes no typing" {
   var screen = Screen.new("")
-  expect screen.press("\x1bOPx\t").text().contains("Multipliers") and screen.app.is_saved()
-  expect not screen.press("\x1bOP").text().contains("Multipliers")
+  expect screen.press("{f1}x\t").text().contains("Multipliers") and screen.app.is_saved()
+  expect not screen.press(f1).text().contains("Multipliers")
 }
 
-const typing = ["H2", "O2", "Fe^3+", " + ", " -> ", "2", " ", "(", "漢", "\u{301}", "\r", "\x7f"]
+const typing = ["H2", "O2", "Fe^3+", " + ", " -> ", "2", " ", "(", "漢", "\u{301}", "\r", backspace]
 
-const commands = [
-  down,
-  end,
-  "\x1b[A",
-  "\x1b[C",
-  "\x1b[D",
-  "\x1b[3~",
-  "\x1a",
-  "\x12",
-  "\x1b[Z",
-  "\x0b",
-]
+const commands = [down, end, up, right, left, delete, undo, redo, shift_tab, cut]
 
 // Whether `after` is `before` with whole numbers put in, each at the start of a formula.
 fn only_gains_multipliers(before: [u8], after: [u8]) -> Bool {
@@ -149,7 +139,7 @@ test "after any keys, the cursor is in sight and Tab only adds multipliers" (cho
 test "any line can be drawn, and cleared, wherever the cursor is" (choices: List<u8>, moves: u8) {
   parts = ["H2", "S", "In", "2", " ", " + ", " -> ", "->", " • ", "×", "*", ".", "(", ")", "-", "é"]
   line = choices.first_items(20).map(choice => parts[choice % parts.size]).join("")
-  after = after_keys(line, "\x1b[C".repeat(moves % 40) + shift_tab)
+  after = after_keys(line, right.repeat(moves % 40) + shift_tab)
   expect after.bytes.filter(c => c is not '2' | ' ') == line.bytes.filter(c => c is not '2' | ' ')
   expect after.count("H2") == line.count("H2")
 }
@@ -157,24 +147,22 @@ test "any line can be drawn, and cleared, wherever the cursor is" (choices: List
 test "the title says whether the notes are saved" {
   var screen = Screen.new("")
   expect screen.press("x").text().contains("notes.txt (not saved)")
-  expect not screen.press("\x13").text().contains("not saved")
+  expect not screen.press(save).text().contains("not saved")
 }
 
 test "another program's changes are overwritten only on request" {
   var screen = Screen.new("")
   Fs.files["notes.txt"] = copy "theirs".bytes
-  expect screen.press("mine\x13").text().contains("Another program has changed this file.")
+  expect screen.press("mine{save}").text().contains("Another program has changed this file.")
   expect Fs.files["notes.txt"] == "theirs"
-  _ = screen.press("\x0f")
+  _ = screen.press(overwrite)
   expect Fs.files["notes.txt"] == "mine"
 }
 
 test "a screen of any size can be drawn" (columns: u8, rows: u8) {
   var screen = Screen.new("C + O2 -> CO + CO2\nand 漢字", (Int(columns), Int(rows)))
-  _ = screen.press("2{down}\x1b[5~\x1b[6~")
+  _ = screen.press("2{down}{page_up}{page_down}")
 }
-
-const shift_tab = "\x1b[Z"
 
 fn after_keys(line: Str, keys: Str) -> Text {
   var screen = Screen.new(line)
@@ -276,13 +264,13 @@ test "an overwrite that fails says why, and the notes are still unsaved" {
   var screen = Screen { app: opened, session: ui.Session.new((80, 24)) }
   _ = screen.press("x")
   Fs.files["talks/notes.txt"] = copy "theirs".bytes
-  expect screen.press("\x13").text().contains("Another program has changed this file.")
+  expect screen.press(save).text().contains("Another program has changed this file.")
   io.remove_tree("talks")
 
-  frame = screen.press("\x0f")
+  frame = screen.press(overwrite)
   expect last_row(frame).starts_with("Not saved: ") and last_row(frame).contains("no such file")
   expect frame.text().lines()[0].contains("(not saved)")
-  expect screen.press("\x11").text().contains("Save your changes first?")
+  expect screen.press(quit).text().contains("Save your changes first?")
   expect not screen.session.has_quit()
 }
 
@@ -295,7 +283,7 @@ test "the file gets just what was typed, whenever the notes are called saved" (
 ) {
   opening = each("", "\u{feff}") + start
   var screen = Screen.new(opening), typed = opening, stored = opening, is_theirs = false
-  _ = screen.press("\x1b[1;5F")
+  _ = screen.press(end_of_notes)
   for at, step in steps {
     match step {
       :type_key(choice) => {
@@ -304,9 +292,9 @@ test "the file gets just what was typed, whenever the notes are called saved" (
         typed.add(if key != "\r" { key } else if opening.contains("\r\n") { "\r\n" } else { "\n" })
       }
       :save | :overwrite => {
-        _ = screen.press("\x13")
+        _ = screen.press(save)
         is_asked = screen.app.dialog == :changed_elsewhere
-        if is_asked and step is :overwrite { _ = screen.press("\x0f") }
+        if is_asked and step is :overwrite { _ = screen.press(overwrite) }
         screen.app.dialog = none
         said = last_row(screen.press(""))
         has_room = Fs.free_bytes > 0 or typed.is_empty()
@@ -383,7 +371,7 @@ test "a reaction with a longer or a Unicode arrow gets its offer" {
 }
 
 fn saved_after(text: Str, keys: Str) -> List<u8> {
-  _ = after_keys(text, keys + "\x13")
+  _ = after_keys(text, keys + save)
   Fs.files["notes.txt"]
 }
 
@@ -392,15 +380,23 @@ test "a multiplier can be typed at the start of a file that has a byte-order mar
 }
 
 test "a byte-order mark changes nothing in what keys do, and stays first" (choices: List<u8>) {
-  more = ["2", "\r", "\x7f", "\t", "\x15", "\x17", "\x19", "\x1b[H", "\x1b[1;5H", "\x1b[5~"]
-  all_keys = commands[..] + more[..]
-  keys = choices.first_items(12).map(choice => all_keys[choice % all_keys.size]).join("")
+  more = [
+    "2",
+    "\r",
+    backspace,
+    "\t",
+    cut_to_start,
+    cut_word,
+    put_back,
+    home,
+    start_of_notes,
+    page_up,
+  ]
+  tried = commands[..] + more[..]
+  keys = choices.first_items(12).map(choice => tried[choice % tried.size]).join("")
   notes = "O2 -> O3\nC"
   expect saved_after("\u{feff}{notes}", keys) == concat(["\u{feff}", saved_after(notes, keys)])
 }
-
-const cut = "\x0b"
-const put_back = "\x19"
 
 test "a line can be moved, with its line break of either kind" {
   (line, line_break) = ("CH4 + O2 -> CO2 + H2O", each("\n", "\r\n"))
@@ -412,7 +408,7 @@ test "presses of Ctrl-K in a row make one cut, which is kept at the end of the n
   notes = "one\ntwo\nthree\n"
   expect after_keys(notes, cut.repeat(4)) == "three\n"
   expect after_keys(notes, cut.repeat(4) + put_back) == notes
-  expect after_keys(notes, "{cut}{down}{cut}\x1b[1;5F{cut}{put_back}") == "\n\nthree\ntwo"
+  expect after_keys(notes, "{cut}{down}{cut}{end_of_notes}{cut}{put_back}") == "\n\nthree\ntwo"
 }
 
 fn Screen.send(edit self, event: tui.Event) {
@@ -422,7 +418,7 @@ fn Screen.send(edit self, event: tui.Event) {
 
 test "after any other key or a paste, Ctrl-K starts a new cut" {
   others: List<tui.Event> = [:paste("H2"), :paste(""), :unknown(copy "\x1b[99~".bytes)]
-  for event in helpers.all_keys() + others {
+  for event in all_keys() + others {
     if event is :key(:char('k'), :ctrl) { continue }
     var screen = Screen.new("one\ntwo\nthree\nfour", (30, 12))
     _ = screen.press(cut)
@@ -458,8 +454,6 @@ test "any other arrow may touch its formula" {
   line = each("Zn+Cu2+-->Zn2++Cu", "Cu2+ + Zn-> Cu + Zn2+", "Cu2+(aq) + Zn(s)-->Cu(s) + Zn2+(aq)")
   expect margin_of(line) == "✓ balanced"
 }
-
-const right = "\x1b[C"
 
 test "Tab balances the second reaction from its first letter on, and the first before that" {
   line = "H2 + O2 -> H2O; N2 + H2 -> NH3"
@@ -520,11 +514,6 @@ test "wherever the cursor is, the panel, Tab and Shift-Tab are about the same re
     }
   }
 }
-
-const f2 = "\x1bOQ"
-const f3 = "\x1bOR"
-const home = "\x1b[H"
-const undo = "\x1a"
 
 test "F2 and F3 complete a reaction, and one undo takes it all back" {
   (line, key, completed) = each(
@@ -627,7 +616,7 @@ test "with no term to add, F2 and F3 do and say what Tab does" {
 test "the help names F2 and F3, and the list of keys still fits on the last row" {
   var screen = Screen.new("")
   expect last_row(screen.press("")).starts_with("tab balance")
-  help_text = screen.press("\x1bOP").text()
+  help_text = screen.press(f1).text()
   expect help_text.contains("F2  F3           Complete it in acid, in base")
     and help_text.contains("Save, quit")
 }
@@ -636,8 +625,8 @@ test "the panel's completions follow the cursor, and each change to the line" {
   var screen = Screen.new("Fe2+ -> Fe3+; Cu -> Cu2+\nSn2+ -> Sn4+")
   expect screen.press("").text().contains("In acid (F2): Fe²⁺ → Fe³⁺ + e⁻")
   expect screen.press(down).text().contains("In acid (F2): Sn²⁺ → Sn⁴⁺ + 2e⁻")
-  expect screen.press("\x1b[A" + end).text().contains("In acid (F2): Cu → Cu²⁺ + 2e⁻")
-  expect screen.press("\x7f\x7f3+").text().contains("In acid (F2): Cu → Cu³⁺ + 3e⁻")
+  expect screen.press(up + end).text().contains("In acid (F2): Cu → Cu²⁺ + 2e⁻")
+  expect screen.press("{backspace}{backspace}3+").text().contains("In acid (F2): Cu → Cu³⁺ + 3e⁻")
   expect not screen.press(f2).text().contains("In acid")
 }
 
@@ -651,8 +640,6 @@ test "“not lowest” fits in the margin, and doesn't hide that there are sever
   text = screen.press("").text()
   expect text.lines()[1].cut_text("│ ").1 == margin and text.contains(" Balanced")
 }
-
-const f4 = "\x1bOS"
 
 fn smallest_row(frame: tui.Frame) -> Text? {
   row = try frame.text().lines().first_where(each_row => each_row.contains("Smallest (F4):"))
@@ -752,7 +739,7 @@ test "a comma after a number lets F4 write, as README.md says" {
 
 test "the help names F4, which does nothing while that's open" {
   var screen = Screen.new("4H2 + 2O2 -> 4H2O")
-  help_text = screen.press("\x1bOP" + f4).text()
+  help_text = screen.press(f1 + f4).text()
   expect help_text.contains("F4               Replace its multipliers with the smallest balance")
   expect screen.app.is_saved()
 }
