@@ -2,17 +2,16 @@
 // code with the solver, and tries every set of terms where the solver searches. It takes up to nine
 // terms, four elements, a charge and two arrows. Completions are compared with it too.
 import system { FakeDisk }
-import extra/term_ui as ui
-import ./app { App }
 import ./balance { Conflict, Fraction, Verdict }
 import ./formula { Quantity }
 import ./helpers { integers, reaction_in }
 import ./redox { Medium }
-import ./storage { NotesFile }
+import ./screens { Screen, first_frame, margin_in }
 import ./typeset
-import ./view
 
 with Fs, Disk = FakeDisk.new()
+
+const screen_size = (200, 24)
 
 type Count = Int where 0 <= it <= 3
 type Weight = Int where 1 <= it <= 3
@@ -235,15 +234,6 @@ test "the balances that are listed are real, and independent" (drawn: Drawn) {
   expect solutions(listed, units(terms.size)).size == terms.size - listed.size
 }
 
-// Returns the margin's note on a line, and the whole screen.
-fn shown(line: Str) -> (Text, Text) {
-  Fs.files["notes.txt"] = copy line.bytes
-  var opened = App.new(NotesFile.open("notes.txt")), session = ui.Session.new((200, 24))
-  frame = session.render((edit provider) => with ui.View = edit provider { view.show(edit opened) })
-  screen = frame.text()
-  (screen.lines()[1].cut_text("│ ").1 else panic("{line} has no verdict"), screen)
-}
-
 // Spells the reaction as the panel does, with these multipliers.
 fn typeset_with(terms: [Term], multipliers: [Int]) -> Text {
   var text = ""
@@ -261,7 +251,8 @@ fn typeset_with(terms: [Term], multipliers: [Int]) -> Text {
 
 test "the screen shows one balance as one, and several as several" (drawn: Drawn) {
   terms = drawn.terms()
-  (margin, screen) = shown(spelled(terms))
+  frame = first_frame(spelled(terms), screen_size)
+  (margin, screen) = (margin_in(frame), frame.text())
   conserved = conservation(terms, quantities)
   is_sound = is_possible(conserved, terms.size)
   ways = if is_sound { solutions(conserved, units(terms.size)).size } else { 0 }
@@ -303,7 +294,8 @@ test "the screen shows one balance as one, and several as several" (drawn: Drawn
 
 test "the panel has the smallest balance just when a fixed multiplier differs" (drawn: Drawn) {
   terms = drawn.terms()
-  rows = shown(spelled(terms)).1.lines().filter(row => row.contains("Smallest"))
+  screen = first_frame(spelled(terms), screen_size).text()
+  rows = screen.lines().filter(row => row.contains("Smallest"))
   if smallest_of(terms) is some(smallest)
       and smallest != List.filled_by(terms.size, at => terms[at].fixed else smallest[at]) {
     expect rows == [" Smallest (F4): {typeset_with(terms, smallest)}"]
@@ -314,8 +306,7 @@ test "the panel has the smallest balance just when a fixed multiplier differs" (
 
 test "F4 writes the smallest balance if there's one, and otherwise nothing" (drawn: Drawn) {
   var terms = drawn.terms()
-  Fs.files["notes.txt"] = copy spelled(terms).bytes
-  var opened = App.new(NotesFile.open("notes.txt"))
+  var opened = Screen.new(spelled(terms)).app
   opened.write_smallest()
   if smallest_of(terms) is some(smallest) {
     for at, number in smallest {

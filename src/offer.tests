@@ -1,10 +1,7 @@
 // Reads an offer off the screen, presses Tab, and compares what was shown with what was written.
 import system { FakeDisk }
-import extra/term_ui as ui
-import ./app { App }
 import ./formula
-import ./storage { NotesFile }
-import ./view
+import ./screens { Screen, margin_in }
 
 with Fs, Disk = FakeDisk.new()
 
@@ -15,15 +12,12 @@ const screen_size = (800, 8)
 data Offer { margin: Text, panel: Text, written: Text }
 
 fn offer_on(line: Str) -> Offer {
-  Fs.files["notes.txt"] = copy line.bytes
-  var opened = App.new(NotesFile.open("notes.txt")), session = ui.Session.new(screen_size)
-  frame = session.render((edit provider) => with ui.View = edit provider { view.show(edit opened) })
+  var screen = Screen.new(line, screen_size)
+  frame = screen.press("")
   rows = frame.text().lines()
   rule = rows.find_where(row => row.starts_with("─")) else panic("there's no panel")
-  session.send_keys("\t")
-  _ = session.render((edit provider) => with ui.View = edit provider { view.show(edit opened) })
-  margin = rows[1].cut_text("│ ").1 else panic("{line} has no verdict")
-  Offer { margin, panel: rows[rule + 1].trim(), written: opened.notes.text() }
+  _ = screen.press("\t")
+  Offer { margin: margin_in(frame), panel: rows[rule + 1].trim(), written: screen.app.notes.text() }
 }
 
 test "the margin and the panel show the numbers that Tab writes" {

@@ -1,14 +1,13 @@
 // Draws a skeleton, types it among other notes, and presses F2 or F3. What was drawn says what each
 // term holds and where the new ones go, without the reader's help.
 import system { FakeDisk }
-import extra/term_ui as ui
-import ./app { App }
 import ./formula
 import ./keys { down, f2, f3, undo }
-import ./storage { NotesFile }
-import ./view
+import ./screens { Screen }
 
 with Fs, Disk = FakeDisk.new()
+
+const screen_size = (160, 24)
 
 // The counts are of Mn, S, H, O and the charge.
 data Species { typed: Text, shown: Text, counts: [Int; 5] }
@@ -135,17 +134,8 @@ fn Drawn.completion_in(self, written: Str, ion: Species) -> Text {
   sides.join(" {symbol} ")
 }
 
-type Screen { app: App, session: ui.Session }
-
-fn Screen.new(notes: Str) -> Screen {
-  Fs.files["notes.txt"] = copy notes.bytes
-  Screen { app: App.new(NotesFile.open("notes.txt")), session: ui.Session.new((160, 24)) }
-}
-
-fn Screen.press(edit self, keys: Str) -> List<Text> {
-  @session.send_keys(keys)
-  frame = @session.render((edit provider) => with ui.View = edit provider { view.show(edit @app) })
-  frame.text().lines().map(row => "{row.trim()}")
+fn rows_after(edit screen: Screen, keys: Str) -> List<Text> {
+  screen.press(keys).text().lines().map(row => "{row.trim()}")
 }
 
 fn after_label(rows: [Text], label: Str) -> Text? {
@@ -167,9 +157,9 @@ test "a key writes what the panel showed, which conserves all, and no other byte
   (key, label, ion) = each((f2, "In acid (F2): ", proton), (f3, "In base (F3): ", hydroxide))
   (above, below) = ("Cu -> Cu2+\r\n", "\r\nZn -> Zn2+\n")
   notes = above + drawn.line() + below
-  var screen = Screen.new(notes)
-  shown = after_label(screen.press(down), label)
-  rows = screen.press(key)
+  var screen = Screen.new(notes, screen_size)
+  shown = after_label(rows_after(edit screen, down), label)
+  rows = rows_after(edit screen, key)
   text = screen.app.notes.text()
   if text == notes {
     said = ["your multipliers", "several ways", "balanced already", "no single balance"]
@@ -219,9 +209,9 @@ test "whatever surrounds a skeleton, a key only inserts, and then the line is ba
   (key, label) = each((f2, "In acid (F2): "), (f3, "In base (F3): "))
   (left, right) = couples[couple % couples.size]
   line = scraps_from(before) + left + each("->", "-->", " -> ") + right + scraps_from(after)
-  var screen = Screen.new(line)
-  shown = after_label(screen.press(""), label)
-  rows = screen.press(key)
+  var screen = Screen.new(line, screen_size)
+  shown = after_label(rows_after(edit screen, ""), label)
+  rows = rows_after(edit screen, key)
   written = screen.app.notes.text()
   expect (shown is not none) == (written.count("+") > line.count("+"))
   if shown is some(equation) { expect is_marked_balanced(rows[1], equation) }

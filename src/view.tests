@@ -8,21 +8,9 @@ import ./keys {
   start_of_notes, undo, up,
 }
 import ./passage
-import ./storage { NotesFile }
+import ./screens { Screen, after_keys, first_frame, last_row, margin_in, margin_of }
 
 with Fs, Disk, FileInfo, FileControl = FakeDisk.new()
-
-type Screen { app: App, session: ui.Session }
-
-fn Screen.new(text: Str, size: (Int, Int) = (80, 24)) -> Screen {
-  Fs.files["notes.txt"] = copy text.bytes
-  Screen { app: App.new(NotesFile.open("notes.txt")), session: ui.Session.new(size) }
-}
-
-fn Screen.press(edit self, keys: Str) -> tui.Frame {
-  @session.send_keys(keys)
-  @session.render((edit provider) => with ui.View = edit provider { show(edit @app) })
-}
 
 test "a formula gets its subscripts as it's typed" {
   var screen = Screen.new("")
@@ -54,13 +42,12 @@ test "an offer that's too long for the margin shows no part of a number" {
     ("C -> C122; C -> C12", 66, "› try …   › try 12…"),
     ("C + 1Pt -> 1C122 + Pt", 48, "∞ one way: …"),
   )
-  var screen = Screen.new(line, (columns, 24))
-  expect screen.press("").text().lines()[1].cut_text("│ ").1 == margin
+  expect margin_in(first_frame(line, (columns, 24))) == margin
 }
 
 test "the unmatched element is underlined wherever it's written" {
-  var screen = Screen.new("CoCl2 + CH4 + C -> Co + HCl")
-  underlined = screen.press("").runs()[1].filter(run => run.style.underline)
+  underlined =
+    first_frame("CoCl2 + CH4 + C -> Co + HCl").runs()[1].filter(run => run.style.underline)
   expect underlined.map(run => run.text) == ["C", "C"]
 }
 
@@ -164,17 +151,6 @@ test "a screen of any size can be drawn" (columns: u8, rows: u8) {
   _ = screen.press("2{down}{page_up}{page_down}")
 }
 
-fn after_keys(line: Str, keys: Str) -> Text {
-  var screen = Screen.new(line)
-  _ = screen.press(keys)
-  screen.app.notes.text()
-}
-
-fn margin_of(line: Str) -> Text {
-  var screen = Screen.new(line, (100, 24))
-  screen.press("").text().lines()[1].cut_text("│ ").1 else panic("{line} has no verdict")
-}
-
 test "a hydrate with spaces is balanced as one formula, and keeps its count" {
   (line, balanced) = each(
     ("CuSO4 · 5H2O -> CuSO4 + H2O", "CuSO4 · 5H2O -> CuSO4 + 5H2O"),
@@ -227,8 +203,7 @@ test "a sentence's dashes, full stops and numbers aren't a part of its reaction"
 }
 
 fn underlined_in(line: Str) -> Text {
-  var screen = Screen.new(line)
-  screen.press("").runs()[1].filter(run => run.style.underline).map(run => run.text).join("")
+  first_frame(line).runs()[1].filter(run => run.style.underline).map(run => run.text).join("")
 }
 
 test "a charge after a space is pointed out, and the panel shows how to write one" {
@@ -240,8 +215,7 @@ test "a charge after a space is pointed out, and the panel shows how to write on
   )
   expect margin_of(line) == "? can't read {charge}" and underlined_in(line) == charge
   expect after_keys(line, each("\t", shift_tab)) == line
-  var screen = Screen.new(line)
-  expect screen.press("").text().contains("SO4^2-")
+  expect first_frame(line).text().contains("SO4^2-")
 }
 
 test "electrons that are taken away are pointed out, and the panel says where to add them" {
@@ -252,16 +226,12 @@ test "electrons that are taken away are pointed out, and the panel says where to
   )
   expect margin_of(line).starts_with("? can't read") and underlined_in(line) == taken
   expect after_keys(line, each("\t", shift_tab)) == line
-  var screen = Screen.new(line)
-  expect screen.press("").text().contains("Add the electrons on the other side")
+  expect first_frame(line).text().contains("Add the electrons on the other side")
 }
-
-fn last_row(frame: tui.Frame) -> Text { frame.text().lines()[frame.rows - 1].trim() }
 
 test "an overwrite that fails says why, and the notes are still unsaved" {
   Fs.files["talks/notes.txt"] = copy "old".bytes
-  opened = App.new(NotesFile.open("talks/notes.txt"))
-  var screen = Screen { app: opened, session: ui.Session.new((80, 24)) }
+  var screen = Screen.open("talks/notes.txt")
   _ = screen.press("x")
   Fs.files["talks/notes.txt"] = copy "theirs".bytes
   expect screen.press(save).text().contains("Another program has changed this file.")
@@ -411,18 +381,14 @@ test "presses of Ctrl-K in a row make one cut, which is kept at the end of the n
   expect after_keys(notes, "{cut}{down}{cut}{end_of_notes}{cut}{put_back}") == "\n\nthree\ntwo"
 }
 
-fn Screen.send(edit self, event: tui.Event) {
-  @session.send_event(event)
-  _ = @press("")
-}
-
 test "after any other key or a paste, Ctrl-K starts a new cut" {
   others: List<tui.Event> = [:paste("H2"), :paste(""), :unknown(copy "\x1b[99~".bytes)]
   for event in all_keys() + others {
     if event is :key(:char('k'), :ctrl) { continue }
     var screen = Screen.new("one\ntwo\nthree\nfour", (30, 12))
     _ = screen.press(cut)
-    screen.send(event)
+    screen.session.send_event(event)
+    _ = screen.press("")
     screen.app.dialog = none
     before = screen.app.notes.text()
     _ = screen.press(cut + put_back)
@@ -444,8 +410,7 @@ test "a long arrow that may have swallowed a minus is pointed out, with its form
   )
   expect margin_of(line) == "? can't read {doubtful}" and underlined_in(line) == doubtful
   expect after_keys(line, each("\t", shift_tab)) == line
-  var screen = Screen.new(line)
-  expect screen.press("").text().contains("put a space before the arrow")
+  expect first_frame(line).text().contains("put a space before the arrow")
 }
 
 test "any other arrow may touch its formula" {
@@ -636,9 +601,8 @@ test "“not lowest” fits in the margin, and doesn't hide that there are sever
     ("6C + 4O2 -> 4CO + 2CO2", "∞ not unique, not lowest"),
     ("4C + 3O2 -> 2CO + 2CO2", "∞ balanced, not unique"),
   )
-  var screen = Screen.new(line)
-  text = screen.press("").text()
-  expect text.lines()[1].cut_text("│ ").1 == margin and text.contains(" Balanced")
+  frame = first_frame(line)
+  expect margin_in(frame) == margin and frame.text().contains(" Balanced")
 }
 
 fn smallest_row(frame: tui.Frame) -> Text? {
@@ -890,8 +854,7 @@ test "other arrows in prose have an empty margin" {
 test "a word processor's dash before electrons is refused as a minus is" {
   line = each("Zn – 2e- -> Zn2+", "Zn — 2e- -> Zn2+", "2Cl- – 2e- -> Cl2")
   expect is_unreadable(line)
-  var screen = Screen.new(line)
-  expect screen.press("").text().contains("Add the electrons on the other side")
+  expect first_frame(line).text().contains("Add the electrons on the other side")
 }
 
 test "it's still punctuation after a word, or before one" {
