@@ -3,6 +3,7 @@
 // help.
 import system { FakeDisk }
 import ./elements
+import ./helpers { pick }
 
 with Fs, Disk = FakeDisk.new()
 
@@ -37,8 +38,6 @@ const sentences = [
   ("Heat ", " for 2 hours"),
   ("Dry 2CuSO4.5H2O:\t", "; then 3O2 -> O3"),
 ]
-
-fn pick(choices: [Str], choice: u8) -> Text { choices[choice % choices.size] }
 
 fn value_of(number: Str) -> Int { number.trim().to_int() else 1 }
 

@@ -1,3 +1,5 @@
+import ./helpers { scraps_from }
+
 // Lists what a formula holds, as in "S=1 O=4 charge=-2".
 fn contents(text: Str) -> Text {
   formula = parse(text) else return "not a formula"
@@ -85,7 +87,7 @@ test "any tree of groups is counted as the tree says" (shape: Shape) {
 
 test "a formula's pieces spell what was typed" (choices: List<u8>) {
   parts = ["H", "Fe", "O", "2", "1", "(", ")", "^", "+", "-", "·", ".H2O", "(aq)", "é"]
-  text = choices.first_items(6).map(choice => parts[choice % parts.size]).join("")
+  text = scraps_from(parts, choices.first_items(6))
   if parse(text) is some(formula) {
     expect formula.pieces.map(piece => piece.text).join("") == text
   }

@@ -1,3 +1,4 @@
+import ./helpers { scraps_from }
 import ./keys {
   all_keys, backspace, cut, down, end, end_of_notes, home, page_down, put_back, redo, right,
   start_of_notes, undo, up,
@@ -90,7 +91,7 @@ fn check_cutting(text: Str, offset: Int, presses: Few) {
 }
 
 test "Ctrl-Y puts back all that a run of Ctrl-K cut" (choices: List<u8>, offset: u8, presses: Few) {
-  text = choices.map(choice => pieces[choice % pieces.size]).join("")
+  text = scraps_from(pieces, choices)
   check_cutting(text, offset % (text.size + 1), presses)
 }
 

@@ -1,6 +1,6 @@
 import unicode
 import ./elements
-import ./helpers { reaction_in }
+import ./helpers { reaction_in, scraps_from }
 
 // Gives the text of each reaction, or the problem with it.
 fn found_in(line: Str) -> Text {
@@ -201,7 +201,7 @@ test "no line makes the reader panic" (choices: List<u8>) {
   doubts = ["S", "In", "25 C", "(II)", " • ", "×", "\u{a0}", " -2", "* ", " *", "=", " -> "]
   asides = [" / ", "–", "—", "--", " at ", "4 K", " some ", " + ", ",", "₂", "⁻", "^"]
   all_parts = parts[..] + joints[..] + doubts[..] + asides[..]
-  line = choices.map(choice => all_parts[choice % all_parts.size]).join("")
+  line = scraps_from(all_parts, choices)
   for passage in find_all(line) { expect not passage.span.text(line).is_empty() }
 }
 

@@ -2,6 +2,7 @@
 // term holds and where the new ones go, without the reader's help.
 import system { FakeDisk }
 import ./formula
+import ./helpers { scraps_from }
 import ./keys { down, f2, f3, undo }
 import ./screens { Screen }
 
@@ -197,10 +198,6 @@ const scraps = [
   "\u{301}",
 ]
 
-fn scraps_from(choices: [u8]) -> Text {
-  choices.first_items(3).map(choice => scraps[choice % scraps.size]).join("")
-}
-
 test "whatever surrounds a skeleton, a key only inserts, and then the line is balanced" (
   couple: u8,
   before: List<u8>,
@@ -208,7 +205,9 @@ test "whatever surrounds a skeleton, a key only inserts, and then the line is ba
 ) {
   (key, label) = each((f2, "In acid (F2): "), (f3, "In base (F3): "))
   (left, right) = couples[couple % couples.size]
-  line = scraps_from(before) + left + each("->", "-->", " -> ") + right + scraps_from(after)
+  line = scraps_from(scraps, before.first_items(3))
+    + "{left}{each("->", "-->", " -> ")}{right}"
+    + scraps_from(scraps, after.first_items(3))
   var screen = Screen.new(line, screen_size)
   shown = after_label(rows_after(edit screen, ""), label)
   rows = rows_after(edit screen, key)

@@ -3,6 +3,7 @@
 import unicode
 import ./elements
 import ./formula
+import ./helpers { pick, scraps_from }
 import ./passage { Passage }
 import ./prose
 import ./rewrite
@@ -32,8 +33,6 @@ const sentences = [
   ("At 298 K · ", " · In air"),
   ("Dry the CuSO4. ", ". H2O is lost"),
 ]
-
-fn pick(choices: [Str], choice: u8) -> Text { choices[choice % choices.size] }
 
 fn Gap.text(self) -> Text { ["", " ", " \t"][Int(self)] }
 
@@ -296,7 +295,7 @@ test "whatever touches two dashes and an arrow is a condition" (
   scraps: List<u8>,
   arrow: u8,
 ) {
-  ending = scraps.map(choice => pick(condition_scraps, choice)).join("") + each(" Pt", " 4 K", "")
+  ending = scraps_from(condition_scraps, scraps) + each(" Pt", " 4 K", "")
   said = "cat{ending}".trim_end_chars(ascii_set(" -"))
   shaft = each(" --", "--", " ---", " gas ––")
   line = drawn.with_arrow(" + Xe{shaft}{said}{pick(arrows, arrow)} XeF2 + ")

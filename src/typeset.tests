@@ -1,3 +1,5 @@
+import ./helpers { scraps_from }
+
 fn cells_of(line: Str, cursor: Size? = none) -> List<Cell> {
   cells(line, passage.find_all(line), cursor)
 }
@@ -27,7 +29,7 @@ test "rows break after spaces, and inside a word only if it's too long" {
 
 test "any line wraps into rows that fit, with its cells in order" (choices: List<u8>, width: u8) {
   parts = ["H2", "O", " ", " + ", "->", "2", "(", ")", "^2-", "(g)", "\t", "漢", "\u{301}", "\r"]
-  shown = cells_of(choices.map(choice => parts[choice % parts.size]).join(""))
+  shown = cells_of(scraps_from(parts, choices))
   rows = wrapped(shown, width)
   expect rows.flat_map(row => row) == shown and shown.map(cell => cell.start).is_sorted()
   expect rows.all(row => row.size <= 1 or row.sum(cell => cell.width) < width)

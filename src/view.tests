@@ -2,6 +2,7 @@
 import io
 import system { FakeDisk }
 import ./formula
+import ./helpers { scraps_from }
 import ./keys {
   all_keys, backspace, cut, cut_to_start, cut_word, delete, down, end, end_of_notes, f1, f2, f3, f4,
   home, left, overwrite, page_down, page_up, put_back, quit, redo, right, save, shift_tab,
@@ -125,7 +126,7 @@ test "after any keys, the cursor is in sight and Tab only adds multipliers" (cho
 
 test "any line can be drawn, and cleared, wherever the cursor is" (choices: List<u8>, moves: u8) {
   parts = ["H2", "S", "In", "2", " ", " + ", " -> ", "->", " • ", "×", "*", ".", "(", ")", "-", "é"]
-  line = choices.first_items(20).map(choice => parts[choice % parts.size]).join("")
+  line = scraps_from(parts, choices.first_items(20))
   after = after_keys(line, right.repeat(moves % 40) + shift_tab)
   expect after.bytes.filter(c => c is not '2' | ' ') == line.bytes.filter(c => c is not '2' | ' ')
   expect after.count("H2") == line.count("H2")
@@ -363,7 +364,7 @@ test "a byte-order mark changes nothing in what keys do, and stays first" (choic
     page_up,
   ]
   tried = commands[..] + more[..]
-  keys = choices.first_items(12).map(choice => tried[choice % tried.size]).join("")
+  keys = scraps_from(tried, choices.first_items(12))
   notes = "O2 -> O3\nC"
   expect saved_after("\u{feff}{notes}", keys) == concat(["\u{feff}", saved_after(notes, keys)])
 }
@@ -727,11 +728,6 @@ const scrap_signs = [
   "\u{301}",
 ]
 
-fn scraps_from(choices: [u8]) -> Text {
-  scraps = scrap_words[..] + scrap_signs[..]
-  choices.first_items(4).map(choice => scraps[choice % scraps.size]).join("")
-}
-
 // Lists the formulas of each of a line's reactions, or none for one that can't be read.
 fn formulas_in(line: Str) -> List<List<formula.Formula>?> {
   passage.find_all(line).map(found => {
@@ -745,7 +741,9 @@ test "whatever surrounds a reaction, F4 leaves it as the panel showed, with the 
   after: List<u8>,
 ) {
   typed = each("2 C + 2O2 -> 2CO2", "2In->2In3++6e-", "2(NH4)2S+4O2-->(NH4)2SO4", "S8 -> 1 S")
-  line = scraps_from(before) + typed + scraps_from(after)
+  scraps = scrap_words[..] + scrap_signs[..]
+  line =
+    scraps_from(scraps, before.first_items(4)) + typed + scraps_from(scraps, after.first_items(4))
   var screen = Screen.new(line, (200, 24))
   rows = screen.press("").text().lines()
   shown = rows.last_where(row => row.starts_with(" Smallest (F4): ") or row.starts_with(" Offer: "))
