@@ -34,6 +34,9 @@ pub const ctrl_c = "\x03"
 pub const discard = "\x04"
 pub const escape = "\x1b"
 
+// Some keys that move the cursor or change the notes, for tests that press them at random.
+pub const editing_keys = [down, end, up, right, left, delete, undo, redo, shift_tab, cut]
+
 // Each key, by itself and with Shift, Alt or Ctrl.
 pub fn all_keys() -> List<tui.Event> {
   var keys: List<tui.Key> = [

@@ -4,6 +4,7 @@ import system { FakeDisk }
 import extra/term_ui as ui
 import extra/tui
 import ./app { App }
+import ./keys { save }
 import ./storage { NotesFile }
 import ./view
 
@@ -47,3 +48,9 @@ pub fn margin_in(frame: tui.Frame) -> Text {
 pub fn margin_of(line: Str) -> Text { margin_in(first_frame(line, (100, 24))) }
 
 pub fn last_row(frame: tui.Frame) -> Text { frame.text().lines()[frame.rows - 1].trim() }
+
+// Returns the file as Ctrl-S leaves it after these keys.
+pub fn saved_after(text: Str, keys: Str) -> List<u8> {
+  _ = after_keys(text, keys + save)
+  Fs.files["notes.txt"]
+}

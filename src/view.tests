@@ -1,12 +1,10 @@
 // A Session runs the view with no terminal.
-import io
 import system { FakeDisk }
 import ./formula
 import ./helpers { scraps_from }
 import ./keys {
-  all_keys, backspace, cut, cut_to_start, cut_word, delete, down, end, end_of_notes, f1, f2, f3, f4,
-  home, left, overwrite, page_down, page_up, put_back, quit, redo, right, save, shift_tab,
-  start_of_notes, undo, up,
+  backspace, down, editing_keys, end, f1, f2, f3, f4, home, page_down, page_up, right, shift_tab,
+  undo, up,
 }
 import ./passage
 import ./screens { Screen, after_keys, first_frame, last_row, margin_in, margin_of }
@@ -94,8 +92,6 @@ test "F1 shows the help, which takes no typing" {
 
 const typing = ["H2", "O2", "Fe^3+", " + ", " -> ", "2", " ", "(", "漢", "\u{301}", "\r", backspace]
 
-const commands = [down, end, up, right, left, delete, undo, redo, shift_tab, cut]
-
 // Whether `after` is `before` with whole numbers put in, each at the start of a formula.
 fn only_gains_multipliers(before: [u8], after: [u8]) -> Bool {
   var rest = after
@@ -113,7 +109,7 @@ fn only_gains_multipliers(before: [u8], after: [u8]) -> Bool {
 
 test "after any keys, the cursor is in sight and Tab only adds multipliers" (choices: List<u8>) {
   var screen = Screen.new("H2 + O2 -> H2O\r\n\rO2 -> O3\ta\n", (30, 12))
-  keys = typing[..] + commands[..]
+  keys = typing[..] + editing_keys[..]
   for choice in choices.first_items(25) {
     frame = screen.press(keys[choice % keys.size])
     expect frame.cursor is some((x, y)) and x < 20 and 1 <= y <= 5
@@ -132,150 +128,9 @@ test "any line can be drawn, and cleared, wherever the cursor is" (choices: List
   expect after.count("H2") == line.count("H2")
 }
 
-test "the title says whether the notes are saved" {
-  var screen = Screen.new("")
-  expect screen.press("x").text().contains("notes.txt (not saved)")
-  expect not screen.press(save).text().contains("not saved")
-}
-
-test "another program's changes are overwritten only on request" {
-  var screen = Screen.new("")
-  Fs.files["notes.txt"] = copy "theirs".bytes
-  expect screen.press("mine{save}").text().contains("Another program has changed this file.")
-  expect Fs.files["notes.txt"] == "theirs"
-  _ = screen.press(overwrite)
-  expect Fs.files["notes.txt"] == "mine"
-}
-
 test "a screen of any size can be drawn" (columns: u8, rows: u8) {
   var screen = Screen.new("C + O2 -> CO + CO2\nand 漢字", (Int(columns), Int(rows)))
   _ = screen.press("2{down}{page_up}{page_down}")
-}
-
-test "an overwrite that fails says why, and the notes are still unsaved" {
-  Fs.files["talks/notes.txt"] = copy "old".bytes
-  var screen = Screen.open("talks/notes.txt")
-  _ = screen.press("x")
-  Fs.files["talks/notes.txt"] = copy "theirs".bytes
-  expect screen.press(save).text().contains("Another program has changed this file.")
-  io.remove_tree("talks")
-
-  frame = screen.press(overwrite)
-  expect last_row(frame).starts_with("Not saved: ") and last_row(frame).contains("no such file")
-  expect frame.text().lines()[0].contains("(not saved)")
-  expect screen.press(quit).text().contains("Save your changes first?")
-  expect not screen.session.has_quit()
-}
-
-type Step = type_key(u8) | save | overwrite | write_elsewhere | fill_disk | free_disk
-type Steps = List<Step> where it.size <= 12
-
-test "the file gets just what was typed, whenever the notes are called saved" (
-  start: Text,
-  steps: Steps,
-) {
-  opening = each("", "\u{feff}") + start
-  var screen = Screen.new(opening), typed = opening, stored = opening, is_theirs = false
-  _ = screen.press(end_of_notes)
-  for at, step in steps {
-    match step {
-      :type_key(choice) => {
-        key = ["H", "2", "^", "->", " ", "é", "•", "\r"][choice % 8]
-        _ = screen.press(key)
-        typed.add(if key != "\r" { key } else if opening.contains("\r\n") { "\r\n" } else { "\n" })
-      }
-      :save | :overwrite => {
-        _ = screen.press(save)
-        is_asked = screen.app.dialog == :changed_elsewhere
-        if is_asked and step is :overwrite { _ = screen.press(overwrite) }
-        screen.app.dialog = none
-        said = last_row(screen.press(""))
-        has_room = Fs.free_bytes > 0 or typed.is_empty()
-        if has_room and (step is :overwrite or not is_theirs) {
-          (stored, is_theirs) = (typed, false)
-          expect said == "Saved."
-        } else if is_theirs and step is :save {
-          expect is_asked and not said.contains("Saved")
-        } else {
-          expect said.starts_with("Not saved: ")
-        }
-      }
-      :write_elsewhere => {
-        (stored, is_theirs) = ("{stored} theirs {at}", true)
-        Fs.files["notes.txt"] = copy stored.bytes
-      }
-      :fill_disk => Fs.free_bytes = 0
-      :free_disk => Fs.free_bytes = 1 << 30
-    }
-
-    expect screen.app.notes.text() == typed.trim_prefix("\u{feff}")
-    expect Fs.files["notes.txt"] == stored
-    expect is_theirs or screen.app.is_saved() == (stored == typed)
-    frame = screen.press("")
-    expect frame.text().lines()[0].contains("(not saved)") == not screen.app.is_saved()
-    if step is :type_key(_) { expect last_row(frame) != "Saved." }
-  }
-}
-
-fn saved_after(text: Str, keys: Str) -> List<u8> {
-  _ = after_keys(text, keys + save)
-  Fs.files["notes.txt"]
-}
-
-test "a multiplier can be typed at the start of a file that has a byte-order mark" {
-  expect saved_after("\u{feff}H2 + O2 -> H2O", "4\t") == "\u{feff}4H2 + 2O2 -> 4H2O"
-}
-
-test "a byte-order mark changes nothing in what keys do, and stays first" (choices: List<u8>) {
-  more = [
-    "2",
-    "\r",
-    backspace,
-    "\t",
-    cut_to_start,
-    cut_word,
-    put_back,
-    home,
-    start_of_notes,
-    page_up,
-  ]
-  tried = commands[..] + more[..]
-  keys = scraps_from(tried, choices.first_items(12))
-  notes = "O2 -> O3\nC"
-  expect saved_after("\u{feff}{notes}", keys) == concat(["\u{feff}", saved_after(notes, keys)])
-}
-
-test "a line can be moved, with its line break of either kind" {
-  (line, line_break) = ("CH4 + O2 -> CO2 + H2O", each("\n", "\r\n"))
-  expect saved_after("{line}{line_break}End{line_break}", "{cut}{cut}{down}{put_back}")
-    == "End{line_break}{line}{line_break}"
-}
-
-test "presses of Ctrl-K in a row make one cut, which is kept at the end of the notes" {
-  notes = "one\ntwo\nthree\n"
-  expect after_keys(notes, cut.repeat(4)) == "three\n"
-  expect after_keys(notes, cut.repeat(4) + put_back) == notes
-  expect after_keys(notes, "{cut}{down}{cut}{end_of_notes}{cut}{put_back}") == "\n\nthree\ntwo"
-}
-
-test "after any other key or a paste, Ctrl-K starts a new cut" {
-  others: List<tui.Event> = [:paste("H2"), :paste(""), :unknown(copy "\x1b[99~".bytes)]
-  for event in all_keys() + others {
-    if event is :key(:char('k'), :ctrl) { continue }
-    var screen = Screen.new("one\ntwo\nthree\nfour", (30, 12))
-    _ = screen.press(cut)
-    screen.session.send_event(event)
-    _ = screen.press("")
-    screen.app.dialog = none
-    before = screen.app.notes.text()
-    _ = screen.press(cut + put_back)
-    is_at_end = event is :key(:end, :ctrl)
-    expect screen.app.notes.text() == if is_at_end { before + "one" } else { before }
-  }
-}
-
-test "a look at another window doesn't end a run of Ctrl-K" {
-  expect after_keys("one\ntwo", "{cut}\x1b[O\x1b[I{cut}{put_back}") == "one\ntwo"
 }
 
 test "Tab balances the second reaction from its first letter on, and the first before that" {
