@@ -40,7 +40,7 @@ test "a lone element before a dot is counted, and its water isn't cleared" {
   expect margin_of("S · 2H2O -> S + 2H2O") == "✓ balanced"
   expect after_keys("S · 2H2O -> S + 2H2O", shift_tab) == "S · 2H2O -> S + H2O"
   labeled = "B · 2H2O -> 2H2 + O2"
-  expect margin_of(labeled) == "? stray B" and after_keys(labeled, shift_tab) == labeled
+  expect margin_of(labeled) == "? stray B" and is_unreadable(labeled)
 }
 
 test "a hydrate with spaces is shown with them, and its water is counted" {
@@ -55,7 +55,7 @@ test "what follows a dot at the end of a reaction is counted, or can't be read" 
   expect margin_of("4Fe + 3O2 -> 2Fe2O3 · H2O") == "✗ H unmatched"
   expect margin_of("BF3 + NH3 -> BF3 * NH3") == "✓ balanced"
   rust = "Fe + O2 + H2O -> Fe2O3 · {each("x", "n")}H2O"
-  expect margin_of(rust).starts_with("? can't read Fe2O3 ·") and after_keys(rust, "\t") == rust
+  expect margin_of(rust).starts_with("? can't read Fe2O3 ·") and is_unreadable(rust)
 }
 
 test "a charge after a space is pointed out, and the panel shows how to write one" {
@@ -66,14 +66,14 @@ test "a charge after a space is pointed out, and the panel shows how to write on
     ("2Fe -> Fe 2+", "2+"),
   )
   expect margin_of(line) == "? can't read {charge}" and underlined_in(line) == charge
-  expect after_keys(line, each("\t", shift_tab)) == line
+  expect is_unreadable(line)
   expect first_frame(line).text().contains("SO4^2-")
 }
 
 test "a charge after a space is pointed out, even if it's raised or in brackets" {
   charge = each("2–", "²⁻", "⁻", "(2-)", "^\{2-}", "–2")
   expect margin_of("H2SO4 -> H+ + SO4 {charge}") == "? can't read {charge}"
-  expect after_keys("Fe3+ + e- -> Fe ²⁺", "\t") == "Fe3+ + e- -> Fe ²⁺"
+  expect is_unreadable("Fe3+ + e- -> Fe ²⁺")
 }
 
 test "electrons that are taken away are pointed out, and the panel says where to add them" {
@@ -83,7 +83,7 @@ test "electrons that are taken away are pointed out, and the panel says where to
     ("2Zn - 4 e- -> 2Zn2+", "- 4 e⁻"),
   )
   expect margin_of(line).starts_with("? can't read") and underlined_in(line) == taken
-  expect after_keys(line, each("\t", shift_tab)) == line
+  expect is_unreadable(line)
   expect first_frame(line).text().contains("Add the electrons on the other side")
 }
 
@@ -111,7 +111,7 @@ test "a long arrow that may have swallowed a minus is pointed out, with its form
     ("Cu2+ + Zn--> Cu + Zn2+", "Zn-->"),
   )
   expect margin_of(line) == "? can't read {doubtful}" and underlined_in(line) == doubtful
-  expect after_keys(line, each("\t", shift_tab)) == line
+  expect is_unreadable(line)
   expect first_frame(line).text().contains("put a space before the arrow")
 }
 
@@ -145,7 +145,7 @@ test "words between two terms don't hide the one beyond them" {
     ("Zn + dil. HCl -> ZnCl2 + H2", "Zn"),
     ("Cu + hot, conc. H2SO4 -> CuSO4 + SO2 + H2O", "Cu"),
   )
-  expect margin_of(line) == "? stray {term}" and after_keys(line, "\t") == line
+  expect margin_of(line) == "? stray {term}" and is_unreadable(line)
 }
 
 test "words on both sides of a plus don't hide the term beyond them" {
@@ -173,7 +173,7 @@ test "a condition before an arrow isn't taken for the reactants" {
     "N2 + 3H2 --Fe, 450 C--> 2NH3",
     "C2H5OH --conc. H2SO4--> C2H4 + H2O",
   )
-  expect margin_of(line) == "? conditions not read" and after_keys(line, shift_tab) == line
+  expect margin_of(line) == "? conditions not read" and is_unreadable(line)
 }
 
 test "a condition isn't counted in place of the reactants, and no key changes its number" {
@@ -204,7 +204,7 @@ test "elsewhere, a number and a letter such as K are still a term" {
 test "a first multiplier that can't be read isn't taken for prose" {
   line =
     each("⅛ S8 + O2 -> SO2", "1 ½ O2 + Al -> Al2O3", "1 / 2 O2 + H2 -> H2O", "•2 H2 + O2 -> H2O")
-  expect margin_of(line).starts_with("? ") and after_keys(line, each("\t", shift_tab)) == line
+  expect is_unreadable(line)
 }
 
 test "a slash sets a reaction apart from a heading, or from another reaction" {
@@ -233,28 +233,24 @@ test "a reaction is marked even if none of its terms can be read" {
 }
 
 test "for real subscripts and superscripts, the panel says to type plain digits and signs" {
-  var screen = Screen.new(
-    each(
-      "CH₄ + O₂ → CO₂ + H₂O",
-      "Fe²⁺ → Fe³⁺ + e⁻",
-      "CH4 + O2 → CO2 + H₂O",
-      "½ O₂ + H₂ → H₂O",
-      "CH₄ O2 → CO2 + H2O",
-    )
+  line = each(
+    "CH₄ + O₂ → CO₂ + H₂O",
+    "Fe²⁺ → Fe³⁺ + e⁻",
+    "CH4 + O2 → CO2 + H₂O",
+    "½ O₂ + H₂ → H₂O",
+    "CH₄ O2 → CO2 + H2O",
   )
-  expect screen.press("").text().contains("type plain digits and signs")
+  expect first_frame(line).text().contains("type plain digits and signs")
 }
 
 test "other arrows in prose have an empty margin" {
-  var screen = Screen.new(
-    each(
-      "acid + base -> salt + water",
-      "yes -> No",
-      "v1.2 -> v1.3",
-      "Q1 -> Q2",
-      "A-level -> B-grade",
-      "1/2 -> 3/4",
-    )
+  line = each(
+    "acid + base -> salt + water",
+    "yes -> No",
+    "v1.2 -> v1.3",
+    "Q1 -> Q2",
+    "A-level -> B-grade",
+    "1/2 -> 3/4",
   )
-  expect screen.press("").text().lines()[1].trim_end().ends_with("│")
+  expect first_frame(line).text().lines()[1].trim_end().ends_with("│")
 }
