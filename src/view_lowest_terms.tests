@@ -81,7 +81,7 @@ test "F4 writes the smallest balance that the panel showed, and one undo takes i
   var screen = Screen.new(line)
   before = screen.press("")
   expect margin_of(line) == margin and smallest_row(before) == shown
-  expect not before.text().contains("Without your multipliers")
+  expect before.text().count(shown) == 1
   expect smallest_row(screen.press(f4)) is none and screen.app.notes.text() == lowest
   expect margin_of(lowest) == "✓ balanced"
   expect after_keys(line, f4 + undo) == line
