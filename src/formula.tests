@@ -48,7 +48,7 @@ test "a charge is unclear only if a digit touches its sign" {
   expect parse(each("Fe^3+", "NH4^+", "OH-", "H2"))?.has_unclear_charge == false
 }
 
-test "anything else is refused" {
+test "text that isn't just one formula is refused" {
   expect parse(each("", "water", "Xx2", "h2o", "2H2", "C02", "H0", "e", "e+", "+", "(aq)")) is none
   expect parse(each("Ca(OH", "CaOH)2", "Ca(OH]2", "Ca()", "Fe^3", "Fe^0+", "Ca++", "H₂O")) is none
   expect parse(each("CH1.5O", "Fe0.95O", "H2O.", "*H2O", "H2O(l)(g)", "Hé", "é2+")) is none

@@ -69,7 +69,7 @@ test "a rescue doesn't overwrite another program's changes, or an earlier rescue
   expect Fs.files["notes.txt"] == "theirs" and Fs.files["rescued-notes.txt"] == "earlier\nmine\n"
 }
 
-test "it says so if there's no terminal" {
+test "with no terminal, the program says that it can't use one" {
   Terminal.attached = false
   expect main() == 1 and Log.lines.any(line => line.contains("can't use the terminal"))
 }

@@ -369,7 +369,8 @@ fn has_a_balance(terms: [Term], keeps_ratios: Bool) -> Bool {
   is_possible(conservation(terms, quantities) + kept, terms.size)
 }
 
-// This follows the ticket's words, and tries each placing where the program recounts.
+// This takes the three steps that README.md gives, and tries each placing where the program
+// recounts.
 fn modeled_completion(terms: List<Term>, medium: Medium) -> redox.Outcome {
   if has_a_balance(terms, keeps_ratios: false) { return :not_needed }
   var written = terms.map(term => term.counts)

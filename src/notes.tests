@@ -95,7 +95,7 @@ test "Ctrl-Y puts back all that a run of Ctrl-K cut" (choices: List<u8>, offset:
   check_cutting(text, offset % (text.size + 1), presses)
 }
 
-test "it does so even if the two sides of the cut have joined" {
+test "Ctrl-Y puts back a cut even if its two sides have joined" {
   for first in pieces {
     for last in pieces {
       for between in ["x", "\n", "\r\n", "x\n"] {
@@ -113,7 +113,7 @@ test "each cut is an undo step, and so is putting it back" {
   expect after_keys("", "a{cut}b{undo}") == "a|"
 }
 
-test "Ctrl-Y still puts back whatever another of the library's keys has cut since" {
+test "Ctrl-Y puts back whatever another of the library's keys has cut since" {
   text = "first\nsome of the words\nlast"
   moves = right.repeat(each(1, 6))
   for event in all_keys() {

@@ -15,7 +15,7 @@ test "the cursor keeps the column that's seen, and not the one that's typed" {
   expect moved_by("漢字漢\nabc|", -1) == "漢|字漢\nabc"
 }
 
-test "it moves through the rows of a line, and stops at the ends" {
+test "the cursor moves through the rows of a line, and stops at the ends" {
   expect moved_by("on|e two three four", 1) == "one two th|ree four"
   expect moved_by("ab cdefgh|i", -1) == "ab| cdefghi"
   expect moved_by("a|b\n\ncd", 9) == "ab\n\nc|d" and moved_by("ab\n\nc|d", -9) == "a|b\n\ncd"

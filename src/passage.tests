@@ -39,7 +39,7 @@ test "an arrow between ordinary words is no reaction" {
   expect found_in(each("reactants -> products", "yes -> No", "->", "x <- 3", "H2 + O2", "")) == ""
 }
 
-test "nor is one between labels or numbers" {
+test "an arrow between labels or numbers is no reaction" {
   expect found_in(each("B01 -> B02", "x² -> y²", "V^2 -> e^2", "0 K -> cold", "...No -> yes")) == ""
 }
 
@@ -67,7 +67,7 @@ test "a term isn't dropped for want of a plus" {
   expect found_in("H2O2 -> H2O vapour + O2") == "missing_plus vapour"
 }
 
-test "nor is one that words keep from the reaction" {
+test "a term that words keep from its reaction is pointed out" {
   expect found_in("C + O2 -> CO2, the main product, + CO") == "severed_term CO"
   expect found_in("Zn + H2SO4 -> ZnSO4 (aq, 1 M)+ H2").starts_with("severed_term")
   expect found_in("So “H2O + conc. H2SO4 -> H3O+ + HSO4-”") == "severed_term H2O"
@@ -92,7 +92,7 @@ test "a sum in the prose beside a reaction isn't a part of it" {
     == "Zn + HCl -> ZnCl2 + H2"
 }
 
-test "nor is one that has words on both sides of its plus" {
+test "a term that has words on both sides of its plus is pointed out" {
   after = each(
     ", a gas, + some CO",
     " (with soot + ash) + some (from C) CO gas.",
@@ -244,7 +244,7 @@ test "a dot beside an ordinary word is punctuation" {
   expect found_in("{word} {dot} 2H2O -> H2 + O2 {dot} {word}") == "2H2O -> H2 + O2"
 }
 
-test "so is a dot beside punctuation, and a star or a full stop with a space on one side" {
+test "a dot beside punctuation joins nothing, and nor does a sentence's full stop or emphasis" {
   before = each("CuSO4. ", "*Dry CuSO4* ", "CuSO4, · ", "CuSO4... ", "Fig.5 ", "· ", "* ")
   after = each(". H2O", " *H2O*", ", · H2O", " · “H2O”", " ... H2O", " · (H2O is lost)", " ·")
   expect found_in("{before}H2O -> H2 + O2{after}") == "H2O -> H2 + O2"
@@ -293,7 +293,7 @@ test "a charge after a space spoils its reaction" {
   expect found_in("H2SO4 -> H+ + SO4 ^2-") == "loose_charge ^2-"
 }
 
-test "other numbers and signs beside a reaction are prose" {
+test "a range, a long number or a sign in a sentence isn't a charge after a space" {
   before = each("", "Day 2- ", "For Fe 2+: ")
   after = each(" 2-3 hours", " 2-fold", " -394 kJ", ", 2+ times", " for 2+ hours", " - 2+ hours")
   expect found_in("{before}C + O2 -> CO2{after}") == "C + O2 -> CO2"
@@ -314,7 +314,7 @@ test "electrons that are taken away spoil their reaction" {
   expect found_in("Fe 2+ - e- -> Fe3+") == "loose_charge 2+"
 }
 
-test "any other dash is punctuation" {
+test "a dash is punctuation unless it's between a formula and electrons" {
   before = each("Reduction - ", "At the Cu, - ", "- ")
   after =
     each(" - e.g. in a cell", " - electrons go", " - Cu is made", " – each time", " - me too", " -")
@@ -367,7 +367,7 @@ test "a term that looks like a word isn't dropped for want of a plus" {
     == "C + O2 -> CO2"
 }
 
-test "nor is a term after an opening mark" {
+test "a term after an opening mark isn't dropped for want of a plus" {
   expect found_in("So {each("(", "“", "**")}CH4 O2 -> CO2 + H2O") == "missing_plus CH4"
 }
 
@@ -388,7 +388,7 @@ test "an unknown sign between two compounds spoils their reaction" {
   expect found_in(line) == "not_a_formula {term}"
 }
 
-test "a sign beside an ordinary word doesn't, and nor does a separator" {
+test "a separator, or a sign beside an ordinary word, doesn't spoil a reaction" {
   before = each("★ ", "> ", "Step 1 ⇒ ", "| CH4 | ", "CH4 — ")
   after = each(" ∆H = -394 kJ", " ✓", " @ 500 K", " x 2", " & heat", " # CO2 is a gas", " xenon")
   expect found_in("{before}C + O2 -> CO2{after}") == "C + O2 -> CO2"

@@ -43,7 +43,7 @@ test "F2 and F3 complete a reaction, and one undo takes it all back" {
   expect after_keys(line, "{end} x{key}{undo}") == "{line} x"
 }
 
-test "the margin and Tab still take a skeleton as it's written" {
+test "the margin and Tab take a skeleton as it's written" {
   line = "MnO4- + Fe2+ -> Mn2+ + Fe3+"
   expect margin_of(line) == "✗ O unmatched" and after_keys(line, "\t") == line
 }

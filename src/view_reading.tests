@@ -93,7 +93,7 @@ test "a word processor's dash before electrons is refused as a minus is" {
   expect first_frame(line).text().contains("Add the electrons on the other side")
 }
 
-test "it's still punctuation after a word, or before one" {
+test "a word processor's dash is punctuation after a word, or after the electrons" {
   expect margin_of(each("Cathode – 2e- + Cu2+ -> Cu", "Zn -> Zn2+ + 2e- – Zn is lost"))
     == "✓ balanced"
 }
@@ -115,7 +115,7 @@ test "a long arrow that may have swallowed a minus is pointed out, with its form
   expect first_frame(line).text().contains("put a space before the arrow")
 }
 
-test "any other arrow may touch its formula" {
+test "an arrow may touch its formula if it can't have swallowed a minus" {
   expect after_keys("H+ + e- + MnO4- --> Mn2+ + H2O", "\t") == "8H+ + 5e- + MnO4- --> Mn2+ + 4H2O"
   expect after_keys("H2+O2-->H2O", "\t") == "2H2+O2-->2H2O"
   line = each("Zn+Cu2+-->Zn2++Cu", "Cu2+ + Zn-> Cu + Zn2+", "Cu2+(aq) + Zn(s)-->Cu(s) + Zn2+(aq)")
@@ -193,7 +193,7 @@ test "a condition isn't counted in place of the reactants, and no key changes it
   expect margin_of(line) == "? conditions not read" and is_unreadable(line)
 }
 
-test "elsewhere, a number and a letter such as K are still a term" {
+test "a number and a letter such as K are a term where no condition would stand" {
   expect margin_of(each("Look at 4 K + O2 -> 2K2O", "CaCO3 -> CaO + CO2 at 900C")) == "✓ balanced"
   expect margin_of("Step 1 -- burning: CH4 + O2 --> CO2 + H2O") == "› try 1 2 → 1 2"
   expect after_keys("In H2O: 2V -> V2O5", f2) == "In H2O: 2V + 5H2O -> V2O5 + 10H+ + 10e-"
@@ -243,7 +243,7 @@ test "for real subscripts and superscripts, the panel says to type plain digits 
   expect first_frame(line).text().contains("type plain digits and signs")
 }
 
-test "other arrows in prose have an empty margin" {
+test "an arrow between words, labels or numbers has an empty margin" {
   line = each(
     "acid + base -> salt + water",
     "yes -> No",
