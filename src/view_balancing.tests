@@ -1,7 +1,7 @@
 // What Tab and Shift-Tab write, and which reaction they act on.
 import system { FakeDisk }
 import ./keys { down, end, right, shift_tab, undo }
-import ./screens { Screen, after_keys }
+import ./screens { Screen, after_keys, last_row }
 
 with Fs, Disk, FileInfo, FileControl = FakeDisk.new()
 
@@ -48,6 +48,12 @@ test "Shift-Tab frees the multipliers, so that Tab finds the smallest" {
   var screen = Screen.new("4H2 + O2 -> 3H2O")
   expect screen.press("{shift_tab}\t").text().contains("✓ balanced")
   expect screen.app.notes.text() == "2H2 + O2 -> 2H2O"
+}
+
+test "with no multipliers to clear, Shift-Tab changes nothing and says so" {
+  var screen = Screen.new("H2 + O2 -> H2O")
+  expect last_row(screen.press(shift_tab)) == "It has no multipliers."
+  expect screen.app.notes.text() == "H2 + O2 -> H2O"
 }
 
 test "without an offer, Tab changes nothing and says why" {

@@ -11,6 +11,13 @@ fn is_unreadable(line: Str) -> Bool {
     and ["\t", shift_tab, f2, f3, f4].all(key => after_keys(line, key) == line)
 }
 
+// Returns the panel's paragraphs, on a screen that's wide enough for each to take one row.
+fn panel_of(line: Str) -> List<Text> {
+  rows = first_frame(line, (120, 24)).text().lines()
+  rule = rows.find_where(row => row.starts_with("─")) else panic("there's no panel")
+  rows[rule + 1..23].map(row => "{row.trim()}").filter(row => not row.is_empty())
+}
+
 fn underlined_in(line: Str) -> Text {
   first_frame(line).runs()[1].filter(run => run.style.underline).map(run => run.text).join("")
 }
@@ -76,6 +83,13 @@ test "a charge after a space is pointed out, even if it's raised or in brackets"
   expect is_unreadable("Fe3+ + e- -> Fe ²⁺")
 }
 
+test "a minus isn't a charge if it's a long dash, or if a unit that takes a sign follows" {
+  expect margin_of("2H2 + O2 -> 2H2O 2– the usual way") == "? can't read 2–"
+  expect margin_of("2H2 + O2 -> 2H2O 2— the usual way") == "✓ balanced"
+  expect margin_of("Cu2+ + 2e- -> Cu -2 V") == "✓ balanced"
+  expect margin_of("Cu2+ + 2e- -> Cu -2 K") == "? can't read -2"
+}
+
 test "electrons that are taken away are pointed out, and the panel says where to add them" {
   (line, taken) = each(
     ("Zn - 2e- -> Zn2+", "- 2e⁻"),
@@ -128,6 +142,24 @@ test "a sentence's dashes, full stops and numbers aren't a part of its reaction"
   expect after_keys("Dry the CuSO4. 2H2O -> H2 + O2", "\t") == "Dry the CuSO4. 2H2O -> 2H2 + O2"
   expect margin_of(each("CaCO3 -> CaO + CO2 2-3 hours", "C + O2 -> CO2 . Then it cools"))
     == "✓ balanced"
+}
+
+test "each kind of stray word has its own advice" {
+  (line, advice) = each(
+    (
+      "CH4 O2 -> CO2 + H2O",
+      "Is “CH4” part of the reaction? Join it with +, or set it apart with punctuation.",
+    ),
+    (
+      "Zn + dil. HCl -> ZnCl2 + H2",
+      "Is “Zn” part of the reaction? Take out the words between, or part them with a semicolon.",
+    ),
+    (
+      "Part B · 2H2 + O2 -> 2H2O",
+      "Is “B” part of a formula? Join it with no spaces, or set it apart with a comma.",
+    ),
+  )
+  expect panel_of(line) == [advice]
 }
 
 test "a plus that touches the term before it doesn't hide that term" {
@@ -201,6 +233,13 @@ test "a number and a letter such as K are a term where no condition would stand"
     == "Na -> Na+ + e- and K -> K+ + e-"
 }
 
+test "beside a reaction, a measurement needs two digits and a space" {
+  expect margin_of("K + O2 -> K2O 40 K") == "› try 4 1 → 2"
+  expect margin_of("K + O2 -> K2O 4 K") == "? stray 4 K"
+  expect margin_of("Look at 40 K + 10O2 -> 20K2O") == "? conditions not read"
+  expect margin_of("Look at 40K + 10O2 -> 20K2O") == "✓ balanced, not lowest"
+}
+
 test "a first multiplier that can't be read isn't taken for prose" {
   line =
     each("⅛ S8 + O2 -> SO2", "1 ½ O2 + Al -> Al2O3", "1 / 2 O2 + H2 -> H2O", "•2 H2 + O2 -> H2O")
@@ -217,6 +256,40 @@ test "a slash sets a reaction apart from a heading, or from another reaction" {
 
 test "a slash in a fraction or between alternatives makes a reaction unreadable" {
   expect is_unreadable(each("1 / 2 O2 + H2 -> H2O", "C + O2 -> CO / CO2"))
+}
+
+test "a formula that the reaction lacks may be an alternative before a slash, but not a colon" {
+  slashed = "Uses of H2SO4 / Zn + HCl -> ZnCl2 + H2"
+  expect margin_of(slashed) == "? stray H2SO4 /" and is_unreadable(slashed)
+  expect margin_of("Uses of H2SO4: Zn + HCl -> ZnCl2 + H2") == "› try 1 2 → 1 1"
+}
+
+test "the panel says what's wrong with a missing formula, a decimal or a condition" {
+  (line, margin, advice) = each(
+    ("H2 + O2 ->", "? formula missing", "A formula is missing beside “->”."),
+    (
+      "H2 + 0.5 O2 -> H2O",
+      "? whole numbers only",
+      "The multiplier in “0.5 O2” has to be a whole number from 1 up, in digits alone.",
+    ),
+    (
+      "CaCO3 at 900C -> CaO + CO2",
+      "? conditions not read",
+      "If “900C” is a condition, write it after the reaction, with a comma before it.",
+    ),
+  )
+  expect margin_of(line) == margin and panel_of(line) == [advice]
+}
+
+test "a line with two problems is marked for just one of them" {
+  (line, margin) = each(
+    ("Part B · H2SO4 -> H+ + SO4 2-", "? can't read 2-"),
+    ("CaCO3 at 900C -> CaO + CO2 · S", "? stray S"),
+    ("CaCO3 at 900C -> CaO CO2", "? conditions not read"),
+    ("Zn + dil. HCl -> ZnCl2 H2", "? stray H2"),
+    ("Zn + dil. HCl -> ZnCl2 + h2", "? stray Zn"),
+  )
+  expect margin_of(line) == margin
 }
 
 test "a reaction is marked even if none of its terms can be read" {
@@ -241,6 +314,13 @@ test "for real subscripts and superscripts, the panel says to type plain digits 
     "CH₄ O2 → CO2 + H2O",
   )
   expect first_frame(line).text().contains("type plain digits and signs")
+}
+
+test "the advice on subscripts is given once, after any other" {
+  advice = "For subscripts and superscripts, type plain digits and signs, as in SO4^2-."
+  expect panel_of("CH₄ + O₂ → CO₂ + H₂O") == [advice]
+  expect panel_of("½ O₂ + H₂ → H₂O")
+    == ["The multiplier in “½ O₂” has to be a whole number from 1 up, in digits alone.", advice]
 }
 
 test "an arrow between words, labels or numbers has an empty margin" {
