@@ -112,7 +112,7 @@ fn breaks_word(char: Char, next: u8?) -> Bool {
 }
 
 fn mention_in(line: Str, word: Span) -> Mention? {
-  bare = words.without_closing_marks(line, words.without_opening_marks(line, word))
+  bare = words.without_marks(line, word)
   if mention_after_number(line, bare) is some(mention) { return mention }
 
   // The brackets in (Na+) and [H+] aren't a group.

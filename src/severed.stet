@@ -178,7 +178,7 @@ fn first_joined(line: Str, run: [Token], between: Str, edge: Edge) -> Span? {
       and (is_one_clause or doubt.is_needed(token.span.text(line), edge.side, edge.others))
   })
 
-  words.without_closing_marks(line, words.without_opening_marks(line, found.span))
+  words.without_marks(line, found.span)
 }
 
 // Finds a formula before a slash that may be an alternative to the first reactant of run `at`, as
@@ -205,7 +205,7 @@ pub fn alternative_before(line: Str, runs: [List<Token>], at: Size, named: Set<T
 }
 
 fn amounts_in(line: Str, term: Span) -> formula.Amounts? {
-  bare = words.without_closing_marks(line, words.without_opening_marks(line, term))
+  bare = words.without_marks(line, term)
   formula.parse(words.without_number(bare.text(line)))?.amounts
 }
 
@@ -270,7 +270,7 @@ fn after_last_formula(prose: Str, named: Set<Text>) -> Text? {
   parts = unicode.split_where(prose, char => char != '-' and words.is_dash(char))
   text = parts.join(" ").replace("--", " ")
   for token in words.split(text).reversed() {
-    bare = words.without_closing_marks(text, words.without_opening_marks(text, token.span))
+    bare = words.without_marks(text, token.span)
     if is_plainly_formula(text, bare, named) { return text[bare.end..] }
   }
 

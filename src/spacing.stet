@@ -308,7 +308,7 @@ fn word_holding(tokens: [Token], from: Size, offset: Size) -> Size? {
 
 // Tells a compound from an ordinary word. Beside a plus or an arrow, even `In` is a formula.
 pub fn is_compound(line: Str, word: Span, is_term: Bool) -> Bool {
-  bare = words.without_closing_marks(line, words.without_opening_marks(line, word))
+  bare = words.without_marks(line, word)
   between_dots(bare.text(line)).any(part => {
     prose.resembles_formula(part) or (is_term and formula.parse(part) is not none)
   })
@@ -317,7 +317,7 @@ pub fn is_compound(line: Str, word: Span, is_term: Bool) -> Bool {
 // A word that's in doubt is kept in the run, where `doubtful_word` decides about it.
 pub fn may_be_compound(line: Str, word: Span, is_term: Bool, named: Set<Text>) -> Bool {
   if is_compound(line, word, is_term) { return true }
-  bare = words.without_closing_marks(line, words.without_opening_marks(line, word))
+  bare = words.without_marks(line, word)
   not doubt.ends_in_measurement(line[..bare.end])
     and between_dots(bare.text(line)).any(
       part => doubt.is_lone_symbol(part)

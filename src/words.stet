@@ -106,6 +106,11 @@ pub fn without_closing_marks(line: Str, word: Span) -> Span {
   Span { start: word.start, end }
 }
 
+// Leaves out the quotes, punctuation and unmatched brackets at both ends of a word.
+pub fn without_marks(line: Str, word: Span) -> Span {
+  without_closing_marks(line, without_opening_marks(line, word))
+}
+
 pub fn ends_clause(line: Str, word: Span) -> Bool { without_closing_marks(line, word) != word }
 
 pub fn is_aside(word: Str) -> Bool { word.starts_with("(") and word.ends_with(")") }

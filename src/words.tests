@@ -9,7 +9,7 @@ fn tokens_of(line: Str) -> Text {
 
 fn trimmed(word: Str) -> Text {
   whole = Span { start: 0, end: word.size }
-  without_closing_marks(word, without_opening_marks(word, whole)).text(word)
+  without_marks(word, whole).text(word)
 }
 
 test "a plus between terms is told from a charge, with or without spaces" {
