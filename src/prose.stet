@@ -108,7 +108,7 @@ pub fn is_english(text: Str) -> Bool { english_words.has(text) }
 // A sign that's followed by a letter or a digit is no charge, as in CO2-rich and C-14.
 fn breaks_word(char: Char, next: u8?) -> Bool {
   if char is '+' | '-' { return next is some(c) and (c.is_letter() or c.is_digit()) }
-  not (unicode.is_letter(char) or char.is_digit() or words.is_among(char, "()[]\{}^.*·"))
+  not (words.is_letter_or_digit(char) or words.is_among(char, "()[]\{}^.*·"))
 }
 
 fn mention_in(line: Str, word: Span) -> Mention? {

@@ -11,7 +11,6 @@ import ./words { Span, Token, unknown_counts }
 type Joint { span: Span, dot: Text, is_spaced: Bool }
 
 const dot_chars = formula.dots.join("").char_list()
-const minuses = "-−–‐‑"
 const raised_signs = "⁺⁻"
 const charge_digits = "0123456789⁰¹²³⁴⁵⁶⁷⁸⁹"
 const units = ["kJ", "kcal", "eV", "V", "°"]
@@ -70,7 +69,7 @@ fn charge_size(word: Str) -> Size? {
   (number, rest) = unicode.split_prefix_where(inside, char => words.is_among(char, charge_digits))
   sign = try rest.chars.first()
   is_marked = after_caret != word or not number.is_empty()
-  is_plain_sign = sign == '+' or words.is_among(sign, minuses)
+  is_plain_sign = sign == '+' or words.is_minus(sign)
   if not words.is_among(sign, raised_signs) and not (is_plain_sign and is_marked) { return none }
   closer = if bracket is some((_, its_closer)) { its_closer } else { "" }
   word.size - (try rest[sign.utf8_size()..].strip_prefix(closer)).size
@@ -78,7 +77,7 @@ fn charge_size(word: Str) -> Size? {
 
 fn without_minus(text: Str) -> Str? {
   first = try text.chars.first()
-  if words.is_among(first, minuses) { text[first.utf8_size()..] } else { none }
+  if words.is_minus(first) { text[first.utf8_size()..] } else { none }
 }
 
 // Measures a minus and one digit, as in `SO4 -2`, unless a unit comes next.
@@ -265,16 +264,22 @@ fn joint_after(line: Str, word: Span) -> Joint? {
 // Whether the last star in the text is at the start of a word.
 fn opens_emphasis(text: Str) -> Bool {
   (before, some(after)) = text.cut_last('*') else return false
-  not after.is_empty() and not after[0].is_space() and not is_letter_or_digit(before.bytes.last())
+  not after.is_empty()
+    and not after[0].is_space()
+    and not is_ascii_letter_or_digit(before.bytes.last())
 }
 
 // Whether the first star in the text is at the end of a word.
 fn closes_emphasis(text: Str) -> Bool {
   (before, some(after)) = text.cut('*') else return false
-  before == before.trim_end() and not is_letter_or_digit(after.get(0))
+  before == before.trim_end() and not is_ascii_letter_or_digit(after.get(0))
 }
 
-fn is_letter_or_digit(byte: u8?) -> Bool { byte is some(c) and (c.is_letter() or c.is_digit()) }
+// Whether a byte could go on with a formula or an English word. `words.is_letter_or_digit` would
+// take an é too.
+fn is_ascii_letter_or_digit(byte: u8?) -> Bool {
+  byte is some(c) and (c.is_letter() or c.is_digit())
+}
 
 // An x or an unknown sign is taken for a dot too. No formula has one, so the term is pointed out.
 fn dot_at_start(text: Str) -> Text? {
@@ -341,12 +346,12 @@ fn ends_in_formula(line: Str, word: Span) -> Bool {
 fn is_state_or_punctuation(rest: Str) -> Bool {
   var marks = "{rest.cut_text("—").0}"
   for state in formula.states { marks = marks.replace(state, "") }
-  not marks.chars.any(char => unicode.is_letter(char) or char.is_digit())
+  not marks.chars.any(words.is_letter_or_digit)
 }
 
 fn begins_with_water(text: Str) -> Bool {
   rest = text.strip_prefix("H2O") else return false
-  not is_letter_or_digit(rest.get(0))
+  not is_ascii_letter_or_digit(rest.get(0))
 }
 
 // Whether the run `start..end` is a reaction, or a formula that comes after a word.

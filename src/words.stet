@@ -23,13 +23,17 @@ const opening_marks = "\"'`*_“‘\u{feff}"  // The last may be pasted from the
 const closing_marks = "\"'`*_”’.,;:!?"
 const opening_brackets = "([\{"
 const closing_brackets = ")]}"
-const dashes = "-−–—―‒‐‑"
-const separators = "{dashes}…/|#«»„‚"
 const heat_signs = "∆△"  // These are typed for the Δ of ΔH.
 const fractions = "¼½¾⅐⅑⅒⅓⅔⅕⅖⅗⅘⅙⅚⅛⅜⅝⅞"
 const slashes = "/\u{2044}"
 const numerals = "0123456789⁰¹²³⁴⁵⁶⁷⁸⁹₀₁₂₃₄₅₆₇₈₉{fractions}"
 const number_chars = "{numerals}{slashes}.,"
+
+// Any dash is punctuation, but only the short ones are also typed for the minus of a charge. So the
+// en dash in `SO4 2–` is a minus, and an em dash in its place isn't.
+const minuses = "-−–‐‑"
+const dashes = "{minuses}—―‒"
+const separators = "{dashes}…/|#«»„‚"
 
 // These stand for a number that isn't known, as in Fe2O3·xH2O.
 pub const unknown_counts = "mnxyz"
@@ -151,6 +155,7 @@ pub fn ends_in_multiplier(word: Str) -> Bool {
   (rest.size == 1 and unknown_counts.has(rest[0])) or (rest != bare and rest is "/" | "×")
 }
 
+// This takes the letters of any alphabet, such as é.
 pub fn is_letter_or_digit(char: Char) -> Bool { unicode.is_letter(char) or char.is_digit() }
 
 // Leaves out a number at the start of some text, with any spaces in it and after it.
@@ -174,6 +179,8 @@ pub fn is_punctuation(char: Char) -> Bool {
     marks => is_among(char, marks)
   )
 }
+
+pub fn is_minus(char: Char) -> Bool { is_among(char, minuses) }
 
 pub fn is_dash(char: Char) -> Bool { is_among(char, dashes) }
 
@@ -251,9 +258,12 @@ fn begins_state(text: Str) -> Bool { formula.states.any(state => text.starts_wit
 fn belong_together(line: Str, first: Token, second: Token) -> Bool {
   if first.kind is not :word or second.kind is not :word { return false }
   text = second.span.text(line)
-  number = first.span.text(line)
-  begins_state(text) or (not starts_with_numeral(text) and is_number(number) and number != "/")
+  begins_state(text) or (not starts_with_numeral(text) and is_multiplier(first.span.text(line)))
 }
+
+// A slash passes for a number, since it's a part of a fraction. But by itself it sets a heading
+// apart, as in `Haber / N2 + H2 -> NH3`, so it mustn't become the multiplier of the next word.
+fn is_multiplier(word: Str) -> Bool { is_number(word) and word != "/" }
 
 pub fn unclosed_brackets(text: Str) -> Int {
   text.bytes.count(c => opening_brackets.has(c)) - text.bytes.count(c => closing_brackets.has(c))
