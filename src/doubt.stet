@@ -1,11 +1,6 @@
 // Weighs a word such as S, In or OK, which is usually prose but can be spelled with elements, when
 // it stands at one end of a reaction.
-import unicode
 import ./formula
-import ./words
-
-// After a number such as 25, 1.5 or +1 and a space, these are units.
-const units = "CFKNVW"
 
 // Lists whatever is spelled like an element's symbol.
 pub fn symbols_in(text: Str) -> List<Text> {
@@ -35,26 +30,6 @@ pub fn may_be_misspelled(word: Str, named: Set<Text>) -> Bool {
 // Whether this is an element's symbol of one letter, which English has no word for.
 pub fn is_lone_symbol(word: Str) -> Bool {
   word.size == 1 and word != "I" and formula.parse(word) is not none
-}
-
-pub fn ends_in_measurement(text: Str) -> Bool {
-  text.bytes is [.., '0'..='9' | '.' | '+', '0'..='9', ' ', unit] and units.has(unit)
-}
-
-// Returns what comes before any number and a unit, such as 900C or 4 K, if the text ends in a space
-// or a dash and then those.
-pub fn before_measurement(text: Str) -> Str? {
-  if not units.has(try text.bytes.last()) { return none }
-  numbered = text[..text.size - 1].trim_end()
-  if not (try numbered.bytes.last()).is_digit() { return none }
-  before = numbered.trim_end_chars(ascii_set("0123456789.,"))
-  if unicode
-      .split_suffix_where(before, char => char.is_space() or words.is_dash(char)).1
-      .is_empty() {
-    return none
-  }
-
-  before
 }
 
 // Whether the word has an element that the other sides have, and that the rest of its own side

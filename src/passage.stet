@@ -3,6 +3,7 @@
 // whole passage, and isn't mistaken for the prose around a shorter reaction.
 import ./doubt
 import ./formula
+import ./measurement
 import ./prose
 import ./reaction { Reaction, Term }
 import ./severed
@@ -137,7 +138,7 @@ fn alternative_after(line: Str, later: [List<Token>], named: Set<Text>) -> Span?
   [slash, other, ..] = later else return none
   word =
     words.without_closing_marks(line, Span { start: slash[0].span.start, end: other[0].span.end })
-  if spacing.has_arrow(other) or doubt.before_measurement(word.text(line)) is not none {
+  if spacing.has_arrow(other) or measurement.before_possible(word.text(line)) is not none {
     return none
   }
 
@@ -151,7 +152,7 @@ fn seems_a_term(line: Str, word: Span, its_run: [Token], named: Set<Text>) -> Bo
   whole = words.span_of(its_run)
   spacing.has_terms(its_run) or [word, words.without_closing_marks(line, whole)].any(span => {
     text = span.text(line)
-    if words.is_aside(text) or doubt.ends_in_measurement(text) { return false }
+    if words.is_aside(text) or measurement.is_certain(text) { return false }
     bare = words.without_number(text.trim_prefix("."))
     prose.is_formula(bare) or doubt.is_made_of(bare, named) or prose.is_slip(bare)
   })

@@ -2,6 +2,7 @@
 import unicode
 import ./doubt
 import ./formula
+import ./measurement
 import ./spacing
 import ./words { Span, Token }
 
@@ -120,7 +121,9 @@ fn is_loose_plus(line: Str, outward: [Token], at: Size) -> Bool {
 
 fn is_formula(line: Str, token: Token) -> Bool {
   text = words.without_number(token.span.text(line))
-  formula.parse(text) is not none and not words.is_aside(text) and not is_measured(line, token.span)
+  formula.parse(text) is not none
+    and not words.is_aside(text)
+    and not measurement.is_likely(up_to(line, token.span))
 }
 
 fn is_energy(line: Str, token: Token) -> Bool { words.is_energy(token.span.text(line)) }
@@ -129,19 +132,11 @@ fn is_energy(line: Str, token: Token) -> Bool { words.is_energy(token.span.text(
 fn is_mentioned(line: Str, token: Token, named: Set<Text>) -> Bool {
   is_substance(line, token)
     and spacing.may_be_compound(line, token.span, is_term: false, named: named)
-    and not is_measured(line, token.span)
+    and not measurement.is_likely(up_to(line, token.span))
 }
 
-// 25 C is always a measurement, and 4 K and 900C are after `at`.
-fn is_measured(line: Str, word: Span) -> Bool {
-  text = line[..words.without_closing_marks(line, word).end]
-  doubt.ends_in_measurement(text)
-    or (doubt.before_measurement(text) is some(before) and ends_in_at(before))
-}
-
-fn ends_in_at(text: Str) -> Bool {
-  unicode.split_suffix_where(text.trim_end(), unicode.is_letter).1 is "at" | "At"
-}
+// The line as far as the end of a word, for a measurement that ends there.
+fn up_to(line: Str, word: Span) -> Str { line[..words.without_closing_marks(line, word).end] }
 
 // A comma before the plus closes an aside, as in `CO2, a gas, + CO`.
 fn without_comma_aside(text: Str) -> Text {
@@ -161,9 +156,8 @@ fn is_loose_end(line: Str, run: [Token], end: Token) -> Bool {
 
 // The V in `E = +0.34 V` isn't vanadium.
 fn is_substance(line: Str, token: Token) -> Bool {
-  end = words.without_closing_marks(line, token.span).end
   spacing.is_compound(line, token.span, is_term: true)
-    and not doubt.ends_in_measurement(line[..end])
+    and not measurement.is_certain(up_to(line, token.span))
 }
 
 // Chooses a formula of the run, unless the words `between` it and the reaction set it apart. A
@@ -214,7 +208,7 @@ fn amounts_in(line: Str, term: Span) -> formula.Amounts? {
 pub fn condition(line: Str, runs: [List<Token>], at: Size, named: Set<Text>) -> Span? {
   first = runs[at][0].span
   last_word = runs.get(at - 1)?.last()?.span.text(line)
-  if last_word is some("at" | "At") and doubt.ends_in_measurement(first.text(line)) { return first }
+  if last_word is some("at" | "At") and measurement.is_certain(first.text(line)) { return first }
 
   start = if runs[..at].last_where(spacing.has_arrow) is some(run) { arrow_end(run) } else { 0 }
   inside_arrow(line, start, runs[at])
@@ -249,12 +243,12 @@ fn touching_arrow(line: Str, start: Size, reaction: [Token], named: Set<Text>) -
 // and nothing but words and dashes. Anywhere else, 2 K may well be potassium.
 fn lone_measurement(line: Str, runs: [List<Token>], at: Size, named: Set<Text>) -> Span? {
   [only, Token { kind: :arrow(_), .. }, ..] = runs[at][..] else return none
-  before = try doubt.before_measurement(line[..only.span.end])
-  measurement = Span { start: before.size, end: only.span.end }
+  before = try measurement.before_possible(line[..only.span.end])
+  found = Span { start: before.size, end: only.span.end }
 
   // It may be below zero, or end a range.
   lead = unicode.split_suffix_where(before, char => char.is_digit() or words.is_dash(char)).0
-  if ends_in_at(lead) { return measurement }
+  if measurement.ends_in_at(lead) { return found }
 
   start = (prose_before(runs, at).first()?.first() else only).span.start
   prose = try before.slice(start, before.size)
@@ -262,7 +256,7 @@ fn lone_measurement(line: Str, runs: [List<Token>], at: Size, named: Set<Text>) 
     after_last_formula(text, named) is some(said) and is_just_words(without_asides(said))
   })
 
-  if follows_formula { measurement } else { none }
+  if follows_formula { found } else { none }
 }
 
 // Returns what follows the last formula in some prose, where any dash but a minus parts two words.
@@ -281,7 +275,7 @@ fn after_last_formula(prose: Str, named: Set<Text>) -> Text? {
 fn is_plainly_formula(line: Str, word: Span, named: Set<Text>) -> Bool {
   is_spelled_so = spacing.is_compound(line, word, is_term: false)
     or doubt.is_made_of(words.without_number(word.text(line)), named)
-  is_spelled_so and not is_measured(line, word)
+  is_spelled_so and not measurement.is_likely(up_to(line, word))
 }
 
 fn is_just_words(text: Str) -> Bool {

@@ -4,6 +4,7 @@
 import unicode
 import ./doubt
 import ./formula
+import ./measurement
 import ./prose
 import ./words { Span, Token, unknown_counts }
 
@@ -13,7 +14,6 @@ type Joint { span: Span, dot: Text, is_spaced: Bool }
 const dot_chars = formula.dots.join("").char_list()
 const raised_signs = "⁺⁻"
 const charge_digits = "0123456789⁰¹²³⁴⁵⁶⁷⁸⁹"
-const units = ["kJ", "kcal", "eV", "V", "°"]
 
 // The elements of the line's terms, and of its other words that are plainly formulas.
 pub fn named_elements(line: Str, tokens: [Token]) -> Set<Text> {
@@ -85,7 +85,7 @@ fn reversed_charge_size(text: Str) -> Size? {
   number = try without_minus(text)
   if not (try number.get(0)).is_digit() { return none }
   next_word = number[1..].words().first() else ""
-  if units.any(unit => next_word.starts_with(unit)) { return none }
+  if measurement.starts_with_signed_unit(next_word) { return none }
   text.size - number.size + 1
 }
 
@@ -96,7 +96,7 @@ pub fn is_sign(line: Str, plus: Span) -> Bool {
   rest = words.without_number(after.trim_start())
   if rest.size == after.trim_start().size { return false }
   is_prefix = not after[0].is_space() and line.get(plus.start - 1) is some(' ' | '=')
-  units.any(unit => rest.starts_with(unit)) or (is_prefix and not rest.starts_with("mol"))
+  measurement.starts_with_signed_unit(rest) or (is_prefix and not rest.starts_with("mol"))
 }
 
 // Finds a dash and the electrons after it, if they follow a formula in token `at`, as in `Zn - 2e-`
@@ -323,7 +323,7 @@ pub fn is_compound(line: Str, word: Span, is_term: Bool) -> Bool {
 pub fn may_be_compound(line: Str, word: Span, is_term: Bool, named: Set<Text>) -> Bool {
   if is_compound(line, word, is_term) { return true }
   bare = words.without_marks(line, word)
-  not doubt.ends_in_measurement(line[..bare.end])
+  not measurement.is_certain(line[..bare.end])
     and between_dots(bare.text(line)).any(
       part => doubt.is_lone_symbol(part)
         or doubt.is_made_of(part, named)
