@@ -1,40 +1,50 @@
-// Weighs a word such as S, In or OK, which is usually prose but can be spelled with elements, when
-// it stands at one end of a reaction.
+// Finds a word that a dot has joined to a reaction, but that may not belong to it.
 import ./formula
+import ./likeness
+import ./spacing
+import ./words { Span, Token }
 
-// Lists whatever is spelled like an element's symbol.
-pub fn symbols_in(text: Str) -> List<Text> {
-  var symbols = List<Text>()
-  for at, c in text.bytes {
-    if c is 'A'..='Z' {
-      symbols.push(text[at..text.skip(at + 1, formula.small_letters)])
+// Finds a word beyond a dot at either end of a reaction that may as well be prose, as the B may in
+// `Part B · 2H2 + O2 -> 2H2O`. The S in `S · 2H2O -> S + 2H2O` can't be, since its side needs it.
+pub fn doubtful_word(line: Str, run: [Token]) -> Span? {
+  arrows = run.filter(token => token.kind is :arrow(_))
+  (first, first_arrow) = (run[0].span, (try arrows.first()).span)
+  if spacing.follows_word(run, 1) and not likeness.is_likely(line, first) {
+    rest_of_side = line[first.end..first_arrow.start]
+    other_sides = line[first_arrow.end..run[run.size - 1].span.end]
+    if not likeness.is_needed(first.text(line), rest_of_side, other_sides) { return first }
+  }
+
+  (last, last_arrow) = (run[run.size - 1].span, (try arrows.last()).span)
+  if spacing.follows_word(run, run.size - 1) and not likeness.is_likely(line, last) {
+    rest_of_side = line[last_arrow.end..last.start]
+    other_sides = line[first.start..last_arrow.start]
+    if not likeness.is_needed(last.text(line), rest_of_side, other_sides) { return last }
+  }
+
+  none
+}
+
+// Finds a compound after a spaced dot between two arrows, if it may as well begin another reaction,
+// as N2 does in `C + O2 -> CO2 • N2 + H2 -> NH3`.
+pub fn doubtful_link(line: Str, run: [Token]) -> Span? {
+  first_arrow = try run.find_where(token => token.kind is :arrow(_))
+  last_arrow = try run.find_last_where(token => token.kind is :arrow(_))
+  first_side = line[run[0].span.start..run[first_arrow].span.start]
+  var side_start = run[first_arrow].span.end
+  for at in first_arrow + 1..last_arrow {
+    word = run[at].span
+    if run[at].kind is :arrow(_) { side_start = word.end }
+    if not spacing.follows_word(run, at) or not formula.dots.has(run[at - 1].span.text(line)) {
+      continue
+    }
+
+    compound = words.without_count(word.text(line))
+    is_water = spacing.begins_with_water(compound) and first_side.has('H') and first_side.has('O')
+    if not is_water and not likeness.is_needed(compound, line[side_start..word.start], first_side) {
+      return word
     }
   }
 
-  symbols
-}
-
-// Whether this is a formula that has only elements from `named`.
-pub fn is_made_of(word: Str, named: Set<Text>) -> Bool {
-  symbols_in(word).all(symbol => named.has(symbol)) and formula.parse(word) is not none
-}
-
-// Whether this begins with a named element and goes on like a formula with a slip, as NaCL does.
-pub fn may_be_misspelled(word: Str, named: Set<Text>) -> Bool {
-  symbols_in(word) is [first, _, ..]
-    and named.has(first)
-    and word.starts_with(first)
-    and word != word.upper_ascii()
-}
-
-// Whether this is an element's symbol of one letter, which English has no word for.
-pub fn is_lone_symbol(word: Str) -> Bool {
-  word.size == 1 and word != "I" and formula.parse(word) is not none
-}
-
-// Whether the word has an element that the other sides have, and that the rest of its own side
-// lacks. Then the reaction can't be balanced without it, so it's no label.
-pub fn is_needed(word: Str, rest_of_side: Str, other_sides: Str) -> Bool {
-  (here, there) = (symbols_in(rest_of_side), symbols_in(other_sides))
-  symbols_in(word).any(symbol => there.has(symbol) and not here.has(symbol))
+  none
 }

@@ -3,8 +3,8 @@
 // whole passage, and isn't mistaken for the prose around a shorter reaction.
 import ./doubt
 import ./formula
+import ./likeness
 import ./measurement
-import ./prose
 import ./reaction { Reaction, Term }
 import ./severed
 import ./spacing
@@ -46,14 +46,14 @@ pub fn find_all(typed: Str) -> List<Passage> {
     if not spacing.has_arrow(run) { continue }
     tokens = without_outer_marks(line, run)
     terms = spacing.whole_terms(tokens)
-    names_something = tokens.any(token => names_substance(line, token))
-      or terms.any(term => spacing.is_hydrate(term.span.text(line)))
+    names_something = tokens.any(token => earns_mark(line, token))
+      or terms.any(term => likeness.is_hydrate(term.span.text(line)))
       or ends_in_split_term(line, tokens, runs[at + 1..])
     if not names_something { continue }
 
     reading: Reading = if refused_spelling(line, run) is some(unreadable) {
       :unreadable(unreadable)
-    } else if (spacing.doubtful_word(line, tokens) else spacing.doubtful_link(line, tokens))
+    } else if (doubt.doubtful_word(line, tokens) else doubt.doubtful_link(line, tokens))
         is some(span) {
       :unreadable(Unreadable { problem: :doubtful_word, span })
     } else if severed.condition(line, runs, at, named) is some(span) {
@@ -81,10 +81,10 @@ fn without_outer_marks(line: Str, run: [Token]) -> List<Token> {
 }
 
 // An arrow with no formula around it, as in `yes -> No`, is just prose.
-fn names_substance(line: Str, token: Token) -> Bool {
+fn earns_mark(line: Str, token: Token) -> Bool {
   text = token.span.text(line)
-  (read_term(line, token.span, 0) is not none and not prose.is_english(text))
-    or prose.is_formula_but_for_spelling(text)
+  (read_term(line, token.span, 0) is not none and not likeness.is_english(text))
+    or likeness.is_formula_but_for_spelling(text)
 }
 
 // A space after a number ends the run in `water -> 1 ½ O2`.
@@ -92,7 +92,7 @@ fn ends_in_split_term(line: Str, run: [Token], later: [List<Token>]) -> Bool {
   next = later.first_where(other => other.size > 1 or not words.is_number(other[0].span.text(line)))
     else return false
   end = words.without_closing_marks(line, next[0].span).end
-  prose.is_formula_but_for_spelling(line[run[run.size - 1].span.start..end])
+  likeness.is_formula_but_for_spelling(line[run[run.size - 1].span.start..end])
 }
 
 // Finds a spelling that was kept in the run only to be pointed out.
@@ -121,7 +121,7 @@ fn stray_word(line: Str, runs: [List<Token>], at: Size, named: Set<Text>) -> Spa
       word.text(line).ends_with(" /") and not words.starts_with_numeral(runs[at][0].span.text(line))
     if not ends_heading and words.ends_in_multiplier(word.text(line)) { return word }
     bare = words.without_opening_marks(line, word)
-    if not words.ends_clause(line, word) and seems_a_term(line, bare, before, named) { return bare }
+    if not words.ends_clause(line, word) and lacks_plus(line, bare, before, named) { return bare }
   }
 
   if severed.alternative_before(line, runs, at, named) is some(span) { return span }
@@ -130,7 +130,7 @@ fn stray_word(line: Str, runs: [List<Token>], at: Size, named: Set<Text>) -> Spa
   if words.ends_clause(line, runs[at][runs[at].size - 1].span) { return none }
   if spacing.is_slash(line, after) { return alternative_after(line, runs[at + 1..], named) }
   word = words.without_closing_marks(line, after[0].span)
-  if seems_a_term(line, word, after, named) { word } else { none }
+  if lacks_plus(line, word, after, named) { word } else { none }
 }
 
 // Finds a slash and a term, as in `C + O2 -> CO / CO2`, unless they begin another reaction.
@@ -142,19 +142,16 @@ fn alternative_after(line: Str, later: [List<Token>], named: Set<Text>) -> Span?
     return none
   }
 
-  is_hydrate = spacing.is_hydrate(words.span_of(other).text(line))
-  if is_hydrate or seems_a_term(line, word, slash + other, named) { word } else { none }
+  is_hydrate = likeness.is_hydrate(words.span_of(other).text(line))
+  if is_hydrate or lacks_plus(line, word, slash + other, named) { word } else { none }
 }
 
-// A run with no plus or arrow is one word, or a hydrate with spaces in it. Even C or HI seems a
-// term if the line has its elements, and so does a slip such as CuS04 or Ca++.
-fn seems_a_term(line: Str, word: Span, its_run: [Token], named: Set<Text>) -> Bool {
+// Whether a word beside a reaction should be joined to it. It should if it's in a sum, or if its
+// run is a formula. A run with no plus or arrow is one word, or a hydrate with spaces in it.
+fn lacks_plus(line: Str, word: Span, its_run: [Token], named: Set<Text>) -> Bool {
   whole = words.span_of(its_run)
   spacing.has_terms(its_run) or [word, words.without_closing_marks(line, whole)].any(span => {
-    text = span.text(line)
-    if words.is_aside(text) or measurement.is_certain(text) { return false }
-    bare = words.without_number(text.trim_prefix("."))
-    prose.is_formula(bare) or doubt.is_made_of(bare, named) or prose.is_slip(bare)
+    likeness.is_formula_beside_reaction(span.text(line), named)
   })
 }
 

@@ -1,7 +1,7 @@
 // Finds a part of a reaction that some words have cut off from the run with its arrow.
 import unicode
-import ./doubt
 import ./formula
+import ./likeness
 import ./measurement
 import ./spacing
 import ./words { Span, Token }
@@ -75,7 +75,8 @@ fn distant_term(line: Str, edge: Edge, outward: [Token], named: Set<Text>) -> Sp
   added = added_formulas(line, edge, outward, named)
 
   // Whatever sets a formula apart does so to those beyond it, so only these two can be joined.
-  needed = added.find_where(token => doubt.is_needed(token.span.text(line), edge.side, edge.others))
+  needed =
+    added.find_where(token => likeness.is_needed(token.span.text(line), edge.side, edge.others))
   for token in [try added.first(), added[needed else 0]] {
     between: Text = if edge.is_start {
       line[words.without_closing_marks(line, token.span).end..edge.offset]
@@ -100,7 +101,9 @@ fn added_formulas(line: Str, edge: Edge, outward: [Token], named: Set<Text>) -> 
 
     if token.kind is :plus {
       if is_loose_plus(line, outward, at) { is_adding = true }
-    } else if is_adding and depth <= 0 and is_mentioned(line, token, named) {
+    } else if is_adding
+        and depth <= 0
+        and likeness.is_formula_among_words(line, token.span, named) {
       added.push(token)
     } else if outward.get(at - 2)?.kind == :plus and is_energy(line, outward[at - 1]) {
       is_adding = false  // In `water + heat from H2`, the plus has its term.
@@ -110,33 +113,26 @@ fn added_formulas(line: Str, edge: Edge, outward: [Token], named: Set<Text>) -> 
   added
 }
 
-// A sum that has a formula on the edge's side, or `heat` and a term, is one of its own.
 fn is_loose_plus(line: Str, outward: [Token], at: Size) -> Bool {
   near = outward.get(at - 1) else return false
   far = outward.get(at + 1) else return false
-  is_own_sum = is_formula(line, near)
-    or (is_energy(line, near) and (is_substance(line, far) or is_energy(line, far)))
-  not is_own_sum and not spacing.is_sign(line, outward[at].span)
+  not is_own_sum(line, near, far) and not spacing.is_sign(line, outward[at].span)
 }
 
-fn is_formula(line: Str, token: Token) -> Bool {
-  text = words.without_number(token.span.text(line))
+// A sum isn't the reaction's if it has a term on the side that's nearer to it. That's a formula
+// that could be counted just as it's written, or else `heat` with a term on the far side.
+fn is_own_sum(line: Str, near: Token, far: Token) -> Bool {
+  if is_energy(line, near) {
+    return likeness.is_formula_in_sum(line, far.span) or is_energy(line, far)
+  }
+
+  text = words.without_number(near.span.text(line))
   formula.parse(text) is not none
     and not words.is_aside(text)
-    and not measurement.is_likely(up_to(line, token.span))
+    and not measurement.is_likely(words.line_through(line, near.span))
 }
 
 fn is_energy(line: Str, token: Token) -> Bool { words.is_energy(token.span.text(line)) }
-
-// Whether a word among other words may be a formula.
-fn is_mentioned(line: Str, token: Token, named: Set<Text>) -> Bool {
-  is_substance(line, token)
-    and spacing.may_be_compound(line, token.span, is_term: false, named: named)
-    and not measurement.is_likely(up_to(line, token.span))
-}
-
-// The line as far as the end of a word, for a measurement that ends there.
-fn up_to(line: Str, word: Span) -> Str { line[..words.without_closing_marks(line, word).end] }
 
 // A comma before the plus closes an aside, as in `CO2, a gas, + CO`.
 fn without_comma_aside(text: Str) -> Text {
@@ -151,13 +147,7 @@ fn is_loose_end(line: Str, run: [Token], end: Token) -> Bool {
   spacing.has_terms(run)
     and formula.parse(text) is none
     and not words.is_energy(text)
-    and run.any(token => is_substance(line, token))
-}
-
-// The V in `E = +0.34 V` isn't vanadium.
-fn is_substance(line: Str, token: Token) -> Bool {
-  spacing.is_compound(line, token.span, is_term: true)
-    and not measurement.is_certain(up_to(line, token.span))
+    and run.any(token => likeness.is_formula_in_sum(line, token.span))
 }
 
 // Chooses a formula of the run, unless the words `between` it and the reaction set it apart. A
@@ -168,8 +158,8 @@ fn first_joined(line: Str, run: [Token], between: Str, edge: Edge) -> Span? {
   if not said.all(word => is_plain(word.trim_end_chars(ascii_set(",.")))) { return none }
   is_one_clause = said.all(word => is_plain(word) or abbreviations.has(word))
   found = try run.first_where(token => {
-    is_substance(line, token)
-      and (is_one_clause or doubt.is_needed(token.span.text(line), edge.side, edge.others))
+    likeness.is_formula_in_sum(line, token.span)
+      and (is_one_clause or likeness.is_needed(token.span.text(line), edge.side, edge.others))
   })
 
   words.without_marks(line, found.span)
@@ -183,7 +173,7 @@ pub fn alternative_before(line: Str, runs: [List<Token>], at: Size, named: Set<T
   if words.ends_clause(line, other[other.size - 1].span) { return none }
   formulas = spacing.whole_terms(other)
     .map(term => words.without_opening_marks(line, term.span))
-    .filter(term => is_plainly_formula(line, term, named))
+    .filter(term => likeness.is_formula_before_reactants(line, term, named))
   first = try formulas.first()
 
   said = formulas.map(term => amounts_in(line, term))
@@ -265,17 +255,10 @@ fn after_last_formula(prose: Str, named: Set<Text>) -> Text? {
   text = parts.join(" ").replace("--", " ")
   for token in words.split(text).reversed() {
     bare = words.without_marks(text, token.span)
-    if is_plainly_formula(text, bare, named) { return text[bare.end..] }
+    if likeness.is_formula_before_reactants(text, bare, named) { return text[bare.end..] }
   }
 
   none
-}
-
-// A word such as C or In is only a formula if the line has its elements.
-fn is_plainly_formula(line: Str, word: Span, named: Set<Text>) -> Bool {
-  is_spelled_so = spacing.is_compound(line, word, is_term: false)
-    or doubt.is_made_of(words.without_number(word.text(line)), named)
-  is_spelled_so and not measurement.is_likely(up_to(line, word))
 }
 
 fn is_just_words(text: Str) -> Bool {
@@ -302,8 +285,8 @@ fn inside_arrow(line: Str, start: Size, reaction: [Token]) -> Span? {
   is_tight = said.size == after.size
   others = line[arrow.end..words.span_of(reaction).end]
   has_reactant = words.split(before).any(token => {
-    is_substance(before, token)
-      and (is_tight or doubt.is_needed(token.span.text(before), said, others))
+    likeness.is_formula_in_sum(before, token.span)
+      and (is_tight or likeness.is_needed(token.span.text(before), said, others))
   })
 
   from = arrow.start - after.trim_start().size

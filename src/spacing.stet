@@ -2,26 +2,30 @@
 // tokens that belong together. Whatever is in a reaction's run is either counted or pointed out, so
 // a spelling that can't be read has to be kept in the run too.
 import unicode
-import ./doubt
 import ./formula
+import ./likeness
 import ./measurement
-import ./prose
 import ./words { Span, Token, unknown_counts }
 
 // A dot with its spaces, and any count after it. The span reaches from one compound to the next.
 type Joint { span: Span, dot: Text, is_spaced: Bool }
 
-const dot_chars = formula.dots.join("").char_list()
 const raised_signs = "⁺⁻"
 const charge_digits = "0123456789⁰¹²³⁴⁵⁶⁷⁸⁹"
 
-// The elements of the line's terms, and of its other words that are plainly formulas.
+// The elements of the line's terms, and of its other words that are likely to be formulas.
 pub fn named_elements(line: Str, tokens: [Token]) -> Set<Text> {
   var named = Set<Text>()
   for at, token in tokens {
-    symbols = doubt.symbols_in(token.span.text(line))
+    symbols = likeness.symbols_in(token.span.text(line))
     if symbols.all(symbol => named.has(symbol)) { continue }
-    if is_compound(line, token.span, is_term: is_joined(tokens, at)) { named.extend(symbols) }
+    is_named = if is_joined(tokens, at) {
+      likeness.is_possible(line, token.span)
+    } else {
+      likeness.is_likely(line, token.span)
+    }
+
+    if is_named { named.extend(symbols) }
   }
 
   named
@@ -134,48 +138,6 @@ fn dash_and_electrons(line: Str, tokens: [Token], at: Size, start: Size) -> Span
   words.without_closing_marks(line, Span { start, end })
 }
 
-// Finds a word beyond a dot at either end of a reaction that may as well be prose, as the B may in
-// `Part B · 2H2 + O2 -> 2H2O`. The S in `S · 2H2O -> S + 2H2O` can't be, since its side needs it.
-pub fn doubtful_word(line: Str, run: [Token]) -> Span? {
-  arrows = run.filter(token => token.kind is :arrow(_))
-  (first, first_arrow) = (run[0].span, (try arrows.first()).span)
-  if follows_word(run, 1) and not is_compound(line, first, is_term: false) {
-    rest_of_side = line[first.end..first_arrow.start]
-    other_sides = line[first_arrow.end..run[run.size - 1].span.end]
-    if not doubt.is_needed(first.text(line), rest_of_side, other_sides) { return first }
-  }
-
-  (last, last_arrow) = (run[run.size - 1].span, (try arrows.last()).span)
-  if follows_word(run, run.size - 1) and not is_compound(line, last, is_term: false) {
-    rest_of_side = line[last_arrow.end..last.start]
-    other_sides = line[first.start..last_arrow.start]
-    if not doubt.is_needed(last.text(line), rest_of_side, other_sides) { return last }
-  }
-
-  none
-}
-
-// Finds a compound after a spaced dot between two arrows, if it may as well begin another reaction,
-// as N2 does in `C + O2 -> CO2 • N2 + H2 -> NH3`.
-pub fn doubtful_link(line: Str, run: [Token]) -> Span? {
-  first_arrow = try run.find_where(token => token.kind is :arrow(_))
-  last_arrow = try run.find_last_where(token => token.kind is :arrow(_))
-  first_side = line[run[0].span.start..run[first_arrow].span.start]
-  var side_start = run[first_arrow].span.end
-  for at in first_arrow + 1..last_arrow {
-    word = run[at].span
-    if run[at].kind is :arrow(_) { side_start = word.end }
-    if not follows_word(run, at) or not formula.dots.has(run[at - 1].span.text(line)) { continue }
-    compound = without_count(word.text(line))
-    is_water = begins_with_water(compound) and first_side.has('H') and first_side.has('O')
-    if not is_water and not doubt.is_needed(compound, line[side_start..word.start], first_side) {
-      return word
-    }
-  }
-
-  none
-}
-
 // Makes one word of the words that a run holds side by side, which are the parts of a hydrate.
 pub fn whole_terms(run: [Token]) -> List<Token> {
   var terms = List<Token>()
@@ -190,9 +152,6 @@ pub fn whole_terms(run: [Token]) -> List<Token> {
   terms
 }
 
-// Whether this is compounds that are joined by dots, even if its counts can't be read.
-pub fn is_hydrate(term: Str) -> Bool { between_dots(term).count(prose.resembles_formula) > 1 }
-
 // Whether the run has a plus or an arrow.
 pub fn has_terms(run: [Token]) -> Bool { run.any(token => token.kind is not :word) }
 
@@ -200,7 +159,7 @@ pub fn has_arrow(run: [Token]) -> Bool { run.any(token => token.kind is :arrow(_
 
 pub fn is_slash(line: Str, run: [Token]) -> Bool { words.span_of(run).text(line) == "/" }
 
-fn follows_word(tokens: [Token], at: Int) -> Bool {
+pub fn follows_word(tokens: [Token], at: Int) -> Bool {
   tokens.get(at)?.kind == :word and tokens.get(at - 1)?.kind == :word
 }
 
@@ -220,8 +179,11 @@ fn rest_of_hydrate(line: Str, tokens: [Token], start: Size, at: Size, named: Set
   second = Span { start: joint.span.end, end: tokens[last].span.end }
   if words.ends_clause(line, first) { return none }
   if words.without_opening_marks(line, second) != second { return none }
-  if not may_be_compound(line, first, is_joined(tokens, at - 1), named) { return none }
-  if not may_be_compound(line, second, is_joined(tokens, last), named)
+  if not likeness.is_formula_beside_dot(line, first, is_joined(tokens, at - 1), named) {
+    return none
+  }
+
+  if not likeness.is_formula_beside_dot(line, second, is_joined(tokens, last), named)
       and electrons_within(line, tokens, last) is none {
     return none
   }
@@ -257,7 +219,7 @@ fn joint_after(line: Str, word: Span) -> Joint? {
     if is_emphasis { return none }
   }
 
-  end = line.size - without_count(after_dot.trim_start()).size
+  end = line.size - words.without_count(after_dot.trim_start()).size
   Joint { span: Span { start, end }, dot, is_spaced }
 }
 
@@ -295,51 +257,14 @@ fn dot_at_end(text: Str) -> Text? {
   formula.dots.first_where(dot => text.ends_with(dot)).map(dot => "{dot}")
 }
 
-// Leaves out a count and the spaces after it, even if the count isn't a whole number.
-fn without_count(text: Str) -> Str {
-  rest = words.without_number(text)
-  if rest.get(0) is some(first) and unknown_counts.has(first) {
-    rest[1..].trim_start()
-  } else {
-    rest
-  }
-}
-
 // Finds the word, from token `from` on, that has the byte at an offset.
 fn word_holding(tokens: [Token], from: Size, offset: Size) -> Size? {
   at = from + try tokens[from..].find_where(token => token.span.end > offset)
   if tokens[at].kind is :word { at } else { none }
 }
 
-// Tells a compound from an ordinary word. Beside a plus or an arrow, even `In` is a formula.
-pub fn is_compound(line: Str, word: Span, is_term: Bool) -> Bool {
-  bare = words.without_marks(line, word)
-  between_dots(bare.text(line)).any(part => {
-    prose.resembles_formula(part) or (is_term and formula.parse(part) is not none)
-  })
-}
-
-// A word that's in doubt is kept in the run, where `doubtful_word` decides about it.
-pub fn may_be_compound(line: Str, word: Span, is_term: Bool, named: Set<Text>) -> Bool {
-  if is_compound(line, word, is_term) { return true }
-  bare = words.without_marks(line, word)
-  not measurement.is_certain(line[..bare.end])
-    and between_dots(bare.text(line)).any(
-      part => doubt.is_lone_symbol(part)
-        or doubt.is_made_of(part, named)
-        or doubt.may_be_misspelled(part, named)
-    )
-}
-
-// Lists the words between the dots without their counts, so `·2HCl·x H2O` has HCl and H2O.
-fn between_dots(word: Str) -> List<Text> {
-  unicode
-    .split_where(word, char => dot_chars.has(char))
-    .filter_map(part => without_count(part.trim()).words().first().map(first => "{first}"))
-}
-
 fn ends_in_formula(line: Str, word: Span) -> Bool {
-  not words.ends_clause(line, word) and is_compound(line, word, is_term: true)
+  not words.ends_clause(line, word) and likeness.is_possible(line, word)
 }
 
 // Whether the rest of a word says nothing more. What follows a long dash is another word.
@@ -349,7 +274,7 @@ fn is_state_or_punctuation(rest: Str) -> Bool {
   not marks.chars.any(words.is_letter_or_digit)
 }
 
-fn begins_with_water(text: Str) -> Bool {
+pub fn begins_with_water(text: Str) -> Bool {
   rest = text.strip_prefix("H2O") else return false
   not is_ascii_letter_or_digit(rest.get(0))
 }

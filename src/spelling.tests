@@ -4,8 +4,8 @@ import unicode
 import ./elements
 import ./formula
 import ./helpers { pick, scraps_from }
+import ./likeness
 import ./passage { Passage }
-import ./prose
 import ./rewrite
 
 type Gap = tight | space | wide
@@ -419,7 +419,7 @@ fn Unread.text(self) -> Text {
 
 test "one term is enough for a mark, however it's spelled" (term: Unread, sentence: u8, arrow: u8) {
   typed = term.text()
-  if prose.is_english(typed) { return }
+  if likeness.is_english(typed) { return }
   (opening, ending) = sentences[sentence % sentences.size]
   (left, right) = each((typed, "salt"), ("acid + {typed}", "salt"), ("acid", typed), (typed, typed))
   found = only_passage("{opening}{left} {pick(arrows, arrow)} {right}{ending}")

@@ -115,6 +115,9 @@ pub fn without_marks(line: Str, word: Span) -> Span {
   without_closing_marks(line, without_opening_marks(line, word))
 }
 
+// Returns the line from its start to the end of a word, without that word's closing marks.
+pub fn line_through(line: Str, word: Span) -> Str { line[..without_closing_marks(line, word).end] }
+
 pub fn ends_clause(line: Str, word: Span) -> Bool { without_closing_marks(line, word) != word }
 
 pub fn is_aside(word: Str) -> Bool { word.starts_with("(") and word.ends_with(")") }
@@ -163,6 +166,16 @@ pub fn without_number(text: Str) -> Str {
   (number, rest) =
     unicode.split_prefix_where(text, char => char == ' ' or is_among(char, number_chars))
   if is_number(number.replace(" ", "")) { rest.trim_start() } else { text }
+}
+
+// Leaves out a count and the spaces after it, even if the count isn't a whole number.
+pub fn without_count(text: Str) -> Str {
+  rest = without_number(text)
+  if rest.get(0) is some(first) and unknown_counts.has(first) {
+    rest[1..].trim_start()
+  } else {
+    rest
+  }
 }
 
 // Whether this is a sign such as × or =, which is neither punctuation nor a part of a formula.
