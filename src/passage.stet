@@ -1,6 +1,7 @@
 // Finds the reactions in a line. A *passage* is a run of words that are joined by plus signs and
 // arrows. Its extent is settled before its words are read, so one that can't be read spoils the
 // whole passage, and isn't mistaken for the prose around a shorter reaction.
+import ./candidate { Candidate }
 import ./doubt
 import ./formula
 import ./likeness
@@ -42,25 +43,24 @@ pub fn find_all(typed: Str) -> List<Passage> {
   named = spacing.named_elements(line, all_tokens)
   runs = spacing.runs(line, all_tokens, named)
   var passages = List<Passage>()
-  for at, run in runs {
-    if not spacing.has_arrow(run) { continue }
-    tokens = without_outer_marks(line, run)
+  for at in 0..runs.size {
+    found = candidate.of(line, runs, at, named) else continue
+    tokens = found.tokens
     terms = spacing.whole_terms(tokens)
     names_something = tokens.any(token => earns_mark(line, token))
       or terms.any(term => likeness.is_hydrate(term.span.text(line)))
-      or ends_in_split_term(line, tokens, runs[at + 1..])
+      or ends_in_split_term(line, tokens, found.after)
     if not names_something { continue }
 
-    reading: Reading = if refused_spelling(line, run) is some(unreadable) {
+    reading: Reading = if refused_spelling(line, found.run) is some(unreadable) {
       :unreadable(unreadable)
-    } else if (doubt.doubtful_word(line, tokens) else doubt.doubtful_link(line, tokens))
-        is some(span) {
+    } else if doubt.find(found) is some(span) {
       :unreadable(Unreadable { problem: :doubtful_word, span })
-    } else if severed.condition(line, runs, at, named) is some(span) {
+    } else if severed.condition(found) is some(span) {
       :unreadable(Unreadable { problem: :condition, span })
-    } else if stray_word(line, runs, at, named) is some(span) {
+    } else if stray_word(found) is some(span) {
       :unreadable(Unreadable { problem: :missing_plus, span })
-    } else if severed.term(line, runs, at, named) is some(span) {
+    } else if severed.term(found) is some(span) {
       :unreadable(Unreadable { problem: :severed_term, span })
     } else {
       :reaction(read_reaction(typed, terms)) catch e { :unreadable(e) }
@@ -70,14 +70,6 @@ pub fn find_all(typed: Str) -> List<Passage> {
   }
 
   passages
-}
-
-fn without_outer_marks(line: Str, run: [Token]) -> List<Token> {
-  var tokens = copy run
-  last = run.size - 1
-  tokens[0].span = words.without_opening_marks(line, tokens[0].span)
-  tokens[last].span = words.without_closing_marks(line, tokens[last].span)
-  tokens
 }
 
 // An arrow with no formula around it, as in `yes -> No`, is just prose.
@@ -112,30 +104,32 @@ fn refused_spelling(line: Str, run: [Token]) -> Unreadable? {
 
 // Finds a word beside a run that seems to be a part of it, as CH4 does in `CH4 O2 -> CO2`, and hot
 // in `C + hot O2 -> CO2`. Punctuation keeps the two apart.
-fn stray_word(line: Str, runs: [List<Token>], at: Size, named: Set<Text>) -> Span? {
-  if runs.get(at - 1) is some(before) {
+fn stray_word(found: Candidate) -> Span? {
+  (line, named) = (found.line, found.named)
+  if found.before.last() is some(before) {
     word = before[before.size - 1].span
 
     // `Step 1 / N2` has no fraction.
-    ends_heading =
-      word.text(line).ends_with(" /") and not words.starts_with_numeral(runs[at][0].span.text(line))
+    ends_heading = word.text(line).ends_with(" /")
+      and not words.starts_with_numeral(found.run[0].span.text(line))
     if not ends_heading and words.ends_in_multiplier(word.text(line)) { return word }
     bare = words.without_opening_marks(line, word)
     if not words.ends_clause(line, word) and lacks_plus(line, bare, before, named) { return bare }
   }
 
-  if severed.alternative_before(line, runs, at, named) is some(span) { return span }
+  if severed.alternative_before(found) is some(span) { return span }
 
-  after = try runs.get(at + 1)
-  if words.ends_clause(line, runs[at][runs[at].size - 1].span) { return none }
-  if spacing.is_slash(line, after) { return alternative_after(line, runs[at + 1..], named) }
+  after = try found.after.first()
+  if words.ends_clause(line, found.run[found.run.size - 1].span) { return none }
+  if spacing.is_slash(line, after) { return alternative_after(found) }
   word = words.without_closing_marks(line, after[0].span)
   if lacks_plus(line, word, after, named) { word } else { none }
 }
 
 // Finds a slash and a term, as in `C + O2 -> CO / CO2`, unless they begin another reaction.
-fn alternative_after(line: Str, later: [List<Token>], named: Set<Text>) -> Span? {
-  [slash, other, ..] = later else return none
+fn alternative_after(found: Candidate) -> Span? {
+  (line, named) = (found.line, found.named)
+  [slash, other, ..] = found.after else return none
   word =
     words.without_closing_marks(line, Span { start: slash[0].span.start, end: other[0].span.end })
   if spacing.has_arrow(other) or measurement.before_possible(word.text(line)) is not none {

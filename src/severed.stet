@@ -1,5 +1,6 @@
 // Finds a part of a reaction that some words have cut off from the run with its arrow.
 import unicode
+import ./candidate { Candidate, Edge }
 import ./formula
 import ./likeness
 import ./measurement
@@ -9,65 +10,26 @@ import ./words { Span, Token }
 // These full stops end no sentence.
 const abbreviations = ["alc.", "anhyd.", "aq.", "cat.", "conc.", "dil.", "liq.", "sat.", "xs."]
 
-// The start or the end of a reaction, with the text of the side there and of the other sides.
-type Edge { offset: Size, is_start: Bool, side: Str, others: Str }
-
-// Finds a formula that a plus joins to words which lead to the reaction in run `at`, as Zn is
+// Finds a formula that a plus joins to words which lead to the reaction, as Zn is
 // joined in `Zn + dil. HCl -> ZnCl2 + H2`, and CO in `C + O2 -> CO2 (main product) + some CO`.
-pub fn term(line: Str, runs: [List<Token>], at: Size, named: Set<Text>) -> Span? {
-  (start, end) = edges(line, runs[at])
-  (earlier, later) = (prose_before(runs, at), prose_after(runs, at))
-  term_before(line, start, earlier)
-    else term_after(line, end, later)
-    else distant_term(line, start, earlier.join([]).reversed(), named)
-    else distant_term(line, end, later.join([]), named)
+pub fn term(found: Candidate) -> Span? {
+  (line, named) = (found.line, found.named)
+  term_before(line, found.start)
+    else term_after(line, found.end)
+    else distant_term(line, found.start, found.start.prose.join([]).reversed(), named)
+    else distant_term(line, found.end, found.end.prose.join([]), named)
 }
 
-fn edges(line: Str, reaction: [Token]) -> (Edge, Edge) {
-  whole = words.span_of(reaction)
-  arrows = reaction.filter(token => token.kind is :arrow(_))
-  (first, last) = (arrows[0].span, arrows[arrows.size - 1].span)
-  start = Edge {
-    offset: words.without_opening_marks(line, reaction[0].span).start,
-    is_start: true,
-    side: line[whole.start..first.start],
-    others: line[first.end..whole.end],
-  }
-
-  end = Edge {
-    offset: words.without_closing_marks(line, reaction[reaction.size - 1].span).end,
-    is_start: false,
-    side: line[last.end..whole.end],
-    others: line[whole.start..last.start],
-  }
-
-  (start, end)
-}
-
-// The runs before run `at`, as far back as another arrow.
-fn prose_before(runs: [List<Token>], at: Size) -> [List<Token>] {
-  if runs[..at].find_last_where(spacing.has_arrow) is some(other) {
-    runs[other + 1..at]
-  } else {
-    runs[..at]
-  }
-}
-
-fn prose_after(runs: [List<Token>], at: Size) -> [List<Token>] {
-  later = runs[at + 1..]
-  later[..later.find_where(spacing.has_arrow) else later.size]
-}
-
-fn term_before(line: Str, start: Edge, earlier: [List<Token>]) -> Span? {
-  run = try earlier.last_where(other => is_loose_end(line, other, other[other.size - 1]))
+fn term_before(line: Str, start: Edge) -> Span? {
+  run = try start.prose.last_where(other => is_loose_end(line, other, other[other.size - 1]))
   plus = (try run.last_where(token => token.kind is :plus)).span
-  first_joined(line, run, line[plus.end..start.offset], start)
+  first_joined(line, run, line[plus.end..start.word.start], start)
 }
 
-fn term_after(line: Str, end: Edge, later: [List<Token>]) -> Span? {
-  run = try later.first_where(other => is_loose_end(line, other, other[0]))
+fn term_after(line: Str, end: Edge) -> Span? {
+  run = try end.prose.first_where(other => is_loose_end(line, other, other[0]))
   plus = (try run.first_where(token => token.kind is :plus)).span
-  first_joined(line, run, without_comma_aside(line[end.offset..plus.start]), end)
+  first_joined(line, run, without_comma_aside(line[end.word.end..plus.start]), end)
 }
 
 // Finds a formula that has words between it and its plus too. The tokens lead away from the edge.
@@ -79,9 +41,9 @@ fn distant_term(line: Str, edge: Edge, outward: [Token], named: Set<Text>) -> Sp
     added.find_where(token => likeness.is_needed(token.span.text(line), edge.side, edge.others))
   for token in [try added.first(), added[needed else 0]] {
     between: Text = if edge.is_start {
-      line[words.without_closing_marks(line, token.span).end..edge.offset]
+      line[words.without_closing_marks(line, token.span).end..edge.word.start]
     } else {
-      without_comma_aside(line[edge.offset..token.span.start])
+      without_comma_aside(line[edge.word.end..token.span.start])
     }
 
     if first_joined(line, [token], between, edge) is some(span) { return span }
@@ -165,10 +127,11 @@ fn first_joined(line: Str, run: [Token], between: Str, edge: Edge) -> Span? {
   words.without_marks(line, found.span)
 }
 
-// Finds a formula before a slash that may be an alternative to the first reactant of run `at`, as
+// Finds a formula before a slash that may be an alternative to the first reactant, as
 // in `Zn / Mg + HCl -> ...`. The NH3 in `NH3 / N2 + H2 -> NH3` is a heading.
-pub fn alternative_before(line: Str, runs: [List<Token>], at: Size, named: Set<Text>) -> Span? {
-  [.., other, slash] = runs[..at] else return none
+pub fn alternative_before(found: Candidate) -> Span? {
+  (line, named) = (found.line, found.named)
+  [.., other, slash] = found.before else return none
   if not spacing.is_slash(line, slash) or spacing.has_arrow(other) { return none }
   if words.ends_clause(line, other[other.size - 1].span) { return none }
   formulas = spacing.whole_terms(other)
@@ -177,12 +140,12 @@ pub fn alternative_before(line: Str, runs: [List<Token>], at: Size, named: Set<T
   first = try formulas.first()
 
   said = formulas.map(term => amounts_in(line, term))
-  terms = spacing.whole_terms(runs[at]).filter(term => term.kind is :word)
+  terms = spacing.whole_terms(found.run).filter(term => term.kind is :word)
   counted = terms.map(term => amounts_in(line, term.span))
   is_heading = if spacing.has_terms(other) {
     counted.first_items(said.size) == said
   } else {
-    counted.has(said[0]) or words.starts_with_numeral(runs[at][0].span.text(line))
+    counted.has(said[0]) or words.starts_with_numeral(found.run[0].span.text(line))
   }
 
   if is_heading { none } else { Span { start: first.start, end: slash[0].span.end } }
@@ -193,23 +156,22 @@ fn amounts_in(line: Str, term: Span) -> formula.Amounts? {
   formula.parse(words.without_number(bare.text(line)))?.amounts
 }
 
-// Finds a condition that stands where the reactants of run `at` would, as 900 C does in
+// Finds a condition that stands where the reactants would, as 900 C does in
 // `CaCO3 at 900 C -> CaO + CO2` and in `CaCO3 -- 900 C --> CaO + CO2`.
-pub fn condition(line: Str, runs: [List<Token>], at: Size, named: Set<Text>) -> Span? {
-  first = runs[at][0].span
-  last_word = runs.get(at - 1)?.last()?.span.text(line)
+pub fn condition(found: Candidate) -> Span? {
+  line = found.line
+  first = found.run[0].span
+  last_word = found.before.last()?.last()?.span.text(line)
   if last_word is some("at" | "At") and measurement.is_certain(first.text(line)) { return first }
 
-  start = if runs[..at].last_where(spacing.has_arrow) is some(run) { arrow_end(run) } else { 0 }
-  inside_arrow(line, start, runs[at])
-    else touching_arrow(line, start, runs[at], named)
-    else lone_measurement(line, runs, at, named)
+  start = if found.before.last_where(spacing.has_arrow) is some(run) { arrow_end(run) } else { 0 }
+  inside_arrow(found, start) else touching_arrow(found, start) else lone_measurement(found)
 }
 
 // Finds text from `start` on that follows a formula, and touches both two dashes and the reaction's
 // first arrow, as in `C2H4 + H2 --cat: Ni--> C2H6`.
-fn touching_arrow(line: Str, start: Size, reaction: [Token], named: Set<Text>) -> Span? {
-  arrow = (try reaction.first_where(token => token.kind is :arrow(_))).span
+fn touching_arrow(found: Candidate, start: Size) -> Span? {
+  (line, arrow) = (found.line, found.run[found.first_arrow].span)
   text = line[start..arrow.start]
   if text != text.trim_end() { return none }
 
@@ -225,28 +187,29 @@ fn touching_arrow(line: Str, start: Size, reaction: [Token], named: Set<Text>) -
 
   said = try last
   follows_formula =
-    said.start == start or after_last_formula(line[start..said.start], named) is not none
+    said.start == start or after_last_formula(line[start..said.start], found.named) is not none
   if follows_formula { said } else { none }
 }
 
-// Finds a measurement that's the whole left side of run `at`, if it follows `at`, or else a formula
+// Finds a measurement that's the whole left side, if it follows `at`, or else a formula
 // and nothing but words and dashes. Anywhere else, 2 K may well be potassium.
-fn lone_measurement(line: Str, runs: [List<Token>], at: Size, named: Set<Text>) -> Span? {
-  [only, Token { kind: :arrow(_), .. }, ..] = runs[at][..] else return none
+fn lone_measurement(found: Candidate) -> Span? {
+  (line, named) = (found.line, found.named)
+  [only, Token { kind: :arrow(_), .. }, ..] = found.run else return none
   before = try measurement.before_possible(line[..only.span.end])
-  found = Span { start: before.size, end: only.span.end }
+  amount = Span { start: before.size, end: only.span.end }
 
   // It may be below zero, or end a range.
   lead = unicode.split_suffix_where(before, char => char.is_digit() or words.is_dash(char)).0
-  if measurement.ends_in_at(lead) { return found }
+  if measurement.ends_in_at(lead) { return amount }
 
-  start = (prose_before(runs, at).first()?.first() else only).span.start
+  start = (found.start.prose.first()?.first() else only).span.start
   prose = try before.slice(start, before.size)
   follows_formula = [prose, without_asides(prose)].any(text => {
     after_last_formula(text, named) is some(said) and is_just_words(without_asides(said))
   })
 
-  if follows_formula { found } else { none }
+  if follows_formula { amount } else { none }
 }
 
 // Returns what follows the last formula in some prose, where any dash but a minus parts two words.
@@ -273,8 +236,8 @@ fn arrow_end(run: [Token]) -> Size {
 
 // Looks from `start` on for dashes that begin the reaction's first arrow. With spaces around them
 // they may be punctuation, unless the reaction needs a formula that comes before them.
-fn inside_arrow(line: Str, start: Size, reaction: [Token]) -> Span? {
-  arrow = (try reaction.first_where(token => token.kind is :arrow(_))).span
+fn inside_arrow(found: Candidate, start: Size) -> Span? {
+  (line, arrow) = (found.line, found.run[found.first_arrow].span)
   (before, after) = try around_dashes(line[start..arrow.start])
   said = after.trim()
   if said.is_empty() or said.starts_with("+") or line[arrow.start] != '-' { return none }
@@ -283,10 +246,9 @@ fn inside_arrow(line: Str, start: Size, reaction: [Token]) -> Span? {
   if not touches_arrow and not arrow.text(line).starts_with("--") { return none }
 
   is_tight = said.size == after.size
-  others = line[arrow.end..words.span_of(reaction).end]
   has_reactant = words.split(before).any(token => {
     likeness.is_formula_in_sum(before, token.span)
-      and (is_tight or likeness.is_needed(token.span.text(before), said, others))
+      and (is_tight or likeness.is_needed(token.span.text(before), said, found.start.others))
   })
 
   from = arrow.start - after.trim_start().size

@@ -1,0 +1,66 @@
+// A run that has an arrow, with what's around it. Each rule that may refuse a reaction is given
+// one.
+import ./spacing
+import ./words { Span, Token }
+
+pub data Candidate {
+  line: Str,
+  named: read Set<Text>,  // the elements of the line's formulas
+  run: [Token],
+  tokens: List<Token>,    // the run, without the quotes and punctuation at its two ends
+  before: [List<Token>],  // the line's earlier runs
+  after: [List<Token>],   // and its later ones
+  first_arrow: Size,      // a position in the run
+  last_arrow: Size,
+  start: Edge,
+  end: Edge,
+}
+
+// The start or the end of a reaction.
+pub data Edge {
+  is_start: Bool,
+  word: Span,            // the reaction's outermost token there
+  side: Str,             // the text from that token to the nearest arrow
+  others: Str,           // the text of the other sides
+  prose: [List<Token>],  // the runs beyond the edge, up to any that has another arrow
+}
+
+// Returns none if run `at` has no arrow.
+pub fn of(line: Str, runs: [List<Token>], at: Size, named: Set<Text>) -> Candidate? {
+  (before, run, after) = (runs[..at], runs[at][..], runs[at + 1..])
+  first_arrow = try run.find_where(token => token.kind is :arrow(_))
+  last_arrow = try run.find_last_where(token => token.kind is :arrow(_))
+  tokens = without_outer_marks(line, run)
+  whole = words.span_of(tokens)
+  start = Edge {
+    is_start: true,
+    word: tokens[0].span,
+    side: line[whole.start..run[first_arrow].span.start],
+    others: line[run[first_arrow].span.end..whole.end],
+    prose: before[(before.find_last_where(spacing.has_arrow) else -1) + 1..],
+  }
+
+  end = Edge {
+    is_start: false,
+    word: tokens[tokens.size - 1].span,
+    side: line[run[last_arrow].span.end..whole.end],
+    others: line[whole.start..run[last_arrow].span.start],
+    prose: after[..after.find_where(spacing.has_arrow) else after.size],
+  }
+
+  Candidate { line, named, run, tokens, before, after, first_arrow, last_arrow, start, end }
+}
+
+// The text of the side, without its outermost word.
+pub fn Edge.rest_of_side(self) -> Str {
+  size = @word.end - @word.start
+  if @is_start { @side[size..] } else { @side[..@side.size - size] }
+}
+
+fn without_outer_marks(line: Str, run: [Token]) -> List<Token> {
+  var tokens = copy run
+  last = run.size - 1
+  tokens[0].span = words.without_opening_marks(line, tokens[0].span)
+  tokens[last].span = words.without_closing_marks(line, tokens[last].span)
+  tokens
+}
