@@ -2,6 +2,7 @@
 // arrows. Its extent is settled before its words are read, so one that can't be read spoils the
 // whole passage, and isn't mistaken for the prose around a shorter reaction.
 import ./candidate { Candidate }
+import ./condition
 import ./doubt
 import ./formula
 import ./likeness
@@ -56,7 +57,7 @@ pub fn find_all(typed: Str) -> List<Passage> {
       :unreadable(unreadable)
     } else if doubt.find(found) is some(span) {
       :unreadable(Unreadable { problem: :doubtful_word, span })
-    } else if severed.condition(found) is some(span) {
+    } else if condition.find(found) is some(span) {
       :unreadable(Unreadable { problem: :condition, span })
     } else if stray_word(found) is some(span) {
       :unreadable(Unreadable { problem: :missing_plus, span })

@@ -35,6 +35,9 @@ const minuses = "-−–‐‑"
 const dashes = "{minuses}—―‒"
 const separators = "{dashes}…/|#«»„‚"
 
+// These full stops end no sentence.
+const abbreviations = ["alc.", "anhyd.", "aq.", "cat.", "conc.", "dil.", "liq.", "sat.", "xs."]
+
 // These stand for a number that isn't known, as in Fe2O3·xH2O.
 pub const unknown_counts = "mnxyz"
 
@@ -121,6 +124,27 @@ pub fn line_through(line: Str, word: Span) -> Str { line[..without_closing_marks
 pub fn ends_clause(line: Str, word: Span) -> Bool { without_closing_marks(line, word) != word }
 
 pub fn is_aside(word: Str) -> Bool { word.starts_with("(") and word.ends_with(")") }
+
+// Leaves out each pair of brackets, and what's inside it.
+pub fn without_asides(text: Str) -> Text {
+  var kept = "", openings = List<Size>()
+  for char in text.chars {
+    if char is '(' | '[' { openings.push(kept.size) }
+    kept.push_char(char)
+    if char is ')' | ']' and openings.pop() is some(start) { kept.truncate(start) }
+  }
+
+  kept
+}
+
+// Whether this is no bullet, and has no punctuation at either end.
+pub fn is_plain(word: Str) -> Bool {
+  if formula.dots.has(word) { return false }
+  chars = word.char_list()
+  not (chars.first_items(1) + chars.last_items(1)).any(char => is_punctuation(char))
+}
+
+pub fn is_abbreviation(word: Str) -> Bool { abbreviations.has(word) }
 
 // Whether this is meant as a multiplier, even one that isn't whole. `1.` and `(1)` are labels.
 pub fn is_number(word: Str) -> Bool {
