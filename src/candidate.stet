@@ -51,6 +51,9 @@ pub fn of(line: Str, runs: [List<Token>], at: Size, named: Set<Text>) -> Candida
   Candidate { line, named, run, tokens, before, after, first_arrow, last_arrow, start, end }
 }
 
+// Whether punctuation follows the last term.
+pub fn Candidate.ends_clause(self) -> Bool { words.ends_clause(@line, @run[@run.size - 1].span) }
+
 // The text of the side, without its outermost word.
 pub fn Edge.rest_of_side(self) -> Str {
   size = @word.end - @word.start

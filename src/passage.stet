@@ -1,15 +1,16 @@
 // Finds the reactions in a line. A *passage* is a run of words that are joined by plus signs and
 // arrows. Its extent is settled before its words are read, so one that can't be read spoils the
 // whole passage, and isn't mistaken for the prose around a shorter reaction.
+import ./alternative
 import ./candidate { Candidate }
 import ./condition
 import ./doubt
 import ./formula
 import ./likeness
-import ./measurement
 import ./reaction { Reaction, Term }
 import ./severed
 import ./spacing
+import ./stray
 import ./words { Span, Token }
 
 pub type Problem =
@@ -103,51 +104,11 @@ fn refused_spelling(line: Str, run: [Token]) -> Unreadable? {
   none
 }
 
-// Finds a word beside a run that seems to be a part of it, as CH4 does in `CH4 O2 -> CO2`, and hot
-// in `C + hot O2 -> CO2`. Punctuation keeps the two apart.
 fn stray_word(found: Candidate) -> Span? {
-  (line, named) = (found.line, found.named)
-  if found.before.last() is some(before) {
-    word = before[before.size - 1].span
-
-    // `Step 1 / N2` has no fraction.
-    ends_heading = word.text(line).ends_with(" /")
-      and not words.starts_with_numeral(found.run[0].span.text(line))
-    if not ends_heading and words.ends_in_multiplier(word.text(line)) { return word }
-    bare = words.without_opening_marks(line, word)
-    if not words.ends_clause(line, word) and lacks_plus(line, bare, before, named) { return bare }
-  }
-
-  if severed.alternative_before(found) is some(span) { return span }
-
-  after = try found.after.first()
-  if words.ends_clause(line, found.run[found.run.size - 1].span) { return none }
-  if spacing.is_slash(line, after) { return alternative_after(found) }
-  word = words.without_closing_marks(line, after[0].span)
-  if lacks_plus(line, word, after, named) { word } else { none }
-}
-
-// Finds a slash and a term, as in `C + O2 -> CO / CO2`, unless they begin another reaction.
-fn alternative_after(found: Candidate) -> Span? {
-  (line, named) = (found.line, found.named)
-  [slash, other, ..] = found.after else return none
-  word =
-    words.without_closing_marks(line, Span { start: slash[0].span.start, end: other[0].span.end })
-  if spacing.has_arrow(other) or measurement.before_possible(word.text(line)) is not none {
-    return none
-  }
-
-  is_hydrate = likeness.is_hydrate(words.span_of(other).text(line))
-  if is_hydrate or lacks_plus(line, word, slash + other, named) { word } else { none }
-}
-
-// Whether a word beside a reaction should be joined to it. It should if it's in a sum, or if its
-// run is a formula. A run with no plus or arrow is one word, or a hydrate with spaces in it.
-fn lacks_plus(line: Str, word: Span, its_run: [Token], named: Set<Text>) -> Bool {
-  whole = words.span_of(its_run)
-  spacing.has_terms(its_run) or [word, words.without_closing_marks(line, whole)].any(span => {
-    likeness.is_formula_beside_reaction(span.text(line), named)
-  })
+  stray.before(found)
+    else alternative.before(found)
+    else alternative.after(found)
+    else stray.after(found)
 }
 
 fn read_reaction(line: Str, tokens: [Token]) -> Reaction {

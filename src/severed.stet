@@ -122,32 +122,3 @@ fn first_joined(line: Str, run: [Token], between: Str, edge: Edge) -> Span? {
 
   words.without_marks(line, found.span)
 }
-
-// Finds a formula before a slash that may be an alternative to the first reactant, as
-// in `Zn / Mg + HCl -> ...`. The NH3 in `NH3 / N2 + H2 -> NH3` is a heading.
-pub fn alternative_before(found: Candidate) -> Span? {
-  (line, named) = (found.line, found.named)
-  [.., other, slash] = found.before else return none
-  if not spacing.is_slash(line, slash) or spacing.has_arrow(other) { return none }
-  if words.ends_clause(line, other[other.size - 1].span) { return none }
-  formulas = spacing.whole_terms(other)
-    .map(term => words.without_opening_marks(line, term.span))
-    .filter(term => likeness.is_formula_before_reactants(line, term, named))
-  first = try formulas.first()
-
-  said = formulas.map(term => amounts_in(line, term))
-  terms = spacing.whole_terms(found.run).filter(term => term.kind is :word)
-  counted = terms.map(term => amounts_in(line, term.span))
-  is_heading = if spacing.has_terms(other) {
-    counted.first_items(said.size) == said
-  } else {
-    counted.has(said[0]) or words.starts_with_numeral(found.run[0].span.text(line))
-  }
-
-  if is_heading { none } else { Span { start: first.start, end: slash[0].span.end } }
-}
-
-fn amounts_in(line: Str, term: Span) -> formula.Amounts? {
-  bare = words.without_marks(line, term)
-  formula.parse(words.without_number(bare.text(line)))?.amounts
-}

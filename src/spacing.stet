@@ -157,8 +157,6 @@ pub fn has_terms(run: [Token]) -> Bool { run.any(token => token.kind is not :wor
 
 pub fn has_arrow(run: [Token]) -> Bool { run.any(token => token.kind is :arrow(_)) }
 
-pub fn is_slash(line: Str, run: [Token]) -> Bool { words.span_of(run).text(line) == "/" }
-
 pub fn follows_word(tokens: [Token], at: Int) -> Bool {
   tokens.get(at)?.kind == :word and tokens.get(at - 1)?.kind == :word
 }
