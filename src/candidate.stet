@@ -1,5 +1,6 @@
 // A run that has an arrow, with what's around it. Each rule that may refuse a reaction is given
 // one.
+import ./likeness
 import ./spacing
 import ./words { Span, Token }
 
@@ -54,10 +55,22 @@ pub fn of(line: Str, runs: [List<Token>], at: Size, named: Set<Text>) -> Candida
 // Whether punctuation follows the last term.
 pub fn Candidate.ends_clause(self) -> Bool { words.ends_clause(@line, @run[@run.size - 1].span) }
 
-// The text of the side, without its outermost word.
-pub fn Edge.rest_of_side(self) -> Str {
+// Whether the side here can't be balanced without a word from beyond the edge.
+pub fn Edge.needs(self, word: Str) -> Bool { likeness.is_needed(word, @side, @others) }
+
+// Whether the side here can't be balanced without its own outermost word.
+pub fn Edge.needs_own_word(self) -> Bool {
   size = @word.end - @word.start
-  if @is_start { @side[size..] } else { @side[..@side.size - size] }
+  if @is_start {
+    return likeness.is_needed(@side[..size], @side[size..], @others)
+  }
+
+  likeness.is_needed(@side[@side.size - size..], @side[..@side.size - size], @others)
+}
+
+// Of some items beyond the edge, in the line's order, finds the nearest that matches.
+pub fn Edge.find_nearest<T>(self, items: [T], matches: fn(T) -> Bool) -> Size? {
+  if @is_start { items.find_last_where(matches) } else { items.find_where(matches) }
 }
 
 fn without_outer_marks(line: Str, run: [Token]) -> List<Token> {

@@ -15,8 +15,7 @@ fn at_edge(found: Candidate, edge: Edge) -> Span? {
   is_beyond_dot =
     spacing.follows_word(found.run, if edge.is_start { 1 } else { found.run.size - 1 })
   if not is_beyond_dot or likeness.is_likely(found.line, edge.word) { return none }
-  is_needed = likeness.is_needed(edge.word.text(found.line), edge.rest_of_side(), edge.others)
-  if is_needed { none } else { edge.word }
+  if edge.needs_own_word() { none } else { edge.word }
 }
 
 // Finds a compound after a spaced dot between two arrows, if it may as well begin another reaction,

@@ -62,7 +62,7 @@ pub fn find_all(typed: Str) -> List<Passage> {
       :unreadable(Unreadable { problem: :condition, span })
     } else if stray_word(found) is some(span) {
       :unreadable(Unreadable { problem: :missing_plus, span })
-    } else if severed.term(found) is some(span) {
+    } else if severed.find(found) is some(span) {
       :unreadable(Unreadable { problem: :severed_term, span })
     } else {
       :reaction(read_reaction(typed, terms)) catch e { :unreadable(e) }

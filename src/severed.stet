@@ -1,4 +1,7 @@
-// Finds a part of a reaction that some words have cut off from the run with its arrow.
+// Finds a term that some words have cut off from its reaction, though a plus still joins it on. The
+// term may touch that plus, or have words between them too. Each of those has its own search, and
+// `first_joined` then decides for both whether punctuation sets the term apart.
+import unicode
 import ./candidate { Candidate, Edge }
 import ./formula
 import ./likeness
@@ -6,50 +9,85 @@ import ./measurement
 import ./spacing
 import ./words { Span, Token }
 
-// Finds a formula that a plus joins to words which lead to the reaction, as Zn is
-// joined in `Zn + dil. HCl -> ZnCl2 + H2`, and CO in `C + O2 -> CO2 (main product) + some CO`.
-pub fn term(found: Candidate) -> Span? {
-  (line, named) = (found.line, found.named)
-  term_before(line, found.start)
-    else term_after(line, found.end)
-    else distant_term(line, found.start, found.start.prose.join([]).reversed(), named)
-    else distant_term(line, found.end, found.end.prose.join([]), named)
+pub fn find(found: Candidate) -> Span? {
+  in_sum(found.line, found.start)
+    else in_sum(found.line, found.end)
+    else among_words(found, found.start)
+    else among_words(found, found.end)
 }
 
-fn term_before(line: Str, start: Edge) -> Span? {
-  run = try start.prose.last_where(other => is_loose_end(line, other, other[other.size - 1]))
-  plus = (try run.last_where(token => token.kind is :plus)).span
-  first_joined(line, run, line[plus.end..start.word.start], start)
+// Finds a formula that touches its plus, as Zn does in `Zn + dil. HCl -> ZnCl2 + H2`. There even a
+// word such as In is a formula, so this finds some that `among_words` doesn't.
+fn in_sum(line: Str, edge: Edge) -> Span? {
+  sum = edge.prose[try edge.find_nearest(edge.prose, run => is_loose_sum(line, edge, run))]
+  plus = sum[try edge.find_nearest(sum, token => token.kind is :plus)]
+  first_joined(line, edge, sum, words_between(line, edge, plus))
 }
 
-fn term_after(line: Str, end: Edge) -> Span? {
-  run = try end.prose.first_where(other => is_loose_end(line, other, other[0]))
-  plus = (try run.first_where(token => token.kind is :plus)).span
-  first_joined(line, run, without_comma_aside(line[end.word.end..plus.start]), end)
-}
-
-// Finds a formula that has words between it and its plus too. The tokens lead away from the edge.
-fn distant_term(line: Str, edge: Edge, outward: [Token], named: Set<Text>) -> Span? {
-  added = added_formulas(line, edge, outward, named)
+// Finds a formula that has words between it and its plus too, as CO has in
+// `C + O2 -> CO2 (main product) + some CO`.
+fn among_words(found: Candidate, edge: Edge) -> Span? {
+  line = found.line
+  added = added_formulas(found, edge)
 
   // Whatever sets a formula apart does so to those beyond it, so only these two can be joined.
-  needed =
-    added.find_where(token => likeness.is_needed(token.span.text(line), edge.side, edge.others))
+  needed = added.find_where(token => edge.needs(token.span.text(line)))
   for token in [try added.first(), added[needed else 0]] {
-    between: Text = if edge.is_start {
-      line[words.without_closing_marks(line, token.span).end..edge.word.start]
-    } else {
-      without_comma_aside(line[edge.word.end..token.span.start])
-    }
-
-    if first_joined(line, [token], between, edge) is some(span) { return span }
+    between = words_between(line, edge, token)
+    if first_joined(line, edge, [token], between) is some(span) { return span }
   }
 
   none
 }
 
-// Lists the formulas outside brackets that a plus adds to the words on the edge's side of it.
-fn added_formulas(line: Str, edge: Edge, outward: [Token], named: Set<Text>) -> List<Token> {
+// Chooses a formula from the tokens, unless the words `between` them and the reaction set them
+// apart. A comma or a full stop doesn't do that to one that the reaction's side needs.
+fn first_joined(line: Str, edge: Edge, tokens: [Token], between: Str) -> Span? {
+  unbracketed = words.without_asides(between)
+  said = unbracketed.words().list()
+  if not said.all(word => words.is_plain(word.trim_end_chars(ascii_set(",.")))) { return none }
+  is_one_clause = said.all(word => words.is_plain(word) or words.is_abbreviation(word))
+  joined = try tokens.first_where(token => {
+    likeness.is_formula_in_sum(line, token.span)
+      and (is_one_clause or edge.needs(token.span.text(line)))
+  })
+
+  words.without_marks(line, joined.span)
+}
+
+// Returns the text between an edge and a token beyond it, with any punctuation after either.
+fn words_between(line: Str, edge: Edge, token: Token) -> Text {
+  if edge.is_start {
+    return line[words.without_closing_marks(line, token.span).end..edge.word.start]
+  }
+
+  without_comma_aside(line[edge.word.end..token.span.start])
+}
+
+// A comma before the plus closes an aside, as in `CO2, a gas, + CO`.
+fn without_comma_aside(text: Str) -> Text {
+  near = text.cut('+').0
+  is_aside = near.trim().starts_with(",") and near.trim().ends_with(",")
+  if is_aside { "{near.trim().trim_chars(",")} {text[near.size..]}" } else { text }
+}
+
+// Whether a run adds formulas to something that's no term, at its end that's nearer to the edge.
+fn is_loose_sum(line: Str, edge: Edge, run: [Token]) -> Bool {
+  near = if edge.is_start { run[run.size - 1] } else { run[0] }
+  text = words.without_number(near.span.text(line))
+  spacing.has_terms(run)
+    and formula.parse(text) is none
+    and not words.is_energy(text)
+    and run.any(token => likeness.is_formula_in_sum(line, token.span))
+}
+
+// Lists the formulas outside brackets that a plus adds to the words on the edge's side of it,
+// with the nearest first.
+fn added_formulas(found: Candidate, edge: Edge) -> List<Token> {
+  line = found.line
+  var outward = edge.prose.join([])
+  if edge.is_start { outward.reverse() }
+
   var added = List<Token>(), depth = 0, is_adding = false
   for at, token in outward {
     was_in_aside = depth > 0
@@ -61,7 +99,7 @@ fn added_formulas(line: Str, edge: Edge, outward: [Token], named: Set<Text>) -> 
       if is_loose_plus(line, outward, at) { is_adding = true }
     } else if is_adding
         and depth <= 0
-        and likeness.is_formula_among_words(line, token.span, named) {
+        and likeness.is_formula_among_words(line, token.span, found.named) {
       added.push(token)
     } else if outward.get(at - 2)?.kind == :plus and is_energy(line, outward[at - 1]) {
       is_adding = false  // In `water + heat from H2`, the plus has its term.
@@ -74,7 +112,7 @@ fn added_formulas(line: Str, edge: Edge, outward: [Token], named: Set<Text>) -> 
 fn is_loose_plus(line: Str, outward: [Token], at: Size) -> Bool {
   near = outward.get(at - 1) else return false
   far = outward.get(at + 1) else return false
-  not is_own_sum(line, near, far) and not spacing.is_sign(line, outward[at].span)
+  not is_own_sum(line, near, far) and not is_sign(line, outward[at].span)
 }
 
 // A sum isn't the reaction's if it has a term on the side that's nearer to it. That's a formula
@@ -90,35 +128,14 @@ fn is_own_sum(line: Str, near: Token, far: Token) -> Bool {
     and not measurement.is_likely(words.line_through(line, near.span))
 }
 
+// Whether a plus joins nothing, since it's the sign in `+2`, `+ 178 kJ` or `+ve`.
+fn is_sign(line: Str, plus: Span) -> Bool {
+  after = line[plus.end..]
+  if unicode.split_prefix_where(after, unicode.is_letter).0 == "ve" { return true }
+  rest = words.without_number(after.trim_start())
+  if rest.size == after.trim_start().size { return false }
+  is_prefix = not after[0].is_space() and line.get(plus.start - 1) is some(' ' | '=')
+  measurement.starts_with_signed_unit(rest) or (is_prefix and not rest.starts_with("mol"))
+}
+
 fn is_energy(line: Str, token: Token) -> Bool { words.is_energy(token.span.text(line)) }
-
-// A comma before the plus closes an aside, as in `CO2, a gas, + CO`.
-fn without_comma_aside(text: Str) -> Text {
-  near = text.cut('+').0
-  is_aside = near.trim().starts_with(",") and near.trim().ends_with(",")
-  if is_aside { "{near.trim().trim_chars(",")} {text[near.size..]}" } else { text }
-}
-
-// Whether the run adds formulas to something else, which is at this end of it.
-fn is_loose_end(line: Str, run: [Token], end: Token) -> Bool {
-  text = words.without_number(end.span.text(line))
-  spacing.has_terms(run)
-    and formula.parse(text) is none
-    and not words.is_energy(text)
-    and run.any(token => likeness.is_formula_in_sum(line, token.span))
-}
-
-// Chooses a formula of the run, unless the words `between` it and the reaction set it apart. A
-// comma or a full stop doesn't do that to one that the reaction's side needs.
-fn first_joined(line: Str, run: [Token], between: Str, edge: Edge) -> Span? {
-  unbracketed = words.without_asides(between)
-  said = unbracketed.words().list()
-  if not said.all(word => words.is_plain(word.trim_end_chars(ascii_set(",.")))) { return none }
-  is_one_clause = said.all(word => words.is_plain(word) or words.is_abbreviation(word))
-  found = try run.first_where(token => {
-    likeness.is_formula_in_sum(line, token.span)
-      and (is_one_clause or likeness.is_needed(token.span.text(line), edge.side, edge.others))
-  })
-
-  words.without_marks(line, found.span)
-}

@@ -93,16 +93,6 @@ fn reversed_charge_size(text: Str) -> Size? {
   text.size - number.size + 1
 }
 
-// Whether a plus joins nothing, since it's the sign in `+2`, `+ 178 kJ` or `+ve`.
-pub fn is_sign(line: Str, plus: Span) -> Bool {
-  after = line[plus.end..]
-  if unicode.split_prefix_where(after, unicode.is_letter).0 == "ve" { return true }
-  rest = words.without_number(after.trim_start())
-  if rest.size == after.trim_start().size { return false }
-  is_prefix = not after[0].is_space() and line.get(plus.start - 1) is some(' ' | '=')
-  measurement.starts_with_signed_unit(rest) or (is_prefix and not rest.starts_with("mol"))
-}
-
 // Finds a dash and the electrons after it, if they follow a formula in token `at`, as in `Zn - 2e-`
 // and `Zn—2e-`. Any other dash is punctuation.
 pub fn subtracted_electrons(line: Str, tokens: [Token], at: Size) -> Span? {
