@@ -1,6 +1,9 @@
 // Finds the reactions in a line. A *passage* is a run of words that are joined by plus signs and
 // arrows. Its extent is settled before its words are read, so one that can't be read spoils the
 // whole passage, and isn't mistaken for the prose around a shorter reaction.
+//
+// words splits the line into tokens, and spacing groups those into runs. Each run with an arrow is
+// then a candidate, which is passed over as prose, refused for its first problem, or read.
 import ./alternative
 import ./candidate { Candidate }
 import ./condition
@@ -47,34 +50,23 @@ pub fn find_all(typed: Str) -> List<Passage> {
   var passages = List<Passage>()
   for at in 0..runs.size {
     found = candidate.of(line, runs, at, named) else continue
-    tokens = found.tokens
-    terms = spacing.whole_terms(tokens)
-    names_something = tokens.any(token => earns_mark(line, token))
-      or terms.any(term => likeness.is_hydrate(term.span.text(line)))
-      or ends_in_split_term(line, tokens, found.after)
-    if not names_something { continue }
-
-    reading: Reading = if refused_spelling(line, found.run) is some(unreadable) {
-      :unreadable(unreadable)
-    } else if doubt.find(found) is some(span) {
-      :unreadable(Unreadable { problem: :doubtful_word, span })
-    } else if condition.find(found) is some(span) {
-      :unreadable(Unreadable { problem: :condition, span })
-    } else if stray_word(found) is some(span) {
-      :unreadable(Unreadable { problem: :missing_plus, span })
-    } else if severed.find(found) is some(span) {
-      :unreadable(Unreadable { problem: :severed_term, span })
-    } else {
-      :reaction(read_reaction(typed, terms)) catch e { :unreadable(e) }
-    }
-
-    passages.push(Passage { span: words.span_of(tokens), tokens, reading })
+    if not is_reaction(found) { continue }
+    reading = reading_of(typed, found)
+    passages.push(Passage { span: words.span_of(found.tokens), tokens: found.tokens, reading })
   }
 
   passages
 }
 
 // An arrow with no formula around it, as in `yes -> No`, is just prose.
+fn is_reaction(found: Candidate) -> Bool {
+  line = found.line
+  found.tokens.any(token => earns_mark(line, token))
+    or spacing.whole_terms(found.tokens).any(term => likeness.is_hydrate(term.span.text(line)))
+    or ends_in_split_term(found)
+}
+
+// Whether a word can be read as a term and isn't English, or could be but for its spelling.
 fn earns_mark(line: Str, token: Token) -> Bool {
   text = token.span.text(line)
   (read_term(line, token.span, 0) is not none and not likeness.is_english(text))
@@ -82,34 +74,46 @@ fn earns_mark(line: Str, token: Token) -> Bool {
 }
 
 // A space after a number ends the run in `water -> 1 ½ O2`.
-fn ends_in_split_term(line: Str, run: [Token], later: [List<Token>]) -> Bool {
-  next = later.first_where(other => other.size > 1 or not words.is_number(other[0].span.text(line)))
+fn ends_in_split_term(found: Candidate) -> Bool {
+  line = found.line
+  next = found.after.first_where(run => run.size > 1 or not words.is_number(run[0].span.text(line)))
     else return false
   end = words.without_closing_marks(line, next[0].span).end
-  likeness.is_formula_but_for_spelling(line[run[run.size - 1].span.start..end])
+  likeness.is_formula_but_for_spelling(line[found.end.word.start..end])
 }
 
-// Finds a spelling that was kept in the run only to be pointed out.
-fn refused_spelling(line: Str, run: [Token]) -> Unreadable? {
-  for at in 0..run.size {
-    if spacing.loose_charge(line, run, at) is some(span) {
-      return Unreadable { problem: :loose_charge, span }
-    }
+fn reading_of(typed: Str, found: Candidate) -> Reading {
+  claim if result is :reaction(reaction) { reaction.is_written_in(typed) }
 
-    if spacing.subtracted_electrons(line, run, at) is some(span) {
-      return Unreadable { problem: :subtracted_electrons, span }
-    }
+  if first_problem(found) is some(unreadable) { return :unreadable(unreadable) }
+  :reaction(read_reaction(typed, spacing.whole_terms(found.tokens))) catch e { :unreadable(e) }
+}
+
+// A reaction is marked for just one problem, so this order decides which message is shown. It goes
+// from what's inside the run, to what's straight beside it, to what's words away. A term that can't
+// be read comes after all of these, since `read_reaction` finds that.
+fn first_problem(found: Candidate) -> Unreadable? {
+  refused_spelling(found)
+    else marked(:doubtful_word, doubt.find(found))
+    else marked(:condition, condition.find(found))
+    else marked(:missing_plus, stray.before(found) else alternative.before(found))
+    else marked(:missing_plus, stray.after(found) else alternative.after(found))
+    else marked(:severed_term, severed.find(found))
+}
+
+// Finds the first spelling that was kept in the run only to be pointed out.
+fn refused_spelling(found: Candidate) -> Unreadable? {
+  (line, run) = (found.line, found.run)
+  for at in 0..run.size {
+    refused = marked(:loose_charge, spacing.loose_charge(line, run, at))
+      else marked(:subtracted_electrons, spacing.subtracted_electrons(line, run, at))
+    if refused is not none { return refused }
   }
 
   none
 }
 
-fn stray_word(found: Candidate) -> Span? {
-  stray.before(found)
-    else alternative.before(found)
-    else alternative.after(found)
-    else stray.after(found)
-}
+fn marked(problem: Problem, span: Span?) -> Unreadable? { Unreadable { problem, span: try span } }
 
 fn read_reaction(line: Str, tokens: [Token]) -> Reaction {
   claim if succeeds { result.is_written_in(line) }
