@@ -4,7 +4,7 @@ import ./balance { Conflict, Fraction }
 import ./completion
 import ./formula { Quantity }
 import ./linear
-import ./passage { Passage, Unreadable }
+import ./passage { Passage, Problem, Unreadable }
 import ./prose { Mention }
 import ./reaction { Reaction }
 import ./redox { Medium, Refusal }
@@ -257,8 +257,20 @@ fn on_fraction(reaction: Reaction, fraction: Fraction) -> Remark {
 
 fn on_unreadable(line: Str, whole: Span, unreadable: Unreadable) -> Remark {
   word = unreadable.span.text(line)
-  (brief, why) = match unreadable.problem {
-    :not_a_formula if word.chars.any(words.is_script) => ("can't read {word}", "{script_advice}")
+  (brief, advice) = on_problem(unreadable.problem, word)
+  var details = List<Text>()
+
+  // If subscripts are what keeps a word from being a formula, the advice on them is all it needs.
+  if not (unreadable.problem is :not_a_formula and has_script(word)) { details.push(advice) }
+  if has_script(word) or has_script(whole.text(line)) { details.push(script_advice) }
+  Remark { tone: :unreadable, brief, details, culprits: [unreadable.span] }
+}
+
+fn has_script(text: Str) -> Bool { text.chars.any(words.is_script) }
+
+// Returns the margin's note on a word that has this problem, and the panel's advice.
+fn on_problem(problem: Problem, word: Str) -> (Text, Text) {
+  match problem {
     :not_a_formula => (
       "can't read {word}",
       "“{word}” isn't a formula. Check its capitals and brackets, and write a charge as in SO4^2-.",
@@ -297,13 +309,6 @@ fn on_unreadable(line: Str, whole: Span, unreadable: Unreadable) -> Remark {
       "In “{word}”, put a space before the arrow, to show whether the first - is a charge.",
     )
   }
-
-  var details: List<Text> = [why]
-  if [word, whole.text(line)].any(text => text.chars.any(words.is_script)) {
-    details.push_unique(script_advice)
-  }
-
-  Remark { tone: :unreadable, brief, details, culprits: [unreadable.span] }
 }
 
 // Finds each symbol and charge that stands for one of these quantities.
