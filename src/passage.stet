@@ -69,7 +69,7 @@ fn is_reaction(found: Candidate) -> Bool {
 // Whether a word can be read as a term and isn't English, or could be but for its spelling.
 fn earns_mark(line: Str, token: Token) -> Bool {
   text = token.span.text(line)
-  (read_term(line, token.span, 0) is not none and not likeness.is_english(text))
+  (not likeness.is_english(text) and read_term(line, token.span, 0) is not none)
     or likeness.is_formula_but_for_spelling(text)
 }
 

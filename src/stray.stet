@@ -24,11 +24,11 @@ pub fn after(found: Candidate) -> Span? {
 // Whether a word beside the reaction needs a plus, since its run is a sum or a formula. A run with
 // no plus or arrow is one word, or a hydrate with spaces in it.
 pub fn lacks_plus(found: Candidate, word: Span, its_run: [Token]) -> Bool {
-  whole = words.without_closing_marks(found.line, words.span_of(its_run))
+  (line, named) = (found.line, found.named)
+  whole = words.without_closing_marks(line, words.span_of(its_run))
   spacing.has_terms(its_run)
-    or [word, whole].any(
-      span => likeness.is_formula_beside_reaction(span.text(found.line), found.named)
-    )
+    or likeness.is_formula_beside_reaction(word.text(line), named)
+    or (whole != word and likeness.is_formula_beside_reaction(whole.text(line), named))
 }
 
 // A number and a slash are one word. That begins a fraction in `1 / 2 O2`, but if no numeral comes
