@@ -1,5 +1,4 @@
-// A run that has an arrow, with what's around it. Each rule that may refuse a reaction is given
-// one.
+// A run that has an arrow, with what's around it, for the rules that may refuse it as a reaction.
 import ./likeness
 import ./spacing
 import ./words { Span, Token }

@@ -83,8 +83,8 @@ fn touching_arrow(found: Candidate, start: Size) -> Span? {
   if follows_formula { said } else { none }
 }
 
-// Finds a measurement that's the whole left side, if it follows `at`, or else a formula
-// and nothing but words and dashes. Anywhere else, 2 K may well be potassium.
+// Finds a measurement that's the whole left side, if it follows `at`, or else a formula and nothing
+// but words and dashes. Anywhere else, 2 K may well be potassium.
 fn lone_measurement(found: Candidate) -> Span? {
   (line, named) = (found.line, found.named)
   [only, Token { kind: :arrow(_), .. }, ..] = found.run else return none
@@ -104,7 +104,7 @@ fn lone_measurement(found: Candidate) -> Span? {
   if follows_formula { amount } else { none }
 }
 
-// Returns what follows the last formula in some prose, where any dash but a minus parts two words.
+// Returns what follows the last formula in some prose, where any dash but a hyphen parts two words.
 fn after_last_formula(prose: Str, named: Set<Text>) -> Text? {
   parts = unicode.split_where(prose, char => char != '-' and words.is_dash(char))
   text = parts.join(" ").replace("--", " ")

@@ -1,6 +1,6 @@
 // Decides whether a word is meant as a formula. Its spelling gives it one of three degrees:
 //
-//   certain    H2O, Fe, CO                   No ordinary word is spelled so.
+//   certain    H2O, Fe, CO                   It's a formula even in a sentence.
 //   likely     also KF, CuS04, h2o, Fe(III)  It's in capitals, or is a formula with a slip.
 //   possible   also In, OK, S, H1N1          It can be spelled with elements.
 //
@@ -11,8 +11,8 @@
 //   beside a plus or an arrow              is_possible
 //   beside a dot                           is_formula_beside_dot
 //   straight before or after a reaction    is_formula_beside_reaction
-//   in a sum, in the prose near one        is_formula_in_sum
-//   in that prose, words away from a plus  is_formula_among_words
+//   in a sum near one, or before --        is_formula_in_sum
+//   near one, and words away from a plus   is_formula_among_words
 //   before a slash or a condition          is_formula_before_reactants
 //   anywhere else                          is_likely
 //
@@ -59,15 +59,15 @@ pub fn is_formula_beside_dot(line: Str, word: Span, is_term: Bool, named: Set<Te
   is_spelled_so or is_in_doubt(line, word, named)
 }
 
-// With no sign to join it on, a word needs more than it does beside a dot. KF, S and In all need
-// their elements in the line, and a slip needs a capital. The caller takes off the word's marks.
+// With no sign to join it on, KF, S or In is only a formula if the line names its elements. A slip
+// such as Ca++ needs a capital, so h2o isn't one. The caller takes off the word's marks.
 pub fn is_formula_beside_reaction(word: Str, named: Set<Text>) -> Bool {
   if words.is_aside(word) or measurement.is_certain(word) { return false }
   bare = words.without_number(word.trim_prefix("."))
   is_certain(bare) or is_made_of(bare, named) or is_slip(bare)
 }
 
-// A sum in prose may be of numbers, and the V in `E = +0.34 V` isn't vanadium.
+// A plus in prose may be a number's sign, and the V in `E = +0.34 V` isn't vanadium.
 pub fn is_formula_in_sum(line: Str, word: Span) -> Bool {
   is_possible(line, word) and not measurement.is_certain(words.line_through(line, word))
 }

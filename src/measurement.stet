@@ -1,7 +1,7 @@
 // Tells a measurement from a term. Some units are also elements, so `40 K` may be a temperature or
 // forty atoms of potassium. There are three degrees, for text that ends in such a unit:
 //
-//   certain    40 K, 1.5 V, +1 V     It's taken for a measurement anywhere outside a reaction.
+//   certain    40 K, 1.5 V, +1 V     It's no formula beside a reaction, or beyond a dot.
 //   likely     also at 4 K, at 900C  It's no formula in the prose that leads to a reaction.
 //   possible   also 4 K, 900C        It's a term, unless it stands where a condition would.
 import unicode
@@ -14,9 +14,8 @@ const element_units = "CFKNVW"
 // aren't among them, so the -2 in `Cu -2 V` is a number, but in `Cu -2 K` it may be a charge.
 const signed_units = ["kJ", "kcal", "eV", "V", "°"]
 
-// This needs a space before the unit, and more than a lone digit before that. One digit is the
-// usual multiplier, as in `4 K + O2`, and a multiplier usually touches its formula, as in
-// `40K + 10O2`.
+// This takes `40 K`, but not `4 K` or `40K`, since those are how multipliers are usually written:
+// with one digit, or with no space.
 pub fn is_certain(text: Str) -> Bool {
   text.bytes is [.., '0'..='9' | '.' | '+', '0'..='9', ' ', unit] and element_units.has(unit)
 }
