@@ -61,15 +61,15 @@ pub fn find_all(typed: Str) -> List<Passage> {
 // An arrow with no formula around it, as in `yes -> No`, is just prose.
 fn is_reaction(found: Candidate) -> Bool {
   line = found.line
-  found.tokens.any(token => earns_mark(line, token))
+  found.tokens.any(token => token.kind is :word and earns_mark(line, token.span))
     or spacing.whole_terms(found.tokens).any(term => likeness.is_hydrate(term.span.text(line)))
     or ends_in_split_term(found)
 }
 
 // Whether a word can be read as a term and isn't English, or could be but for its spelling.
-fn earns_mark(line: Str, token: Token) -> Bool {
-  text = token.span.text(line)
-  (not likeness.is_english(text) and read_term(line, token.span, 0) is not none)
+fn earns_mark(line: Str, word: Span) -> Bool {
+  text = word.text(line)
+  (not likeness.is_english(text) and read_term(line, word, 0) is not none)
     or likeness.is_formula_but_for_spelling(text)
 }
 
