@@ -59,8 +59,8 @@ pub fn is_formula_beside_dot(line: Str, word: Span, is_term: Bool, named: Set<Te
   is_spelled_so or is_in_doubt(line, word, named)
 }
 
-// With no sign to join it on, KF, S or In is only a formula if the line names its elements. A slip
-// such as Ca++ needs a capital, so h2o isn't one. The caller takes off the word's marks.
+// With no sign to join it on, S or In is only a formula if the line names its elements. A slip such
+// as Ca++ needs a capital, so h2o isn't one. The caller takes off the word's marks.
 pub fn is_formula_beside_reaction(word: Str, named: Set<Text>) -> Bool {
   if words.is_aside(word) or measurement.is_certain(word) { return false }
   bare = words.without_number(word.trim_prefix("."))

@@ -1,9 +1,10 @@
-// Lists the places where a word is taken for a formula, if it follows `at` in a line that names Na,
-// Cl and K.
+import ./spacing
+
+// Lists the places where a word is taken for a formula, if it follows `NaCl and KCl at`.
 fn places_for(text: Str) -> Text {
-  line = "at {text}"
-  word = Span { start: "at ".size, end: line.size }
-  named: Set<Text> = Set.of(["Na", "Cl", "K"].map(symbol => "{symbol}"))
+  line = "NaCl and KCl at {text}"
+  word = Span { start: line.size - text.size, end: line.size }
+  named = spacing.named_elements(line, words.split(line))
   places = [
     ("sentence", parse_if_certain(text) is not none),
     ("plus", is_possible(line, word)),
@@ -20,7 +21,7 @@ fn places_for(text: Str) -> Text {
 test places_for {
   "H2O"   => "sentence plus dot reaction sum words slash else"
   "CuS04" => "plus dot reaction sum words slash else"
-  "HI"    => "plus dot sum words slash else"
+  "HI"    => "plus dot reaction sum words slash else"
   "h2o"   => "plus dot sum words slash else"
   "K"     => "plus dot reaction sum words slash"
   "B"     => "plus dot sum words"

@@ -74,6 +74,11 @@ test "a term that words keep from its reaction is pointed out" {
   expect found_in("Zn + warm, dilute HCl -> ZnCl2 + H2") == "severed_term Zn"
 }
 
+test "a sum that words cut off is pointed out by its first formula, even if its plus is tight" {
+  expect found_in("Zn + H2O + dil. HCl -> ZnCl2 + H2") == "severed_term Zn"
+  expect found_in("C + O2 -> CO2 as a gas +2CO") == "severed_term 2CO"
+}
+
 test "a sum in the prose beside a reaction isn't a part of it" {
   before = each(
     "Zn + acid: ",

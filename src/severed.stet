@@ -16,8 +16,10 @@ pub fn find(found: Candidate) -> Span? {
     else among_words(found, found.end)
 }
 
-// Finds a formula that touches its plus, as Zn does in `Zn + dil. HCl -> ZnCl2 + H2`. There even a
-// word such as In is a formula, so this finds some that `among_words` doesn't.
+// Finds a formula that touches its plus, as Zn does in `Zn + dil. HCl -> ZnCl2 + H2`. A plus that
+// has a formula beside it is trusted, so this finds the 2CO in `CO2 as a gas +2CO`, where
+// `among_words` would take the plus for a sign. It also chooses the sum's first formula, and not
+// its nearest.
 fn in_sum(line: Str, edge: Edge) -> Span? {
   sum = edge.prose[try edge.find_nearest(edge.prose, run => is_loose_sum(line, edge, run))]
   plus = sum[try edge.find_nearest(sum, token => token.kind is :plus)]
