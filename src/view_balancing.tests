@@ -1,6 +1,6 @@
 // What Tab and Shift-Tab write, and which reaction they act on.
 import system { FakeDisk }
-import ./keys { down, end, right, shift_tab, undo }
+import ./keys { down, end, right, save, shift_tab, undo }
 import ./screens { Screen, after_keys, last_row }
 
 with Fs, Disk, FileInfo, FileControl = FakeDisk.new()
@@ -34,6 +34,22 @@ const parts_of_a_line = [
     cleared: "S -> S8 at last",
   },
 ]
+
+test "the first example in README.md runs as it's shown" {
+  var screen = Screen.new("")
+  rows = screen.press("CH4 + O2 -> CO2 + H2O").text().lines()
+  expect rows[1] == "CH₄ + O₂ → CO₂ + H₂O                                  │ › try 1 2 → 1 2"
+  expect rows[18..22] == [
+    " Offer: CH₄ + 2O₂ → CO₂ + 2H₂O",
+    "             C   H≠   O≠",
+    " left        1    4    2",
+    " right       1    2    3",
+  ]
+  expect screen.press("\t").text().lines()[1]
+    == "CH₄ + 2O₂ → CO₂ + 2H₂O                                │ ✓ balanced"
+  _ = screen.press(save)
+  expect Fs.files["notes.txt"] == "CH4 + 2O2 -> CO2 + 2H2O"
+}
 
 test "Tab accepts the offer at the cursor, and one undo takes it back" {
   before = "H2 + O2 -> H2O\r\nO2 -> O3; N2 + 6H2 <=> NH3.\r\n"
