@@ -304,9 +304,9 @@ condition is only known by these rules:
   aside in brackets counts as words. With two digits and a space, it's one after `at` even in a sum.
 - Text that touches both two dashes and an arrow is one, as in `--Ni; 150 C-->`, if there's a
   formula before those dashes and after any earlier arrow.
-- Other text between some dashes and an arrow of dashes is one if it has no `:` or `;`. If it has a
-  space at either end, as in `H2O2 -- MnO2 --> ...`, the reaction also has to need a formula from
-  before it, and the arrow has to be `-->` or longer, or a `->` that it touches.
+- After a formula, other text between some dashes and an arrow of dashes is one if it has no `:` or
+  `;`. With a space at either end, as in `H2O2 -- MnO2 --> ...`, the reaction also has to need a
+  formula from before it, and the arrow has to be `-->` or longer, or a `->` that it touches.
 
 Any other condition that's spelled like a formula is counted in place of the reactants, and the keys
 can change its number. That happens in `CaCO3, heated to 900 C -> ...`, `CaCO3 at 900° C -> ...` and
